@@ -39,7 +39,7 @@ pub fn Track.set_from(edit self, start: Int, value: T) {
     @at(second) == if second >= start { value } else { (old self).at(second) }
   }
 
-  @changes.truncate(@changes_by(start - 1))
+  @changes.truncate(@changes.partition_point(change => change.at < start))
   if @value_after(@changes.size) != value { @changes.push(Change { at: start, value }) }
 }
 

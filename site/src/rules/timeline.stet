@@ -1,0 +1,95 @@
+// Decides how the service stood at every second.
+import ./history { History, Location, Reading, planned }
+import ./track { Track }
+
+pub table State | label: Str {
+  up            | "Up"
+  down          | "Down"
+  maintenance   | "Maintenance"
+  unknown       | "Unknown"
+}
+
+// How many locations have to be failing at once for an outage.
+pub type Quorum = Int where it >= 1
+
+// `readings` has a track for each location. `observed` is what they add up to, and `states` is that
+// with the maintenance windows laid over it.
+pub data Timeline { readings: List<Track<Reading>>, observed: Track<State>, states: Track<State> }
+
+data Votes { passing: Int = 0, failing: Int = 0 }
+
+fn Votes.plus(self, reading: Reading) -> Votes {
+  match reading {
+    :passing => Votes { ..self, passing: @passing + 1 }
+    :failing => Votes { ..self, failing: @failing + 1 }
+    :silent => self
+  }
+}
+
+// Too few failures for an outage don't make a second up. That takes a check that passed.
+fn Votes.verdict(self, quorum: Quorum) -> State {
+  if @failing >= quorum { :down } else if @passing > 0 { :up } else { :unknown }
+}
+
+spec fn saying(locations: [Location], reading: Reading, second: Int, lifetime: Int) -> Int {
+  locations.count(location => location.reading_at(second, lifetime) == reading)
+}
+
+spec fn observed_at(history: History, second: Int, quorum: Int, lifetime: Int) -> State {
+  if saying(history.locations, :failing, second, lifetime) >= quorum { return :down }
+  if saying(history.locations, :passing, second, lifetime) > 0 { :up } else { :unknown }
+}
+
+spec fn is_in_window(history: History, second: Int) -> Bool {
+  any window in history.windows { window.span.from <= second < window.span.to }
+}
+
+pub fn judge(history: History, quorum: Quorum, lifetime: Size) -> Timeline {
+  claim every second: Int {
+    result.observed.at(second) == observed_at(history, second, quorum, lifetime)
+  }
+
+  claim every second: Int {
+    result.states.at(second)
+      == if is_in_window(history, second) { :maintenance } else { result.observed.at(second) }
+  }
+
+  var readings = List<Track<Reading>>(), votes = track.constant(Votes {})
+  for done, location in history.locations {
+    invariant every second: Int {
+      votes.at(second).passing == saying(history.locations[..done], :passing, second, lifetime)
+        and votes.at(second).failing
+          == saying(history.locations[..done], :failing, second, lifetime)
+    }
+
+    own = location.readings(lifetime)
+    votes = track.combine(votes, own, (so_far, reading) => so_far.plus(reading))
+    readings.push(own)
+  }
+
+  observed = track.combine(votes, track.constant(quorum), (all, needed) => all.verdict(needed))
+  states = track.combine(observed, planned(history.windows), (state, is_planned) => {
+    if is_planned { State.maintenance } else { state }
+  })
+
+  Timeline { readings, observed, states }
+}
+
+// Time without checks never counts as up: behind each second that's up is a recent check that
+// passed.
+pub proof fn up_needs_evidence(history: History, quorum: Quorum, lifetime: Size, second: Int) {
+  claim if judge(history, quorum, lifetime).states.at(second) == :up {
+    any location in history.locations {
+      any probe in location.probes {
+        not probe.has_failed and probe.at <= second < probe.at + lifetime
+      }
+    }
+  }
+}
+
+// A window excuses its own seconds and no others, so an outage that outlasts one is charged.
+pub proof fn overrun_is_charged(history: History, quorum: Quorum, lifetime: Size, second: Int) {
+  claim (judge(history, quorum, lifetime).states.at(second) == :down)
+    == (saying(history.locations, :failing, second, lifetime) >= quorum
+      and not is_in_window(history, second))
+}

@@ -1,0 +1,47 @@
+import ./history { Probe }
+import ./sketch { history_of, letters }
+
+fn judged(history: History, quorum: Quorum = 2, lifetime: Size = 1) -> Text {
+  letters(judge(history, quorum, lifetime).states, 10)
+}
+
+test "an outage takes enough locations failing at the same time" {
+  history = history_of([
+    "+xxx++x+++",
+    "++xxx++x++",
+    "+++x++++x+",
+  ])
+  expect judged(history, quorum: 1) == "UDDDDUDDDU"
+  expect judged(history, quorum: 2) == "UUDDUUUUUU"
+  expect judged(history, quorum: 3) == "UUUDUUUUUU"
+}
+
+test "a check speaks until the next one or until it's stale, and never for the past" {
+  expect judged(history_of([" +    x+"]), quorum: 1, lifetime: 3) == "?UUU??DUUU"
+}
+
+test "a lone failure that nobody confirms or contradicts is unknown" {
+  expect judged(history_of(["+xxx+", "++  +"])) == "UU??U?????"
+}
+
+test "an outage is charged on both sides of a window" {
+  history = history_of(["+xxxxxxx++", "+xxxxxxx++"], windows: [(3, 6)])
+  expect judged(history) == "UDDMMMDDUU"
+}
+
+test "windows may overlap, come in any order and cover unchecked time" {
+  expect judged(history_of(["+++++"], windows: [(7, 9), (1, 6), (2, 3)])) == "UMMMMM?MM?"
+}
+
+test "with no checks at all, nothing is known" { expect judged(history_of([])) == "??????????" }
+
+test "checks may come in any order, and a failure wins a tie" {
+  var probes: List<Probe> = [
+    Probe { at: 4, has_failed: false },
+    Probe { at: 2, has_failed: true },
+    Probe { at: 2, has_failed: false },
+  ]
+  if each(false, true) { probes.reverse() }
+  history = History { locations: [Location("Oslo", probes)] }
+  expect judged(history, quorum: 1, lifetime: 3) == "??DDUUU???"
+}
