@@ -1,0 +1,113 @@
+// Adds up a period's seconds, and turns them into an availability and a downtime budget.
+import ./span { Span }
+import ./timeline { State }
+import ./track { Track }
+
+// Shares are whole numbers, so that a target is met or missed exactly. 99.9% is 99,900.
+pub const whole = 100_000
+
+pub type Share = Int where 0 <= it <= whole
+
+// How many seconds were in each state.
+pub data Tally { up: Size = 0, down: Size = 0, maintenance: Size = 0, unknown: Size = 0 }
+
+pub fn Tally.of(self, state: State) -> Size {
+  match state {
+    :up => @up
+    :down => @down
+    :maintenance => @maintenance
+    :unknown => @unknown
+  }
+}
+
+fn Tally.add(edit self, state: State, seconds: Int) {
+  match state {
+    :up => @up += seconds
+    :down => @down += seconds
+    :maintenance => @maintenance += seconds
+    :unknown => @unknown += seconds
+  }
+}
+
+pub fn Tally.total(self) -> Int { @measured() + @maintenance + @unknown }
+
+// Only these seconds count toward availability, or earn any budget.
+pub fn Tally.measured(self) -> Int { @up + @down }
+
+// Counts the slow way, a second at a time.
+spec fn seconds_in(states: Track<State>, state: State, from: Int, to: Int) -> Int {
+  decreases to - from
+
+  if to <= from { return 0 }
+  seconds_in(states, state, from, to - 1) + if states.at(to - 1) == state { 1 } else { 0 }
+}
+
+proof fn steady_run(states: Track<State>, state: State, from: Int, run: Span, value: State) {
+  require from <= run.from and every second in run.from..run.to { states.at(second) == value }
+  decreases run.to - run.from
+  claim seconds_in(states, state, from, run.to)
+    == seconds_in(states, state, from, run.from)
+      + if value == state { run.to - run.from } else { 0 }
+
+  if run.to - run.from > 1 {
+    steady_run(states, state, from, Span { ..run, to: run.to - 1 }, value)
+  }
+}
+
+pub fn count(states: Track<State>, period: Span) -> Tally {
+  claim result.up + result.down + result.maintenance + result.unknown == period.to - period.from
+  claim every state: State {
+    result.of(state) == seconds_in(states, state, period.from, period.to)
+  }
+
+  var tally = Tally {}, from = period.from
+  while from < period.to {
+    invariant period.from <= from <= period.to and tally.total() == from - period.from
+    invariant every state: State {
+      tally.of(state) == seconds_in(states, state, period.from, from)
+    }
+
+    piece = states.first_piece(Span { from, to: period.to })
+    prove every state: State {
+      seconds_in(states, state, period.from, piece.span.to)
+        == tally.of(state) + if piece.value == state { piece.span.to - from } else { 0 }
+    } by {
+      steady_run(states, state, period.from, piece.span, piece.value)
+    }
+
+    tally.add(piece.value, piece.span.length())
+    from = piece.span.to
+  }
+
+  tally
+}
+
+// It's rounded down, so that a period with any downtime never shows 100%.
+pub fn Tally.availability(self) -> Share? {
+  claim (result is none) == (@up + @down == 0)
+  claim if result is some(share) {
+    share * (@up + @down) <= @up * 100_000 < (share + 1) * (@up + @down)
+  }
+
+  claim if @down > 0 { result != 100_000 }
+
+  if @measured() == 0 { none } else { @up * whole / @measured() }
+}
+
+// What the availability would be if every unknown second had been down.
+pub fn Tally.worst_case(self) -> Share? { Tally { up: @up, down: @down + @unknown }.availability() }
+
+// The seconds of downtime that the target permits.
+pub fn Tally.allowance(self, target: Share) -> Int {
+  claim result * 100_000 <= (@up + @down) * (100_000 - target) < (result + 1) * 100_000
+
+  @measured() * (whole - target) / whole
+}
+
+// This is negative once the budget is overspent.
+pub fn Tally.budget_left(self, target: Share) -> Int {
+  // The budget and the availability never tell different stories.
+  claim if @availability() is some(share) { (result >= 0) == (share >= target) }
+
+  @allowance(target) - @down
+}
