@@ -31,6 +31,12 @@ pub fn Span.joined(self, other: Span) -> Span {
   Span { from: min(@from, other.from), to: max(@to, other.to) }
 }
 
+pub spec fn are_in_order(spans: [Span]) -> Bool {
+  every later in 0..spans.size {
+    every earlier in 0..later { spans[earlier].to <= spans[later].from }
+  }
+}
+
 expect Span { from: 0, to: 10 }.overlap(Span { from: 5, to: 20 }) == Span { from: 5, to: 10 }
 expect Span { from: 0, to: 10 }.overlap(Span { from: 10, to: 20 }) is none
 expect Span { from: 8, to: 10 }.joined(Span { from: 1, to: 2 }) == Span { from: 1, to: 10 }

@@ -1,7 +1,7 @@
 // A track has exactly one value at every second, and stores only the seconds at which it changes.
 // What a location saw, when work was planned and how the service stood are all tracks, so no second
 // can be left out or counted twice.
-import ./span { Span }
+import ./span { Span, are_in_order }
 
 data Change<T> { at: Int, value: T }
 
@@ -53,21 +53,28 @@ pub fn Track.first_piece(self, span: Span) -> Piece<T> {
   Piece { span: Span { from: span.from, to }, value: @value_after(count) }
 }
 
-// Cuts a span at each change.
-pub fn Track.pieces(self, span: Span) -> List<Piece<T>> {
-  var pieces = List<Piece<T>>(), from = span.from
-  while from < span.to {
-    piece = @first_piece(Span { from, to: span.to })
-    from = piece.span.to
-    pieces.push(piece)
-  }
-
-  pieces
-}
-
 // The parts of a span in which the track has this value, in order.
 pub fn Track.spans_of(self, value: T, within: Span) -> List<Span> {
-  @pieces(within).filter(piece => piece.value == value).map(piece => piece.span)
+  claim are_in_order(result)
+  claim every second: Int {
+    (any span in result { span.has(second) }) == (within.has(second) and @at(second) == value)
+  }
+
+  var spans = List<Span>(), from = within.from
+  while from < within.to {
+    invariant within.from <= from <= within.to
+    invariant are_in_order(spans) and every span in spans { span.to <= from }
+    invariant every second: Int {
+      (any span in spans { span.has(second) })
+        == (within.from <= second < from and @at(second) == value)
+    }
+
+    piece = @first_piece(Span { from, to: within.to })
+    if piece.value == value { spans.push(piece.span) }
+    from = piece.span.to
+  }
+
+  spans
 }
 
 // Makes one track of two, second by second.

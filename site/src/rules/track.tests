@@ -7,12 +7,17 @@ fn track_of(settings: [(Second, Level)]) -> Track<Int> {
   track
 }
 
-test "pieces cover a span in order, and neighbors differ" (settings: List<(Second, Level)>) {
+test "a value's spans hold just its seconds, and never touch" (
+  settings: List<(Second, Level)>,
+  level: Level,
+) {
   track = track_of(settings)
-  pieces = track.pieces(Span { from: 2, to: 18 })
-  seconds = pieces.flat_map(piece => List.filled(piece.span.length(), piece.value))
-  expect seconds == List.filled_by(16, i => track.at(2 + i))
-  for i in 1..pieces.size { expect pieces[i - 1].value != pieces[i].value }
+  spans = track.spans_of(level, Span { from: 2, to: 18 })
+  for second in 2..18 {
+    expect spans.any(span => span.has(second)) == (track.at(second) == level)
+  }
+
+  for i in 1..spans.size { expect spans[i - 1].to < spans[i].from }
 }
 
 test "the spans of a value are cut to fit" {
