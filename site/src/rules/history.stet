@@ -77,26 +77,6 @@ fn Location.count_before(self, second: Int) -> Int {
   @probes.partition_point(probe => probe.at < second)
 }
 
-// Whether each second is in a window. Windows may overlap, and come in any order.
-pub fn planned(windows: [Maintenance]) -> Track<Bool> {
-  claim every second: Int {
-    result.at(second) == any window in windows { window.span.has(second) }
-  }
-
-  if windows.size > 1 {
-    half = windows.size / 2
-    return track.combine(planned(windows[..half]), planned(windows[half..]), (a, b) => a or b)
-  }
-
-  var is_planned = track.constant(false)
-  if windows.first() is some(window) {
-    is_planned.set_from(window.span.from, true)
-    is_planned.set_from(window.span.to, false)
-  }
-
-  is_planned
-}
-
 pub fn History.probe_count(self) -> Int { @locations.sum(location => location.probes.size) }
 
 // From the first check to the last, or none if there are no checks.

@@ -1,5 +1,5 @@
 // Decides how the service stood at every second.
-import ./history { History, Location, Reading, planned }
+import ./history { History, Location, Reading }
 import ./track { Track }
 
 pub table State | label: Str {
@@ -68,7 +68,8 @@ pub fn judge(history: History, quorum: Quorum, lifetime: Size) -> Timeline {
   }
 
   observed = track.combine(votes, track.constant(quorum), (all, needed) => all.verdict(needed))
-  states = track.combine(observed, planned(history.windows), (state, is_planned) => {
+  planned = track.covered_by(history.windows.map(window => window.span))
+  states = track.combine(observed, planned, (state, is_planned) => {
     if is_planned { State.maintenance } else { state }
   })
 

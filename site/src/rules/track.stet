@@ -118,3 +118,23 @@ pub fn combine<A: Equal + Copy + Owned, B: Equal + Copy + Owned, C: Equal + Copy
 
   mixed
 }
+
+// Whether each second is in any of the spans, which may overlap and come in any order.
+pub fn covered_by(spans: [Span]) -> Track<Bool> {
+  claim every second: Int {
+    result.at(second) == any span in spans { span.has(second) }
+  }
+
+  if spans.size > 1 {
+    half = spans.size / 2
+    return combine(covered_by(spans[..half]), covered_by(spans[half..]), (a, b) => a or b)
+  }
+
+  var is_covered = constant(false)
+  if spans.first() is some(span) {
+    is_covered.set_from(span.from, true)
+    is_covered.set_from(span.to, false)
+  }
+
+  is_covered
+}
