@@ -1,0 +1,27 @@
+// The period that's being reported on.
+import ../calendar
+import ../rules/report { Report }
+import ../rules/span { Span }
+import ./findings
+
+// While this is none, the whole history is selected.
+pub var chosen: Span? = none
+
+pub live period = @chosen else findings.extent
+
+pub live current =
+  Report(findings.judged.states, findings.all_incidents, @period, findings.settings.target)
+
+pub fn choose(span: Span?) {
+  @chosen = if span == findings.extent { none } else { span }
+}
+
+// The period before or after this one, unless that's wholly outside the history.
+pub fn neighbor(direction: Int) -> Span? {
+  next = calendar.step(@period, direction)
+  if next.overlap(findings.extent) is none { none } else { next }
+}
+
+pub fn step(direction: Int) {
+  if neighbor(direction) is some(next) { choose(next) }
+}

@@ -1,0 +1,15 @@
+dl, dd { margin: 0 }
+
+.figures { display: grid; grid-template-columns: 1fr; gap: 0.8rem }
+.figures > div { display: block }
+.figures dt { color: var(--muted-foreground); font-size: 0.8rem; font-weight: 500 }
+.figures strong { font-size: 1.3rem; font-weight: 650; letter-spacing: -0.01em }
+.over { color: var(--down) }
+
+.headline { display: flex; flex-wrap: wrap; align-items: center; justify-content: space-between }
+.headline strong { font-size: 2.2rem; line-height: 1.15; letter-spacing: -0.03em }
+
+#breakdown { display: block; padding-top: 0.6rem; border-top: 1px solid var(--border); font-size: 0.875rem }
+#breakdown > div { display: flex; justify-content: space-between; padding-block: 0.12rem }
+#breakdown dt { color: inherit }
+#breakdown .total { margin-top: 0.3rem; border-top: 3px double var(--border); font-weight: 600 }

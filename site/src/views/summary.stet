@@ -1,0 +1,85 @@
+// The selected period's figures.
+import ../rules/report { Report }
+import ../rules/tally { Tally }
+import ../rules/timeline { State }
+import ../state/selection
+import ../wording { duration, percent }
+import ./period_picker { PeriodFields, PeriodHeading }
+
+pub view Summary() {
+  <section class="panel summary" aria-label="Selected period">
+    <PeriodHeading/>
+    <PeriodFields/>
+    <dl class="figures">
+      <Availability report={selection.current}/>
+      <Budget report={selection.current}/>
+      <LongestIncident report={selection.current}/>
+    </dl>
+    <Breakdown seconds={selection.current.tally}/>
+  </section>
+}
+
+view Availability(report: Report) {
+  <div id="availability">
+    <dt>"Availability"</dt>
+    if report.tally.availability() is some(share) {
+      target = wording.target(report.target)
+      <dd class="headline">
+        <strong>{percent(share)}</strong>
+        if share >= report.target {
+          <span class="badge success">"Meets {target}"</span>
+        } else {
+          <span class="badge danger">"Misses {target}"</span>
+        }
+      </dd>
+      if report.tally.unknown > 0 and report.tally.worst_case() is some(worst) {
+        <dd class="note">"{percent(worst)} if all the unknown time was down"</dd>
+      }
+    } else {
+      <dd><strong>"Not measured"</strong></dd>
+      <dd class="note">"No second of this period is up or down."</dd>
+    }
+  </div>
+}
+
+view Budget(report: Report) {
+  left = report.budget_left()
+
+  <div id="budget">
+    <dt>"Downtime budget"</dt>
+    <dd>
+      if left < 0 {
+        <strong class="over">"{duration(-left)} over"</strong>
+      } else {
+        <strong>"{duration(left)} left"</strong>
+      }
+    </dd>
+    <dd class="note">
+      "{duration(report.tally.down)} used of {duration(report.allowance())} allowed"
+    </dd>
+  </div>
+}
+
+view LongestIncident(report: Report) {
+  <div id="longest">
+    <dt>"Longest incident"</dt>
+    if report.longest() is some(longest) {
+      <dd><strong>"{duration(longest.down)} down"</strong></dd>
+      <dd class="note">{wording.period(longest.incident.span)}</dd>
+    } else {
+      <dd><strong>"None"</strong></dd>
+    }
+  </div>
+}
+
+view Breakdown(seconds: Tally) {
+  <dl id="breakdown">
+    for state in State.all {
+      <div>
+        <dt><span class="swatch is-{state.name}"></span>{state.label}</dt>
+        <dd>{duration(seconds.of(state))}</dd>
+      </div>
+    }
+    <div class="total"><dt>"Every second"</dt><dd>{duration(seconds.total())}</dd></div>
+  </dl>
+}

@@ -1,0 +1,57 @@
+import test_tabs { css, open_tab, role }
+
+with test_tabs
+
+// March has 744 hours. Two are planned, and the migration overruns them by 85 minutes.
+test "a month's figures charge an overrun for its part outside the window" {
+  tab = open_tab("/")
+  tab.type("Period", "March 2026")
+  expect tab.texts(css("#availability dd > *")) == ["99.809%", "Misses 99.9%"]
+  expect tab.texts(css("#budget dd")) == ["40m 29s over", "1h 25m used of 44m 31s allowed"]
+  expect tab.texts(css("#longest dd")) == ["1h 25m down", "15 Mar 2026, 01:21–04:25"]
+  expect tab.texts(css("#breakdown dd")) == ["30d 20h 35m", "1h 25m", "2h", "0s", "31d"]
+}
+
+// May has 44,640 minutes, and nobody was checking for 3,772 of them.
+test "unchecked time is set apart, and earns no budget" {
+  tab = open_tab("/")
+  tab.type("Period", "May 2026")
+  expect tab.texts(css("#availability dd > *")) == ["100%", "Meets 99.9%"]
+  expect tab.is_visible("91.550% if all the unknown time was down")
+  expect tab.texts(css("#budget strong")) == ["40m 52s left"]
+  expect tab.texts(css("#longest dd")) == ["None"]
+  expect tab.texts(css("#breakdown dd")) == ["28d 9h 8m", "0s", "0s", "2d 14h 52m", "31d"]
+}
+
+test "a period with no checks has no availability" {
+  tab = open_tab("/")
+  tab.type("From (UTC)", "2026-05-09")
+  tab.type("Until (UTC)", "2026-05-10")
+  tab.press("enter")
+  expect tab.texts(css("#period")) == ["Sat 9 May 2026"]
+  expect tab.texts(css("#availability strong")) == ["Not measured"]
+  expect tab.texts(css("#breakdown dd")) == ["0s", "0s", "0s", "1d", "1d"]
+}
+
+test "wrong times are explained, and leave the selection alone" {
+  tab = open_tab("/")
+  tab.type("From (UTC)", "last week")
+  tab.press("enter")
+  expect tab.is_visible("Write times like 2026-03-09 14:05.")
+  tab.type("From (UTC)", "2027-01-01")
+  tab.press("enter")
+  expect tab.is_visible("The end has to be after the start.")
+  expect tab.texts(css("#period")) == ["2026"]
+
+  tab.type("Period", "Q2 2026")
+  expect tab.value("From (UTC)") == "2026-04-01 00:00"
+  expect not tab.is_visible("The end has to be after the start.")
+}
+
+test "stepping goes month by month, and stops at the end of the history" {
+  tab = open_tab("/")
+  tab.type("Period", "January 2026")
+  expect tab.is_disabled("Previous period")
+  tab.click("Next period")
+  expect tab.texts(css("#period")) == ["February 2026"]
+}
