@@ -14,7 +14,7 @@
   --tape-ink: #2e2508;
 }
 
-body { background: light-dark(#f5f2ea, #131210) }
+html, body { background: light-dark(#f5f2ea, #131210) }
 
 /* Anything that stands for a state takes its paint from here. */
 .is-up { --paint: var(--up) }

@@ -1,11 +1,19 @@
+import icons { Icon }
 import widgets/tooltips
+import ./views/ruler { Ruler }
 import ./views/summary { Summary }
 
 view Page() {
   <div class="app">
+    <header class="masthead">
+      <span class="logo"><Icon name={icons.ruler}/></span>
+      <hgroup>
+        <h1>"Uptime History Ruler"</h1>
+      </hgroup>
+    </header>
     <main>
-      <h1>"Uptime History Ruler"</h1>
-      <Summary/>
+      <div class="column"><Ruler/></div>
+      <div class="column"><Summary/></div>
     </main>
     <tooltips.Tooltips/>
   </div>

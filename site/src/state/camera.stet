@@ -1,0 +1,51 @@
+// Which part of the history the ruler shows.
+import ../rules/span { Span }
+import ../viewport { Viewport }
+import ./findings
+import ./selection
+
+const glide_milliseconds = 450.0
+
+// While this is none, the ruler shows the whole history.
+var aim: Viewport? = none
+
+// Where a glide has got to on its way there.
+var passing: Viewport? = none
+
+// A selection may reach past the history, and then the ruler can too.
+live bounds = findings.extent.joined(selection.period)
+
+pub live goal = @aim else Viewport.of(findings.extent).kept_in(findings.extent)
+pub live shown = @passing else @goal
+pub live can_zoom_in = @goal.can_zoom_in()
+pub live can_zoom_out = @goal.can_zoom_out(@bounds)
+
+pub action glide_to(wanted: Viewport) {
+  restart if running
+
+  start = @shown
+  (@aim, @passing) = (wanted.kept_in(@bounds), none)
+  if Window.matches_media("(prefers-reduced-motion: reduce)") { return }
+
+  @passing = start
+  began = await Window.next_frame()
+  loop {
+    progress = (await Window.next_frame() - began) / glide_milliseconds
+    if progress >= 1.0 { break }
+    @passing = start.toward(@goal, progress * progress * (3.0 - 2.0 * progress))
+  }
+
+  @passing = none
+}
+
+pub fn show(span: Span) { glide_to(Viewport.of(span)) }
+
+pub fn show_all() { show(@bounds) }
+
+// Zooms about the selection if that's in sight, so that the buttons close in on it.
+pub fn zoom(scale: F64) {
+  position = @goal.percent_at(selection.period.middle()) / 100.0
+  is_in_sight =
+    selection.chosen is not none and selection.period.joined(@goal.span()) == @goal.span()
+  glide_to(@goal.zoomed(scale, if is_in_sight { position } else { 0.5 }, @bounds))
+}

@@ -1,0 +1,22 @@
+h2 { color: var(--muted-foreground); font-weight: 400 }
+#showing { color: var(--foreground); font-weight: 600 }
+.toolbar { display: flex; flex-wrap: wrap; gap: 0.3rem }
+
+.frame { display: grid; grid-template-columns: 5.6rem minmax(0, 1fr) }
+.names { padding-inline-end: 0.5rem; color: var(--muted-foreground); font-size: 0.78rem }
+.names > div { align-content: center }
+.rows { position: relative; overflow: clip; border-radius: 6px 6px 0 0 }
+
+/* A row and its name share a class, so that they stay level. */
+.tape-row, .bars-row { position: relative }
+.tape-row { height: 50px }
+.bars-row { height: 150px }
+
+.selected {
+  box-sizing: border-box;
+  min-width: 4px;
+  border: 2px solid var(--foreground);
+  border-radius: 4px;
+  box-shadow: 0 0 0 100vmax color-mix(in srgb, var(--card) 30%, transparent);
+  pointer-events: none;
+}

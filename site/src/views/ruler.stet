@@ -1,0 +1,68 @@
+// The ruler: its buttons, and its rows on one axis of time.
+import icons { Icon }
+import ../state/camera
+import ../state/findings
+import ../state/selection
+import ../viewport { Viewport }
+import ../wording
+import ./bars { Bars }
+import ./stretch { Stretch }
+import ./tape { Tape }
+
+pub view Ruler() {
+  <section class="panel ruler" aria-label="Ruler">
+    <header>
+      <h2>"Showing " <span id="showing">{wording.period(camera.goal.span())}</span></h2>
+      <Toolbar/>
+    </header>
+    <div class="frame">
+      <div class="names">
+        <div class="tape-row">"UTC"</div>
+        <div class="bars-row">"Each bar is {camera.shown.scale().caption}"</div>
+      </div>
+      <Rows shown={camera.shown}/>
+    </div>
+  </section>
+}
+
+view Toolbar() {
+  <div class="toolbar">
+    <button class="ghost small" on.click={selection.choose(camera.goal.span())}>
+      "Select what's shown"
+    </button>
+    <button class="ghost small" on.click={camera.show(selection.period)}>
+      "Zoom to selection"
+    </button>
+    <button
+      class="icon small"
+      aria-label="Zoom in"
+      data-tip="Zoom in"
+      disabled={not camera.can_zoom_in}
+      on.click={camera.zoom(3.0)}
+    >
+      <Icon name={icons.zoom_in}/>
+    </button>
+    <button
+      class="icon small"
+      aria-label="Zoom out"
+      data-tip="Zoom out"
+      disabled={not camera.can_zoom_out}
+      on.click={camera.zoom(1.0 / 3.0)}
+    >
+      <Icon name={icons.zoom_out}/>
+    </button>
+    <button class="small" disabled={not camera.can_zoom_out} on.click={camera.show_all()}>
+      "Show all"
+    </button>
+  </div>
+}
+
+view Rows(shown: Viewport) {
+  <div class="rows">
+    <div class="tape-row"><Tape shown={shown}/></div>
+    <div class="bars-row">
+      <Bars states={findings.judged.states} target={findings.settings.target} shown={shown}/>
+    </div>
+    if selection.chosen is some(period) { <Stretch class="selected" span={period} shown={shown}/> }
+  </div>
+}

@@ -1,0 +1,1 @@
+.stretch { position: absolute; inset-block: var(--inset, 0) }
