@@ -17,10 +17,10 @@
 html, body { background: light-dark(#f5f2ea, #131210) }
 
 /* Anything that stands for a state takes its paint from here. */
-.is-up { --paint: var(--up) }
-.is-down { --paint: var(--down) }
+.is-up, .is-passing { --paint: var(--up) }
+.is-down, .is-failing { --paint: var(--down) }
 .is-maintenance { --paint: var(--maintenance) }
-.is-unknown { --paint: var(--unknown) }
+.is-unknown, .is-silent { --paint: var(--unknown) }
 
 .swatch {
   display: inline-block;

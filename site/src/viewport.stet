@@ -81,3 +81,6 @@ pub fn Viewport.scale(self) -> Scale {
 pub fn Viewport.snap(self) -> Grain {
   Grain.all.first_where(grain => @length / F64(grain.seconds) <= most_snaps) else :year
 }
+
+// Times that are this many seconds apart are drawn about a pixel apart.
+pub fn Viewport.blur(self) -> Size { @span().length() / 1000 }

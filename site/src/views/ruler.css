@@ -8,9 +8,12 @@ h2 { color: var(--muted-foreground); font-weight: 400 }
 .rows { position: relative; overflow: clip; border-radius: 6px 6px 0 0 }
 
 /* A row and its name share a class, so that they stay level. */
-.tape-row, .bars-row { position: relative }
+.tape-row, .bars-row, .lane-row { position: relative }
 .tape-row { height: 50px }
-.bars-row { height: 150px }
+.bars-row { height: 132px }
+.lane-row { height: 24px }
+.lane-row.last-finding { margin-bottom: 8px }
+.names .lane-row { overflow: clip; text-overflow: ellipsis; white-space: nowrap }
 
 .selected {
   box-sizing: border-box;

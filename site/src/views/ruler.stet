@@ -1,11 +1,13 @@
 // The ruler: its buttons, and its rows on one axis of time.
 import icons { Icon }
 import ../state/camera
+import ../state/evidence
 import ../state/findings
 import ../state/selection
 import ../viewport { Viewport }
 import ../wording
 import ./bars { Bars }
+import ./lanes { IncidentLane, LocationLane, VerdictLane, WindowLane }
 import ./stretch { Stretch }
 import ./tape { Tape }
 
@@ -19,6 +21,12 @@ pub view Ruler() {
       <div class="names">
         <div class="tape-row">"UTC"</div>
         <div class="bars-row">"Each bar is {camera.shown.scale().caption}"</div>
+        <div class="lane-row">"Verdict"</div>
+        <div class="lane-row">"Incidents"</div>
+        <div class="lane-row last-finding">"Maintenance"</div>
+        for i, location in evidence.history.locations key i {
+          <div class="lane-row" title={location.name}>{location.name}</div>
+        }
       </div>
       <Rows shown={camera.shown}/>
     </div>
@@ -63,6 +71,18 @@ view Rows(shown: Viewport) {
     <div class="bars-row">
       <Bars states={findings.judged.states} target={findings.settings.target} shown={shown}/>
     </div>
+    <div class="lane-row"><VerdictLane states={findings.judged.states} shown={shown}/></div>
+    <div class="lane-row">
+      <IncidentLane all={findings.all_incidents} states={findings.judged.states} shown={shown}/>
+    </div>
+    <div class="lane-row last-finding">
+      <WindowLane windows={evidence.history.windows} shown={shown}/>
+    </div>
+    for i, location in evidence.history.locations key i {
+      <div class="lane-row">
+        <LocationLane location={location} readings={findings.judged.readings[i]} shown={shown}/>
+      </div>
+    }
     if selection.chosen is some(period) { <Stretch class="selected" span={period} shown={shown}/> }
   </div>
 }

@@ -1,0 +1,80 @@
+// The rows under the bars, which are drawn to scale: the verdict, and the evidence for it.
+import ../rules/history { Location, Maintenance, Reading }
+import ../rules/incidents { Incident, join_flickers }
+import ../rules/span { Span }
+import ../rules/tally
+import ../rules/timeline { State }
+import ../rules/track { Track }
+import ../viewport { Viewport }
+import ./stretch { Stretch }
+
+// More dots than this would run together.
+const most_probes = 200
+
+// Later states are drawn over earlier ones, so a brief outage is never hidden.
+const back_to_front: List<State> = [:unknown, :maintenance, :down]
+
+// Where to paint a value. Spans that are too close to tell apart become one mark.
+fn marks<T: Equal + Copy + Owned>(values: Track<T>, value: T, shown: Viewport) -> List<Span> {
+  join_flickers(values.spans_of(value, shown.span()), shown.blur()).map(run => run.span)
+}
+
+pub view VerdictLane(states: Track<State>, shown: Viewport) {
+  <div class="lane verdict">
+    for state in back_to_front {
+      for i, span in marks(states, state, shown) key i {
+        <Stretch class="mark is-{state.name}" span={span} shown={shown}/>
+      }
+    }
+  </div>
+}
+
+// Leaves out the incidents that are out of sight, or would be drawn on top of the one before.
+fn distinct(all: [Incident], shown: Viewport) -> List<Incident> {
+  var kept = List<Incident>()
+  for incident in all {
+    is_covered = kept.last() is some(last) and incident.span.to - last.span.to < shown.blur()
+    if not is_covered and incident.span.overlap(shown.span()) is not none { kept.push(incident) }
+  }
+
+  kept
+}
+
+pub view IncidentLane(all: [Incident], states: Track<State>, shown: Viewport) {
+  for incident in distinct(all, shown) key incident.span.from {
+    is_excused = tally.count(states, incident.span).down == 0
+    <Stretch class="tag incident" class.excused={is_excused} span={incident.span} shown={shown}>
+      <span>{incident.outages.size.with_noun("outage", "outages joined")}</span>
+    </Stretch>
+  }
+}
+
+pub view WindowLane(windows: [Maintenance], shown: Viewport) {
+  for i, window in windows key i {
+    <Stretch class="tag window" span={window.span} shown={shown}>
+      <span>{window.note}</span>
+    </Stretch>
+  }
+}
+
+pub view LocationLane(location: Location, readings: Track<Reading>, shown: Viewport) {
+  probes = location.probes_in(shown.span())
+  shows_probes = probes.size <= most_probes
+
+  <div class="lane location" class.detailed={shows_probes}>
+    for reading in [Reading.silent, Reading.failing] {
+      for i, span in marks(readings, reading, shown) key i {
+        <Stretch class="mark is-{reading.name}" span={span} shown={shown}/>
+      }
+    }
+    if shows_probes {
+      for i, probe in probes key i {
+        <div
+          class="probe"
+          class.failed={probe.has_failed}
+          style.left="{shown.percent_at(probe.at).round_to(3)}%"
+        ></div>
+      }
+    }
+  </div>
+}

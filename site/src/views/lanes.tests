@@ -1,0 +1,41 @@
+import test_tabs { css, open_tab }
+import ./measuring { drawn, look_at }
+
+with test_tabs
+
+test "an overrun is drawn as one incident, and is down only after its window" {
+  tab = open_tab("/")
+  look_at(tab, "2026-03-15 00:00", "2026-03-15 05:00")
+  expect drawn(tab, ".window", 300.0) == (60.0, 180.0)
+  expect drawn(tab, ".incident", 300.0) == (81.0, 265.0)
+  expect drawn(tab, ".verdict .is-maintenance", 300.0) == (60.0, 180.0)
+  expect drawn(tab, ".verdict .is-down", 300.0) == (180.0, 265.0)
+  expect tab.texts(css(".window")) == ["Database migration"]
+}
+
+test "a location's silence is shaded in its own row, and everyone's in the verdict" {
+  tab = open_tab("/")
+  look_at(tab, "2026-05-08", "2026-05-12")
+  expect drawn(tab, ".verdict .is-unknown", 96.0) == (18.0, 81.0)
+  look_at(tab, "2026-07-01", "2026-08-01")
+  expect drawn(tab, ".location .is-silent", 31.0) == (9.0, 21.0)
+  expect tab.count(css(".verdict .mark")) == 0
+}
+
+test "single probes appear once there's room for them" {
+  tab = open_tab("/")
+  expect tab.count(css(".probe")) == 0
+  look_at(tab, "2026-01-01 00:00", "2026-01-01 01:00")
+  expect tab.count(css(".probe")) == 48 and tab.count(css(".probe.failed")) == 0
+
+  // Singapore alone is failing here, and tries again every minute.
+  look_at(tab, "2026-02-19 12:00", "2026-02-19 13:00")
+  expect tab.count(css(".probe.failed")) == 60 and tab.count(css(".incident")) == 0
+}
+
+test "flickers are one incident, and still separate in the verdict" {
+  tab = open_tab("/")
+  look_at(tab, "2026-04-22 13:00", "2026-04-22 16:00")
+  expect tab.texts(css(".incident")) == ["6 outages joined"]
+  expect tab.count(css(".verdict .is-down")) == 6
+}

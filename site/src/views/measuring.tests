@@ -1,0 +1,18 @@
+// Reads back where things are drawn on the ruler.
+import test_tabs { BrowserTab, css, wait }
+
+// Selects a period, and fills the ruler with it.
+pub fn look_at(tab: BrowserTab, from: Str, to: Str) {
+  tab.type("From (UTC)", from)
+  tab.type("Until (UTC)", to)
+  tab.press("enter")
+  tab.click("Zoom to selection")
+  wait(1s)
+}
+
+// Where an element starts and ends, if the ruler is `units` long.
+pub fn drawn(tab: BrowserTab, selector: Str, units: F64) -> (F64, F64) {
+  (ruler, box) = (tab.bounding_box(css(".rows")), tab.bounding_box(css(selector)))
+  left = (box.x - ruler.x) / ruler.width
+  ((left * units).round(), ((left + box.width / ruler.width) * units).round())
+}
