@@ -1,4 +1,5 @@
 // Which part of the history the ruler shows.
+import extra/gestures
 import ../rules/span { Span }
 import ../viewport { Viewport }
 import ./findings
@@ -40,6 +41,8 @@ pub action glide_to(wanted: Viewport) {
 
 pub fn show(span: Span) { glide_to(Viewport.of(span)) }
 
+pub fn show_around(span: Span) { glide_to(Viewport.around(span)) }
+
 pub fn show_all() { show(@bounds) }
 
 // Zooms about the selection if that's in sight, so that the buttons close in on it.
@@ -48,4 +51,17 @@ pub fn zoom(scale: F64) {
   is_in_sight =
     selection.chosen is not none and selection.period.joined(@goal.span()) == @goal.span()
   glide_to(@goal.zoomed(scale, if is_in_sight { position } else { 0.5 }, @bounds))
+}
+
+// Moves at once, as the ruler has to under a hand.
+fn jump_to(wanted: Viewport) {
+  glide_to.stop()
+  (@aim, @passing) = (wanted.kept_in(@bounds), none)
+}
+
+// Follows one step of a gesture on a ruler that's `width` pixels wide.
+pub fn follow(motion: gestures.Motion, width: F64) {
+  jump_to(
+    @shown.panned(-motion.dx / width, @bounds).zoomed(motion.scale, motion.x / width, @bounds)
+  )
 }

@@ -5,7 +5,17 @@ h2 { color: var(--muted-foreground); font-weight: 400 }
 .frame { display: grid; grid-template-columns: 5.6rem minmax(0, 1fr) }
 .names { padding-inline-end: 0.5rem; color: var(--muted-foreground); font-size: 0.78rem }
 .names > div { align-content: center }
-.rows { position: relative; overflow: clip; border-radius: 6px 6px 0 0 }
+
+.rows {
+  position: relative;
+  overflow: clip;
+  border-radius: 6px 6px 0 0;
+  cursor: grab;
+  touch-action: pan-y;
+  user-select: none;
+}
+
+.rows .bars-row { cursor: crosshair }
 
 /* A row and its name share a class, so that they stay level. */
 .tape-row, .bars-row, .lane-row { position: relative }

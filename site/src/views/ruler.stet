@@ -3,6 +3,7 @@ import icons { Icon }
 import ../state/camera
 import ../state/evidence
 import ../state/findings
+import ../state/pointer
 import ../state/selection
 import ../viewport { Viewport }
 import ../wording
@@ -66,20 +67,29 @@ view Toolbar() {
 }
 
 view Rows(shown: Viewport) {
-  <div class="rows">
-    <div class="tape-row"><Tape shown={shown}/></div>
-    <div class="bars-row">
+  <div
+    class="rows"
+    on.pointerdown={pointer.press(event)}
+    on.pointermove={pointer.move(event)}
+    on.pointerup={pointer.lift(event)}
+    on.pointercancel={pointer.cancel()}
+    on.wheel={pointer.turn_wheel(event)}
+  >
+    <div class="tape-row" on.pointerenter={pointer.enter(:other)}><Tape shown={shown}/></div>
+    <div class="bars-row" on.pointerenter={pointer.enter(:bars)}>
       <Bars states={findings.judged.states} target={findings.settings.target} shown={shown}/>
     </div>
-    <div class="lane-row"><VerdictLane states={findings.judged.states} shown={shown}/></div>
-    <div class="lane-row">
+    <div class="lane-row" on.pointerenter={pointer.enter(:other)}>
+      <VerdictLane states={findings.judged.states} shown={shown}/>
+    </div>
+    <div class="lane-row" on.pointerenter={pointer.enter(:incidents)}>
       <IncidentLane all={findings.all_incidents} states={findings.judged.states} shown={shown}/>
     </div>
-    <div class="lane-row last-finding">
+    <div class="lane-row last-finding" on.pointerenter={pointer.enter(:other)}>
       <WindowLane windows={evidence.history.windows} shown={shown}/>
     </div>
     for i, location in evidence.history.locations key i {
-      <div class="lane-row">
+      <div class="lane-row" on.pointerenter={pointer.enter(:other)}>
         <LocationLane location={location} readings={findings.judged.readings[i]} shown={shown}/>
       </div>
     }
