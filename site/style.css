@@ -4,6 +4,7 @@
 
 :root {
   --radius: 10px;
+  --names-width: 5.6rem;
   --up: light-dark(#56b596, #2f8f73);
   --up-faint: light-dark(#d3ece2, #1c3d33);
   --down: light-dark(#d12f35, #ff6b66);

@@ -1,5 +1,6 @@
 import icons { Icon }
 import widgets/tooltips
+import ./views/budget_chart { BudgetChart }
 import ./views/ruler { Ruler }
 import ./views/summary { Summary }
 
@@ -12,7 +13,7 @@ view Page() {
       </hgroup>
     </header>
     <main>
-      <div class="column"><Ruler/></div>
+      <div class="column"><Ruler/><BudgetChart/></div>
       <div class="column"><Summary/></div>
     </main>
     <tooltips.Tooltips/>

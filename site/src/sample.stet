@@ -16,6 +16,7 @@ table Site  | label: Str {
 // Something that some of the sites went through.
 data Episode { span: Span, sites: List<Site> = Site.all }
 
+const interval = 5 * minute
 const blips_a_year = 14
 
 pub fn year() -> History {
@@ -81,11 +82,13 @@ fn probes_from(site: Site) -> List<Probe> {
   is_faulty = affecting(site, faults() + blips(site, whole_year))
   is_dark = affecting(site, blackouts())
 
-  var probes = List<Probe>(), at = whole_year.from + Int(site) * minute
+  // The sites take turns, and each goes back to its own turn after a failure.
+  first = whole_year.from + Int(site) * minute
+  var probes = List<Probe>(), at = first
   while at < whole_year.to {
     has_failed = is_faulty.at(at)
     if not is_dark.at(at) { probes.push(Probe { at, has_failed }) }
-    at += if has_failed { minute } else { 5 * minute }
+    at += if has_failed { minute } else { interval - (at - first) % interval }
   }
 
   probes

@@ -18,6 +18,10 @@ pub fn duration(seconds: Int) -> Text {
   parts.filter(part => part.0 > 0).map(((count, unit)) => "{count}{unit}").join(" ")
 }
 
+pub fn balance(left: Int) -> Text {
+  if left < 0 { "{duration(-left)} over" } else { "{duration(left)} left" }
+}
+
 pub fn percent(share: Share) -> Text {
   if share == tally.whole { "100%" } else { "{share / 1000}.{(share % 1000).zero_pad(3)}%" }
 }

@@ -19,13 +19,17 @@ fn marks<T: Equal + Copy + Owned>(values: Track<T>, value: T, shown: Viewport) -
   join_flickers(values.spans_of(value, shown.span()), shown.blur()).map(run => run.span)
 }
 
+pub view StateMarks(states: Track<State>, painted: List<State>, shown: Viewport) {
+  for state in painted {
+    for i, span in marks(states, state, shown) key i {
+      <Stretch class="mark is-{state.name}" span={span} shown={shown}/>
+    }
+  }
+}
+
 pub view VerdictLane(states: Track<State>, shown: Viewport) {
   <div class="lane verdict">
-    for state in back_to_front {
-      for i, span in marks(states, state, shown) key i {
-        <Stretch class="mark is-{state.name}" span={span} shown={shown}/>
-      }
-    }
+    <StateMarks states={states} painted={back_to_front} shown={shown}/>
   </div>
 }
 

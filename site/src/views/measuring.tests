@@ -1,11 +1,16 @@
 // Reads back where things are drawn on the ruler.
-import test_tabs { BrowserTab, css, wait }
+import test_tabs { BrowserTab, browser_only, css, wait }
 
-// Selects a period, and fills the ruler with it.
-pub fn look_at(tab: BrowserTab, from: Str, to: Str) {
+pub fn select(tab: BrowserTab, from: Str, to: Str) {
   tab.type("From (UTC)", from)
   tab.type("Until (UTC)", to)
   tab.press("enter")
+}
+
+// Selects a period, and fills the ruler with it.
+pub fn look_at(tab: BrowserTab, from: Str, to: Str) {
+  browser_only()
+  select(tab, from, to)
   tab.click("Zoom to selection")
   wait(1s)
 }

@@ -1,10 +1,11 @@
-import test_tabs { css, open_tab, wait }
+import test_tabs { browser_only, css, open_tab, wait }
 
 with test_tabs
 
 test "the year opens as monthly bars, with the months that missed the target marked" {
   tab = open_tab("/")
-  expect tab.texts(css(".tick span")).join(" ") == "Jan Feb Mar Apr May Jun Jul Aug Sep Oct Nov Dec"
+  expect tab.texts(css(".tape .tick span")).join(" ")
+    == "Jan Feb Mar Apr May Jun Jul Aug Sep Oct Nov Dec"
   expect tab.texts(css(".bar:nth-child(3) .missed")) == ["99.809%"]
   expect tab.texts(css(".bar:nth-child(2) .share:not(.missed)")) == ["100%"]
   expect tab.count(css(".bar .is-maintenance")) == 5
@@ -15,6 +16,7 @@ test "the year opens as monthly bars, with the months that missed the target mar
 }
 
 test "the buttons zoom from months to minutes, and back" {
+  browser_only()
   tab = open_tab("/")
   expect tab.is_disabled("Zoom out")
   tab.type("Period", "February 2026")

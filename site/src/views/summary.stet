@@ -47,13 +47,7 @@ view Budget(report: Report) {
 
   <div id="budget">
     <dt>"Downtime budget"</dt>
-    <dd>
-      if left < 0 {
-        <strong class="over">"{duration(-left)} over"</strong>
-      } else {
-        <strong>"{duration(left)} left"</strong>
-      }
-    </dd>
+    <dd><strong class.over={left < 0}>{wording.balance(left)}</strong></dd>
     <dd class="note">
       "{duration(report.tally.down)} used of {duration(report.allowance())} allowed"
     </dd>

@@ -54,7 +54,6 @@ fn label_at(second: Int, scale: Scale, stride: Int) -> Text? {
 
 pub view Tape(shown: Viewport) {
   scale = shown.scale()
-  stride = stride_for(shown, @window_width)
 
   <div class="tape">
     for cell in scale.heading.cells(shown.span()) key cell.from {
@@ -63,15 +62,22 @@ pub view Tape(shown: Viewport) {
         <span>{wording.period(cell)}</span>
       </Stretch>
     }
-    for cell in scale.bar.cells(shown.span()) key cell.from {
-      label = label_at(cell.from, scale, stride)
-      <div
-        class="tick"
-        class.labeled={label is not none}
-        style.left="{shown.percent_at(cell.from).round_to(3)}%"
-      >
-        if label is some(text) { <span>{text}</span> }
-      </div>
-    }
+    <Ticks shown={shown}/>
   </div>
+}
+
+pub view Ticks(shown: Viewport) {
+  scale = shown.scale()
+  stride = stride_for(shown, @window_width)
+
+  for cell in scale.bar.cells(shown.span()) key cell.from {
+    label = label_at(cell.from, scale, stride)
+    <div
+      class="tick"
+      class.labeled={label is not none}
+      style.left="{shown.percent_at(cell.from).round_to(3)}%"
+    >
+      if label is some(text) { <span>{text}</span> }
+    </div>
+  }
 }
