@@ -1,6 +1,7 @@
 import icons { Icon }
 import widgets/tooltips
 import ./views/budget_chart { BudgetChart }
+import ./views/incident_table { IncidentTable }
 import ./views/ruler { Ruler }
 import ./views/summary { Summary }
 
@@ -13,7 +14,7 @@ view Page() {
       </hgroup>
     </header>
     <main>
-      <div class="column"><Ruler/><BudgetChart/></div>
+      <div class="column"><Ruler/><BudgetChart/><IncidentTable/></div>
       <div class="column"><Summary/></div>
     </main>
     <tooltips.Tooltips/>

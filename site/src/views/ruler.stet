@@ -13,7 +13,7 @@ import ./stretch { Stretch }
 import ./tape { Tape }
 
 pub view Ruler() {
-  <section class="panel ruler" aria-label="Ruler">
+  <section id="ruler" class="panel" aria-label="Ruler">
     <header>
       <h2>"Showing " <span id="showing">{wording.period(camera.goal.span())}</span></h2>
       <Toolbar/>

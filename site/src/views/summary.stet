@@ -4,6 +4,7 @@ import ../rules/tally { Tally }
 import ../rules/timeline { State }
 import ../state/selection
 import ../wording { duration, percent }
+import ./incident_table { IncidentLink }
 import ./period_picker { PeriodFields, PeriodHeading }
 
 pub view Summary() {
@@ -58,8 +59,9 @@ view LongestIncident(report: Report) {
   <div id="longest">
     <dt>"Longest incident"</dt>
     if report.longest() is some(longest) {
+      span = longest.incident.span
       <dd><strong>"{duration(longest.down)} down"</strong></dd>
-      <dd class="note">{wording.period(longest.incident.span)}</dd>
+      <dd class="note"><IncidentLink span={span}>{wording.period(span)}</IncidentLink></dd>
     } else {
       <dd><strong>"None"</strong></dd>
     }

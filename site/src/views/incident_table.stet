@@ -1,0 +1,94 @@
+// The incidents in the selected period.
+import fields
+import extra/data_table
+import ../rules/history { History }
+import ../rules/report { Charge }
+import ../rules/span { Span }
+import ../rules/timeline { Timeline }
+import ../state/camera
+import ../state/evidence
+import ../state/findings
+import ../state/selection
+import ../wording { duration }
+
+data Row { began: Int, lasted: Int, down: Int, excused: Int, outages: Int, seen_from: Text }
+
+Row is fields.Fields
+
+fn row_for(charge: Charge, history: History, judged: Timeline) -> Row {
+  span = charge.incident.span
+  var names = List<Text>()
+  for i, readings in judged.readings {
+    saw_it =
+      charge.incident.outages.any(outage => not readings.spans_of(:failing, outage).is_empty())
+    if saw_it { names.push(history.locations[i].name) }
+  }
+
+  Row {
+    began: span.from,
+    lasted: span.length(),
+    down: charge.down,
+    excused: charge.excused,
+    outages: charge.incident.outages.size,
+    seen_from: if names.size == history.locations.size { "Everywhere" } else { names.join(", ") },
+  }
+}
+
+pub view IncidentTable() {
+  live rows = selection.current.charges.map(it => row_for(it, evidence.history, findings.judged))
+  live columns = [
+    data_table.column("began", "Began"),
+    data_table.column("lasted", "Start to end"),
+    data_table.column("outages", "Outages"),
+    data_table.column("down", "Charged"),
+    data_table.column("excused", "In maintenance"),
+    data_table.column("seen_from", "Seen from", cell_class: "wrap"),
+  ]
+  live table = data_table.table(@rows, row => "{row.began}", @columns, default_sort: "began")
+
+  <section class="panel incidents" aria-label="Incidents">
+    <header>
+      <h2>
+        "{@rows.size.with_noun("incident", "incidents")} in {wording.period(selection.period)}"
+      </h2>
+    </header>
+    <data_table.Table
+      table={@table}
+      label="Incidents"
+      empty="No outage was declared in this period."
+    >
+      view cell(row, field) {
+        match field {
+          "began" => <IncidentLink span={Span { from: row.began, to: row.began + row.lasted }}>
+            {wording.moment(row.began)}
+          </IncidentLink>
+          "lasted" => "{duration(row.lasted)}"
+          "down" => <Seconds count={row.down} class="charged"/>
+          "excused" => <Seconds count={row.excused} class="excused"/>
+          else => "{@table.cell_text(row, field)}"
+        }
+      }
+    </data_table.Table>
+    if @rows.size > 25 { <data_table.Footer table={@table}/> }
+    if @rows.any(
+      row => row.began < selection.period.from or row.began + row.lasted > selection.period.to
+    ) {
+      <p class="note">
+        "An incident that crosses the edge of the period is charged only for the part inside."
+      </p>
+    }
+  </section>
+}
+
+view Seconds(count: Int, ...span) {
+  if count == 0 { <span class="muted">"–"</span> } else { <span ...>{duration(count)}</span> }
+}
+
+pub view IncidentLink(span: Span, children: view()) {
+  fn reveal_incident() {
+    Window.scroll_into_view("ruler")
+    camera.show_around(span)
+  }
+
+  <button class="link" data-tip="Show on the ruler" on.click={reveal_incident()}>children()</button>
+}

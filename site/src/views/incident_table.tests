@@ -1,0 +1,35 @@
+import test_tabs { BrowserTab, css, open_tab }
+import ./measuring { select }
+
+with test_tabs
+
+fn cells(tab: BrowserTab) -> Text { tab.texts(css(".incidents tbody :is(td, th)")).join(" | ") }
+
+test "an excused outage and a regional one are both listed" {
+  tab = open_tab("/")
+  tab.type("Period", "June 2026")
+  expect tab.is_visible("2 incidents in June 2026")
+  expect cells(tab)
+    == "7 Jun 2026, 00:31 | 3h 59m | 1 | – | 3h 59m | Everywhere | "
+      + "17 Jun 2026, 11:06 | 23m | 1 | 23m | – | Frankfurt, Virginia"
+}
+
+// The six faults last 8 minutes each, and a second site sees them after 1, 1, 1, 2, 2 and 1.
+test "flickers are one row, and the gaps between them aren't charged" {
+  tab = open_tab("/")
+  tab.type("Period", "April 2026")
+  expect cells(tab) == "22 Apr 2026, 14:01 | 1h 27m | 6 | 40m | – | Everywhere"
+}
+
+test "an incident that the period cuts is charged for the part inside" {
+  tab = open_tab("/")
+  select(tab, "2026-03-15 02:50", "2026-03-15 03:30")
+  expect cells(tab) == "15 Mar 2026, 01:21 | 3h 4m | 1 | 30m | 10m | Everywhere"
+  expect tab.has_text(css(".incidents .note"), "only for the part inside")
+}
+
+test "an incident's link zooms the ruler to it, and keeps the selection" {
+  tab = open_tab("/")
+  tab.click(each("27 Aug 2026, 16:41", "27 Aug 2026, 16:41–19:12"))
+  expect tab.texts(css("#showing, #period")) == ["27 Aug 2026, 15:25:30–20:27:30", "2026"]
+}
