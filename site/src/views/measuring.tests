@@ -1,5 +1,5 @@
 // Reads back where things are drawn on the ruler.
-import test_tabs { BrowserTab, browser_only, css, wait }
+import test_tabs { BrowserTab, css, wait }
 
 pub fn select(tab: BrowserTab, from: Str, to: Str) {
   tab.type("From (UTC)", from)
@@ -9,7 +9,7 @@ pub fn select(tab: BrowserTab, from: Str, to: Str) {
 
 // Selects a period, and fills the ruler with it.
 pub fn look_at(tab: BrowserTab, from: Str, to: Str) {
-  browser_only()
+  tab.set_frame_rate(5)
   select(tab, from, to)
   tab.click("Zoom to selection")
   wait(1s)

@@ -1,4 +1,4 @@
-import test_tabs { browser_only, css, open_tab, wait }
+import test_tabs { css, open_tab, wait }
 
 with test_tabs
 
@@ -16,8 +16,8 @@ test "the year opens as monthly bars, with the months that missed the target mar
 }
 
 test "the buttons zoom from months to minutes, and back" {
-  browser_only()
   tab = open_tab("/")
+  tab.set_frame_rate(5)
   expect tab.is_disabled("Zoom out")
   tab.type("Period", "February 2026")
   tab.click("Zoom to selection")
