@@ -3,6 +3,7 @@ import widgets/tooltips
 import ./views/budget_chart { BudgetChart }
 import ./views/incident_table { IncidentTable }
 import ./views/ruler { Ruler }
+import ./views/rules_panel { RulesPanel }
 import ./views/summary { Summary }
 
 view Page() {
@@ -15,7 +16,7 @@ view Page() {
     </header>
     <main>
       <div class="column"><Ruler/><BudgetChart/><IncidentTable/></div>
-      <div class="column"><Summary/></div>
+      <div class="column"><Summary/><RulesPanel/></div>
     </main>
     <tooltips.Tooltips/>
   </div>

@@ -1,4 +1,5 @@
 // What the rules make of the whole history.
+import storage
 import ../calendar { Grain }
 import ../policy { Policy }
 import ../rules/incidents { join_flickers }
@@ -6,7 +7,9 @@ import ../rules/span { Span, day, minute }
 import ../rules/timeline { judge }
 import ./evidence
 
-pub live settings = Policy {}
+live saved = storage.slot("policy", Policy {})
+
+pub live settings = @saved.value
 pub live quorum = @settings.quorum_among(evidence.history.locations.size)
 pub live lifetime = @settings.lifetime_minutes * minute
 
@@ -26,3 +29,5 @@ pub live extent = if @checked.length() > 7 * day {
 } else {
   Grain.minute.round_out(@checked)
 }
+
+pub fn adopt(changed: Policy) { @saved.set(changed) }

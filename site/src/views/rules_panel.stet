@@ -1,0 +1,79 @@
+// The fields for the team's policy. Every figure follows them at once.
+import ../policy { Policy }
+import ../rules/span { minute }
+import ../rules/tally { Share }
+import ../state/evidence
+import ../state/findings
+import ../wording
+
+// A Percent's units are thousandths, which are those of a Share.
+type Percent = Decimal(3)
+type Target = Percent where 0 <= it <= 100, "Enter a percentage from 0 to 100."
+
+pub view RulesPanel() {
+  settings = findings.settings
+  location_count = evidence.history.locations.size
+  target: Target = Percent.units(settings.target)
+
+  <section class="panel rules" aria-label="Rules">
+    <header>
+      <h2>"Rules"</h2>
+      <button
+        class="ghost small"
+        disabled={settings == Policy {}}
+        on.click={findings.adopt(Policy {})}
+      >
+        "Reset"
+      </button>
+    </header>
+    <label>
+      "Locations that must agree"
+      <select
+        value={findings.quorum}
+        on.change={findings.adopt(Policy { ..settings, quorum: value })}
+      >
+        for count in 1..=location_count {
+          <option value={count}>"{count} of {location_count}"</option>
+        }
+      </select>
+    </label>
+    <label>
+      "Minutes that a check counts for"
+      <input
+        type="number"
+        min="1"
+        value={settings.lifetime_minutes}
+        on.change={findings.adopt(Policy { ..settings, lifetime_minutes: value })}
+      />
+    </label>
+    <StaleWarning/>
+    <label>
+      "Minutes between flickers to join"
+      <input
+        type="number"
+        min="0"
+        value={settings.gap_minutes}
+        on.change={findings.adopt(Policy { ..settings, gap_minutes: value })}
+      />
+    </label>
+    <label>
+      "Target availability, in percent"
+      <input
+        inputmode="decimal"
+        value={target}
+        on.change={findings.adopt(Policy { ..settings, target: Share(value.units) })}
+      />
+    </label>
+  </section>
+}
+
+view StaleWarning() {
+  live interval = evidence.history.locations.filter_map(it => it.usual_interval()).max()
+
+  if @interval is some(seconds) and seconds > findings.lifetime {
+    <p class="alert warning">
+      "Some locations usually check {wording.duration(seconds)} apart, so they fall silent between checks. "
+      "To cover that time, allow at least {seconds.ceil_div(minute)} minutes."
+    </p>
+  }
+}

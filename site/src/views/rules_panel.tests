@@ -1,0 +1,62 @@
+import test_tabs { css, open_tab }
+import ./measuring
+
+with test_tabs
+
+const quorum = "Locations that must agree"
+const lifetime = "Minutes that a check counts for"
+const gap = "Minutes between flickers to join"
+const target = "Target availability, in percent"
+
+test "a stricter quorum dismisses an outage that only two locations saw" {
+  tab = open_tab("/")
+  tab.type("Period", "June 2026")
+  expect tab.texts(css("#longest strong")) == ["23m down"]
+  tab.type(quorum, "3 of 4")
+  expect tab.texts(css("#longest strong")) == ["None"]
+}
+
+test "parting the flickers makes more incidents, and the same downtime" {
+  tab = open_tab("/")
+  tab.type("Period", "April 2026")
+  expect tab.texts(css("#availability strong, #longest strong")) == ["99.907%", "40m down"]
+  tab.type(gap, "0")
+  tab.press("enter")
+  expect tab.is_visible("6 incidents in April 2026")
+  expect tab.texts(css("#availability strong, #longest strong")) == ["99.907%", "7m down"]
+}
+
+// Four sites take a minute each, which leaves every fifth minute unchecked.
+test "checks that go stale before the next leave unknown time, and the page says why" {
+  tab = open_tab("/")
+  measuring.look_at(tab, "2026-01-01 00:00", "2026-01-01 01:00")
+  tab.type(lifetime, "1")
+  tab.press("enter")
+  expect tab.texts(css("#breakdown dd")) == ["48m", "0s", "0s", "12m", "1h"]
+  expect tab.has_text(css(".rules .alert"), "allow at least 5 minutes")
+}
+
+test "a new target outlasts a reload, until it's reset" {
+  tab = open_tab("/")
+  tab.type(target, "99.95")
+  tab.press("enter")
+  tab.reload()
+  expect tab.is_visible("Misses 99.95%")
+  tab.click("Reset")
+  expect tab.is_visible("Meets 99.9%")
+}
+
+test "numbers that make no sense change nothing" {
+  tab = open_tab("/")
+  for (field, text) in [
+    (target, "101"),
+    (target, "lots"),
+    (lifetime, "0"),
+    (gap, "-1"),
+    (gap, ""),
+  ] {
+    tab.type(field, text)
+    tab.press("enter")
+    expect tab.is_disabled("Reset")
+  }
+}
