@@ -1,0 +1,98 @@
+// Reads the results of checks: a time, a location and a result on each line.
+import unicode
+import ../rules/history { Location, Probe }
+import ./rows { Flaw, Problem, quoted }
+
+// More than this usually means that the wrong column is being read as the location.
+const most_locations = 50
+
+pub data Checks { locations: List<Location>, problems: List<Problem> }
+
+data Columns { time: Size = 0, location: Size = 1, outcome: Size = 2 }
+
+// `positions` has each spelling that's been seen, since comparing names properly is slow.
+type Roster {
+  names: List<Text> = [],
+  probes: List<List<Probe>> = [],
+  positions: Map<Text, Int> = Map(),
+}
+
+pub fn read(text: Str) -> Checks {
+  var columns = Columns {}, roster = Roster {}
+  problems = rows.for_each(text, (cells, is_first) => {
+    if is_first and columns_named(cells) is some(named) {
+      columns = named
+    } else {
+      probe = probe_in(cells, columns)
+      roster.add(cells[columns.location], probe)
+    }
+  })
+
+  locations = List.filled_by(roster.names.size, i => Location(roster.names[i], roster.probes[i]))
+  Checks { locations, problems }
+}
+
+fn columns_named(header: [Text]) -> Columns? {
+  names = header.map(cell => cell.lower_ascii())
+  Columns {
+    time: try find_any(names, ["timestamp", "datetime", "checked_at", "time", "date"]),
+    location: try find_any(names, ["location", "region", "probe", "site", "source"]),
+    outcome: try find_any(names, ["result", "success", "status", "status_code", "state"]),
+  }
+}
+
+// An earlier choice is preferred, wherever its column is.
+fn find_any(names: [Text], choices: [Str]) -> Size? {
+  for choice in choices {
+    if names.find_where(name => name == choice) is some(position) { return position }
+  }
+
+  none
+}
+
+fn probe_in(cells: [Text], columns: Columns) -> Probe {
+  if cells.size <= max(columns.time, max(columns.location, columns.outcome)) {
+    fail Flaw { reason: "Give a time, a location and a result, with commas or tabs between them." }
+  }
+
+  at = rows.time_in(cells[columns.time])
+  outcome = cells[columns.outcome]
+  has_failed = is_failure(outcome)
+    else fail Flaw { reason: "{quoted(outcome)} isn't a result like up, down or 503." }
+  Probe { at, has_failed }
+}
+
+fn is_failure(outcome: Str) -> Bool? {
+  match outcome.lower_ascii() {
+    "up" | "ok" | "pass" | "passed" | "success" | "true" | "1" => false
+    "down" | "fail" | "failed" | "failure" | "error" | "timeout" | "false" | "0" => true
+    else => match try outcome.parse_digits(10) {
+      200..=399 => false
+      400..=599 => true
+      else => none
+    }
+  }
+}
+
+fn Roster.add(edit self, name: Str, probe: Probe) {
+  position = @positions.get(name) else @enroll(name)
+  @probes[position].push(probe)
+}
+
+// "Oslo" and "oslo" are one location, or it could make a quorum with itself.
+fn Roster.enroll(edit self, name: Str) -> Int {
+  key = unicode.name_key(name)
+  if key.is_empty() { fail Flaw { reason: "The location is missing." } }
+  position = @names.find_where(known => unicode.name_key(known) == key) else @names.size
+  if position == most_locations {
+    fail Flaw { reason: "There can be at most {most_locations} locations." }
+  }
+
+  if position == @names.size {
+    @names.push(name)
+    @probes.push([])
+  }
+
+  @positions[name] = position
+  position
+}

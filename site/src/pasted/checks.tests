@@ -1,0 +1,51 @@
+fn outline(text: Str) -> Text {
+  found = read(text)
+  expect found.problems.is_empty()
+  found.locations
+    .map(location => {
+      marks = location.probes.map(it => "{it.at}{if it.has_failed { "x" } else { "+" }}")
+      "{location.name} {marks.join(" ")}"
+    })
+    .join("; ")
+}
+
+test "cells may be parted by commas, tabs, semicolons or bars" {
+  text = "1970-01-01 00:01,Oslo,up\r\n\r\n1970-01-01 00:02,New York,DOWN\r\n"
+  expect outline(text.replace(",", each(",", ", ", "\t", ";", " | "))) == "Oslo 60+; New York 120x"
+}
+
+test "a header says which column is which" {
+  text = "\u{feff}Status,Latency,Region,Timestamp\n503,12,\"Paris, TX\",1970-01-01T00:01:00Z"
+  expect outline(text) == "Paris, TX 60x"
+}
+
+test "one location spelled two ways is still one, and its checks are sorted" {
+  expect outline("1970-01-01 00:02,Århus,200\n1970-01-01 00:01,århus,0") == "Århus 60x 120+"
+}
+
+test "each bad line is named, and the good ones are still read" {
+  found = read("""
+    yesterday,Oslo,up
+
+    1970-01-01 00:01,Oslo,slow
+    1970-01-01 00:01,"Oslo,up
+    1970-01-01 00:01,,up
+    1970-01-01 00:01,Lima
+    1970-01-01 00:02,Oslo,up
+    """)
+  expect found.locations.map(it => it.probes.size) == [1]
+  expect found.problems.map(it => "{it.line}: {it.reason}") == [
+    "1: “yesterday” isn't a time like 2026-03-09 14:05, from 1970 to 2099.",
+    "3: “slow” isn't a result like up, down or 503.",
+    "4: A quotation mark is out of place.",
+    "5: The location is missing.",
+    "6: Give a time, a location and a result, with commas or tabs between them.",
+  ]
+}
+
+test "the fifty-first location is refused" {
+  found = read(List.filled_by(51, i => "2026-01-01,Site {i},up").join("\n"))
+  expect found.locations.size == 50 and found.problems.map(it => it.line) == [51]
+}
+
+test "any text can be read" (text: Text) { expect read(text).problems.size <= text.lines().size }

@@ -1,0 +1,39 @@
+// Reads maintenance windows: a start, an end and perhaps a note on each line.
+import ../rules/history { Maintenance }
+import ../rules/span { Span }
+import ./rows { Flaw, Problem }
+
+pub data Windows { windows: List<Maintenance>, problems: List<Problem> }
+
+pub fn read(text: Str) -> Windows {
+  var windows = List<Maintenance>()
+  problems = rows.for_each(text, (cells, is_first) => {
+    is_header = is_first and cells[0].lower_ascii() is "start" | "from" | "begin"
+    if not is_header { windows.push(window_in(cells)) }
+  })
+
+  Windows { windows, problems }
+}
+
+fn window_in(cells: [Text]) -> Maintenance {
+  [start, end, ..] = cells
+    else fail Flaw { reason: "Give a start and an end, with a comma or a tab between them." }
+  span = Span.between(rows.time_in(start), rows.time_in(end))
+    else fail Flaw { reason: "The end has to be after the start." }
+  Maintenance { span, note: cells[2..].filter(cell => not cell.is_empty()).join(", ") }
+}
+
+test "windows may have a header and notes, and can't run backward" {
+  found = read("""
+    Start,End,Note
+    1970-01-01 00:01, 1970-01-01 00:02, Disks, cables
+    1970-01-01 00:05, 1970-01-01 00:05
+    1970-01-01 00:05
+    1970-01-02, 1970-01-03
+    """)
+  expect found.windows == [
+    Maintenance { span: Span { from: 60, to: 120 }, note: "Disks, cables" },
+    Maintenance { span: Span { from: 86_400, to: 172_800 } },
+  ]
+  expect found.problems.map(it => it.line) == [3, 4]
+}
