@@ -39,6 +39,11 @@ pub action glide_to(wanted: Viewport) {
   @passing = none
 }
 
+pub fn reset() {
+  glide_to.stop()
+  (@aim, @passing) = (none, none)
+}
+
 pub fn show(span: Span) { glide_to(Viewport.of(span)) }
 
 pub fn show_around(span: Span) { glide_to(Viewport.around(span)) }

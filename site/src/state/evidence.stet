@@ -2,4 +2,10 @@
 import ../rules/history { History }
 import ../sample
 
-pub live history: History = sample.year()
+var own: History? = none
+
+pub live is_sample = @own is none
+pub live history = @own else sample.year()
+
+// None stands for the sample.
+pub fn use(take loaded: History?) { @own = loaded }

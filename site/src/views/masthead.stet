@@ -1,0 +1,28 @@
+import icons { Icon }
+import ../state/evidence
+import ../state/loading
+import ./paste_dialog { PasteDialog }
+
+pub view Masthead() {
+  var is_pasting = false
+
+  origin = if evidence.is_sample { "A sample year" } else { "Your results" }
+  checks = evidence.history.probe_count().with_noun("check", "checks")
+  locations = evidence.history.locations.size.with_noun("location", "locations")
+
+  <header class="masthead">
+    <span class="logo"><Icon name={icons.ruler}/></span>
+    <hgroup>
+      <h1>"Uptime History Ruler"</h1>
+      <p id="source">"{origin}: {checks} from {locations}"</p>
+    </hgroup>
+    if not evidence.is_sample {
+      <button class="ghost" on.click={loading.load_sample()}>"Load the sample year"</button>
+    }
+    <button class="primary" on.click={@is_pasting = true}>
+      <Icon name={icons.clipboard_paste}/>
+      if loading.draft.checks.is_empty() { "Paste your results" } else { "Open your results" }
+    </button>
+  </header>
+  if @is_pasting { <PasteDialog on.close={@is_pasting = false}/> }
+}

@@ -1,0 +1,76 @@
+// Where the team gives the page its own results.
+import widgets/dialog
+import ../state/loading
+import ./source { Source }
+
+const example_checks = """
+  time, location, result
+  2026-03-09 14:00, Oslo, up
+  2026-03-09 14:00, Lima, up
+  2026-03-09 14:10, Oslo, down
+  2026-03-09 14:10, Lima, up
+  2026-03-09 14:20, Oslo, down
+  2026-03-09 14:20, Lima, 503
+  2026-03-09 14:30, Oslo, up
+  2026-03-09 14:30, Lima, 200
+  2026-03-09 14:50, Oslo, up
+  2026-03-09 14:59, Lima, up
+  """
+const example_windows = "2026-03-09 14:15, 2026-03-09 14:24, Deploy"
+
+pub view PasteDialog(on.close) {
+  unread = loading.read_checks.problems.size + loading.read_windows.problems.size
+
+  fn fill_in_example() {
+    loading.set_checks(example_checks)
+    loading.set_windows(example_windows)
+  }
+
+  fn load() {
+    loading.load_draft()
+    on.close()
+  }
+
+  <dialog.Dialog class="paste" aria-label="Your results" on.close={on.close()}>
+    <h2>"Your results"</h2>
+    <p class="note">
+      "They stay in this browser. Times are UTC unless they give an offset, and Unix times work too."
+    </p>
+    <ChecksField/>
+    <WindowsField/>
+    <footer>
+      if loading.draft == loading.Draft {} {
+        <button class="ghost" on.click={fill_in_example()}>"Fill in an example"</button>
+      }
+      <button class="close" on.click={on.close()}>"Close"</button>
+      <button class="primary" disabled={not loading.can_load} on.click={load()}>
+        if unread == 0 { "Load" } else { "Skip {unread.with_noun("line", "lines")} and load" }
+      </button>
+    </footer>
+  </dialog.Dialog>
+}
+
+view ChecksField() {
+  locations = loading.read_checks.locations
+  count = locations.sum(location => location.probes.size)
+
+  <Source
+    label="Checks"
+    hint="A time, a location and a result on each line, such as up, down or an HTTP status."
+    found="{count.with_noun("check", "checks")} from {locations.size.with_noun("location", "locations")}"
+    text={loading.draft.checks}
+    problems={loading.read_checks.problems}
+    on.edit={loading.set_checks(value)}
+  />
+}
+
+view WindowsField() {
+  <Source
+    label="Maintenance windows"
+    hint="A start, an end and an optional note on each line. Leave this empty if there were none."
+    found={loading.read_windows.windows.size.with_noun("window", "windows")}
+    text={loading.draft.windows}
+    problems={loading.read_windows.problems}
+    on.edit={loading.set_windows(value)}
+  />
+}

@@ -1,0 +1,79 @@
+import test_tabs { BrowserTab, css, open_tab }
+
+with test_tabs
+
+fn open_dialog() -> BrowserTab {
+  tab = open_tab("/")
+  tab.click("Paste your results")
+  tab
+}
+
+// Both are failing from 14:20 to 14:30, and the window ends at 14:24. Nobody covers 14:40 to 14:50.
+test "the example replaces the sample, along with its selection and zoom" {
+  tab = open_tab("/")
+  tab.type("Period", "May 2026")
+  tab.click("Zoom to selection")
+  tab.click("Paste your results")
+  tab.click("Fill in an example")
+  expect tab.texts(css(".found")) == ["10 checks from 2 locations", "1 window"]
+  tab.click("Load")
+  expect tab.texts(css("#source")) == ["Your results: 10 checks from 2 locations"]
+  expect tab.texts(css("#showing, #period"))
+    == ["9 Mar 2026, 14:00–15:00", "9 Mar 2026, 14:00–15:00"]
+  expect tab.texts(css("#breakdown dd")) == ["35m", "6m", "9m", "10m", "1h"]
+  expect tab.texts(css("#availability strong")) == ["85.365%"]
+
+  tab.click("Load the sample year")
+  expect tab.texts(css("#period")) == ["2026"]
+}
+
+test "bad lines are named, and the button says that they'll be skipped" {
+  tab = open_dialog()
+  expect tab.is_disabled("Load")
+  tab.type("Checks", "2026-01-01 10:00, Oslo, maybe")
+  expect tab.texts(css(".problems li")) == ["Line 1: “maybe” isn't a result like up, down or 503."]
+  expect tab.is_disabled("Skip 1 line and load")
+
+  tab.type("Checks", "2026-01-01 10:00, Oslo, maybe\n2026-01-01 10:05, Oslo, up")
+  tab.type("Maintenance windows", "2026-01-02, 2026-01-01")
+  tab.click("Skip 2 lines and load")
+  expect tab.texts(css("#source")) == ["Your results: 1 check from 1 location"]
+}
+
+test "a team with one location still has outages" {
+  tab = open_dialog()
+  tab.type("Checks", "2026-01-01 10:00, Oslo, down\n2026-01-01 10:04, Oslo, up")
+  tab.click("Load")
+  expect tab.texts(css("#longest strong")) == ["4m down"]
+}
+
+test "closing the dialog keeps what was typed, and loads nothing" {
+  tab = open_dialog()
+  tab.type("Checks", "2026-01-01 10:00, Oslo, up")
+  tab.click("Close")
+  expect tab.has_text(css("#source"), "A sample year")
+  tab.click("Open your results")
+  expect tab.value("Checks") == "2026-01-01 10:00, Oslo, up"
+}
+
+test "a long paste or file is read in full, without going into the field" {
+  tab = open_dialog()
+  text = List.filled_by(6000, i => "{1_767_225_600 + i * 60},Oslo,up").join("\n")
+  if each(false, true) {
+    tab.paste("Checks", text)
+  } else {
+    tab.add_file("checks.csv", "text/csv", text.bytes)
+    tab.drop_files("Checks", ["checks.csv"])
+  }
+
+  expect tab.is_visible("6,000 checks from 1 location")
+  tab.click("Clear checks")
+  expect tab.value("Checks") == "" and tab.is_disabled("Load")
+}
+
+test "a file that isn't text is refused" {
+  tab = open_dialog()
+  tab.add_file("checks.xlsx", "application/zip", [0xff, 0xc0, 0x80])
+  tab.drop_files("Checks", ["checks.xlsx"])
+  expect tab.is_visible("That file isn't UTF-8 text.")
+}

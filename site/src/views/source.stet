@@ -1,0 +1,102 @@
+// A place to type, paste or open some lines, which lists the ones that can't be read.
+import uploads
+import extra/code_view
+import ../pasted/rows { Problem }
+
+// A field with more text than this would be slow to type in, so the text is kept out of it.
+const most_editable_bytes = 100_000
+const most_problems_listed = 4
+
+pub view Source(label: Str, hint: Str, found: Str, text: Str, problems: [Problem], on.edit: Text) {
+  var is_unreadable = false
+
+  action open(files: List<File>) {
+    restart if running
+
+    file = files.first() else return
+    contents = await Files.read_text(file)
+    @is_unreadable = contents is none
+    if contents is some(opened) { await on.edit(opened) }
+  }
+
+  <uploads.DropZone class="source" on.files={open(value)}>
+    <header>
+      <h3>{label}</h3>
+      <span class="found note" role="status">{found}</span>
+      <uploads.FileButton
+        class="small"
+        aria-label="Open a file of {label.lower_ascii()}"
+        multiple={false}
+        on.files={open(value)}
+      >
+        "Open a file"
+      </uploads.FileButton>
+    </header>
+    <p class="note">{hint}</p>
+    <Editor label={label} text={text} problems={problems} on.edit={on.edit(value)}/>
+    if @is_unreadable {
+      <p class="danger" role="alert">"That file isn't UTF-8 text."</p>
+    }
+    <Problems problems={problems}/>
+  </uploads.DropZone>
+}
+
+view Editor(label: Str, text: Str, problems: [Problem], on.edit: Text) {
+  if text.size > most_editable_bytes {
+    <p class="alert">
+      "That's too long to edit here, but all of it has been read."
+      <button class="small" aria-label="Clear {label.lower_ascii()}" on.click={on.edit("")}>
+        "Clear"
+      </button>
+    </p>
+  } else {
+    <Field label={label} text={text} problems={problems} on.edit={on.edit(value)}/>
+  }
+}
+
+view Field(label: Str, text: Str, problems: [Problem], on.edit: Text) {
+  // CodeField edits a var, so this one mirrors the draft.
+  var typed: Text = text
+
+  task follow_draft {
+    restart on text
+
+    @typed = text
+  }
+
+  fn divert_if_long(event: TextEvent) {
+    if event.text.size <= most_editable_bytes { return }
+    event.prevent_default()
+    (start, end) = event.selection else (0, text.size)
+    on.edit("{text[..start]}{event.text}{text[end..]}")
+  }
+
+  lines = text.lines()
+
+  <code_view.CodeField
+    aria-label={label}
+    value={edit @typed}
+    marks={problems.map(it => code_view.Mark {
+      line: it.line,
+      start: 0,
+      end: lines[it.line - 1].size,
+    })}
+    on.input={on.edit(@typed)}
+    on.paste={divert_if_long(event)}
+  />
+}
+
+view Problems(problems: [Problem]) {
+  if problems.is_empty() { return }
+
+  listed = min(problems.size, most_problems_listed)
+
+  <ul class="problems">
+    for problem in problems[..listed] key problem.line {
+      <li>"Line {problem.line}: {problem.reason}"</li>
+    }
+    if problems.size > listed {
+      <li>"And {(problems.size - listed).with_commas()} more."</li>
+    }
+  </ul>
+}
