@@ -1,4 +1,7 @@
+import widgets/dialog
+import widgets/toasts
 import widgets/tooltips
+import ./state/loading
 import ./views/budget_chart { BudgetChart }
 import ./views/incident_table { IncidentTable }
 import ./views/masthead { Masthead }
@@ -8,11 +11,17 @@ import ./views/summary { Summary }
 
 view Page() {
   <div class="app">
-    <Masthead/>
-    <main>
-      <div class="column"><Ruler/><BudgetChart/><IncidentTable/></div>
-      <div class="column"><Summary/><RulesPanel/></div>
-    </main>
+    if loading.is_restoring {
+      <p class="empty" role="status">"Opening your results…"</p>
+    } else {
+      <Masthead/>
+      <main>
+        <div class="column"><Ruler/><BudgetChart/><IncidentTable/></div>
+        <div class="column"><Summary/><RulesPanel/></div>
+      </main>
+    }
+    <dialog.ConfirmDialog/>
+    <toasts.ToastList/>
     <tooltips.Tooltips/>
   </div>
 }

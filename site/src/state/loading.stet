@@ -1,4 +1,8 @@
 // The team's own results, from pasted text to the history that's shown.
+import browser
+import json { Json }
+import storage
+import widgets/toasts
 import ../pasted/checks
 import ../pasted/windows
 import ../rules/history { History }
@@ -6,7 +10,22 @@ import ./camera
 import ./evidence
 import ./selection
 
+// A year of checks is too large for a slot, so the text is saved as a file.
+const file_key = "results"
+
 pub data Draft { checks: Text = "", windows: Text = "" }
+
+Draft is Json
+
+// Whether there are saved results, and if so whether the page should open with them.
+type Kept = nothing | set_aside | in_use
+
+Kept is Json
+
+live kept = storage.slot("kept", Kept.nothing)
+
+pub live has_saved = @kept.value != :nothing
+pub var is_restoring = @has_saved
 
 // It's kept here and not in the dialog, so that closing that by accident loses nothing.
 pub var draft = Draft {}
@@ -21,10 +40,62 @@ pub fn set_windows(text: Str) { @draft.windows = text }
 
 pub fn load_draft() {
   if not @can_load { return }
-  show(History { locations: @read_checks.locations, windows: @read_windows.windows })
+  show_draft()
+  save(json.encode(@draft))
 }
 
-pub fn load_sample() { show(none) }
+pub fn load_sample() {
+  show(none)
+  if @has_saved { @kept.set(:set_aside) }
+}
+
+action save(text: Text) {
+  queue if running
+
+  if await Storage.set_file(file_key, File([text], "results.json")) {
+    @kept.set(:in_use)
+  } else {
+    toasts.show(
+      "This browser couldn't save your results, so a reload will lose them.",
+      kind: :warning,
+      duration: 0s,
+    )
+  }
+}
+
+pub action forget() {
+  skip if running
+
+  if not await Storage.set_file(file_key, none) {
+    toasts.show("This browser wouldn't remove your results.", kind: :error)
+    return
+  }
+
+  @kept.set(:nothing)
+  @draft = Draft {}
+  show(none)
+}
+
+task restore {
+  if not @has_saved { return }
+  if await read_saved() is some(saved) { @draft = saved }
+  if not @can_load {
+    toasts.show("Your saved results couldn't be read.", kind: :error, duration: 0s)
+  } else if @kept.value == :in_use {
+    show_draft()
+  }
+
+  @is_restoring = false
+}
+
+fn read_saved() -> Draft? {
+  :found(file) = await Storage.get_file(file_key) else return none
+  json.try_decode<Draft>(try await Files.read_text(file))
+}
+
+fn show_draft() {
+  show(History { locations: @read_checks.locations, windows: @read_windows.windows })
+}
 
 fn show(take loaded: History?) {
   evidence.use(loaded)

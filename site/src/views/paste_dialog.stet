@@ -31,6 +31,18 @@ pub view PasteDialog(on.close) {
     on.close()
   }
 
+  action forget() {
+    skip if running
+
+    if await dialog.confirm(
+      "Remove your results from this browser?",
+      accept: "Remove",
+      is_destructive: true,
+    ) {
+      loading.forget()
+    }
+  }
+
   <dialog.Dialog class="paste" aria-label="Your results" on.close={on.close()}>
     <h2>"Your results"</h2>
     <p class="note">
@@ -41,6 +53,9 @@ pub view PasteDialog(on.close) {
     <footer>
       if loading.draft == loading.Draft {} {
         <button class="ghost" on.click={fill_in_example()}>"Fill in an example"</button>
+      }
+      if loading.has_saved {
+        <button class="ghost" on.click={forget()}>"Forget my results"</button>
       }
       <button class="close" on.click={on.close()}>"Close"</button>
       <button class="primary" disabled={not loading.can_load} on.click={load()}>

@@ -1,0 +1,55 @@
+import test_tabs { BrowserTab, css, open_tab }
+
+with test_tabs
+
+const own = "Your results: 10 checks from 2 locations"
+
+fn load_example(tab: BrowserTab) {
+  tab.click("Paste your results")
+  tab.click("Fill in an example")
+  tab.click("Load")
+}
+
+test "loaded results outlast a reload, with their windows" {
+  tab = open_tab("/")
+  load_example(tab)
+  tab.reload()
+  expect tab.is_visible(own)
+  expect tab.texts(css("#breakdown dd")) == ["35m", "6m", "9m", "10m", "1h"]
+}
+
+test "loading the sample sets the team's results aside, and doesn't lose them" {
+  tab = open_tab("/")
+  load_example(tab)
+  tab.click("Load the sample year")
+  tab.reload()
+  expect not tab.is_visible(own)
+  tab.click("Open your results")
+  tab.click("Load")
+  expect tab.is_visible(own)
+}
+
+test "forgetting removes the results from the browser" {
+  tab = open_tab("/")
+  load_example(tab)
+  tab.click("Open your results")
+  tab.click("Forget my results")
+  tab.click("Remove")
+  expect tab.value("Checks") == "" and tab.stored_file("results") is none
+}
+
+test "results that can't be saved are still shown, with a warning" {
+  tab = open_tab("/")
+  tab.set_storage_full(true)
+  load_example(tab)
+  expect tab.is_visible(own) and tab.has_text(css(".toast"), "a reload will lose them")
+}
+
+test "damaged results give way to the sample, and the page says so" {
+  tab = open_tab("/")
+  load_example(tab)
+  tab.store_file("results", "damaged".bytes)
+  tab.reload()
+  expect tab.has_text(css("#source"), "A sample year")
+  expect tab.has_text(css(".toast"), "couldn't be read")
+}
