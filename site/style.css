@@ -59,3 +59,5 @@ html, body { background: light-dark(#f5f2ea, #131210) }
 .note { color: var(--muted-foreground); font-size: 0.8rem }
 
 input:user-invalid { border-color: var(--down) }
+
+.inspector { width: 19rem; padding: 0.6rem 0.75rem; font-size: 0.8rem; pointer-events: none }

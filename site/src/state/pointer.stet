@@ -15,14 +15,20 @@ data Sweep { anchor: Int, before: Span? }
 
 pub var row = Row.other
 
+// How far along the ruler the pointer is, from 0 to 1.
+pub var position: F64? = none
+
 var pointers = gestures.Pointers.new()
 var taps = gestures.Taps.new()
 var sweep: Sweep? = none
 
 pub fn enter(entered: Row) { @row = entered }
 
+pub fn leave() { @position = none }
+
 pub fn press(event: PointerEvent) {
   if event.button != 0 { return }
+  note_position(event)
   @pointers.press(event)
 
   // A second finger turns the drag into a pinch.
@@ -33,6 +39,7 @@ pub fn press(event: PointerEvent) {
 }
 
 pub fn move(event: PointerEvent) {
+  note_position(event)
   motion = @pointers.move(event) else return
   if @sweep is some(sweep) {
     snap = camera.shown.snap()
@@ -68,6 +75,10 @@ pub fn turn_wheel(event: PointerEvent) {
   if not is_sideways and not event.ctrl and event.dy > 0.0 and not camera.can_zoom_out { return }
   event.prevent_default()
   camera.follow(gestures.wheel(event, always_zooms: not is_sideways), event.width)
+}
+
+fn note_position(event: PointerEvent) {
+  if event.width > 0.0 { @position = (event.x / event.width).clamp(0.0, 1.0) }
 }
 
 fn undo_sweep() {

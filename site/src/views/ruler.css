@@ -33,3 +33,5 @@ h2 { color: var(--muted-foreground); font-weight: 400 }
   box-shadow: 0 0 0 100vmax color-mix(in srgb, var(--card) 30%, transparent);
   pointer-events: none;
 }
+
+#hairline { position: absolute; inset-block: 0; width: 1px; background: var(--foreground); pointer-events: none }

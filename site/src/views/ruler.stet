@@ -8,6 +8,7 @@ import ../state/selection
 import ../viewport { Viewport }
 import ../wording
 import ./bars { Bars }
+import ./inspector { Inspector }
 import ./lanes { IncidentLane, LocationLane, VerdictLane, WindowLane }
 import ./stretch { Stretch }
 import ./tape { Tape }
@@ -31,6 +32,7 @@ pub view Ruler() {
       </div>
       <Rows shown={camera.shown}/>
     </div>
+    <Inspector/>
   </section>
 }
 
@@ -73,6 +75,7 @@ view Rows(shown: Viewport) {
     on.pointermove={pointer.move(event)}
     on.pointerup={pointer.lift(event)}
     on.pointercancel={pointer.cancel()}
+    on.pointerleave={pointer.leave()}
     on.wheel={pointer.turn_wheel(event)}
   >
     <div class="tape-row" on.pointerenter={pointer.enter(:other)}><Tape shown={shown}/></div>
@@ -94,5 +97,12 @@ view Rows(shown: Viewport) {
       </div>
     }
     if selection.chosen is some(period) { <Stretch class="selected" span={period} shown={shown}/> }
+    <Hairline/>
   </div>
+}
+
+view Hairline() {
+  position = pointer.position else return
+
+  <div id="hairline" style.left="{position * 100.0}%"></div>
 }

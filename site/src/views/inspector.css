@@ -1,0 +1,2 @@
+p { display: flex; justify-content: space-between; gap: 0.75rem }
+.note { margin-bottom: 0.3rem }

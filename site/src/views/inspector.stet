@@ -1,0 +1,81 @@
+// The card that explains whatever the pointer is on.
+import widgets/floating
+import ../rules/history { Location, Reading }
+import ../rules/span { Span }
+import ../rules/tally
+import ../rules/timeline { State }
+import ../state/camera
+import ../state/evidence
+import ../state/findings
+import ../state/pointer
+import ../wording { duration }
+
+pub view Inspector() {
+  position = pointer.position else return
+  second = camera.shown.second_at(position)
+
+  <floating.Panel
+    id="inspector"
+    popup_class="inspector"
+    anchor={:element("#hairline")}
+    placement={floating.Placement { align: :center }}
+  >
+    if pointer.row == :bars {
+      <BarCard bar={camera.shown.scale().bar.cell_at(second)}/>
+    } else {
+      <SecondCard second={second}/>
+    }
+  </floating.Panel>
+}
+
+view BarCard(bar: Span) {
+  seconds = tally.count(findings.judged.states, bar)
+
+  <p>
+    <strong>{wording.period(bar)}</strong>
+    if seconds.availability() is some(share) { <strong>{wording.percent(share)}</strong> }
+  </p>
+  for state in State.all {
+    if seconds.of(state) == 0 { continue }
+    <p>
+      <span><i class="swatch is-{state.name}"></i>{state.label}</span>
+      <span>{duration(seconds.of(state))}</span>
+    </p>
+  }
+}
+
+view SecondCard(second: Int) {
+  state = findings.judged.states.at(second)
+  readings = findings.judged.readings.map(it => it.at(second))
+  failing = readings.count(it => it == :failing)
+
+  <p><strong>{wording.moment(second)}</strong><strong>{state.label}</strong></p>
+  <div class="note">{reason(state, failing, findings.quorum)}</div>
+  for i, location in evidence.history.locations key i {
+    <p>
+      <span><i class="swatch is-{readings[i].name}"></i>{location.name}</span>
+      <span>{testimony(location, readings[i], second)}</span>
+    </p>
+  }
+}
+
+fn reason(state: State, failing: Int, quorum: Int) -> Text {
+  votes = "{failing} failing, and an outage takes {quorum}."
+  match state {
+    :down => votes
+    :up => if failing == 0 { "No location is failing." } else { votes }
+    :unknown if failing == 0 => "No location has a recent check."
+    :unknown => "{votes} No check says that it's up."
+    :maintenance if failing >= quorum => "It's an outage, but inside a planned window."
+    :maintenance => "It's inside a planned window."
+  }
+}
+
+fn testimony(location: Location, reading: Reading, second: Int) -> Text {
+  probe = location.latest_probe(second) else return "no check yet"
+  match reading {
+    :passing => "passed at {wording.clock(probe.at)}"
+    :failing => "failed at {wording.clock(probe.at)}"
+    :silent => "no check for {duration(second - probe.at)}"
+  }
+}

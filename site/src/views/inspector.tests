@@ -1,0 +1,26 @@
+import test_tabs { BrowserTab, css, open_tab }
+import ./measuring { look_at }
+
+with test_tabs
+
+fn card(tab: BrowserTab, selector: Str) -> Text {
+  tab.texts(css("#inspector {selector}")).join(", ")
+}
+
+test "a bar's card has its own figures, and goes when the pointer leaves" {
+  tab = open_tab("/")
+  tab.point_at(css(".bar:nth-child(3)"), 10.0, 50.0)
+  expect card(tab, "p > *") == "March 2026, 99.809%, Up, 30d 20h 35m, Down, 1h 25m, Maintenance, 2h"
+  tab.hover(css("h1"))
+  expect tab.count(css("#inspector")) == 0
+}
+
+test "a second's card says why a lone failure wasn't an outage" {
+  tab = open_tab("/")
+  look_at(tab, "2026-02-19 12:00", "2026-02-19 12:11")
+  tab.hover(css(".rows .verdict"))
+  expect card(tab, "strong:last-child") == "Up"
+  expect card(tab, ".note") == "1 failing, and an outage takes 2."
+  expect card(tab, "span:last-child")
+    == "passed at 12:05, passed at 12:01, failed at 12:05, passed at 12:03"
+}
