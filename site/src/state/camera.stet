@@ -70,3 +70,7 @@ pub fn follow(motion: gestures.Motion, width: F64) {
     @shown.panned(-motion.dx / width, @bounds).zoomed(motion.scale, motion.x / width, @bounds)
   )
 }
+
+pub fn center_on(second: Int) {
+  jump_to(Viewport { ..@goal, from: F64(second) - @goal.length / 2.0 })
+}

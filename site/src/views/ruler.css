@@ -2,8 +2,9 @@ h2 { color: var(--muted-foreground); font-weight: 400 }
 #showing { color: var(--foreground); font-weight: 600 }
 .toolbar { display: flex; flex-wrap: wrap; gap: 0.3rem }
 
-.frame { display: grid; grid-template-columns: var(--names-width) minmax(0, 1fr) }
+.frame { display: grid; grid-template-columns: var(--names-width) minmax(0, 1fr); align-items: center }
 .names { padding-inline-end: 0.5rem; color: var(--muted-foreground); font-size: 0.78rem }
+.names small { display: block; margin-top: 0.3rem; font-size: 0.68rem; line-height: 1.25 }
 .names > div { align-content: center }
 
 .rows {

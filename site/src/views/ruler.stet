@@ -10,6 +10,8 @@ import ../wording
 import ./bars { Bars }
 import ./inspector { Inspector }
 import ./lanes { IncidentLane, LocationLane, VerdictLane, WindowLane }
+import ./legend { Legend }
+import ./overview { Overview }
 import ./stretch { Stretch }
 import ./tape { Tape }
 
@@ -22,7 +24,9 @@ pub view Ruler() {
     <div class="frame">
       <div class="names">
         <div class="tape-row">"UTC"</div>
-        <div class="bars-row">"Each bar is {camera.shown.scale().caption}"</div>
+        <div class="bars-row">
+          "Each bar is {camera.shown.scale().caption}" <small>"Small parts are enlarged"</small>
+        </div>
         <div class="lane-row">"Verdict"</div>
         <div class="lane-row">"Incidents"</div>
         <div class="lane-row last-finding">"Maintenance"</div>
@@ -32,6 +36,8 @@ pub view Ruler() {
       </div>
       <Rows shown={camera.shown}/>
     </div>
+    <div class="frame"><div class="names">"Overview"</div><Overview/></div>
+    <Legend/>
     <Inspector/>
   </section>
 }
