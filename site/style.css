@@ -60,4 +60,18 @@ html, body { background: light-dark(#f5f2ea, #131210) }
 
 input:user-invalid { border-color: var(--down) }
 
-.inspector { width: 19rem; padding: 0.6rem 0.75rem; font-size: 0.8rem; pointer-events: none }
+#inspector {
+  min-width: 18rem;
+  padding: 0.6rem 0.75rem;
+  border: 1px solid var(--border);
+  border-radius: var(--radius);
+  background: var(--popover);
+  box-shadow: 0 8px 28px #0003;
+  font-size: 0.8rem;
+  pointer-events: none;
+}
+
+@media (max-width: 560px) {
+  :root { --names-width: 4.5rem }
+  .panel { padding-inline: 0.75rem }
+}

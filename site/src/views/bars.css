@@ -9,7 +9,7 @@
   border-radius: min(12cqw, 5px);
 }
 
-.parts > div { min-height: 5px; background: var(--paint) }
+.parts > div { min-height: 3px; background: var(--paint) }
 
 .share { display: none; color: var(--muted-foreground); font-size: 0.72rem; line-height: 26px; text-align: center }
 .share.missed { color: var(--down); font-weight: 700 }

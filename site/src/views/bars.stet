@@ -28,7 +28,7 @@ view Bar(states: Track<State>, cell: Span, target: Share) {
       if @seconds.of(state) == 0 { continue }
 
       // Drawn to scale, an hour's outage would be a fifth of a pixel in a month's bar.
-      height = (F64(@seconds.of(state)) / F64(cell.length())).sqrt() * 100.0
+      height = (F64(@seconds.of(state)) / F64(cell.length())).cbrt() * 100.0
       <div class="is-{state.name}" style.flex-grow="{height.round_to(1)}"></div>
     }
   </div>

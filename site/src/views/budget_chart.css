@@ -2,15 +2,23 @@
 #outcome { font-size: 0.875rem }
 
 .plot, .axis { position: relative; margin-left: var(--names-width) }
-.plot { height: 170px; margin-top: 1rem }
-.axis { height: 26px; margin-top: -0.7rem; overflow: clip; color: var(--muted-foreground); font-size: 0.72rem }
+.plot { height: 160px; margin-top: 0.4rem }
+
+.axis {
+  height: 26px;
+  margin-top: 0.3rem;
+  overflow: clip;
+  border-bottom: 1px solid;
+  color: var(--muted-foreground);
+  font-size: 0.72rem;
+}
 
 .shading { position: absolute; inset: 0; overflow: clip; opacity: 0.35 }
 
 svg { position: absolute; width: 100%; height: 100%; overflow: visible }
 svg * { vector-effect: non-scaling-stroke }
 .area { fill: var(--tape); fill-opacity: 0.3 }
-.overdraft { fill: var(--down); fill-opacity: 0.13 }
+.overdraft { fill: color-mix(in srgb, var(--down) 22%, var(--card)) }
 .zero { stroke: var(--muted-foreground) }
 .pace { stroke: var(--muted-foreground); stroke-dasharray: 4 5 }
 .balance { fill: none; stroke: var(--foreground); stroke-width: 2.25; stroke-linejoin: round }
@@ -21,11 +29,10 @@ svg * { vector-effect: non-scaling-stroke }
 .closing {
   right: 0;
   padding: 0 0.45rem;
-  border-radius: 5px 5px 0 0;
+  border-radius: 0 0 5px 5px;
   background: var(--foreground);
   color: var(--card);
   font-weight: 600;
-  translate: 0 -100%;
 }
 
 .overspent .closing { background: var(--down) }

@@ -39,6 +39,7 @@ view Plot(report: Report) {
   line = report.balances
     .map(it => "{shown.percent_at(it.at).round_to(2)},{depth(report, it.left)}")
     .join(" ")
+  area = "0,{zero} {line} 100,{zero}"
 
   <div class="plot" class.overspent={left < 0}>
     <div class="shading">
@@ -50,8 +51,10 @@ view Plot(report: Report) {
       role="img"
       aria-label="The budget that's left over time. {outcome(report)}"
     >
-      <polygon class="area" points="0,100 {line} 100,100"/>
-      <rect class="overdraft" x="0" y={zero} width="100" height={100.0 - zero}/>
+      <polygon class="area" points={area}/>
+      if left < 0 {
+        <polygon class="overdraft" points={area} style.clip-path="inset({zero}% 0 0)"/>
+      }
       <line class="zero" x1="0" y1={zero} x2="100" y2={zero}/>
       <line class="pace" x1="0" y1={depth(report, report.allowance())} x2="100" y2={zero}/>
       <polyline class="balance" points={line}/>

@@ -11,9 +11,14 @@ import ../state/findings
 import ../state/selection
 import ../wording { duration }
 
-data Row { began: Int, lasted: Int, down: Int, excused: Int, outages: Int, seen_from: Text }
+data Row { began: Moment, lasted: Int, down: Int, excused: Int, outages: Int, seen_from: Text }
 
 Row is fields.Fields
+
+fn Row.span(self) -> Span {
+  from = @began.ms() / 1000
+  Span { from, to: from + @lasted }
+}
 
 fn row_for(charge: Charge, history: History, judged: Timeline) -> Row {
   span = charge.incident.span
@@ -25,7 +30,7 @@ fn row_for(charge: Charge, history: History, judged: Timeline) -> Row {
   }
 
   Row {
-    began: span.from,
+    began: Moment.epoch() + 1s * span.from,
     lasted: span.length(),
     down: charge.down,
     excused: charge.excused,
@@ -59,8 +64,8 @@ pub view IncidentTable() {
     >
       view cell(row, field) {
         match field {
-          "began" => <IncidentLink span={Span { from: row.began, to: row.began + row.lasted }}>
-            {wording.moment(row.began)}
+          "began" => <IncidentLink span={row.span()}>
+            {wording.moment(row.span().from)}
           </IncidentLink>
           "lasted" => "{duration(row.lasted)}"
           "down" => <Seconds count={row.down} class="charged"/>
@@ -71,7 +76,7 @@ pub view IncidentTable() {
     </data_table.Table>
     if @rows.size > 25 { <data_table.Footer table={@table}/> }
     if @rows.any(
-      row => row.began < selection.period.from or row.began + row.lasted > selection.period.to
+      row => row.span().from < selection.period.from or row.span().to > selection.period.to
     ) {
       <p class="note">
         "An incident that crosses the edge of the period is charged only for the part inside."

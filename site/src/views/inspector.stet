@@ -16,7 +16,6 @@ pub view Inspector() {
 
   <floating.Panel
     id="inspector"
-    popup_class="inspector"
     anchor={:element("#hairline")}
     placement={floating.Placement { align: :center }}
   >

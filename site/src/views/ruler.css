@@ -1,4 +1,13 @@
-h2 { color: var(--muted-foreground); font-weight: 400 }
+/* The title changes during a drag, and would move the ruler if it could wrap. */
+h2 {
+  flex: 1 1 16rem;
+  overflow: hidden;
+  color: var(--muted-foreground);
+  font-weight: 400;
+  text-overflow: ellipsis;
+  white-space: nowrap;
+}
+
 #showing { color: var(--foreground); font-weight: 600 }
 .toolbar { display: flex; flex-wrap: wrap; gap: 0.3rem }
 
@@ -36,3 +45,9 @@ h2 { color: var(--muted-foreground); font-weight: 400 }
 }
 
 #hairline { position: absolute; inset-block: 0; width: 1px; background: var(--foreground); pointer-events: none }
+
+@media (max-width: 560px) {
+  .names { padding-inline-end: 0.2rem; font-size: 0.7rem }
+  .toolbar { flex: 1 0 100%; justify-content: space-between; gap: 0 }
+  .toolbar button:not(.icon) { padding-inline: 0.35rem; font-size: 0.75rem }
+}

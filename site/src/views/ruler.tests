@@ -11,8 +11,8 @@ test "the year opens as monthly bars, with the months that missed the target mar
   expect tab.count(css(".bar .is-maintenance")) == 5
   expect tab.count(css(".bar .is-unknown")) == 2
 
-  // May is 8.45% unknown, and the square root of that is 29.1%.
-  expect tab.attribute(css(".bar:nth-child(5) .is-unknown"), "style") == "flex-grow: 29.1;"
+  // May is 8.45% unknown, and the cube root of that is 43.9%.
+  expect tab.attribute(css(".bar:nth-child(5) .is-unknown"), "style") == "flex-grow: 43.9;"
 }
 
 test "the buttons zoom from months to minutes, and back" {

@@ -11,5 +11,6 @@
 .heading span { padding-left: 5px; line-height: 22px }
 
 .tick { position: absolute; bottom: 0; height: 8px; margin-left: -1px; border-left: 1px solid }
+.tick.fine { height: 6px; opacity: 0.55 }
 .tick.labeled { height: 22px }
 .tick span { position: absolute; top: -4px; left: 4px }

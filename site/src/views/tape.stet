@@ -1,5 +1,5 @@
 // The measuring tape along the top of the ruler.
-import ../calendar { date_of }
+import ../calendar { Grain, date_of }
 import ../viewport { Scale, Viewport }
 import ../wording
 import ./stretch { Stretch }
@@ -63,6 +63,7 @@ pub view Tape(shown: Viewport) {
       </Stretch>
     }
     <Ticks shown={shown}/>
+    if scale == :months { <Mondays shown={shown}/> }
   </div>
 }
 
@@ -71,6 +72,7 @@ pub view Ticks(shown: Viewport) {
   stride = stride_for(shown, @window_width)
 
   for cell in scale.bar.cells(shown.span()) key cell.from {
+    if cell.from < shown.span().from { continue }
     label = label_at(cell.from, scale, stride)
     <div
       class="tick"
@@ -79,5 +81,12 @@ pub view Ticks(shown: Viewport) {
     >
       if label is some(text) { <span>{text}</span> }
     </div>
+  }
+}
+
+view Mondays(shown: Viewport) {
+  for cell in Grain.day.cells(shown.span()).filter(it => date_of(it.from).weekday() == 1)
+      key cell.from {
+    <div class="tick fine" style.left="{shown.percent_at(cell.from).round_to(3)}%"></div>
   }
 }
