@@ -1,8 +1,10 @@
 import widgets/dialog
 import widgets/toasts
 import widgets/tooltips
+import ./state/commands
 import ./state/loading
 import ./views/budget_chart { BudgetChart }
+import ./views/help { Help }
 import ./views/incident_table { IncidentTable }
 import ./views/masthead { Masthead }
 import ./views/ruler { Ruler }
@@ -10,7 +12,7 @@ import ./views/rules_panel { RulesPanel }
 import ./views/summary { Summary }
 
 view Page() {
-  <div class="app">
+  <div class="app" on.keydown={commands.press(event)}>
     if loading.is_restoring {
       <p class="empty" role="status">"Opening your results…"</p>
     } else {
@@ -20,6 +22,7 @@ view Page() {
         <div class="column"><Summary/><RulesPanel/></div>
       </main>
     }
+    if commands.shows_help { <Help/> }
     <dialog.ConfirmDialog/>
     <toasts.ToastList/>
     <tooltips.Tooltips/>

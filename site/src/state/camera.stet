@@ -13,19 +13,28 @@ var aim: Viewport? = none
 // Where a glide has got to on its way there.
 var passing: Viewport? = none
 
+// The incident that the ruler was last sent to, until it's moved again.
+pub var visited: Span? = none
+
 // A selection may reach past the history, and then the ruler can too.
 live bounds = findings.extent.joined(selection.period)
 
 pub live goal = @aim else Viewport.of(findings.extent).kept_in(findings.extent)
 pub live shown = @passing else @goal
+pub live shows_all = @goal == Viewport.of(@bounds).kept_in(@bounds)
 pub live can_zoom_in = @goal.can_zoom_in()
 pub live can_zoom_out = @goal.can_zoom_out(@bounds)
 
-pub action glide_to(wanted: Viewport) {
+fn aim_at(wanted: Viewport?) {
+  limits = @bounds
+  (@aim, @passing, @visited) = (wanted.map(it => it.kept_in(limits)), none, none)
+}
+
+action glide_to(wanted: Viewport) {
   restart if running
 
   start = @shown
-  (@aim, @passing) = (wanted.kept_in(@bounds), none)
+  aim_at(wanted)
   if Window.matches_media("(prefers-reduced-motion: reduce)") { return }
 
   @passing = start
@@ -39,14 +48,16 @@ pub action glide_to(wanted: Viewport) {
   @passing = none
 }
 
-pub fn reset() {
-  glide_to.stop()
-  (@aim, @passing) = (none, none)
-}
+pub fn reset() { jump_to(none) }
 
 pub fn show(span: Span) { glide_to(Viewport.of(span)) }
 
-pub fn show_around(span: Span) { glide_to(Viewport.around(span)) }
+pub fn show_around(span: Span) {
+  glide_to(Viewport.around(span))
+  @visited = span
+}
+
+pub fn pan(screens: F64) { glide_to(@goal.panned(screens, @bounds)) }
 
 pub fn show_all() { show(@bounds) }
 
@@ -59,9 +70,9 @@ pub fn zoom(scale: F64) {
 }
 
 // Moves at once, as the ruler has to under a hand.
-fn jump_to(wanted: Viewport) {
+fn jump_to(wanted: Viewport?) {
   glide_to.stop()
-  (@aim, @passing) = (wanted.kept_in(@bounds), none)
+  aim_at(wanted)
 }
 
 // Follows one step of a gesture on a ruler that's `width` pixels wide.

@@ -22,6 +22,8 @@ var pointers = gestures.Pointers.new()
 var taps = gestures.Taps.new()
 var sweep: Sweep? = none
 
+pub live is_held = @pointers.count() > 0
+
 pub fn enter(entered: Row) { @row = entered }
 
 pub fn leave() { @position = none }

@@ -1,4 +1,5 @@
 import icons { Icon }
+import ../state/commands
 import ../state/evidence
 import ../state/loading
 import ./paste_dialog { PasteDialog }
@@ -16,6 +17,7 @@ pub view Masthead() {
       <h1>"Uptime History Ruler"</h1>
       <p id="source">"{origin}: {checks} from {locations}"</p>
     </hgroup>
+    <button class="ghost" on.click={commands.run(:help)}>"How it works"</button>
     if not evidence.is_sample {
       <button class="ghost" on.click={loading.load_sample()}>"Load the sample year"</button>
     }

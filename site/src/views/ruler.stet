@@ -1,6 +1,7 @@
 // The ruler: its buttons, and its rows on one axis of time.
 import icons { Icon }
 import ../state/camera
+import ../state/commands
 import ../state/evidence
 import ../state/findings
 import ../state/pointer
@@ -44,34 +45,32 @@ pub view Ruler() {
 
 view Toolbar() {
   <div class="toolbar">
-    <button class="ghost small" on.click={selection.choose(camera.goal.span())}>
-      "Select what's shown"
-    </button>
-    <button class="ghost small" on.click={camera.show(selection.period)}>
-      "Zoom to selection"
-    </button>
-    <button
-      class="icon small"
-      aria-label="Zoom in"
-      data-tip="Zoom in"
-      disabled={not camera.can_zoom_in}
-      on.click={camera.zoom(3.0)}
-    >
+    <Tool does={:select_shown} class="ghost small">"Select what's shown"</Tool>
+    <Tool does={:show_selection} class="ghost small">"Zoom to selection"</Tool>
+    <Tool does={:zoom_in} class="icon small" aria-label="Zoom in" disabled={not camera.can_zoom_in}>
       <Icon name={icons.zoom_in}/>
-    </button>
-    <button
+    </Tool>
+    <Tool
+      does={:zoom_out}
       class="icon small"
       aria-label="Zoom out"
-      data-tip="Zoom out"
       disabled={not camera.can_zoom_out}
-      on.click={camera.zoom(1.0 / 3.0)}
     >
       <Icon name={icons.zoom_out}/>
-    </button>
-    <button class="small" disabled={not camera.can_zoom_out} on.click={camera.show_all()}>
-      "Show all"
-    </button>
+    </Tool>
+    <Tool does={:show_all} class="small" disabled={camera.shows_all}>"Show all"</Tool>
   </div>
+}
+
+view Tool(does: commands.Action, children: view(), ...button) {
+  <button
+    data-tip={does.label}
+    data-tip-keys={does.keys.upper_ascii()}
+    on.click={commands.run(does)}
+    ...
+  >
+    children()
+  </button>
 }
 
 view Rows(shown: Viewport) {
