@@ -1,8 +1,12 @@
 // The selected period's figures.
+import widgets/toasts
 import ../rules/report { Report }
 import ../rules/tally { Tally }
 import ../rules/timeline { State }
+import ../state/evidence
+import ../state/findings
 import ../state/selection
+import ../statement
 import ../wording { duration, percent }
 import ./incident_table { IncidentLink }
 import ./period_picker { PeriodFields, PeriodHeading }
@@ -17,7 +21,19 @@ pub view Summary() {
       <LongestIncident report={selection.current}/>
     </dl>
     <Breakdown seconds={selection.current.tally}/>
+    <button on.click={copy_report()}>"Copy the report"</button>
   </section>
+}
+
+action copy_report() {
+  skip if running
+
+  text = statement.write(selection.current, findings.settings, evidence.history.locations.size)
+  if await Clipboard.write(text) {
+    toasts.show("The report has been copied.", kind: :success)
+  } else {
+    toasts.show("This browser wouldn't copy it.", kind: :error)
+  }
 }
 
 view Availability(report: Report) {
