@@ -60,14 +60,14 @@ pub fn count(states: Track<State>, period: Span) -> Tally {
     result.of(state) == seconds_in(states, state, period.from, period.to)
   }
 
-  var tally = Tally {}, from = period.from
+  var tally = Tally {}, from = period.from, cursor: Size = 0
   while from < period.to {
     invariant period.from <= from <= period.to and tally.total() == from - period.from
     invariant every state: State {
       tally.of(state) == seconds_in(states, state, period.from, from)
     }
 
-    piece = states.first_piece(Span { from, to: period.to })
+    piece = states.first_piece(Span { from, to: period.to }, edit cursor)
     prove every state: State {
       seconds_in(states, state, period.from, piece.span.to)
         == tally.of(state) + if piece.value == state { piece.span.to - from } else { 0 }

@@ -44,11 +44,14 @@ pub fn Track.set_from(edit self, start: Int, value: T) {
 }
 
 // The piece that begins at the start of `span`, and lasts until the next change or the span's end.
-pub fn Track.first_piece(self, span: Span) -> Piece<T> {
+// A loop that goes from piece to piece can keep one `cursor`, which saves a search for each.
+pub fn Track.first_piece(self, span: Span, edit cursor: Size) -> Piece<T> {
   claim result.span.from == span.from and result.span.to <= span.to
   claim every second in span.from..result.span.to { @at(second) == result.value }
 
-  count = @changes_by(span.from)
+  is_in_step = cursor < @changes.size and @changes[cursor].at == span.from
+  count = if is_in_step { cursor + 1 } else { @changes_by(span.from) }
+  cursor = count
   to = if count < @changes.size { min(@changes[count].at, span.to) } else { span.to }
   Piece { span: Span { from: span.from, to }, value: @value_after(count) }
 }
@@ -60,7 +63,7 @@ pub fn Track.spans_of(self, value: T, within: Span) -> List<Span> {
     (any span in result { span.has(second) }) == (within.has(second) and @at(second) == value)
   }
 
-  var spans = List<Span>(), from = within.from
+  var spans = List<Span>(), from = within.from, cursor: Size = 0
   while from < within.to {
     invariant within.from <= from <= within.to
     invariant are_in_order(spans) and every span in spans { span.to <= from }
@@ -69,7 +72,7 @@ pub fn Track.spans_of(self, value: T, within: Span) -> List<Span> {
         == (within.from <= second < from and @at(second) == value)
     }
 
-    piece = @first_piece(Span { from, to: within.to })
+    piece = @first_piece(Span { from, to: within.to }, edit cursor)
     if piece.value == value { spans.push(piece.span) }
     from = piece.span.to
   }
