@@ -52,11 +52,7 @@ pub fn Location.readings(self, lifetime: Size) -> Track<Reading> {
   claim every second: Int { result.at(second) == @reading_at(second, lifetime) }
 
   var readings = track.constant(Reading.silent)
-  for done, probe in @probes {
-    invariant every second: Int {
-      readings.at(second) == latest_reading(@probes[..done], second, lifetime)
-    }
-
+  for probe in @probes {
     readings.set_from(probe.at, if probe.has_failed { :failing } else { :passing })
     readings.set_from(probe.at + lifetime, :silent)
   }

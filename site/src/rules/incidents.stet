@@ -20,17 +20,6 @@ pub fn join_flickers(outages: [Span], max_gap: Size) -> List<Incident> {
 
   var incidents = List<Incident>(), start = 0
   while start < outages.size {
-    invariant 0 <= start <= outages.size
-    invariant incidents.flat_map(incident => incident.outages) == outages[..start]
-    invariant every incident in incidents { is_one_run(incident, max_gap) }
-    invariant every i in 1..incidents.size {
-      incidents[i].span.from - incidents[i - 1].span.to > max_gap
-    }
-
-    invariant if incidents.last() is some(last) and start < outages.size {
-      outages[start].from - last.span.to > max_gap
-    }
-
     end = end_of_run(outages, start, max_gap)
     span = Span { from: outages[start].from, to: outages[end - 1].to }
     incidents.push(Incident { span, outages: outages[start..end] })

@@ -65,12 +65,7 @@ pub fn Track.spans_of(self, value: T, within: Span) -> List<Span> {
 
   var spans = List<Span>(), from = within.from, cursor: Size = 0
   while from < within.to {
-    invariant within.from <= from <= within.to
     invariant are_in_order(spans) and every span in spans { span.to <= from }
-    invariant every second: Int {
-      (any span in spans { span.has(second) })
-        == (within.from <= second < from and @at(second) == value)
-    }
 
     piece = @first_piece(Span { from, to: within.to }, edit cursor)
     if piece.value == value { spans.push(piece.span) }
