@@ -13,7 +13,7 @@
   font-size: 0.72rem;
 }
 
-.shading { position: absolute; inset: 0; overflow: clip; opacity: 0.35 }
+.shading { position: absolute; inset: 0; z-index: 1; overflow: clip; opacity: 0.3 }
 
 svg { position: absolute; width: 100%; height: 100%; overflow: visible }
 svg * { vector-effect: non-scaling-stroke }
@@ -27,6 +27,7 @@ svg * { vector-effect: non-scaling-stroke }
 .level { right: calc(100% + 0.5rem); color: var(--muted-foreground); translate: 0 -50% }
 
 .closing {
+  z-index: 2;
   right: 0;
   padding: 0 0.45rem;
   border-radius: 0 0 5px 5px;
