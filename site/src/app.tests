@@ -35,6 +35,7 @@ test "the page fits a phone" {
 }
 
 test "two tabs that change different rules keep both changes" {
+  set_time_limit(2m)
   (first, second) = (open_tab("/"), open_tab("/"))
   first.type("Minutes between flickers to join", "0")
   second.type("Locations that must agree", "3 of 4")

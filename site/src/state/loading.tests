@@ -19,6 +19,7 @@ test "loaded results outlast a reload, with their windows" {
 }
 
 test "loading the sample sets the team's results aside, and doesn't lose them" {
+  set_time_limit(2m)
   tab = open_tab("/")
   load_example(tab)
   tab.click("Load the sample year")

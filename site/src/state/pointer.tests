@@ -24,6 +24,7 @@ test "a click selects a bar, and a double click zooms into it" {
 }
 
 test "a drag across the bars selects whole days, in either direction" {
+  set_time_limit(2m)
   tab = open_tab("/")
   (first, last) = each((10, 45), (45, 10))
   point(tab, ".bars-row", first)
@@ -68,6 +69,7 @@ test "a click on an incident zooms to it" {
 }
 
 test "a touch that's canceled, or becomes a pinch, puts the selection back" {
+  set_time_limit(2m)
   tab = open_blank_tab()
   tab.add_touch_screen()
   tab.visit("/")

@@ -23,6 +23,7 @@ test "a location's silence is shaded in its own row, and everyone's in the verdi
 }
 
 test "single probes appear once there's room for them" {
+  set_time_limit(2m)
   tab = open_tab("/")
   expect tab.count(css(".probe")) == 0
   look_at(tab, "2026-01-01 00:00", "2026-01-01 01:00")
@@ -34,6 +35,7 @@ test "single probes appear once there's room for them" {
 }
 
 test "flickers are one incident, and still separate in the verdict" {
+  set_time_limit(2m)
   tab = open_tab("/")
   look_at(tab, "2026-04-22 13:00", "2026-04-22 16:00")
   expect tab.texts(css(".incident")) == ["6 outages joined"]

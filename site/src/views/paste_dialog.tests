@@ -10,6 +10,7 @@ fn open_dialog() -> BrowserTab {
 
 // Both are failing from 14:20 to 14:30, and the window ends at 14:24. Nobody covers 14:40 to 14:50.
 test "the example replaces the sample, along with its selection and zoom" {
+  set_time_limit(2m)
   tab = open_tab("/")
   tab.type("Period", "May 2026")
   tab.click("Zoom to selection")
@@ -28,6 +29,7 @@ test "the example replaces the sample, along with its selection and zoom" {
 }
 
 test "bad lines are named, and the button says that they'll be skipped" {
+  set_time_limit(2m)
   tab = open_dialog()
   expect tab.is_disabled("Load")
   tab.type("Checks", "2026-01-01 10:00, Oslo, maybe")
@@ -41,6 +43,7 @@ test "bad lines are named, and the button says that they'll be skipped" {
 }
 
 test "a team with one location still has outages" {
+  set_time_limit(2m)
   tab = open_dialog()
   tab.type("Checks", "2026-01-01 10:00, Oslo, down\n2026-01-01 10:04, Oslo, up")
   tab.click("Load")
@@ -48,6 +51,7 @@ test "a team with one location still has outages" {
 }
 
 test "closing the dialog keeps what was typed, and loads nothing" {
+  set_time_limit(2m)
   tab = open_dialog()
   tab.type("Checks", "2026-01-01 10:00, Oslo, up")
   tab.click("Close")

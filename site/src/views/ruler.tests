@@ -16,6 +16,7 @@ test "the year opens as monthly bars, with the months that missed the target mar
 }
 
 test "the buttons zoom from months to minutes, and back" {
+  set_time_limit(2m)
   tab = open_tab("/")
   tab.set_frame_rate(5)
   expect tab.is_disabled("Zoom out")

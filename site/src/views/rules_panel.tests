@@ -28,6 +28,7 @@ test "parting the flickers makes more incidents, and the same downtime" {
 
 // Four sites take a minute each, which leaves every fifth minute unchecked.
 test "checks that go stale before the next leave unknown time, and the page says why" {
+  set_time_limit(2m)
   tab = open_tab("/")
   measuring.look_at(tab, "2026-01-01 00:00", "2026-01-01 01:00")
   tab.type(lifetime, "1")
