@@ -41,3 +41,19 @@ test "flickers are one incident, and still separate in the verdict" {
   expect tab.texts(css(".incident")) == ["6 outages joined"]
   expect tab.count(css(".verdict .is-down")) == 6
 }
+
+test "each probe is drawn at its own time, in its own location's row" {
+  tab = open_tab("/")
+  look_at(tab, "2026-01-01 00:00", "2026-01-01 00:10")
+  ruler = tab.bounding_box(css(".rows"))
+  minutes = tab.bounding_boxes(css(".probe"))
+    .map(dot => ((dot.x + dot.width / 2.0 - ruler.x) / ruler.width * 10.0).round())
+  expect minutes == [0.0, 5.0, 1.0, 6.0, 2.0, 7.0, 3.0, 8.0]
+}
+
+test "only an incident that's wholly inside a window is hollow" {
+  tab = open_tab("/")
+  look_at(tab, "2026-06-01", "2026-06-21")
+  expect drawn(tab, ".incident.excused", 20.0).0 == 6.0
+  expect drawn(tab, ".incident:not(.excused)", 20.0).0 == 16.0
+}

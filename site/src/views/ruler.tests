@@ -1,4 +1,5 @@
 import test_tabs { css, open_tab, wait }
+import ./measuring { drawn, look_at }
 
 with test_tabs
 
@@ -34,4 +35,19 @@ test "the buttons zoom from months to minutes, and back" {
 
   tab.click("Show all")
   expect tab.texts(css("#showing")) == ["2026"]
+}
+
+test "the selection is framed on the ruler" {
+  tab = open_tab("/")
+  tab.type("Period", "March 2026")
+  expect drawn(tab, ".selected", 365.0) == (59.0, 90.0)
+}
+
+test "the tape is labeled at round times, in their places" {
+  tab = open_tab("/")
+  tab.resize(1200, 800)
+  look_at(tab, "2026-01-01 09:58", "2026-01-01 10:38")
+  expect tab.texts(css(".tape .tick span")).join(" ")
+    == "10:00 10:05 10:10 10:15 10:20 10:25 10:30 10:35"
+  expect drawn(tab, ".tape :nth-child(2 of .labeled)", 40.0).0 == 7.0
 }
