@@ -1,4 +1,5 @@
 // Reads the results of checks: a time, a location and a result on each line.
+import csv { Separator }
 import unicode
 import ../rules/history { Location, Probe }
 import ./rows { Flaw, Problem, quoted }
@@ -18,8 +19,12 @@ type Roster {
 }
 
 pub fn read(text: Str) -> Checks {
+  read_with(text, rows.separator_of(text, (part, tried) => read_with(part, tried).problems.size))
+}
+
+fn read_with(text: Str, separator: Separator) -> Checks {
   var columns = Columns {}, roster = Roster {}
-  problems = rows.for_each(text, (cells, is_first) => {
+  problems = rows.for_each(text, separator, (cells, is_first) => {
     if is_first and columns_named(cells) is some(named) {
       columns = named
     } else {

@@ -1,3 +1,6 @@
+import ../timestamps
+import ./typing { Style }
+
 fn outline(text: Str) -> Text {
   found = read(text)
   expect found.problems.is_empty()
@@ -49,3 +52,56 @@ test "the fifty-first location is refused" {
 }
 
 test "any text can be read" (text: Text) { expect read(text).problems.size <= text.lines().size }
+
+test "each result that README.md lists is a pass or a failure, and those beside them aren't" {
+  for word in "up ok pass passed success true 1 200 399 OK".words() {
+    expect outline("1970-01-01,Oslo,{word}") == "Oslo 0+"
+  }
+
+  for word in "down fail failed failure error timeout false 0 400 599 Timeout".words() {
+    expect outline("1970-01-01,Oslo,{word}") == "Oslo 0x"
+  }
+
+  for word in ["", "2", "199", "600", "-200", "200ms", "unknown", "not ok"] {
+    found = read("1970-01-01,Oslo,{word}")
+    expect found.locations.is_empty() and found.problems.size == 1
+  }
+}
+
+table Place | spelling: Str {
+  oslo      | "Oslo"
+  paris     | "Paris, Lamar, TX, US"
+  rack      | "eu|west|1|a"
+  office    | "hq; floor 2; desk 4; left"
+}
+
+type Column = Int where 0 <= it <= 2
+
+test "checks read back as they were written, with the columns in any order under a header" (
+  made: List<(u16, Place, Bool)>,
+  style: Style,
+  header: (Column, Bool)?,
+) {
+  var lines = List<List<Text>>()
+  for (at, place, has_failed) in made {
+    lines.push([timestamps.write(at), place.spelling, if has_failed { "down" } else { "up" }])
+  }
+
+  if header is some((first, swaps_the_rest)) {
+    lines.insert(0, ["timestamp", "region", "status"])
+    for edit cells in lines {
+      cells.swap(0, first)
+      if swaps_the_rest { cells.swap(1, 2) }
+    }
+  }
+
+  found = read(style.write(lines))
+  read_back = found.locations.flat_map(location => {
+    location.probes.map(probe => "{probe.at} {location.name} {probe.has_failed}")
+  })
+
+  written = made.map(((at, place, has_failed)) => "{at} {place.spelling} {has_failed}")
+  expect found.problems.is_empty()
+  expect read_back.sorted() == written.sorted()
+  expect found.locations.size == Place.all.count(place => made.any(check => check.1 == place))
+}

@@ -1,4 +1,5 @@
 // Reads maintenance windows: a start, an end and perhaps a note on each line.
+import csv { Separator }
 import ../rules/history { Maintenance }
 import ../rules/span { Span }
 import ./rows { Flaw, Problem }
@@ -6,8 +7,12 @@ import ./rows { Flaw, Problem }
 pub data Windows { windows: List<Maintenance>, problems: List<Problem> }
 
 pub fn read(text: Str) -> Windows {
+  read_with(text, rows.separator_of(text, (part, tried) => read_with(part, tried).problems.size))
+}
+
+fn read_with(text: Str, separator: Separator) -> Windows {
   var windows = List<Maintenance>()
-  problems = rows.for_each(text, (cells, is_first) => {
+  problems = rows.for_each(text, separator, (cells, is_first) => {
     is_header = is_first and cells[0].lower_ascii() is "start" | "from" | "begin"
     if not is_header { windows.push(window_in(cells)) }
   })

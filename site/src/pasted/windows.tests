@@ -1,0 +1,39 @@
+import ../dates { during }
+import ../timestamps
+import ./typing { Style }
+
+test "a lone window's note may have more of another separator than the line has cells" {
+  (separator, note) = each(("\t", "db, cache, queue, web"), (",", "db|cache|queue|web"))
+  found = read("2026-03-09 14:15{separator}2026-03-09 14:24{separator}{note}")
+  span = during("2026-03-09 14:15", "2026-03-09 14:24")
+  expect found == Windows { windows: [Maintenance { span, note }], problems: [] }
+}
+
+table Note   | wording: Str {
+  empty      | ""
+  plain      | "Deploy"
+  commas     | "db, cache, queue, web"
+  semicolons | "db; cache; queue; web"
+  bars       | "db|cache|queue|web"
+  dates      | "moved, 2026-01-01, 2026-01-02, 2026-01-03"
+  inches     | "3.5\" disks"
+}
+
+test "windows read back as they were written" (
+  planned: List<(u16, u16, Note)>,
+  style: Style,
+  has_header: Bool,
+) {
+  windows = planned.map(((from, extra, note)) => Maintenance {
+    span: Span { from, to: Int(from) + extra + 1 },
+    note: note.wording,
+  })
+
+  var lines = List<List<Text>>()
+  if has_header { lines.push(["Start", "End", "Note"]) }
+  for window in windows {
+    lines.push([timestamps.write(window.span.from), timestamps.write(window.span.to), window.note])
+  }
+
+  expect read(style.write(lines)) == Windows { windows, problems: [] }
+}
