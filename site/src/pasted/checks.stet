@@ -7,7 +7,7 @@ import ./rows { Flaw, Problem, quoted }
 // More than this usually means that the wrong column is being read as the location.
 const most_locations = 50
 
-pub data Checks { locations: List<Location>, problems: List<Problem> }
+pub data Checks { locations: List<Location>, problems: List<Problem>, has_header: Bool }
 
 data Columns { time: Size = 0, location: Size = 1, outcome: Size = 2 }
 
@@ -17,28 +17,41 @@ type Roster {
   probes: List<List<Probe>> = [],
   positions: Map<Text, Int> = Map(),
 }
+  claim @names.size == @probes.size
+
+// Each line that isn't blank or the header is either read or counted as unreadable.
+spec fn Checks.accounts_for(self, text: Str) -> Bool {
+  @locations.sum(location => location.probes.size) + @problems.size + Int(@has_header)
+    == text.lines().count(line => not line.is_blank())
+}
 
 pub fn read(text: Str) -> Checks {
+  claim result.accounts_for(text)
+
   read_with(text, rows.separator_of(text, (part, tried) => read_with(part, tried).problems.size))
 }
 
 fn read_with(text: Str, separator: Separator) -> Checks {
-  var columns = Columns {}, roster = Roster {}
-  problems = rows.for_each(text, separator, (cells, is_first) => {
-    if is_first and columns_named(cells) is some(named) {
-      columns = named
-    } else {
-      probe = probe_in(cells, columns)
-      roster.add(cells[columns.location], probe)
+  claim result.accounts_for(text)
+
+  lines = rows.filled_lines(text)
+  named = columns_named(rows.headings(lines, separator))
+  has_header = named is not none
+  columns = named else Columns {}
+  var roster = Roster {}, problems = List<Problem>()
+  for done, line in lines[Int(has_header)..] {
+    invariant roster.probes.sum(own => own.size) + problems.size == done
+
+    roster.add(line.cells(separator), columns) catch flaw {
+      problems.push(Problem { line: line.number, reason: flaw.reason })
     }
-  })
+  }
 
   locations = List.filled_by(roster.names.size, i => Location(roster.names[i], roster.probes[i]))
-  Checks { locations, problems }
+  Checks { locations, problems, has_header }
 }
 
-fn columns_named(header: [Text]) -> Columns? {
-  names = header.map(cell => cell.lower_ascii())
+fn columns_named(names: [Text]) -> Columns? {
   Columns {
     time: try find_any(names, ["timestamp", "datetime", "checked_at", "time", "date"]),
     location: try find_any(names, ["location", "region", "probe", "site", "source"]),
@@ -79,7 +92,11 @@ fn is_failure(outcome: Str) -> Bool? {
   }
 }
 
-fn Roster.add(edit self, name: Str, probe: Probe) {
+fn Roster.add(edit self, cells: [Text], columns: Columns) {
+  claim @probes.sum(own => own.size) == (old @probes).sum(own => own.size) + Int(succeeds)
+
+  probe = probe_in(cells, columns)
+  name = cells[columns.location]
   position = @positions.get(name) else @enroll(name)
   @probes[position].push(probe)
 }

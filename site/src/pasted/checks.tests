@@ -1,5 +1,5 @@
 import ../timestamps
-import ./typing { Style }
+import ./typing { Kind, Style }
 
 fn outline(text: Str) -> Text {
   found = read(text)
@@ -51,7 +51,23 @@ test "the fifty-first location is refused" {
   expect found.locations.size == 50 and found.problems.map(it => it.line) == [51]
 }
 
-test "any text can be read" (text: Text) { expect read(text).problems.size <= text.lines().size }
+fn check_count(found: Checks) -> Int { found.locations.sum(location => location.probes.size) }
+
+test "any text can be read" (text: Text) {
+  found = read(text)
+  expect check_count(found) + found.problems.size + Int(found.has_header)
+    == text.lines().count(line => not line.is_blank())
+}
+
+test "the good lines are read and the others are named, in any mixture" (kinds: List<Kind>) {
+  found = read(typing.text_of(kinds, "2026-01-01,Oslo,up", "time,location,result"))
+  expect check_count(found) == kinds.count(kind => kind == :good)
+  expect found.problems.map(it => Int(it.line)) == typing.unreadable_lines(kinds)
+}
+
+test "a first line with a time in it isn't dropped as a header" {
+  expect outline("1970-01-01,site,success,date") == "site 0+"
+}
 
 test "each result that README.md lists is a pass or a failure, and those beside them aren't" {
   for word in "up ok pass passed success true 1 200 399 OK".words() {

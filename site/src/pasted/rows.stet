@@ -1,6 +1,9 @@
-// Splits pasted text into rows of cells, and collects what's wrong with them.
+// Splits pasted text into lines, and those into cells.
 import csv { Separator }
 import ../timestamps
+
+// The first is number 1.
+pub data Line { number: Size, text: Str }
 
 // Why a row can't be used.
 pub data Flaw { reason: Text }
@@ -16,33 +19,32 @@ pub fn separator_of(text: Str, count_unread: fn(Str, Separator) -> Int) -> Separ
   choices.min_by(separator => count_unread(opening, separator)) else likeliest
 }
 
-// Calls `read_row` for each line that isn't blank, and says whether it's the first, which may be a
-// header. Each line stands alone, so a stray quote can't swallow the lines after it.
-pub fn for_each(
-  text: Str,
-  separator: Separator,
-  read_row: fn([Text], Bool) fails Flaw,
-) -> List<Problem> {
-  var problems = List<Problem>(), is_first = true
+pub fn filled_lines(text: Str) -> List<Line> {
+  claim result.map(line => line.text) == text.lines().filter(line => not line.is_blank())
+  claim every line in result { text.lines().get(line.number - 1) == line.text }
+
+  var filled = List<Line>()
   for index, line in text.lines() {
-    cells = cells_of(line, separator) else {
-      problems.push(Problem { line: index + 1, reason: "A quotation mark is out of place." })
-      continue
-    }
-
-    if cells.all(cell => cell.is_empty()) { continue }
-    read_row(cells, is_first) catch flaw {
-      problems.push(Problem { line: index + 1, reason: flaw.reason })
-    }
-
-    is_first = false
+    if not line.is_blank() { filled.push(Line { number: index + 1, text: line }) }
   }
 
-  problems
+  filled
 }
 
-fn cells_of(line: Str, separator: Separator) -> List<Text>? {
-  rows = csv.rows(line, separator) catch _ { return none }
+// The first line's cells in lower case, if it could be a header. A line with a time in it can't.
+pub fn headings(lines: [Line], separator: Separator) -> List<Text> {
+  first = lines.first() else return []
+  cells = first.cells(separator) catch _ { return [] }
+  if cells.any(cell => timestamps.parse(cell) is not none) { return [] }
+  cells.map(cell => cell.lower_ascii())
+}
+
+// Each line stands alone, so a stray quote can't swallow the lines after it.
+pub fn Line.cells(self, separator: Separator) -> List<Text> {
+  rows = csv.rows(@text, separator) catch _ {
+    fail Flaw { reason: "A quotation mark is out of place." }
+  }
+
   rows.flat_map(row => row.map(cell => "{cell.trim()}"))
 }
 

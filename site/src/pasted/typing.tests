@@ -28,3 +28,38 @@ fn Divider.write_cell(self, cell: Str) -> Text {
     "{@padding}{cell}{@padding}"
   }
 }
+
+// The kinds of line that a paste may have, in any order.
+pub type Kind = good | header | empty | spaces | only_commas | stray_quote | prose | bad_time
+
+pub fn text_of(kinds: [Kind], good: Str, header: Str) -> Text {
+  var text = ""
+  for kind in kinds {
+    text.add(match kind {
+      :good => good
+      :header => header
+      :empty => ""
+      :spaces => " \t"
+      :only_commas => ",,"
+      :stray_quote => "\"2026-01-01"
+      :prose => "Exported today"
+      :bad_time => "2026-02-30,2026-03-01,up"
+    })
+
+    text.add("\n")
+  }
+
+  text
+}
+
+// A header is unreadable too, unless only blank lines come before it.
+pub fn unreadable_lines(kinds: [Kind]) -> List<Int> {
+  var numbers = List<Int>(), is_first = true
+  for index, kind in kinds {
+    if kind is :empty | :spaces { continue }
+    if kind != :good and not (kind == :header and is_first) { numbers.push(index + 1) }
+    is_first = false
+  }
+
+  numbers
+}

@@ -4,20 +4,27 @@ import ../rules/history { Maintenance }
 import ../rules/span { Span }
 import ./rows { Flaw, Problem }
 
-pub data Windows { windows: List<Maintenance>, problems: List<Problem> }
+pub data Windows { windows: List<Maintenance>, problems: List<Problem>, has_header: Bool }
 
 pub fn read(text: Str) -> Windows {
+  // Each line that isn't blank or the header is either read or counted as unreadable.
+  claim result.windows.size + result.problems.size + Int(result.has_header)
+    == text.lines().count(line => not line.is_blank())
+
   read_with(text, rows.separator_of(text, (part, tried) => read_with(part, tried).problems.size))
 }
 
 fn read_with(text: Str, separator: Separator) -> Windows {
-  var windows = List<Maintenance>()
-  problems = rows.for_each(text, separator, (cells, is_first) => {
-    is_header = is_first and cells[0].lower_ascii() is "start" | "from" | "begin"
-    if not is_header { windows.push(window_in(cells)) }
-  })
+  lines = rows.filled_lines(text)
+  has_header = rows.headings(lines, separator).first() is some("start" | "from" | "begin")
+  var windows = List<Maintenance>(), problems = List<Problem>()
+  for line in lines[Int(has_header)..] {
+    windows.push(window_in(line.cells(separator))) catch flaw {
+      problems.push(Problem { line: line.number, reason: flaw.reason })
+    }
+  }
 
-  Windows { windows, problems }
+  Windows { windows, problems, has_header }
 }
 
 fn window_in(cells: [Text]) -> Maintenance {

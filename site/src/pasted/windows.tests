@@ -1,12 +1,12 @@
 import ../dates { during }
 import ../timestamps
-import ./typing { Style }
+import ./typing { Kind, Style }
 
 test "a lone window's note may have more of another separator than the line has cells" {
   (separator, note) = each(("\t", "db, cache, queue, web"), (",", "db|cache|queue|web"))
   found = read("2026-03-09 14:15{separator}2026-03-09 14:24{separator}{note}")
   span = during("2026-03-09 14:15", "2026-03-09 14:24")
-  expect found == Windows { windows: [Maintenance { span, note }], problems: [] }
+  expect found == Windows { windows: [Maintenance { span, note }], problems: [], has_header: false }
 }
 
 table Note   | wording: Str {
@@ -35,5 +35,22 @@ test "windows read back as they were written" (
     lines.push([timestamps.write(window.span.from), timestamps.write(window.span.to), window.note])
   }
 
-  expect read(style.write(lines)) == Windows { windows, problems: [] }
+  expect read(style.write(lines)) == Windows { windows, problems: [], has_header }
+}
+
+test "any text can be read" (text: Text) {
+  found = read(text)
+  expect found.windows.size + found.problems.size + Int(found.has_header)
+    == text.lines().count(line => not line.is_blank())
+}
+
+test "the good lines are read and the others are named, in any mixture" (kinds: List<Kind>) {
+  header = each("Start,End", "from,to", "begin,finish")
+  found = read(typing.text_of(kinds, "2026-01-01,2026-01-02", header))
+  expect found.windows.size == kinds.count(kind => kind == :good)
+  expect found.problems.map(it => Int(it.line)) == typing.unreadable_lines(kinds)
+}
+
+test "a first line with a time in it isn't dropped as a header" {
+  expect read("from, 2026-03-09 14:15, to, 2026-03-09 14:24").problems.map(it => it.line) == [1]
 }

@@ -18,7 +18,7 @@ pub data History { locations: List<Location>, windows: List<Maintenance> = [] }
 pub type Reading = passing | failing | silent
 
 pub fn Location.new(name: Str, take probes: List<Probe>) -> Location {
-  claim is_permutation(result.probes, old probes)
+  claim result.name == name and is_permutation(result.probes, old probes)
 
   probes.sort_by(probe => (probe.at, probe.has_failed))
   Location { name, probes }
