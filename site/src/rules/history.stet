@@ -2,13 +2,22 @@
 import ./span { Span }
 import ./track { Track }
 
-// One check. Of two in the same second the failure sorts last, and so it's the one that stands.
+// One check.
 pub data Probe { at: Int, has_failed: Bool }
 
-pub type Location { pub readonly name: Text, pub readonly probes: List<Probe> }
-  claim every later in 0..@probes.size {
-    every earlier in 0..later { @probes[earlier].at <= @probes[later].at }
+// Of two checks in the same second the failure comes last, and so it's the one that stands.
+spec fn may_precede(earlier: Probe, later: Probe) -> Bool {
+  earlier.at < later.at or (earlier.at == later.at and (later.has_failed or not earlier.has_failed))
+}
+
+spec fn are_sorted(probes: [Probe]) -> Bool {
+  every later in 0..probes.size {
+    every earlier in 0..later { may_precede(probes[earlier], probes[later]) }
   }
+}
+
+pub type Location { pub readonly name: Text, pub readonly probes: List<Probe> }
+  claim are_sorted(@probes)
 
 pub data Maintenance { span: Span, note: Text = "" }
 
@@ -58,6 +67,40 @@ pub fn Location.readings(self, lifetime: Size) -> Track<Reading> {
   }
 
   readings
+}
+
+// The newest check speaks until it's too old, and a failure stands against a pass in its second.
+// This is about the checks as they were given, in any order.
+pub proof fn newest_check_stands(
+  name: Str,
+  given: List<Probe>,
+  newest: Probe,
+  lifetime: Size,
+  second: Int,
+) {
+  require given.has(newest) and newest.at <= second
+  require every other in given { other.at <= newest.at or other.at > second }
+  claim Location(name, given).readings(lifetime).at(second)
+    == reading_from(given, newest.at, second, lifetime)
+
+  newest_is_found(Location(name, given).probes, newest, lifetime, second)
+}
+
+// What the checks that were made in the second `checked` have to say about a later one.
+spec fn reading_from(probes: [Probe], checked: Int, second: Int, lifetime: Int) -> Reading {
+  if second >= checked + lifetime { return :silent }
+  if any probe in probes { probe.at == checked and probe.has_failed } { :failing } else { :passing }
+}
+
+proof fn newest_is_found(probes: [Probe], newest: Probe, lifetime: Size, second: Int) {
+  require are_sorted(probes) and probes.has(newest) and newest.at <= second
+  require every other in probes { other.at <= newest.at or other.at > second }
+  claim latest_reading(probes, second, lifetime)
+    == reading_from(probes, newest.at, second, lifetime)
+
+  if probes[probes.size - 1].at > second {
+    newest_is_found(probes[..probes.size - 1], newest, lifetime, second)
+  }
 }
 
 pub fn Location.probes_in(self, span: Span) -> [Probe] {

@@ -64,6 +64,10 @@ pub fn Report.longest(self) -> Charge? {
     @charges.has(longest) and every other in @charges { other.down <= longest.down }
   }
 
+  claim if result is some(longest) {
+    @charges.first_where(other => other.down == longest.down) == longest
+  }
+
   longest = try @charges.max_by(other => other.down)
   if longest.down > 0 { longest } else { none }
 }
