@@ -22,6 +22,7 @@ pub Policy is Json
 pub fn Policy.quorum_among(self, location_count: Size) -> Quorum {
   claim if location_count > 0 { result <= location_count }
   claim if @quorum <= location_count { result == @quorum }
+  claim if @quorum > location_count > 0 { result == location_count }
 
   max(1, min(@quorum, location_count))
 }

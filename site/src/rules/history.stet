@@ -104,11 +104,17 @@ proof fn newest_is_found(probes: [Probe], newest: Probe, lifetime: Size, second:
 }
 
 pub fn Location.probes_in(self, span: Span) -> [Probe] {
+  claim every probe: Probe {
+    result.has(probe) == (@probes.has(probe) and span.has(probe.at))
+  }
+
   @probes[@count_before(span.from)..@count_before(span.to)]
 }
 
 // The last check that was made by this second, however long before.
 pub fn Location.latest_probe(self, second: Int) -> Probe? {
+  claim result == @probes.last_where(probe => probe.at <= second)
+
   @probes[..@count_before(second + 1)].last()
 }
 
@@ -120,13 +126,28 @@ pub fn Location.usual_interval(self) -> Int? {
 }
 
 fn Location.count_before(self, second: Int) -> Int {
+  claim 0 <= result <= @probes.size
+  claim every i, probe in @probes { (i < result) == (probe.at < second) }
+
   @probes.partition_point(probe => probe.at < second)
 }
 
 pub fn History.probe_count(self) -> Int { @locations.sum(location => location.probes.size) }
 
+spec fn History.has_check_at(self, second: Int) -> Bool {
+  any location in @locations {
+    any probe in location.probes { probe.at == second }
+  }
+}
+
 // From the first check to the last, or none if there are no checks.
 pub fn History.checked_span(self) -> Span? {
+  claim every location in @locations {
+    every probe in location.probes { result is some(span) and span.has(probe.at) }
+  }
+
+  claim if result is some(span) { @has_check_at(span.from) and @has_check_at(span.to - 1) }
+
   first = try @locations.filter_map(location => location.probes.first()?.at).min()
   last = try @locations.filter_map(location => location.probes.last()?.at).max()
   Span.between(first, last + 1)

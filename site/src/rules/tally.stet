@@ -35,11 +35,19 @@ pub fn Tally.total(self) -> Int { @measured() + @maintenance + @unknown }
 pub fn Tally.measured(self) -> Int { @up + @down }
 
 // Counts the slow way, a second at a time.
-spec fn seconds_in(states: Track<State>, state: State, from: Int, to: Int) -> Int {
+pub spec fn seconds_in(states: Track<State>, state: State, from: Int, to: Int) -> Int {
   decreases to - from
 
   if to <= from { return 0 }
   seconds_in(states, state, from, to - 1) + if states.at(to - 1) == state { 1 } else { 0 }
+}
+
+// This names the fields, so it doesn't depend on `Tally.of` picking the right ones.
+pub spec fn Tally.is_count_of(self, states: Track<State>, period: Span) -> Bool {
+  @up == seconds_in(states, :up, period.from, period.to)
+    and @down == seconds_in(states, :down, period.from, period.to)
+    and @maintenance == seconds_in(states, :maintenance, period.from, period.to)
+    and @unknown == seconds_in(states, :unknown, period.from, period.to)
 }
 
 proof fn steady_run(states: Track<State>, state: State, from: Int, run: Span, value: State) {
@@ -59,6 +67,8 @@ pub fn count(states: Track<State>, period: Span) -> Tally {
   claim every state: State {
     result.of(state) == seconds_in(states, state, period.from, period.to)
   }
+
+  claim result.is_count_of(states, period)
 
   var tally = Tally {}, from = period.from, cursor: Size = 0
   while from < period.to {
@@ -95,7 +105,17 @@ pub fn Tally.availability(self) -> Share? {
 }
 
 // What the availability would be if every unknown second had been down.
-pub fn Tally.worst_case(self) -> Share? { Tally { up: @up, down: @down + @unknown }.availability() }
+pub fn Tally.worst_case(self) -> Share? {
+  spec unplanned = @up + @down + @unknown
+  claim (result is none) == (unplanned == 0)
+  claim if result is some(worst) { worst * unplanned <= @up * 100_000 < (worst + 1) * unplanned }
+
+  // It never flatters the service.
+  claim if @down + @unknown > 0 { result != 100_000 }
+  claim if @availability() is some(share) { result is some(worst) and worst <= share }
+
+  Tally { up: @up, down: @down + @unknown }.availability()
+}
 
 // The seconds of downtime that the target permits.
 pub fn Tally.allowance(self, target: Share) -> Int {
@@ -106,6 +126,8 @@ pub fn Tally.allowance(self, target: Share) -> Int {
 
 // This is negative once the budget is overspent.
 pub fn Tally.budget_left(self, target: Share) -> Int {
+  claim result + @down == (@up + @down) * (100_000 - target) / 100_000
+
   // The budget and the availability never tell different stories.
   claim if @availability() is some(share) { (result >= 0) == (share >= target) }
 

@@ -54,6 +54,13 @@ pub fn judge(history: History, quorum: Quorum, lifetime: Size) -> Timeline {
       == if is_in_window(history, second) { :maintenance } else { result.observed.at(second) }
   }
 
+  claim result.readings.size == history.locations.size
+  claim every i, location in history.locations {
+    every second: Int {
+      result.readings[i].at(second) == location.reading_at(second, lifetime)
+    }
+  }
+
   var readings = List<Track<Reading>>(), votes = track.constant(Votes {})
   for done, location in history.locations {
     invariant every second: Int {

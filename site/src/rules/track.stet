@@ -9,6 +9,9 @@ pub type Track<T: Equal + Copy + Owned> { initial: T, changes: List<Change<T>> }
   claim every later in 0..@changes.size {
     every earlier in 0..later { @changes[earlier].at < @changes[later].at }
   }
+  claim every i, change in @changes {
+    change.value != if i == 0 { @initial } else { @changes[i - 1].value }
+  }
 
 // A span in which a track keeps one value.
 pub data Piece<T> { span: Span, value: T }
@@ -48,6 +51,7 @@ pub fn Track.set_from(edit self, start: Int, value: T) {
 pub fn Track.first_piece(self, span: Span, edit cursor: Size) -> Piece<T> {
   claim result.span.from == span.from and result.span.to <= span.to
   claim every second in span.from..result.span.to { @at(second) == result.value }
+  claim result.span.to == span.to or @at(result.span.to) != result.value
 
   is_in_step = cursor < @changes.size and @changes[cursor].at == span.from
   count = if is_in_step { cursor + 1 } else { @changes_by(span.from) }
@@ -56,9 +60,10 @@ pub fn Track.first_piece(self, span: Span, edit cursor: Size) -> Piece<T> {
   Piece { span: Span { from: span.from, to }, value: @value_after(count) }
 }
 
-// The parts of a span in which the track has this value, in order.
+// The parts of a span in which the track has this value, in order. No two of them touch.
 pub fn Track.spans_of(self, value: T, within: Span) -> List<Span> {
   claim are_in_order(result)
+  claim every i in 1..result.size { result[i - 1].to < result[i].from }
   claim every second: Int {
     (any span in result { span.has(second) }) == (within.has(second) and @at(second) == value)
   }
