@@ -4,8 +4,7 @@ import ./timeline { judge }
 
 fn report_on(row: Str, period: Span, windows: [(Int, Int)] = []) -> Report {
   judged = judge(history_of([row], windows: windows), 1, 1)
-  outages = judged.observed.spans_of(:down, Span { from: 0, to: row.size + 1 })
-  Report(judged.states, join_flickers(outages, 1), period, 75_000)
+  Report(judged.states, join_flickers(judged.outages, 1), period, 75_000)
 }
 
 fn seconds_charged(report: Report) -> List<(Int, Int)> {

@@ -1,5 +1,6 @@
 // Decides how the service stood at every second.
 import ./history { History, Location, Reading }
+import ./span { Span, are_in_order }
 import ./track { Track }
 
 pub table State | label: Str {
@@ -13,8 +14,18 @@ pub table State | label: Str {
 pub type Quorum = Int where it >= 1
 
 // `readings` has a track for each location. `observed` is what they add up to, and `states` is that
-// with the maintenance windows laid over it.
-pub data Timeline { readings: List<Track<Reading>>, observed: Track<State>, states: Track<State> }
+// with the maintenance windows laid over it. `outages` are the spans in which `observed` is down.
+pub type Timeline {
+  pub readonly readings: List<Track<Reading>>,
+  pub readonly observed: Track<State>,
+  pub readonly states: Track<State>,
+  pub readonly outages: List<Span>,
+}
+  claim are_in_order(@outages)
+  claim every second: Int {
+    @states.at(second) == :maintenance
+      or (@states.at(second) == :down) == any outage in @outages { outage.has(second) }
+  }
 
 data Votes { passing: Int = 0, failing: Int = 0 }
 
@@ -54,6 +65,12 @@ pub fn judge(history: History, quorum: Quorum, lifetime: Size) -> Timeline {
       == if is_in_window(history, second) { :maintenance } else { result.observed.at(second) }
   }
 
+  claim every i in 1..result.outages.size { result.outages[i - 1].to < result.outages[i].from }
+  claim every second: Int {
+    (any outage in result.outages { outage.has(second) })
+      == (saying(history.locations, :failing, second, lifetime) >= quorum)
+  }
+
   claim result.readings.size == history.locations.size
   claim every i, location in history.locations {
     every second: Int {
@@ -80,7 +97,24 @@ pub fn judge(history: History, quorum: Quorum, lifetime: Size) -> Timeline {
     if is_planned { State.maintenance } else { state }
   })
 
-  Timeline { readings, observed, states }
+  outages = match spoken_for(history, lifetime) {
+    some(span) => observed.spans_of(:down, span)
+    none => List<Span>()
+  }
+
+  Timeline { readings, observed, states, outages }
+}
+
+// The last check still speaks for a while, so an outage can end after it.
+fn spoken_for(history: History, lifetime: Size) -> Span? {
+  claim every second: Int {
+    if saying(history.locations, :failing, second, lifetime) > 0 {
+      result is some(span) and span.has(second)
+    }
+  }
+
+  checked = try history.checked_span()
+  Span { ..checked, to: checked.to + lifetime }
 }
 
 // Time without checks never counts as up: behind each second that's up is a recent check that

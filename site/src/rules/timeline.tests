@@ -45,3 +45,8 @@ test "checks may come in any order, and a failure wins a tie" {
   history = History { locations: [Location("Oslo", probes)] }
   expect judged(history, quorum: 1, lifetime: 3) == "??DDUUU???"
 }
+
+test "an outage goes on through a window, and past the last check" {
+  outages = judge(history_of(["x+ x x"], windows: [(4, 5)]), 1, 3).outages
+  expect outages == [Span { from: 0, to: 1 }, Span { from: 3, to: 8 }]
+}

@@ -3,7 +3,7 @@ import storage
 import ../calendar { Grain }
 import ../policy { Policy }
 import ../rules/incidents { join_flickers }
-import ../rules/span { Span, day, minute }
+import ../rules/span { day, minute }
 import ../rules/timeline { judge }
 import ./evidence
 
@@ -14,14 +14,9 @@ pub live quorum = @settings.quorum_among(evidence.history.locations.size)
 pub live lifetime = @settings.lifetime_minutes * minute
 
 pub live judged = judge(evidence.history, @quorum, @lifetime)
+pub live all_incidents = join_flickers(@judged.outages, @settings.gap_minutes * minute)
 
 live checked = evidence.history.checked_span() else panic("a history with no checks was loaded")
-
-// The last check still speaks for a while, so an outage can end after it.
-live spoken_for = Span { ..@checked, to: @checked.to + @lifetime }
-
-pub live all_incidents =
-  join_flickers(@judged.observed.spans_of(:down, @spoken_for), @settings.gap_minutes * minute)
 
 // The whole history, in whole days if it's long.
 pub live extent = if @checked.length() > 7 * day {
