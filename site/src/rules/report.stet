@@ -1,7 +1,7 @@
 // Everything that's reported about one period.
 import ./incidents { Incident }
-import ./span { Span }
-import ./tally { Share, Tally }
+import ./span { Span, are_in_order }
+import ./tally { Share, Tally, seconds_in }
 import ./timeline { State }
 import ./track { Track }
 
@@ -11,12 +11,50 @@ pub data Charge { incident: Incident, down: Int, excused: Int }
 // A corner of the line that shows the budget being used up.
 pub data Balance { at: Int, left: Int }
 
-pub data Report {
+// `states` is what it was made from, which only the claims need.
+pub type Report {
+  pub readonly period: Span,
+  pub readonly target: Share,
+  pub readonly tally: Tally,
+  pub readonly charges: List<Charge>,
+  pub readonly balances: List<Balance>,
+  states: ProofOnly<Track<State>>,
+}
+  claim @tally.is_count_of(@states, @period)
+  claim @tally.up + @tally.down + @tally.maintenance + @tally.unknown == @period.to - @period.from
+  claim is_budget_line(@balances, @states, @period, permitted(@tally, @target))
+
+spec fn permitted(seconds: Tally, target: Share) -> Int {
+  (seconds.up + seconds.down) * (100_000 - target) / 100_000
+}
+
+// It crosses the period, and each corner shows the allowance less the downtime so far. Between two
+// corners it's level or falls by one each second, so it's right at every second there too.
+spec fn is_budget_line(
+  line: [Balance],
+  states: Track<State>,
   period: Span,
-  target: Share,
-  tally: Tally,
-  charges: List<Charge>,
-  balances: List<Balance>,
+  allowance: Int,
+) -> Bool {
+  line.size > 0
+    and line[0].at == period.from
+    and line[line.size - 1].at == period.to
+    and (every corner in line { is_true_balance(corner, states, period, allowance) })
+    and every i in 1..line.size { is_straight(line[i - 1], line[i]) }
+}
+
+spec fn is_true_balance(
+  corner: Balance,
+  states: Track<State>,
+  period: Span,
+  allowance: Int,
+) -> Bool {
+  period.from <= corner.at <= period.to
+    and corner.left == allowance - seconds_in(states, :down, period.from, corner.at)
+}
+
+spec fn is_straight(start: Balance, end: Balance) -> Bool {
+  start.at <= end.at and (end.left == start.left or end.left == start.left - (end.at - start.at))
 }
 
 pub fn Report.new(
@@ -25,13 +63,16 @@ pub fn Report.new(
   period: Span,
   target: Share,
 ) -> Report {
+  claim result.period == period and result.target == target and identical(result.states, states)
+
   seconds = tally.count(states, period)
   Report {
     period,
     target,
     tally: seconds,
     charges: incidents.filter_map(incident => charge(states, incident, period)),
-    balances: spend(seconds.allowance(target), states.spans_of(:down, period), period),
+    balances: spend(seconds.allowance(target), states, period),
+    states: proof_only(states),
   }
 }
 
@@ -44,15 +85,31 @@ fn charge(states: Track<State>, incident: Incident, period: Span) -> Charge? {
   Charge { incident, down, excused: failing - down }
 }
 
-fn spend(allowance: Int, downtime: [Span], period: Span) -> List<Balance> {
+fn spend(allowance: Int, states: Track<State>, period: Span) -> List<Balance> {
+  claim is_budget_line(result, states, period, allowance)
+
+  downtime = states.spans_of(:down, period)
   var left = allowance
   var balances: List<Balance> = [Balance { at: period.from, left }]
-  for span in downtime {
+  spec var reached = period.from
+  for done, span in downtime {
+    invariant reached == if done == 0 { period.from } else { downtime[done - 1].to }
+    invariant balances.size > 0 and balances[0].at == period.from
+    invariant balances[balances.size - 1].at == reached and balances[balances.size - 1].left == left
+    invariant every corner in balances { is_true_balance(corner, states, period, allowance) }
+    invariant every i in 1..balances.size { is_straight(balances[i - 1], balances[i]) }
+
+    prove span.has(span.from) and span.has(span.to - 1)
+    prove reached <= span.from and span.to <= period.to
+    proof tally.count_over_run(states, :down, period.from, reached, span.from, false)
+    proof tally.count_over_run(states, :down, period.from, span.from, span.to, true)
     balances.push(Balance { at: span.from, left })
     left -= span.length()
     balances.push(Balance { at: span.to, left })
+    spec reached = span.to
   }
 
+  proof tally.count_over_run(states, :down, period.from, reached, period.to, false)
   balances.push(Balance { at: period.to, left })
   balances
 }
@@ -72,12 +129,35 @@ pub fn Report.longest(self) -> Charge? {
   if longest.down > 0 { longest } else { none }
 }
 
-pub fn Report.allowance(self) -> Int { @tally.allowance(@target) }
+pub fn Report.allowance(self) -> Int {
+  claim result == permitted(@tally, @target)
 
-pub fn Report.budget_left(self) -> Int { @tally.budget_left(@target) }
+  @tally.allowance(@target)
+}
+
+pub fn Report.budget_left(self) -> Int {
+  claim result == permitted(@tally, @target) - @tally.down
+  claim result == @balances[@balances.size - 1].left
+
+  @tally.budget_left(@target)
+}
 
 // The first second of downtime that the budget didn't cover.
 pub fn Report.overspent_at(self) -> Int? {
+  claim (result is none) == (@tally.down <= permitted(@tally, @target))
+  claim if result is some(second) {
+    @period.from <= second < @period.to
+      and @states.at(second) == :down
+      and seconds_in(@states, :down, @period.from, second) == permitted(@tally, @target)
+  }
+
   overdrawn = try @balances.first_where(balance => balance.left < 0)
+  spec position = @balances.find_where(balance => balance.left < 0) else 0
+  prove position > 0 and @balances[position] == overdrawn
+  spec before = @balances[position - 1]
+  spec crossing = overdrawn.at + overdrawn.left
+  prove before.left >= 0 and is_straight(before, overdrawn)
+  proof tally.count_grows_slowly(@states, :down, @period.from, before.at, crossing)
+  proof tally.count_grows_slowly(@states, :down, @period.from, crossing + 1, overdrawn.at)
   overdrawn.at + overdrawn.left
 }

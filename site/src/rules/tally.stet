@@ -50,16 +50,40 @@ pub spec fn Tally.is_count_of(self, states: Track<State>, period: Span) -> Bool 
     and @unknown == seconds_in(states, :unknown, period.from, period.to)
 }
 
-proof fn steady_run(states: Track<State>, state: State, from: Int, run: Span, value: State) {
-  require from <= run.from and every second in run.from..run.to { states.at(second) == value }
-  decreases run.to - run.from
-  claim seconds_in(states, state, from, run.to)
-    == seconds_in(states, state, from, run.from)
-      + if value == state { run.to - run.from } else { 0 }
+// A run of seconds that are all in the state adds its length, and one with none in it adds nothing.
+pub proof fn count_over_run(
+  states: Track<State>,
+  state: State,
+  from: Int,
+  start: Int,
+  end: Int,
+  is_in_state: Bool,
+) {
+  require from <= start <= end
+  require every second in start..end { (states.at(second) == state) == is_in_state }
+  decreases end - start
+  claim seconds_in(states, state, from, end)
+    == seconds_in(states, state, from, start) + if is_in_state { end - start } else { 0 }
 
-  if run.to - run.from > 1 {
-    steady_run(states, state, from, Span { ..run, to: run.to - 1 }, value)
+  if start < end {
+    count_over_run(states, state, from, start, end - 1, is_in_state)
   }
+}
+
+pub proof fn count_grows_slowly(
+  states: Track<State>,
+  state: State,
+  from: Int,
+  start: Int,
+  end: Int,
+) {
+  require start <= end
+  decreases end - start
+  claim 0
+    <= seconds_in(states, state, from, end) - seconds_in(states, state, from, start)
+    <= end - start
+
+  if start < end { count_grows_slowly(states, state, from, start, end - 1) }
 }
 
 pub fn count(states: Track<State>, period: Span) -> Tally {
@@ -82,7 +106,7 @@ pub fn count(states: Track<State>, period: Span) -> Tally {
       seconds_in(states, state, period.from, piece.span.to)
         == tally.of(state) + if piece.value == state { piece.span.to - from } else { 0 }
     } by {
-      steady_run(states, state, period.from, piece.span, piece.value)
+      count_over_run(states, state, period.from, from, piece.span.to, piece.value == state)
     }
 
     tally.add(piece.value, piece.span.length())
