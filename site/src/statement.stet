@@ -1,6 +1,7 @@
 // A period's report as plain text, to paste into a ticket or an email.
 import ./policy { Policy }
-import ./rules/report { Charge, Report }
+import ./rules/ledger { Charge }
+import ./rules/report { Report }
 import ./rules/timeline { State }
 import ./wording { duration, percent }
 

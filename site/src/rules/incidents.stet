@@ -2,7 +2,25 @@
 import ./span { Span, are_in_order }
 
 // Joining only groups outages. The seconds between them keep their own states, and aren't charged.
-pub data Incident { span: Span, outages: List<Span> }
+pub type Incident { pub readonly span: Span, pub readonly outages: List<Span> }
+  claim are_in_order(@outages)
+  claim every outage in @outages { @span.from <= outage.from and outage.to <= @span.to }
+
+pub spec fn Incident.is_failing_at(self, second: Int) -> Bool {
+  any outage in @outages { outage.from <= second < outage.to }
+}
+
+// Whether any of its outages has a second in the period.
+pub spec fn Incident.reaches(self, period: Span) -> Bool {
+  any outage in @outages { outage.from < period.to and period.from < outage.to }
+}
+
+// Each is over before the next begins.
+pub spec fn are_apart(incidents: [Incident]) -> Bool {
+  every later in 0..incidents.size {
+    every earlier in 0..later { incidents[earlier].span.to < incidents[later].span.from }
+  }
+}
 
 spec fn is_one_run(incident: Incident, max_gap: Int) -> Bool {
   outages = incident.outages
@@ -17,6 +35,7 @@ pub fn join_flickers(outages: [Span], max_gap: Size) -> List<Incident> {
   claim result.flat_map(incident => incident.outages) == outages
   claim every incident in result { is_one_run(incident, max_gap) }
   claim every i in 1..result.size { result[i].span.from - result[i - 1].span.to > max_gap }
+  claim are_apart(result)
 
   var incidents = List<Incident>(), start = 0
   while start < outages.size {

@@ -1,8 +1,8 @@
 // A slow, plain reading of README.md's rules, a second at a time, to compare whole reports with.
 // It calls none of the rules' code, so that one slip can't change both.
 import random
-import ./incidents { join_flickers }
-import ./report { Charge, Report }
+import ./ledger { Charge, Ledger }
+import ./report { Report }
 import ./sketch { history_of, letters }
 import ./span { Span }
 import ./tally { Tally }
@@ -90,8 +90,7 @@ fn expect_agreement(scene: Scene) {
     scene.quorum,
     scene.lifetime,
   )
-  found =
-    Report(judged.states, join_flickers(judged.outages, scene.gap), scene.period, scene.target)
+  found = Report(Ledger(judged, scene.gap), scene.period, scene.target)
   expect letters(judged.states, horizon)
     == List.filled_by(horizon, it => scene.letter_at(it)).join("")
 

@@ -1,12 +1,10 @@
 // Everything that's reported about one period.
-import ./incidents { Incident }
-import ./span { Span, are_in_order }
+import ./incidents { are_apart }
+import ./ledger { Charge, Ledger }
+import ./span { Span }
 import ./tally { Share, Tally, seconds_in }
 import ./timeline { State }
 import ./track { Track }
-
-// An incident's seconds of outage inside a period. Those in a maintenance window are `excused`.
-pub data Charge { incident: Incident, down: Int, excused: Int }
 
 // A corner of the line that shows the budget being used up.
 pub data Balance { at: Int, left: Int }
@@ -22,6 +20,8 @@ pub type Report {
 }
   claim @tally.is_count_of(@states, @period)
   claim @tally.up + @tally.down + @tally.maintenance + @tally.unknown == @period.to - @period.from
+  claim @charges.sum(charge => charge.down) == @tally.down
+  claim are_apart(@charges.map(charge => charge.incident))
   claim is_budget_line(@balances, @states, @period, permitted(@tally, @target))
 
 spec fn permitted(seconds: Tally, target: Share) -> Int {
@@ -57,32 +57,23 @@ spec fn is_straight(start: Balance, end: Balance) -> Bool {
   start.at <= end.at and (end.left == start.left or end.left == start.left - (end.at - start.at))
 }
 
-pub fn Report.new(
-  states: Track<State>,
-  incidents: [Incident],
-  period: Span,
-  target: Share,
-) -> Report {
-  claim result.period == period and result.target == target and identical(result.states, states)
+pub fn Report.new(source: Ledger, period: Span, target: Share) -> Report {
+  claim result.period == period
+    and result.target == target
+    and identical(result.states, source.states)
+  claim result.charges.map(charge => charge.incident)
+    == source.incidents.filter(incident => incident.reaches(period))
+  claim every charge in result.charges { source.is_fair(charge, period) }
 
-  seconds = tally.count(states, period)
+  seconds = tally.count(source.states, period)
   Report {
     period,
     target,
     tally: seconds,
-    charges: incidents.filter_map(incident => charge(states, incident, period)),
-    balances: spend(seconds.allowance(target), states, period),
-    states: proof_only(states),
+    charges: source.charges(period),
+    balances: spend(seconds.allowance(target), source.states, period),
+    states: proof_only(source.states),
   }
-}
-
-// Returns none if none of the incident's outages reaches into the period.
-fn charge(states: Track<State>, incident: Incident, period: Span) -> Charge? {
-  inside = try incident.span.overlap(period)
-  failing = incident.outages.sum(outage => outage.overlap(period)?.length() else 0)
-  if failing == 0 { return none }
-  down = tally.count(states, inside).down
-  Charge { incident, down, excused: failing - down }
 }
 
 fn spend(allowance: Int, states: Track<State>, period: Span) -> List<Balance> {
@@ -123,6 +114,9 @@ pub fn Report.longest(self) -> Charge? {
 
   claim if result is some(longest) {
     @charges.first_where(other => other.down == longest.down) == longest
+      and every other in @charges {
+        other.down < longest.down or longest.incident.span.from <= other.incident.span.from
+      }
   }
 
   longest = try @charges.max_by(other => other.down)

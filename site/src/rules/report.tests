@@ -1,10 +1,9 @@
-import ./incidents { join_flickers }
 import ./sketch { history_of, letters }
 import ./timeline { judge }
 
 fn report_on(row: Str, period: Span, windows: [(Int, Int)] = []) -> Report {
   judged = judge(history_of([row], windows: windows), 1, 1)
-  Report(judged.states, join_flickers(judged.outages, 1), period, 75_000)
+  Report(Ledger(judged, 1), period, 75_000)
 }
 
 fn seconds_charged(report: Report) -> List<(Int, Int)> {

@@ -59,7 +59,7 @@ pub fn run(chosen: Action) {
 // Goes on from the incident that's being visited. If there isn't one, it starts with those in
 // sight.
 fn go_to_incident(direction: Int) {
-  spans = findings.all_incidents.map(it => it.span)
+  spans = findings.ledger.incidents.map(it => it.span)
   shown = camera.goal.span()
   found = if direction > 0 {
     spans.first_where(span => span.to > (camera.visited?.to else shown.from))

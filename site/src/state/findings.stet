@@ -2,7 +2,7 @@
 import storage
 import ../calendar { Grain }
 import ../policy { Policy }
-import ../rules/incidents { join_flickers }
+import ../rules/ledger { Ledger }
 import ../rules/span { day, minute }
 import ../rules/timeline { judge }
 import ./evidence
@@ -14,7 +14,7 @@ pub live quorum = @settings.quorum_among(evidence.history.locations.size)
 pub live lifetime = @settings.lifetime_minutes * minute
 
 pub live judged = judge(evidence.history, @quorum, @lifetime)
-pub live all_incidents = join_flickers(@judged.outages, @settings.gap_minutes * minute)
+pub live ledger = Ledger(@judged, @settings.gap_minutes * minute)
 
 live checked = evidence.history.checked_span() else panic("a history with no checks was loaded")
 

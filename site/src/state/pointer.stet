@@ -97,7 +97,8 @@ fn show_nearest_incident(event: PointerEvent) {
   }
 
   second = second_under(event)
-  near = findings.all_incidents.map(it => it.span).filter(span => span.overlap(reach) is not none)
+  near =
+    findings.ledger.incidents.map(it => it.span).filter(span => span.overlap(reach) is not none)
   if near.min_by(span => max(span.from - second, second - span.to)) is some(nearest) {
     camera.show_around(nearest)
   }

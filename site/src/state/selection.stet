@@ -9,8 +9,7 @@ pub var chosen: Span? = none
 
 pub live period = @chosen else findings.extent
 
-pub live current =
-  Report(findings.judged.states, findings.all_incidents, @period, findings.settings.target)
+pub live current = Report(findings.ledger, @period, findings.settings.target)
 
 pub fn choose(span: Span?) {
   @chosen = if span == findings.extent { none } else { span }

@@ -2,7 +2,7 @@
 import fields
 import extra/data_table
 import ../rules/history { History }
-import ../rules/report { Charge }
+import ../rules/ledger { Charge }
 import ../rules/span { Span }
 import ../rules/timeline { Timeline }
 import ../state/camera

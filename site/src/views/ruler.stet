@@ -91,7 +91,7 @@ view Rows(shown: Viewport) {
       <VerdictLane states={findings.judged.states} shown={shown}/>
     </div>
     <div class="lane-row" on.pointerenter={pointer.enter(:incidents)}>
-      <IncidentLane all={findings.all_incidents} states={findings.judged.states} shown={shown}/>
+      <IncidentLane all={findings.ledger.incidents} states={findings.judged.states} shown={shown}/>
     </div>
     <div class="lane-row last-finding" on.pointerenter={pointer.enter(:other)}>
       <WindowLane windows={evidence.history.windows} shown={shown}/>
