@@ -1,10 +1,13 @@
 // Everything that's reported about one period.
+import ./history { History }
 import ./incidents { are_apart }
 import ./ledger { Charge, Ledger }
 import ./span { Span }
 import ./tally { Share, Tally, seconds_in }
-import ./timeline { State }
+import ./timeline { Quorum, State, Timeline, judge }
 import ./track { Track }
+
+part proofs/report
 
 // A corner of the line that shows the budget being used up.
 pub data Balance { at: Int, left: Int }
