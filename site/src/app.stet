@@ -11,6 +11,10 @@ import ./views/ruler { Ruler }
 import ./views/rules_panel { RulesPanel }
 import ./views/summary { Summary }
 
+// What a team pastes stays in its browser, until it agrees to remove it.
+claim never uses network
+claim before Storage.set_file(_, file) { file is not none or dialog.confirm returned true }
+
 view Page() {
   <div class="app" on.keydown={commands.press(event)}>
     if loading.is_restoring {

@@ -18,6 +18,16 @@ type Roster {
   positions: Map<Text, Int> = Map(),
 }
   claim @names.size == @probes.size
+  claim is_valid_roster(@names)
+
+// No location is listed twice, however it's spelled.
+spec fn is_valid_roster(names: [Text]) -> Bool {
+  names.size <= 50 and every later in 0..names.size {
+    every earlier in 0..later {
+      unicode.name_key(names[earlier]) != unicode.name_key(names[later])
+    }
+  }
+}
 
 // Each line that isn't blank or the header is either read or counted as unreadable.
 spec fn Checks.accounts_for(self, text: Str) -> Bool {
@@ -27,12 +37,14 @@ spec fn Checks.accounts_for(self, text: Str) -> Bool {
 
 pub fn read(text: Str) -> Checks {
   claim result.accounts_for(text)
+  claim is_valid_roster(result.locations.map(location => location.name))
 
   read_with(text, rows.separator_of(text, (part, tried) => read_with(part, tried).problems.size))
 }
 
 fn read_with(text: Str, separator: Separator) -> Checks {
   claim result.accounts_for(text)
+  claim is_valid_roster(result.locations.map(location => location.name))
 
   lines = rows.filled_lines(text)
   named = columns_named(rows.headings(lines, separator))
