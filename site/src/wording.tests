@@ -13,3 +13,29 @@ expect period(during("2026-03-09 14:05", "2026-03-09 15:00:07")) == "9 Mar 2026,
 
 expect period(during("2026-03-09 23:00", "2026-03-10 01:00"))
   == "9 Mar 2026, 23:00 – 10 Mar 2026, 01:00"
+
+test "a length reads back to the second" (seconds: u32) {
+  var total = 0
+  for part in duration(seconds).words() {
+    count = part[..part.size - 1].to_int() else panic("{part} has no number")
+    total += count * match part[part.size - 1..] {
+      "d" => 86_400
+      "h" => 3600
+      "m" => 60
+      "s" => 1
+      else => panic("{part} has no unit")
+    }
+  }
+
+  expect total == seconds
+}
+
+type Thousandths = Decimal(3)
+
+test "every availability and every target reads back exactly" {
+  for share in 0..=100_000 {
+    for text in [percent(share), target(share)] {
+      expect Thousandths.read(text.strip_suffix("%") else "")?.units == share
+    }
+  }
+}

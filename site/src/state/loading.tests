@@ -39,6 +39,18 @@ test "forgetting removes the results from the browser" {
   expect tab.value("Checks") == "" and tab.stored_file("results") is none
 }
 
+test "results that weren't loaded or removed leave the saved ones alone" {
+  set_time_limit(2m)
+  tab = open_tab("/")
+  load_example(tab)
+  tab.click("Open your results")
+  tab.type("Checks", "2026-01-01 10:00, Perth, up")
+  tab.click("Forget my results")
+  tab.click("Cancel")
+  tab.reload()
+  expect tab.is_visible(own)
+}
+
 test "results that can't be saved are still shown, with a warning" {
   tab = open_tab("/")
   tab.set_storage_full(true)

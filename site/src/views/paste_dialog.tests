@@ -42,6 +42,14 @@ test "bad lines are named, and the button says that they'll be skipped" {
   expect tab.texts(css("#source")) == ["Your results: 1 check from 1 location"]
 }
 
+test "the bad lines that aren't explained are still counted" {
+  set_time_limit(2m)
+  tab = open_dialog()
+  tab.type("Checks", "2026-01-01 10:00, Oslo, up\n" + ",,\n".repeat(7))
+  expect tab.count(css(".problems li")) == 5 and tab.is_visible("And 3 more.")
+  expect tab.is_visible("Skip 7 lines and load")
+}
+
 test "a team with one location still has outages" {
   set_time_limit(2m)
   tab = open_dialog()
