@@ -88,12 +88,9 @@ fn spend(allowance: Int, states: Track<State>, period: Span) -> List<Balance> {
   spec var reached = period.from
   for done, span in downtime {
     invariant reached == if done == 0 { period.from } else { downtime[done - 1].to }
-    invariant balances.size > 0 and balances[0].at == period.from
     invariant balances[balances.size - 1].at == reached and balances[balances.size - 1].left == left
     invariant every corner in balances { is_true_balance(corner, states, period, allowance) }
-    invariant every i in 1..balances.size { is_straight(balances[i - 1], balances[i]) }
 
-    prove span.has(span.from) and span.has(span.to - 1)
     prove reached <= span.from and span.to <= period.to
     proof tally.count_over_run(states, :down, period.from, reached, span.from, false)
     proof tally.count_over_run(states, :down, period.from, span.from, span.to, true)

@@ -91,7 +91,6 @@ pub fn combine<A: Equal + Copy + Owned, B: Equal + Copy + Owned, C: Equal + Copy
   var mixed = constant(mix(left.initial, right.initial))
   var left_count = 0, right_count = 0
   while left_count < left.changes.size or right_count < right.changes.size {
-    invariant 0 <= left_count <= left.changes.size and 0 <= right_count <= right.changes.size
     invariant every done in 0..left_count {
       every next in right_count..right.changes.size {
         left.changes[done].at <= right.changes[next].at

@@ -22,6 +22,8 @@ proof fn outages_are_down_or_excused(ledger: Ledger, incident: Incident, from: I
 
   if from < to {
     outages_are_down_or_excused(ledger, incident, from, to - 1)
+
+    // Outages never overlap, so the last second is in at most one of them.
     overlap_grows_by_one(incident.outages, from, to)
   }
 }
@@ -59,6 +61,8 @@ proof fn downtime_is_shared_out(ledger: Ledger, from: Int, to: Int) {
 
   if from < to {
     downtime_is_shared_out(ledger, from, to - 1)
+
+    // If the last second is down, it belongs to exactly one incident.
     second_is_charged_once(ledger, ledger.incidents, from, to)
   }
 }
