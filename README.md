@@ -22,6 +22,8 @@ It opens on a sample year. Look for the migration that overran in March, the fli
 
 A time is ISO 8601, or Unix seconds or milliseconds (10 or 13 digits), from 1970 to 2099. A date alone means the midnight that starts it. A pass is `up`, `ok`, `pass`, `passed`, `success`, `true`, `1` or HTTP 200–399. A failure is `down`, `fail`, `failed`, `failure`, `error`, `timeout`, `false`, `0` or HTTP 400–599. With a header such as `status,region,timestamp`, the columns can be in any order.
 
+Each paste has one separator, which is the one that reads the most of its first lines. Only the first line that isn't blank can be a header, and only if it has no time in it. For windows, a header begins with `start`, `from` or `begin`.
+
 ## Open questions
 
 The spec leaves these open. This is what the page does today.
@@ -31,35 +33,52 @@ The spec leaves these open. This is what the page does today.
 - **Does unknown time or maintenance earn budget?** No, since that would treat it as up. So a month that's half over has half its budget.
 - **What if too few locations are failing, and none is passing?** That second is unknown.
 - **Which incident is longest?** The one with the most downtime charged inside the selection, and the earliest of a tie. The table also gives each one's time from start to end.
+- **Is a line of only commas, semicolons or bars blank?** No. It's counted as unreadable, so an export's empty rows have to be skipped by the button.
 - **Whose days and months?** UTC's. A pasted time with an offset is converted.
 
 ## The rules, and what's proved
 
-These are proved for every input, for calls that return. The code is in site/src/rules/.
+### Proved
 
-- **Every second of a selection is exactly one of up, down, maintenance or unknown.** Each total equals a count made second by second, and the four add up to the selection's length.
-- **Time without checks never counts as up.** Behind each second that's up is a check that passed, and that wasn't yet too old. A check counts from its own second until that location's next check, or until it's too old.
-- **An outage that outlasts a window is charged for the part outside it.** A second is maintenance exactly when it's in a window. It's down exactly when it's in none and enough locations are failing. Otherwise it's up if any location is passing.
-- **Flickers are joined, and nothing else is.** Every outage is in exactly one incident. The gaps inside an incident are no longer than the limit, and those between incidents are longer.
-- **Availability is rounded down,** to a thousandth of a percent, so any downtime keeps it below 100%. The budget is overspent exactly when the availability misses the target.
-- **None of a period's incidents is charged more than the one that's called longest.** Finding those incidents, and each one's charge, is only tested.
+These hold for every input, for calls that return. So they say nothing about a sum too large for 64 bits, which panics. The file in brackets has the claims, and is in site/src/rules/ unless a path is given.
+
+- **Every second of a selection is exactly one of up, down, maintenance or unknown.** Each total in a report equals a count made second by second over that report's period, and the four add up to its length (tally.stet, report.stet).
+- **Time without checks never counts as up.** Behind each second that's up is a check that passed, and that wasn't yet too old. A period that no check speaks for is reported with no time up or down (timeline.stet, proofs/report.stet).
+- **A check counts from its own second** until that location's next check, or until it's too old. If a location passes and fails in the same second, the failure stands, whichever was given first (history.stet).
+- **An outage that outlasts a window is charged for the part outside it.** A second is maintenance exactly when it's in a window. It's down exactly when it's in none and enough locations are failing. Otherwise it's up if any location is passing (timeline.stet).
+- **Flickers are joined, and nothing else is.** The outages are exactly the unbroken stretches in which enough locations are failing, and each is in exactly one incident. The gaps inside an incident are no longer than the limit, and those between incidents are longer (timeline.stet, incidents.stet).
+- **A report lists exactly the incidents that have an outage in its period,** in order. Each is charged for its outages' seconds that are in the period and down, and excused those in maintenance. The charges add up to the period's downtime (ledger.stet, report.stet).
+- **The longest incident is the one that's charged most,** and the earliest of a tie. There is one whenever a second of the period is down (report.stet, proofs/report.stet).
+- **Availability and its worst case are rounded down,** to a thousandth of a percent, so any downtime keeps them below 100%. The worst case counts unknown time as down, and is never the higher of the two. The flicker limit changes none of the totals (tally.stet, proofs/report.stet).
+- **The budget is the share of the time up or down that the target leaves,** rounded down. It's overspent exactly when the availability misses the target (tally.stet).
+- **The budget line runs across the whole period,** and each corner is the budget less the downtime so far. Between corners it's level, or falls by one each second. "It ran out" is the first second of downtime that the budget didn't cover, and there's one exactly when it's overspent (report.stet).
 - **The quorum is lowered to the number of locations** if there are too few, so a team with one location still has outages (site/src/policy.stet).
+- **No pasted line is lost unnoticed.** The checks or windows that were read, the unreadable lines and at most one header add up to the lines that aren't blank (site/src/pasted/).
+- **No pasted location is listed twice,** even in another case, so it can't make a quorum with itself. There are at most 50 (site/src/pasted/checks.stet).
+- **Saved results are removed only after a confirmation,** though loading others replaces them. The compiler also checks that the page's code makes no network request, which doesn't cover style sheets or Stet's own runtime (site/src/app.stet).
 
-These are only tested.
+### Only tested
 
-- An incident that crosses the edge of a selection is charged for the part inside. The charges and the budget line are compared with a count of seconds, on generated histories.
-- If a location passes and fails in the same second, the failure stands.
-- Names that differ only in case are one location. There can be 50 locations.
-- Lines that can't be read are counted, the first few are explained, and they're skipped only by a button that says so.
-- The whole history runs from the first check to the last, in whole minutes, or in whole days if it's over a week.
+The proofs of the figures begin at a list of checks and windows, and end at a report. What comes before and after is tested.
+
+- **What a line is read as:** its separator, time, location and result, and whether it's a header or unreadable. A reader that refused every line would keep the claims above, so generated checks and windows have to read back, with each separator.
+- **That the page passes the right values to the rules,** such as the selected period, the target, and minutes as seconds.
+- **All that's written or drawn,** including the copied report, the calendar and the gestures.
+- The first few unreadable lines are explained, and they're skipped only by a button that says so.
+- The whole history is rounded out to whole minutes, or to whole days if it's over a week. Finding its first and last checks is proved.
 - The rules and the last results that were loaded outlast a reload. Loading the sample keeps them, and **Forget my results** removes the results.
-- Everything else: reading text, the calendar, the gestures, passing the right values to the rules, and all that's drawn.
+
+In case a claim is itself wrong, rules/model.tests compares whole reports with a slow model, on generated histories with up to four locations and varied rules.
+
+### Checked at run time
+
+The ranges of the rules are checked as they're typed, and as they're read from storage. Any sum, index or span that the compiler can't show to be safe is checked as it's used, and panics if it isn't.
 
 The bars enlarge their small parts, by a cube root, so that minutes show in a month. The rows under them are to scale, except that a mark is at least a few pixels wide, and marks less than a pixel apart run together.
 
 ## The code
 
-In site/src/, rules/ has the judging and the sums, pasted/ reads text, state/ has the page's vars, and views/ draws them. Start at rules/track.stet, since the rest is built on it.
+In site/src/, rules/ has the judging and the sums, pasted/ reads text, state/ has the page's vars, and views/ draws them. Start at rules/track.stet, since the rest is built on it. A History of checks is judged into a Timeline, a Ledger adds its incidents, and a Report covers one period of that.
 
 It uses Stet's look, data_table, code_view, gestures, uploads, icons, dialog, toasts, tooltips, shortcuts and floating. It leaves out these parts:
 
