@@ -26,3 +26,15 @@ pub fn Policy.quorum_among(self, location_count: Size) -> Quorum {
 
   max(1, min(@quorum, location_count))
 }
+
+test "a saved rule that's out of range is refused" {
+  expect json.try_decode<Policy>(`{"quorum":3}`) == Policy { quorum: 3 }
+  for saved in [
+    `{"quorum":0}`,
+    `{"lifetime_minutes":0}`,
+    `{"gap_minutes":-1}`,
+    `{"target":100001}`,
+  ] {
+    expect json.try_decode<Policy>(saved) is none
+  }
+}

@@ -46,6 +46,11 @@ test "each bad line is named, and the good ones are still read" {
   ]
 }
 
+test "a lone line that no separator can read is still explained by its own cells" {
+  found = read("2026-01-01,Oslo,slow".replace(",", each(",", "\t", ";", "|")))
+  expect found.problems.map(it => it.reason) == ["“slow” isn't a result like up, down or 503."]
+}
+
 test "the fifty-first location is refused" {
   found = read(List.filled_by(51, i => "2026-01-01,Site {i},up").join("\n"))
   expect found.locations.size == 50 and found.problems.map(it => it.line) == [51]
