@@ -126,3 +126,18 @@ test "checks read back as they were written, with the columns in any order under
   expect read_back.sorted() == written.sorted()
   expect found.locations.size == Place.all.count(place => made.any(check => check.1 == place))
 }
+
+test "a failure is read even if its message has quotation marks in it" {
+  message = each(`Get "/health": timeout`, `"/health" timed out`, ` "timeout, twice" `)
+  line = ["1970-01-01 00:01", "Oslo", "down", message].join(each(",", "\t", ";", "|"))
+  expect outline(line) == "Oslo 60x"
+}
+
+test "a quoted cell may have spaces round it, as the other cells may" {
+  expect outline(`1970-01-01 00:01, "Paris, TX" , up`) == "Paris, TX 60+"
+}
+
+test "an empty cell beside a quoted one keeps its place between tabs" {
+  text = "time\tnote\tlocation\terror\tresult\n1970-01-01 00:01\t\t\"Oslo\"\t\tup"
+  expect outline(text) == "Oslo 60+"
+}

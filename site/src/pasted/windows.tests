@@ -54,3 +54,8 @@ test "the good lines are read and the others are named, in any mixture" (kinds: 
 test "a first line with a time in it isn't dropped as a header" {
   expect read("from, 2026-03-09 14:15, to, 2026-03-09 14:24").problems.map(it => it.line) == [1]
 }
+
+test "a window is read even if its note has quotation marks in it" {
+  (typed, note) = each((`Swap 3.5" disks`, `Swap 3.5" disks`), (`"db, cache"`, "db, cache"))
+  expect read("2026-03-09 01:00, 2026-03-09 03:00, {typed}").windows.map(it => it.note) == [note]
+}
