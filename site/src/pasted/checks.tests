@@ -1,5 +1,5 @@
 import ../timestamps
-import ./typing { Kind, Style }
+import ./typing { Divider, Kind, Phrase, Style }
 
 fn outline(text: Str) -> Text {
   found = read(text)
@@ -140,4 +140,9 @@ test "a quoted cell may have spaces round it, as the other cells may" {
 test "an empty cell beside a quoted one keeps its place between tabs" {
   text = "time\tnote\tlocation\terror\tresult\n1970-01-01 00:01\t\t\"Oslo\"\t\tup"
   expect outline(text) == "Oslo 60+"
+}
+
+test "a message after a check changes nothing" (message: List<Phrase>, divider: Divider) {
+  cells: List<Text> = ["1970-01-01 00:01", "Oslo", "down", typing.prose_of(message)]
+  expect outline(cells.join("{divider.mark}{divider.padding}")) == "Oslo 60x"
 }

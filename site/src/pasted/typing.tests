@@ -23,7 +23,7 @@ pub fn Style.write(self, rows: [List<Text>]) -> Text {
 // As in a spreadsheet's export, a cell that has some other separator in it isn't quoted.
 fn Divider.write_cell(self, cell: Str) -> Text {
   if cell.contains(@mark) or cell.has('"') {
-    "\"{cell.replace(`"`, `""`)}\""
+    "{@padding}\"{cell.replace(`"`, `""`)}\"{@padding}"
   } else {
     "{@padding}{cell}{@padding}"
   }
@@ -63,3 +63,14 @@ pub fn unreadable_lines(kinds: [Kind]) -> List<Int> {
 
   numbers
 }
+
+// A piece of the free text that a monitor or a person adds to a line, without quoting it for CSV.
+pub table Phrase | wording: Str {
+  word           | "timeout"
+  quotation      | `"/health"`
+  listing        | `"db, cache; queue|web"`
+  inches         | `3.5"`
+  json           | `{"error":"refused"}`
+}
+
+pub fn prose_of(phrases: [Phrase]) -> Text { phrases.map(it => it.wording).join(" ") }

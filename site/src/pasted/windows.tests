@@ -1,6 +1,6 @@
 import ../dates { during }
 import ../timestamps
-import ./typing { Kind, Style }
+import ./typing { Divider, Kind, Phrase, Style }
 
 test "a lone window's note may have more of another separator than the line has cells" {
   (separator, note) = each(("\t", "db, cache, queue, web"), (",", "db|cache|queue|web"))
@@ -58,4 +58,10 @@ test "a first line with a time in it isn't dropped as a header" {
 test "a window is read even if its note has quotation marks in it" {
   (typed, note) = each((`Swap 3.5" disks`, `Swap 3.5" disks`), (`"db, cache"`, "db, cache"))
   expect read("2026-03-09 01:00, 2026-03-09 03:00, {typed}").windows.map(it => it.note) == [note]
+}
+
+test "a note after a window never changes its span" (note: List<Phrase>, divider: Divider) {
+  cells: List<Text> = ["1970-01-01 00:01", "1970-01-01 00:02", typing.prose_of(note)]
+  found = read(cells.join("{divider.mark}{divider.padding}"))
+  expect found.windows.map(it => it.span) == [Span { from: 60, to: 120 }]
 }
