@@ -146,3 +146,8 @@ test "a message after a check changes nothing" (message: List<Phrase>, divider: 
   cells: List<Text> = ["1970-01-01 00:01", "Oslo", "down", typing.prose_of(message)]
   expect outline(cells.join("{divider.mark}{divider.padding}")) == "Oslo 60x"
 }
+
+test "a line with a second check hidden behind a CR isn't read as just the first" {
+  found = read("1970-01-01 00:01,Oslo,up\r1970-01-01 00:02,Oslo,down")
+  expect found.locations.is_empty() and found.problems.size == 1
+}

@@ -2,6 +2,9 @@
 import csv { Separator }
 import ../timestamps
 
+// Error messages and notes have quotes in them, and logs and people don't escape those.
+const as_people_write = csv.Leniency { quotes: :allow_stray, trim_around_quotes: true }
+
 // The first is number 1.
 pub data Line { number: Size, text: Str }
 
@@ -41,10 +44,11 @@ pub fn headings(lines: [Line], separator: Separator) -> List<Text> {
 
 // Each line stands alone, so a stray quote can't swallow the lines after it.
 pub fn Line.cells(self, separator: Separator) -> List<Text> {
-  rows = csv.rows(@text, separator) catch _ {
+  rows = csv.rows(csv.repair(@text, separator, as_people_write), separator) catch _ {
     fail Flaw { reason: "A quotation mark is out of place." }
   }
 
+  if rows.size > 1 { fail Flaw { reason: "There's a line break inside this line." } }
   rows.flat_map(row => row.map(cell => "{cell.trim()}"))
 }
 
