@@ -151,3 +151,7 @@ test "a line with a second check hidden behind a CR isn't read as just the first
   found = read("1970-01-01 00:01,Oslo,up\r1970-01-01 00:02,Oslo,down")
   expect found.locations.is_empty() and found.problems.size == 1
 }
+
+test "a check that the monitor calls down isn't a pass because its page answered" {
+  expect outline("time,location,status_code,state\n1970-01-01,Oslo,200,down") == "Oslo 0x"
+}
