@@ -155,3 +155,24 @@ test "a line with a second check hidden behind a CR isn't read as just the first
 test "a check that the monitor calls down isn't a pass because its page answered" {
   expect outline("time,location,status_code,state\n1970-01-01,Oslo,200,down") == "Oslo 0x"
 }
+
+// A number that looks bad may be what the monitor expected, or the code of a check without HTTP.
+test "whichever two result columns there are, a failure in words stands" {
+  headings = ["result", "success", "status", "status_code", "state"]
+  preferred = each(0..4)
+  other = each(preferred + 1..5)
+  for (results, mark) in [
+    ("200,down", "x"),
+    ("success,FAILED", "x"),
+    ("1,false", "x"),
+    ("down,200", "x"),
+    ("503,OK", "x"),
+    ("up,404", "+"),
+    ("true,0", "+"),
+    ("up,TX", "+"),
+    ("up", "+"),
+  ] {
+    header = "time,location,{headings[preferred]},{headings[other]}"
+    expect outline("{header}\n1970-01-01,Oslo,{results}") == "Oslo 0{mark}"
+  }
+}
