@@ -9,7 +9,15 @@ const most_locations = 50
 
 pub data Checks { locations: List<Location>, problems: List<Problem>, has_header: Bool }
 
-data Columns { time: Size = 0, location: Size = 1, outcome: Size = 2 }
+const outcome_names: [Str; 5] = ["result", "success", "status", "status_code", "state"]
+
+// `all_outcomes` has each column that a header calls a result, and `outcome` is the best of them.
+data Columns {
+  time: Size = 0,
+  location: Size = 1,
+  outcome: Size = 2,
+  all_outcomes: List<Size> = [],
+}
 
 // `positions` has each spelling that's been seen, since comparing names properly is slow.
 type Roster {
@@ -67,7 +75,8 @@ fn columns_named(names: [Text]) -> Columns? {
   Columns {
     time: try find_any(names, ["timestamp", "datetime", "checked_at", "time", "date"]),
     location: try find_any(names, ["location", "region", "probe", "site", "source"]),
-    outcome: try find_any(names, ["result", "success", "status", "status_code", "state"]),
+    outcome: try find_any(names, outcome_names),
+    all_outcomes: outcome_names.filter_map(name => find_any(names, [name])),
   }
 }
 
@@ -89,8 +98,13 @@ fn probe_in(cells: [Text], columns: Columns) -> Probe {
   outcome = cells[columns.outcome]
   has_failed = is_failure(outcome)
     else fail Flaw { reason: "{quoted(outcome)} isn't a result like up, down or 503." }
-  Probe { at, has_failed }
+
+  // A page can answer 200 and still fail its check. A 404 beside "up" may be what was expected.
+  is_called_failed = columns.all_outcomes.any(it => it < cells.size and is_failure_word(cells[it]))
+  Probe { at, has_failed: has_failed or is_called_failed }
 }
+
+fn is_failure_word(cell: Str) -> Bool { is_failure(cell) == true and cell.parse_digits(10) is none }
 
 fn is_failure(outcome: Str) -> Bool? {
   match outcome.lower_ascii() {
