@@ -176,3 +176,10 @@ test "whichever two result columns there are, a failure in words stands" {
     expect outline("{header}\n1970-01-01,Oslo,{results}") == "Oslo 0{mark}"
   }
 }
+
+test "a check whose time of day has its own column isn't moved to midnight" {
+  found = read("Date,Time (UTC),Location,Status\n2026-03-09,14:05,Oslo,down")
+  expect found.locations.is_empty()
+  expect found.problems.map(it => it.reason)
+    == ["Put the date and the time of day in one cell, like 2026-03-09 14:05."]
+}

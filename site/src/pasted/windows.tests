@@ -65,3 +65,8 @@ test "a note after a window never changes its span" (note: List<Phrase>, divider
   found = read(cells.join("{divider.mark}{divider.padding}"))
   expect found.windows.map(it => it.span) == [Span { from: 60, to: 120 }]
 }
+
+test "a window whose times of day have their own columns doesn't excuse a whole day" {
+  found = read("2026-03-09,2026-03-10,22:00,02:00")
+  expect found.windows.is_empty() and found.problems.size == 1
+}
