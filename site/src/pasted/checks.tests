@@ -1,4 +1,5 @@
 import ../timestamps
+import ../wording
 import ./typing { Divider, Kind, Phrase, Style }
 
 fn outline(text: Str) -> Text {
@@ -182,4 +183,18 @@ test "a check whose time of day has its own column isn't moved to midnight" {
   expect found.locations.is_empty()
   expect found.problems.map(it => it.reason)
     == ["Put the date and the time of day in one cell, like 2026-03-09 14:05."]
+}
+
+test "a check is read at its own time or refused, however its time of day is set apart" (at: u16) {
+  (date, clock) = ("1970-01-01", wording.clock(at))
+  for heading in ["Time", "Time (UTC)", "hour", "checked"] {
+    for cell in [clock, "{clock}Z", "{clock} UTC", "{clock.strip_prefix("0") else clock}"] {
+      found = read("Date,Location,{heading},Status\n{date},Oslo,{cell},up")
+      expect found.problems.size == 1 or found.locations[0].probes[0].at == at
+
+      // If the time is whole, a column that repeats part of it does no harm.
+      whole = "Timestamp,Location,{heading},Status\n{date} {clock},Oslo,{cell},up"
+      expect outline(whole) == "Oslo {at}+"
+    }
+  }
 }
