@@ -13,6 +13,9 @@ pub fn parse(text: Str) -> Int? {
   if known_years.has(second) { second } else { none }
 }
 
+// Only a date, in any of ISO's forms, can have a time of day added to it.
+pub fn is_date_alone(text: Str) -> Bool { parse_iso("{text}T00") is not none }
+
 fn parse_unix(text: Str) -> Int? {
   match text.size {
     10 => text.parse_digits(10)

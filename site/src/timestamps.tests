@@ -28,3 +28,6 @@ test "a time that's impossible, ambiguous or absurd is refused" {
 test "what's written reads back" (second: u32) {
   expect parse(write(second)) == if known_years.has(second) { some(Int(second)) } else { none }
 }
+
+expect is_date_alone(each("2026-03-09", "20260309", "2026-W11-1"))
+expect not is_date_alone(each("2026-03-09 00:00", "2026-03-09T00", "1773014400"))

@@ -28,9 +28,11 @@ fn read_with(text: Str, separator: Separator) -> Windows {
 }
 
 fn window_in(cells: [Text]) -> Maintenance {
-  [start, end, ..] = cells
-    else fail Flaw { reason: "Give a start and an end, with a comma or a tab between them." }
-  span = Span.between(rows.time_in(start), rows.time_in(end))
+  if cells.size < 2 {
+    fail Flaw { reason: "Give a start and an end, with a comma or a tab between them." }
+  }
+
+  span = Span.between(rows.time_in(cells, 0), rows.time_in(cells, 1))
     else fail Flaw { reason: "The end has to be after the start." }
   Maintenance { span, note: cells[2..].filter(cell => not cell.is_empty()).join(", ") }
 }
