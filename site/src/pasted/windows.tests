@@ -70,3 +70,8 @@ test "a window whose times of day have their own columns doesn't excuse a whole 
   found = read("2026-03-09,2026-03-10,22:00,02:00")
   expect found.windows.is_empty() and found.problems.size == 1
 }
+
+test "a window ends at the column that its header calls the end" {
+  found = read("start,actual end,end\n2026-03-09 01:00,2026-03-09 05:00,2026-03-09 03:00")
+  expect found.windows.map(it => it.span) == [during("2026-03-09 01:00", "2026-03-09 03:00")]
+}
