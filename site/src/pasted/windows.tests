@@ -19,10 +19,11 @@ table Note   | wording: Str {
   inches     | "3.5\" disks"
 }
 
-test "windows read back as they were written" (
+test "windows read back as they were written, with the end wherever a header puts it" (
   planned: List<(u16, u16, Note)>,
   style: Style,
   has_header: Bool,
+  has_end_last: Bool,
 ) {
   windows = planned.map(((from, extra, note)) => Maintenance {
     span: Span { from, to: Int(from) + extra + 1 },
@@ -30,9 +31,16 @@ test "windows read back as they were written" (
   })
 
   var lines = List<List<Text>>()
-  if has_header { lines.push(["Start", "End", "Note"]) }
+  if has_header {
+    lines.push(["Start", each("End", "to", "Until", "finish"), "Note"])
+  }
+
   for window in windows {
     lines.push([timestamps.write(window.span.from), timestamps.write(window.span.to), window.note])
+  }
+
+  if has_header and has_end_last {
+    for edit cells in lines { cells.swap(1, 2) }
   }
 
   expect read(style.write(lines)) == Windows { windows, problems: [], has_header }
