@@ -16,10 +16,13 @@ pub fn read(text: Str) -> Windows {
 
 fn read_with(text: Str, separator: Separator) -> Windows {
   lines = rows.filled_lines(text)
-  has_header = rows.headings(lines, separator).first() is some("start" | "from" | "begin")
+  names = rows.headings(lines, separator)
+  has_header = names.first() is some("start" | "from" | "begin")
+  named_end = names.find_where(name => name is "end" | "to" | "until" | "finish")
+  end_column: Size = if has_header { named_end else 1 } else { 1 }
   var windows = List<Maintenance>(), problems = List<Problem>()
   for line in lines[Int(has_header)..] {
-    windows.push(window_in(line.cells(separator))) catch flaw {
+    windows.push(window_in(line.cells(separator), end_column)) catch flaw {
       problems.push(Problem { line: line.number, reason: flaw.reason })
     }
   }
@@ -27,14 +30,15 @@ fn read_with(text: Str, separator: Separator) -> Windows {
   Windows { windows, problems, has_header }
 }
 
-fn window_in(cells: [Text]) -> Maintenance {
-  if cells.size < 2 {
+fn window_in(cells: [Text], end_column: Size) -> Maintenance {
+  if cells.size <= end_column {
     fail Flaw { reason: "Give a start and an end, with a comma or a tab between them." }
   }
 
-  span = Span.between(rows.time_in(cells, 0), rows.time_in(cells, 1))
+  span = Span.between(rows.time_in(cells, 0), rows.time_in(cells, end_column))
     else fail Flaw { reason: "The end has to be after the start." }
-  Maintenance { span, note: cells[2..].filter(cell => not cell.is_empty()).join(", ") }
+  others = cells[1..end_column] + cells[end_column + 1..]
+  Maintenance { span, note: others.filter(cell => not cell.is_empty()).join(", ") }
 }
 
 test "windows may have a header and notes, and can't run backward" {
