@@ -198,3 +198,8 @@ test "a check is read at its own time or refused, however its time of day is set
     }
   }
 }
+
+test "a name that was copied from a web page is the same location" {
+  text = "1970-01-01 00:01,New York,down\n1970-01-01 00:02,New\u{a0}York,down"
+  expect outline(text) == "New York 60x 120x"
+}
