@@ -203,3 +203,21 @@ test "a name that was copied from a web page is the same location" {
   text = "1970-01-01 00:01,New York,down\n1970-01-01 00:02,New\u{a0}York,down"
   expect outline(text) == "New York 60x 120x"
 }
+
+table Filler     | written: Str {
+  space          | " "
+  no_break_space | "\u{a0}"
+  thin_space     | "\u{2009}"
+  zero_width     | "\u{200b}"
+  direction_mark | "\u{200e}"
+  soft_hyphen    | "\u{ad}"
+}
+
+test "names that differ only in spacing or in what can't be seen are one location" (
+  fillers: List<Filler>,
+) {
+  extra = fillers.map(it => it.written).join("")
+  names: List<Text> = ["{extra}New {extra}York{extra}", "new york", "Newark"]
+  found = read(names.map(name => "1970-01-01,{name},up").join("\n"))
+  expect found.locations.map(it => "{it.name} {it.probes.size}") == ["New York 2", "Newark 1"]
+}
