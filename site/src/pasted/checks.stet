@@ -28,7 +28,7 @@ type Roster {
   claim @names.size == @probes.size
   claim is_valid_roster(@names)
 
-// No location is listed twice, however it's spelled.
+// No location is listed twice, even in another case.
 spec fn is_valid_roster(names: [Text]) -> Bool {
   names.size <= 50 and every later in 0..names.size {
     every earlier in 0..later {
@@ -128,7 +128,8 @@ fn Roster.add(edit self, cells: [Text], columns: Columns) {
 }
 
 // "Oslo" and "oslo" are one location, or it could make a quorum with itself.
-fn Roster.enroll(edit self, name: Str) -> Int {
+fn Roster.enroll(edit self, spelling: Str) -> Int {
+  name = as_it_looks(spelling)
   key = unicode.name_key(name)
   if key.is_empty() { fail Flaw { reason: "The location is missing." } }
   position = @names.find_where(known => unicode.name_key(known) == key) else @names.size
@@ -141,6 +142,12 @@ fn Roster.enroll(edit self, name: Str) -> Int {
     @probes.push([])
   }
 
-  @positions[name] = position
+  @positions[spelling] = position
   position
+}
+
+// Drops what can't be seen, and leaves one plain space between words.
+fn as_it_looks(spelling: Str) -> Text {
+  visible = unicode.split_where(spelling, unicode.is_default_ignorable).join("")
+  unicode.words(visible).join(" ")
 }
