@@ -89,3 +89,28 @@ test "a file that isn't text is refused" {
   tab.drop_files("Checks", ["checks.xlsx"])
   expect tab.is_visible("That file isn't UTF-8 text.")
 }
+
+fn drop_file(tab: BrowserTab, field: Str, text: Str) {
+  tab.add_file("export.csv", "text/csv", text.bytes)
+  tab.drop_files(field, ["export.csv"])
+}
+
+fn many_checks(ending: Str) -> Text {
+  List.filled_by(6000, i => "{1_767_225_600 + i * 60},Oslo,up{ending}").join("")
+}
+
+test "a long paste after a Windows file goes at the caret, and not into its last check" {
+  set_time_limit(2m)
+  tab = open_dialog()
+  drop_file(tab, "Checks", "2026-03-09 14:00,Oslo,down\r\n".repeat(3))
+  tab.press_in("Checks", "ctrl+end")
+  tab.paste("Checks", many_checks("\n"))
+  expect tab.texts(css(".found, .problems li")) == ["6,003 checks from 1 location", "0 windows"]
+}
+
+test "a file whose lines end in a lone CR is read" {
+  set_time_limit(2m)
+  tab = open_dialog()
+  drop_file(tab, "Checks", "2026-03-09 14:00,Oslo,up\r2026-03-09 14:05,Oslo,down\r")
+  expect tab.texts(css(".found, .problems li")) == ["2 checks from 1 location", "0 windows"]
+}
