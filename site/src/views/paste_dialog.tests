@@ -1,3 +1,4 @@
+import json
 import test_tabs { BrowserTab, css, open_tab }
 
 with test_tabs
@@ -113,4 +114,28 @@ test "a file whose lines end in a lone CR is read" {
   tab = open_dialog()
   drop_file(tab, "Checks", "2026-03-09 14:00,Oslo,up\r2026-03-09 14:05,Oslo,down\r")
   expect tab.texts(css(".found, .problems li")) == ["2 checks from 1 location", "0 windows"]
+}
+
+test "the lines that are read are the ones in the field, whatever their endings and source" {
+  set_time_limit(3m)
+  endings = ["\n", "\r", "\r\n", "\r\r\n", "\n\r"]
+  checks = endings.map(ending => "2026-01-01,Århus,up{ending}").join("") + "oops"
+  windows = endings.map(ending => "2026-01-01,2026-01-02{ending}").join("") + "oops"
+  tab = open_dialog()
+  if each("opened", "saved") == "opened" {
+    drop_file(tab, "Checks", checks)
+    drop_file(tab, "Maintenance windows", windows)
+  } else {
+    tab.store(:local, "kept", `"in_use"`)
+    tab.store_file(
+      "results",
+      "\{\"checks\":{json.encode(checks)},\"windows\":{json.encode(windows)}}".bytes,
+    )
+    tab.reload()
+    tab.click("Open your results")
+  }
+
+  expect tab.texts(css(".found")) == ["5 checks from 1 location", "5 windows"]
+  expect tab.texts(css(".problems li")).map(it => "{it.cut(':').0}")
+    == ["Checks", "Maintenance windows"].map(field => "Line {tab.value(field).lines().size}")
 }
