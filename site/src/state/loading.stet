@@ -34,9 +34,12 @@ pub live read_checks = checks.read(@draft.checks)
 pub live read_windows = windows.read(@draft.windows)
 pub live can_load = not @read_checks.locations.is_empty()
 
-pub fn set_checks(text: Str) { @draft.checks = text }
+pub fn set_checks(text: Str) { @draft.checks = as_in_a_field(text) }
 
-pub fn set_windows(text: Str) { @draft.windows = text }
+pub fn set_windows(text: Str) { @draft.windows = as_in_a_field(text) }
+
+// A field ends every line with LF, and its caret and line numbers have to hold for the draft too.
+fn as_in_a_field(text: Str) -> Text { text.replace("\r\n", "\n").replace("\r", "\n") }
 
 pub fn load_draft() {
   if not @can_load { return }
@@ -90,7 +93,8 @@ task restore {
 
 fn read_saved() -> Draft? {
   :found(file) = await Storage.get_file(file_key) else return none
-  json.try_decode<Draft>(try await Files.read_text(file))
+  found = try json.try_decode<Draft>(try await Files.read_text(file))
+  Draft { checks: as_in_a_field(found.checks), windows: as_in_a_field(found.windows) }
 }
 
 fn show_draft() {
