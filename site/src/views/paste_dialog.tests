@@ -139,3 +139,20 @@ test "the lines that are read are the ones in the field, whatever their endings 
   expect tab.texts(css(".problems li")).map(it => "{it.cut(':').0}")
     == ["Checks", "Maintenance windows"].map(field => "Line {tab.value(field).lines().size}")
 }
+
+test "several files at once are refused, and not cut down to the first" {
+  set_time_limit(2m)
+  tab = open_dialog()
+  for name in ["Oslo", "Lima"] { tab.add_file(name, "text/csv", "2026-01-01,{name},up".bytes) }
+  tab.drop_files("Checks", ["Oslo", "Lima"])
+  expect tab.value("Checks") == ""
+  expect tab.is_visible("Open one file at a time. To combine several, paste their lines together.")
+}
+
+test "a file doesn't wipe out what was typed" {
+  set_time_limit(2m)
+  tab = open_dialog()
+  tab.type("Maintenance windows", "2026-01-01, 2026-01-02, Typed by hand")
+  drop_file(tab, "Maintenance windows", "2026-01-01,Oslo,up")
+  expect tab.value("Maintenance windows") == "2026-01-01, 2026-01-02, Typed by hand"
+}
