@@ -149,10 +149,22 @@ test "several files at once are refused, and not cut down to the first" {
   expect tab.is_visible("Open one file at a time. To combine several, paste their lines together.")
 }
 
-test "a file doesn't wipe out what was typed" {
-  set_time_limit(2m)
+test "a file replaces what's in a field only if the person agrees" {
+  set_time_limit(3m)
+  (field, line) =
+    each(("Checks", "2026-01-01,Oslo,up\n"), ("Maintenance windows", "2026-01-01,2026-01-02\n"))
   tab = open_dialog()
-  tab.type("Maintenance windows", "2026-01-01, 2026-01-02, Typed by hand")
-  drop_file(tab, "Maintenance windows", "2026-01-01,Oslo,up")
-  expect tab.value("Maintenance windows") == "2026-01-01, 2026-01-02, Typed by hand"
+  tab.type(field, line)
+
+  // This goes from text that's in the field to text that's too long for it, and back.
+  for count in [6000, 2] {
+    before = tab.texts(css(".found"))
+    drop_file(tab, field, line.repeat(count))
+    tab.click("Cancel")
+    expect tab.texts(css(".found")) == before
+
+    drop_file(tab, field, line.repeat(count))
+    tab.click("Replace")
+    expect tab.texts(css(".found")).any(it => it.starts_with("{count.with_commas()} "))
+  }
 }
