@@ -93,7 +93,7 @@ test "a file that isn't text is refused" {
 
 fn drop_file(tab: BrowserTab, field: Str, text: Str) {
   tab.add_file("export.csv", "text/csv", text.bytes)
-  tab.drop_files(field, ["export.csv"])
+  tab.drop_files("Open a file of {field.lower_ascii()}", ["export.csv"])
 }
 
 fn many_checks(ending: Str) -> Text {

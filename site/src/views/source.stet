@@ -1,5 +1,6 @@
 // A place to type, paste or open some lines, which lists the ones that can't be read.
 import uploads
+import widgets/dialog
 import extra/code_view
 import ../pasted/rows { Problem }
 
@@ -8,15 +9,26 @@ const most_editable_bytes = 100_000
 const most_problems_listed = 4
 
 pub view Source(label: Str, hint: Str, found: Str, text: Str, problems: [Problem], on.edit: Text) {
-  var is_unreadable = false
+  var refusal = ""
 
   action open(files: List<File>) {
     restart if running
 
-    file = files.first() else return
-    contents = await Files.read_text(file)
-    @is_unreadable = contents is none
-    if contents is some(opened) { await on.edit(opened) }
+    [file] = files else {
+      @refusal = "Open one file at a time. To combine several, paste their lines together."
+      return
+    }
+
+    opened = await Files.read_text(file) else {
+      @refusal = "That file isn't UTF-8 text."
+      return
+    }
+
+    @refusal = ""
+    question = "Replace the {label.lower_ascii()} that are here?"
+    if text.is_blank() or await dialog.confirm(question, accept: "Replace", is_destructive: true) {
+      await on.edit(opened)
+    }
   }
 
   <uploads.DropZone class="source" on.files={open(value)}>
@@ -34,9 +46,7 @@ pub view Source(label: Str, hint: Str, found: Str, text: Str, problems: [Problem
     </header>
     <p class="note">{hint}</p>
     <Editor label={label} text={text} problems={problems} on.edit={on.edit(value)}/>
-    if @is_unreadable {
-      <p class="danger" role="alert">"That file isn't UTF-8 text."</p>
-    }
+    if not @refusal.is_empty() { <p class="danger" role="alert">{@refusal}</p> }
     <Problems problems={problems}/>
   </uploads.DropZone>
 }
