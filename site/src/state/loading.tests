@@ -66,3 +66,25 @@ test "damaged results give way to the sample, and the page says so" {
   expect tab.has_text(css("#source"), "A sample year")
   expect tab.has_text(css(".toast"), "couldn't be read")
 }
+
+fn load_typed(tab: BrowserTab, field: Str, text: Str) {
+  tab.click(css(".masthead .primary"))
+  tab.type(field, text)
+  tab.click("Load")
+}
+
+test "a tab asks before it replaces results that another tab has saved since it opened" {
+  set_time_limit(4m)
+  (had_results, answer, survivor) =
+    each((true, "Keep them", "Perth"), (false, "Keep them", "Perth"), (true, "Replace", "Quito"))
+  first = open_tab("/")
+  if had_results { load_example(first) }
+  second = open_tab("/")
+  load_typed(first, "Checks", "2026-01-01 10:00, Perth, up")
+  load_typed(second, "Checks", "2026-01-01 10:00, Quito, up")
+  expect first.stored_file("results")?.text().contains("Perth") == true
+
+  second.click(answer)
+  first.reload()
+  expect first.is_visible(survivor) and second.is_visible("Quito")
+}
