@@ -48,7 +48,10 @@ pub fn Line.cells(self, separator: Separator) -> List<Text> {
     fail Flaw { reason: "A quotation mark is out of place." }
   }
 
-  if rows.size > 1 { fail Flaw { reason: "There's a line break inside this line." } }
+  if rows.size > 1 {
+    fail Flaw { reason: "There's a line break inside this line." }
+  }
+
   rows.flat_map(row => row.map(cell => "{cell.trim()}"))
 }
 

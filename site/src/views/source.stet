@@ -1,7 +1,7 @@
 // A place to type, paste or open some lines, which lists the ones that can't be read.
 import uploads
-import widgets/dialog
 import extra/code_view
+import widgets/dialog
 import ../pasted/rows { Problem }
 
 // A field with more text than this would be slow to type in, so the text is kept out of it.
