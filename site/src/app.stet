@@ -15,6 +15,11 @@ import ./views/summary { Summary }
 claim never uses network
 claim before Storage.set_file(_, file) { file is not none or dialog.confirm returned true }
 
+// Nor is anything written over unasked, unless this tab has seen it.
+claim before Storage.set_file(_, _) {
+  dialog.confirm returned true or loading.has_seen_what_is_saved returned true
+}
+
 view Page() {
   <div class="app" on.keydown={commands.press(event)}>
     if loading.is_restoring {

@@ -30,6 +30,9 @@ pub var is_restoring = @has_saved
 // It's kept here and not in the dialog, so that closing that by accident loses nothing.
 pub var draft = Draft {}
 
+// The results as this tab last read or wrote them. Another tab may have saved others since.
+var last_saved = Draft {}
+
 pub live read_checks = checks.read(@draft.checks)
 pub live read_windows = windows.read(@draft.windows)
 pub live can_load = not @read_checks.locations.is_empty()
@@ -93,6 +96,18 @@ task restore {
 
 fn read_saved() -> Draft? {
   :found(file) = await Storage.get_file(file_key) else return none
+  await draft_in(file)
+}
+
+pub fn has_seen_what_is_saved() -> Bool {
+  match await Storage.get_file(file_key) {
+    :found(file) => await draft_in(file) == @last_saved
+    :missing => true
+    :failed(_) => not @has_saved
+  }
+}
+
+fn draft_in(file: File) -> Draft? {
   found = try json.try_decode<Draft>(try await Files.read_text(file))
   Draft { checks: as_in_a_field(found.checks), windows: as_in_a_field(found.windows) }
 }
