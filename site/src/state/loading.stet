@@ -2,6 +2,7 @@
 import browser
 import json { Json }
 import storage
+import widgets/dialog
 import widgets/toasts
 import ../pasted/checks
 import ../pasted/windows
@@ -47,7 +48,7 @@ fn as_in_a_field(text: Str) -> Text { text.replace("\r\n", "\n").replace("\r", "
 pub fn load_draft() {
   if not @can_load { return }
   show_draft()
-  save(json.encode(@draft))
+  save(@draft)
 }
 
 pub fn load_sample() {
@@ -55,10 +56,12 @@ pub fn load_sample() {
   if @has_saved { @kept.set(:set_aside) }
 }
 
-action save(text: Text) {
+action save(loaded: Draft) {
   queue if running
 
-  if await Storage.set_file(file_key, File([text], "results.json")) {
+  if not (await has_seen_what_is_saved() or await agrees_to_replace()) { return }
+  if await Storage.set_file(file_key, File([json.encode(loaded)], "results.json")) {
+    @last_saved = loaded
     @kept.set(:in_use)
   } else {
     toasts.show(
@@ -67,6 +70,16 @@ action save(text: Text) {
       duration: 0s,
     )
   }
+}
+
+fn agrees_to_replace() -> Bool {
+  await dialog.confirm(
+    "Replace the results that are saved in this browser?",
+    detail: "This tab hasn't seen them. If you keep them, the ones that you've just loaded won't be saved.",
+    accept: "Replace",
+    decline: "Keep them",
+    is_destructive: true,
+  )
 }
 
 pub action forget() {
@@ -78,13 +91,13 @@ pub action forget() {
   }
 
   @kept.set(:nothing)
-  @draft = Draft {}
+  (@draft, @last_saved) = (Draft {}, Draft {})
   show(none)
 }
 
 task restore {
   if not @has_saved { return }
-  if await read_saved() is some(saved) { @draft = saved }
+  if await read_saved() is some(saved) { (@draft, @last_saved) = (saved, saved) }
   if not @can_load {
     toasts.show("Your saved results couldn't be read.", kind: :error, duration: 0s)
   } else if @kept.value == :in_use {
@@ -103,6 +116,7 @@ pub fn has_seen_what_is_saved() -> Bool {
   match await Storage.get_file(file_key) {
     :found(file) => await draft_in(file) == @last_saved
     :missing => true
+    // A browser that allows no storage fails every time, and has nothing to lose.
     :failed(_) => not @has_saved
   }
 }

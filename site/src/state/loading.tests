@@ -88,3 +88,14 @@ test "a tab asks before it replaces results that another tab has saved since it 
   first.reload()
   expect first.is_visible(survivor) and second.is_visible("Quito")
 }
+
+test "a tab replaces its own results without asking, before and after a reload" {
+  set_time_limit(2m)
+  tab = open_tab("/")
+  load_example(tab)
+  for name in ["Perth", "Quito"] {
+    load_typed(tab, "Checks", "2026-01-01 10:00, {name}, up")
+    tab.reload()
+    expect tab.is_visible(name)
+  }
+}
