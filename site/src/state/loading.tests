@@ -99,3 +99,12 @@ test "a tab replaces its own results without asking, before and after a reload" 
     expect tab.is_visible(name)
   }
 }
+
+test "the browser asks before a reload loses what was typed" {
+  set_time_limit(2m)
+  tab = open_tab("/")
+  tab.click("Paste your results")
+  tab.type("Maintenance windows", "2026-01-01, 2026-01-02")
+  tab.reload()
+  expect tab.browser_messages() == ["Leave site?"]
+}
