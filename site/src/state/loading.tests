@@ -108,3 +108,46 @@ test "the browser asks before a reload loses what was typed" {
   tab.reload()
   expect tab.browser_messages() == ["Leave site?"]
 }
+
+test "it asks exactly when something isn't saved, however that came about" {
+  set_time_limit(5m)
+  tab = open_tab("/")
+  load_example(tab)
+  var times_asked = 0
+  for (step, is_unsaved) in [
+    ("load", false),
+    ("nothing", false),
+    ("edit", true),
+    ("fail to save", true),
+    ("keep another tab's", true),
+    ("forget", false),
+  ] {
+    line = "2026-01-01 10:00, {step}, up"
+    match step {
+      "load" => load_typed(tab, "Checks", line)
+      "edit" => {
+        tab.click("Open your results")
+        tab.type("Checks", line)
+        tab.click("Close")
+      }
+      "fail to save" => {
+        tab.set_storage_full(true)
+        load_typed(tab, "Checks", line)
+        tab.set_storage_full(false)
+      }
+      "keep another tab's" => {
+        tab.store_file("results", `{"checks":"2026-01-01,Lima,up"}`.bytes)
+        load_typed(tab, "Checks", line)
+        tab.click("Keep them")
+      }
+      "forget" => {
+        for button in ["Open your results", "Forget my results", "Remove"] { tab.click(button) }
+      }
+      else => {}
+    }
+
+    tab.reload()
+    times_asked += Int(is_unsaved)
+    expect (step, tab.browser_messages().size) == (step, times_asked)
+  }
+}
