@@ -1,6 +1,7 @@
 // The team's own results, from pasted text to the history that's shown.
 import browser
 import json { Json }
+import router
 import storage
 import widgets/dialog
 import widgets/toasts
@@ -93,6 +94,12 @@ pub action forget() {
   @kept.set(:nothing)
   (@draft, @last_saved) = (Draft {}, Draft {})
   show(none)
+}
+
+task guard_unsaved {
+  run while @draft != @last_saved
+
+  await router.ask_before_leaving("Leave without saving your results?")
 }
 
 task restore {
