@@ -151,3 +151,13 @@ test "it asks exactly when something isn't saved, however that came about" {
     expect (step, tab.browser_messages().size) == (step, times_asked)
   }
 }
+
+// A browser that's killed can lose a minute of a slot's saves, while the file is safely on disk.
+test "saved results are found even if the note of them was lost" {
+  set_time_limit(2m)
+  tab = open_tab("/")
+  load_example(tab)
+  tab.store(:local, "kept", none, is_heard: false)
+  tab.reload()
+  expect tab.is_visible(own)
+}
