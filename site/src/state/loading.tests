@@ -153,11 +153,16 @@ test "it asks exactly when something isn't saved, however that came about" {
 }
 
 // A browser that's killed can lose a minute of a slot's saves, while the file is safely on disk.
-test "saved results are found even if the note of them was lost" {
-  set_time_limit(2m)
+test "saved results can be opened and forgotten, whatever the slot says of them" {
+  set_time_limit(3m)
   tab = open_tab("/")
   load_example(tab)
-  tab.store(:local, "kept", none, is_heard: false)
-  tab.reload()
-  expect tab.is_visible(own)
+  notes: List<Str?> = [none, "damaged", `"nothing"`, `"set_aside"`, `"in_use"`]
+  for note in notes {
+    tab.store(:local, "kept", note, is_heard: false)
+    tab.reload()
+    expect tab.is_visible(own) == (note != `"set_aside"`)
+    tab.click("Open your results")
+    expect tab.is_visible("10 checks from 2 locations") and tab.is_visible("Forget my results")
+  }
 }
