@@ -27,7 +27,7 @@ Kept is Json
 live kept = storage.slot("kept", Kept.nothing)
 
 pub live has_saved = @kept.value != :nothing
-pub var is_restoring = @has_saved
+pub var is_restoring = true
 
 // It's kept here and not in the dialog, so that closing that by accident loses nothing.
 pub var draft = Draft {}
@@ -103,9 +103,14 @@ task guard_unsaved {
 }
 
 task restore {
-  if not @has_saved { return }
-  if await read_saved() is some(saved) { (@draft, @last_saved) = (saved, saved) }
-  if not @can_load {
+  if await read_saved() is some(saved) {
+    (@draft, @last_saved) = (saved, saved)
+
+    // A browser that's killed can keep the file and lose the slot.
+    if not @has_saved { @kept.set(:in_use) }
+  }
+
+  if @has_saved and not @can_load {
     toasts.show("Your saved results couldn't be read.", kind: :error, duration: 0s)
   } else if @kept.value == :in_use {
     show_draft()
