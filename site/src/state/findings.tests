@@ -1,16 +1,8 @@
-import test_tabs { BrowserTab, css, open_tab }
+import test_tabs { css }
 import ../views/measuring { select }
+import ../views/opening { open_with }
 
 with test_tabs
-
-fn open_with(checks: Str, windows: Str = "") -> BrowserTab {
-  tab = open_tab("/")
-  tab.click("Paste your results")
-  tab.type("Checks", checks)
-  tab.type("Maintenance windows", windows)
-  tab.click("Load")
-  tab
-}
 
 test "the whole history is in whole minutes up to a week, and in whole days after that" {
   set_time_limit(2m)

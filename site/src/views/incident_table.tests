@@ -1,5 +1,6 @@
 import test_tabs { BrowserTab, css, open_tab }
 import ./measuring { select }
+import ./opening { open_with }
 
 with test_tabs
 
@@ -32,4 +33,18 @@ test "an incident's link zooms the ruler to it, and keeps the selection" {
   tab = open_tab("/")
   tab.click(each("27 Aug 2026, 16:41", "27 Aug 2026, 16:41–19:12"))
   expect tab.texts(css("#showing, #period")) == ["27 Aug 2026, 15:25:30–20:27:30", "2026"]
+}
+
+// There's an incident on each of the first 45 days of 2026.
+fn open_with_many() -> BrowserTab {
+  open_with(List.filled_by(45, i => "{1_767_225_600 + i * 86_400},Oslo,down").join("\n"))
+}
+
+test "short pages can still be turned in a period with few incidents" {
+  set_time_limit(2m)
+  tab = open_with_many()
+  tab.type(css(".incidents select"), "10")
+  tab.type("Period", "February 2026")
+  expect tab.is_visible("14 incidents in February 2026") and tab.count(css(".charged")) == 10
+  expect tab.is_visible("Next page")
 }
