@@ -48,3 +48,26 @@ test "short pages can still be turned in a period with few incidents" {
   expect tab.is_visible("14 incidents in February 2026") and tab.count(css(".charged")) == 10
   expect tab.is_visible("Next page")
 }
+
+test "turning the pages shows every incident, for each page size and period" {
+  set_time_limit(3m)
+  tab = open_with_many()
+  for page_size in tab.texts(css(".incidents option")) {
+    tab.type(css(".incidents select"), page_size)
+    for (period, count) in [("January 2026", 31), ("February 2026", 14), ("Whole history", 45)] {
+      tab.type("Period", period)
+      while can_press(tab, "Previous page") { tab.click("Previous page") }
+      var seen = tab.texts(css(".incidents .link"))
+      while can_press(tab, "Next page") {
+        tab.click("Next page")
+        seen += tab.texts(css(".incidents .link"))
+      }
+
+      expect Set.of(seen).size == count
+    }
+  }
+}
+
+fn can_press(tab: BrowserTab, button: Str) -> Bool {
+  tab.is_visible(button) and tab.is_enabled(button)
+}
