@@ -74,7 +74,7 @@ pub view IncidentTable() {
         }
       }
     </data_table.Table>
-    if @rows.size > 25 { <data_table.Footer table={@table}/> }
+    if @rows.size > 25 or @table.page_count > 1 { <data_table.Footer table={@table}/> }
     if @rows.any(
       row => row.span().from < selection.period.from or row.span().to > selection.period.to
     ) {
