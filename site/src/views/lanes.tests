@@ -1,5 +1,6 @@
 import test_tabs { css, open_tab }
 import ./measuring { drawn, look_at }
+import ./opening { open_with }
 
 with test_tabs
 
@@ -56,4 +57,18 @@ test "only an incident that's wholly inside a window is hollow" {
   look_at(tab, "2026-06-01", "2026-06-21")
   expect drawn(tab, ".incident.excused", 20.0).0 == 6.0
   expect drawn(tab, ".incident:not(.excused)", 20.0).0 == 16.0
+}
+
+test "a hollow incident doesn't hide a charged one that comes a few hours later" {
+  set_time_limit(2m)
+  tab = open_with(
+    """
+      2026-01-01, Oslo, up
+      2026-03-09 01:00, Oslo, down
+      2026-03-09 05:00, Oslo, down
+      2026-12-31, Oslo, up
+      """,
+    windows: "2026-03-09 00:00, 2026-03-09 02:00",
+  )
+  expect tab.count(css(".incident:not(.excused)")) == 1
 }
