@@ -1,4 +1,7 @@
 import test_tabs { css, open_tab }
+import ../rules/ledger { Ledger }
+import ../rules/sketch { history_of }
+import ../rules/timeline { judge }
 import ./measuring { drawn, look_at }
 import ./opening { open_with }
 
@@ -71,4 +74,22 @@ test "a hollow incident doesn't hide a charged one that comes a few hours later"
     windows: "2026-03-09 00:00, 2026-03-09 02:00",
   )
   expect tab.count(css(".incident:not(.excused)")) == 1
+}
+
+test "at any zoom, each charged incident is within a pixel of a charged one that's drawn" (
+  are_excused: List<Bool>,
+  zoom: u8,
+) {
+  var windows = List<(Int, Int)>()
+  for i, is_planned in are_excused {
+    if is_planned { windows.push((2 * i, 2 * i + 1)) }
+  }
+
+  found = Ledger(judge(history_of(["x+".repeat(are_excused.size)], windows: windows), 1, 1), 0)
+  shown = Viewport.of(Span { from: 0, to: 1000 + Int(zoom) * 100 })
+  solid = distinct(found.incidents, shown).filter(it => not are_excused[it.span.from / 2])
+  for i, is_planned in are_excused {
+    if is_planned or not shown.span().has(2 * i) { continue }
+    expect solid.any(it => (it.span.from - 2 * i).abs() <= shown.blur())
+  }
 }
