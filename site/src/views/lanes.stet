@@ -33,11 +33,18 @@ pub view VerdictLane(states: Track<State>, shown: Viewport) {
   </div>
 }
 
+fn is_excused(incident: Incident, states: Track<State>) -> Bool {
+  tally.count(states, incident.span).down == 0
+}
+
 // Leaves out the incidents that are out of sight, or would be drawn on top of the one before.
-fn distinct(all: [Incident], shown: Viewport) -> List<Incident> {
+// A hollow one can't stand for one that's charged.
+fn distinct(all: [Incident], states: Track<State>, shown: Viewport) -> List<Incident> {
   var kept = List<Incident>()
   for incident in all {
-    is_covered = kept.last() is some(last) and incident.span.to - last.span.to < shown.blur()
+    is_covered = kept.last() is some(last)
+      and incident.span.to - last.span.to < shown.blur()
+      and (not is_excused(last, states) or is_excused(incident, states))
     if not is_covered and incident.span.overlap(shown.span()) is not none { kept.push(incident) }
   }
 
@@ -45,9 +52,9 @@ fn distinct(all: [Incident], shown: Viewport) -> List<Incident> {
 }
 
 pub view IncidentLane(all: [Incident], states: Track<State>, shown: Viewport) {
-  for incident in distinct(all, shown) key incident.span.from {
-    is_excused = tally.count(states, incident.span).down == 0
-    <Stretch class="tag incident" class.excused={is_excused} span={incident.span} shown={shown}>
+  for incident in distinct(all, states, shown) key incident.span.from {
+    is_hollow = is_excused(incident, states)
+    <Stretch class="tag incident" class.excused={is_hollow} span={incident.span} shown={shown}>
       <span>{incident.outages.size.with_noun("outage", "outages joined")}</span>
     </Stretch>
   }

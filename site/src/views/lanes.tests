@@ -87,7 +87,8 @@ test "at any zoom, each charged incident is within a pixel of a charged one that
 
   found = Ledger(judge(history_of(["x+".repeat(are_excused.size)], windows: windows), 1, 1), 0)
   shown = Viewport.of(Span { from: 0, to: 1000 + Int(zoom) * 100 })
-  solid = distinct(found.incidents, shown).filter(it => not are_excused[it.span.from / 2])
+  solid =
+    distinct(found.incidents, found.states, shown).filter(it => not are_excused[it.span.from / 2])
   for i, is_planned in are_excused {
     if is_planned or not shown.span().has(2 * i) { continue }
     expect solid.any(it => (it.span.from - 2 * i).abs() <= shown.blur())
