@@ -24,3 +24,12 @@ test "a second's card says why a lone failure wasn't an outage" {
   expect card(tab, "span:last-child")
     == "passed at 12:05, passed at 12:01, failed at 12:05, passed at 12:03"
 }
+
+test "the keyboard can find out why a second was judged as it was" {
+  tab = open_tab("/")
+  measuring.select(tab, "2026-02-19 12:05:30", "2026-02-20")
+  tab.press_in("Explain its first second", "enter")
+  expect tab.is_visible("1 failing, and an outage takes 2.")
+  expect tab.texts(css("#explanation span:last-child"))
+    == ["passed at 12:05", "passed at 12:01", "failed at 12:05", "passed at 12:03"]
+}
