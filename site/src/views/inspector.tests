@@ -33,3 +33,21 @@ test "the keyboard can find out why a second was judged as it was" {
   expect tab.texts(css("#explanation span:last-child"))
     == ["passed at 12:05", "passed at 12:01", "failed at 12:05", "passed at 12:03"]
 }
+
+test "the keyboard is told all that the pointer is, in each of the four states" {
+  set_time_limit(3m)
+  tab = open_tab("/")
+  tab.press_in("Explain its first second", "enter")
+  for (hour, state) in [
+    ("2026-02-19 12", "Up"),
+    ("2026-03-15 03", "Down"),
+    ("2026-03-15 02", "Maintenance"),
+    ("2026-05-09 12", "Unknown"),
+  ] {
+    look_at(tab, "{hour}:00", "{hour}:11:01")
+    tab.hover(css(".rows .verdict"))
+    pointed = tab.texts(css("#inspector :is(p > *, .note)"))
+    measuring.select(tab, "{hour}:05:30", "{hour}:12")
+    expect pointed[1] == state and tab.texts(css("#explanation :is(p > *, .note)")) == pointed
+  }
+}
