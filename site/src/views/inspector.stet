@@ -43,7 +43,7 @@ view BarCard(bar: Span) {
   }
 }
 
-view SecondCard(second: Int) {
+pub view SecondCard(second: Int) {
   state = findings.judged.states.at(second)
   readings = findings.judged.readings.map(it => it.at(second))
   failing = readings.count(it => it == :failing)

@@ -13,3 +13,5 @@ dl, dd { margin: 0 }
 #breakdown > div { display: flex; justify-content: space-between; padding-block: 0.12rem }
 #breakdown dt { color: inherit }
 #breakdown .total { margin-top: 0.3rem; border-top: 3px double var(--border); font-weight: 600 }
+
+#explanation { margin: 0; font-size: 0.8rem }

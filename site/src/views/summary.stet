@@ -9,6 +9,7 @@ import ../state/selection
 import ../statement
 import ../wording { duration, percent }
 import ./incident_table { IncidentLink }
+import ./inspector { SecondCard }
 import ./period_picker { PeriodFields, PeriodHeading }
 
 pub view Summary() {
@@ -21,6 +22,10 @@ pub view Summary() {
       <LongestIncident report={selection.current}/>
     </dl>
     <Breakdown seconds={selection.current.tally}/>
+    <details id="explanation">
+      <summary>"Explain its first second"</summary>
+      <SecondCard second={selection.period.from}/>
+    </details>
     <button on.click={copy_report()}>"Copy the report"</button>
   </section>
 }
