@@ -1,5 +1,6 @@
 import test_tabs { css, open_tab }
 import ./measuring
+import ./opening { open_with }
 
 with test_tabs
 
@@ -60,4 +61,18 @@ test "numbers that make no sense change nothing" {
     tab.press("enter")
     expect tab.is_disabled("Reset")
   }
+}
+
+test "the warning isn't silenced by an export that was pasted twice" {
+  set_time_limit(2m)
+  tab = open_with("2026-01-01 10:00, Oslo, up\n2026-01-01 11:00, Oslo, up\n".repeat(2))
+  expect tab.has_text(css(".rules"), "allow at least 60 minutes")
+}
+
+test "the warning advises a number only if the field would take it" {
+  set_time_limit(2m)
+  (next, is_allowed) = each(("2026-01-08 00:00:00", true), ("2026-01-08 00:00:01", false))
+  tab = open_with("2026-01-01, Oslo, up\n{next}, Oslo, up")
+  expect tab.has_text(css(".rules .alert"), "fall silent")
+  expect tab.has_text(css(".rules .alert"), "allow at least") == is_allowed
 }
