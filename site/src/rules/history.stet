@@ -118,11 +118,14 @@ pub fn Location.latest_probe(self, second: Int) -> Probe? {
   @probes[..@count_before(second + 1)].last()
 }
 
-// The median time between checks.
+// The median time between checks. Those in the same second count as one.
 pub fn Location.usual_interval(self) -> Int? {
   if @probes.size < 2 { return none }
-  gaps = List.filled_by(@probes.size - 1, i => @probes[i + 1].at - @probes[i].at).sorted()
-  gaps[gaps.size / 2]
+  gaps = List
+    .filled_by(@probes.size - 1, i => @probes[i + 1].at - @probes[i].at)
+    .filter(gap => gap > 0)
+    .sorted()
+  gaps.get(gaps.size / 2)
 }
 
 fn Location.count_before(self, second: Int) -> Int {

@@ -1,5 +1,5 @@
 // The fields for the team's policy. Every figure follows them at once.
-import ../policy { Policy }
+import ../policy { LifetimeMinutes, Policy }
 import ../rules/span { minute }
 import ../rules/tally { Share }
 import ../state/evidence
@@ -73,7 +73,9 @@ view StaleWarning() {
   if @interval is some(seconds) and seconds > findings.lifetime {
     <p class="alert warning">
       "Some locations usually check {wording.duration(seconds)} apart, so they fall silent between checks. "
-      "To cover that time, allow at least {seconds.ceil_div(minute)} minutes."
+      if LifetimeMinutes.of(seconds.ceil_div(minute)) is some(enough) {
+        "To cover that time, allow at least {enough} minutes."
+      }
     </p>
   }
 }
