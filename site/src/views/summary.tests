@@ -1,4 +1,6 @@
 import test_tabs { css, open_tab, role }
+import ./measuring { select }
+import ./opening { open_with }
 
 with test_tabs
 
@@ -78,4 +80,18 @@ test "the copied report has the figures, and the rules behind them" {
 
     An outage takes 2 of 4 locations. A check counts for up to 10m. Outages up to 15m apart are one incident.
     """
+}
+
+test "one end can be typed while the other is just outside the years that can be" {
+  set_time_limit(3m)
+  tab = open_with("1970-01-01, Oslo, up\n2099-12-31, Oslo, up")
+  tab.type("From (UTC)", "2099-01-01")
+  tab.press("enter")
+  expect tab.texts(css("#period")) == ["2099"]
+
+  select(tab, "1970-01-02", "1970-01-04")
+  tab.click("Previous period")
+  tab.type("Until (UTC)", "1970-01-03")
+  tab.press("enter")
+  expect tab.texts(css("#period")) == ["31 Dec 1969 – 2 Jan 1970"]
 }
