@@ -57,6 +57,10 @@ view Presets() {
   </select>
 }
 
+fn time_in(typed: Text?, untouched: Int) -> Int? {
+  if typed is some(text) { timestamps.parse(text.trim()) } else { untouched }
+}
+
 view ExactTimes() {
   // What's been typed and not yet taken. Selecting a period in any way clears both.
   var typed_from: Text? = none
@@ -72,7 +76,11 @@ view ExactTimes() {
   }
 
   fn apply() {
-    (some(start), some(end)) = (timestamps.parse(@from.trim()), timestamps.parse(@to.trim())) else {
+    period = selection.period
+    (some(start), some(end)) = (
+      time_in(@typed_from, period.from),
+      time_in(@typed_to, period.to),
+    ) else {
       @problem = "Write times like 2026-03-09 14:05."
       return
     }
