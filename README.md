@@ -13,16 +13,18 @@ It's written in Stet, whose pages are experimental, and it has only been tried i
 It opens on a sample year. Look for the migration that overran in March, the flickers in April and the days in May when nobody was checking.
 
 - **Select** a period by clicking or dragging the bars, from the list, or by typing its ends. The figures, the budget line and the incidents follow, and **Copy the report** gives them as text.
-- **Zoom** with the wheel, a pinch or a double click, or by clicking an incident. Drag the tape to pan. Point at a row to see why that second was judged as it was. `?` lists the keys.
+- **Zoom** with the wheel, a pinch or a double click, or by clicking an incident. Drag the tape to pan. Point at a row to see why that second was judged as it was, or begin the selection there and open **Explain its first second**. `?` lists the keys.
 - **Set the rules:** how many locations must agree, how long a check counts for, how close flickers must be to join, and the target.
-- **Paste your results,** or open a file. Commas, tabs, semicolons and bars all work.
+- **Paste your results,** or open one file. Commas, tabs, semicolons and bars all work. They're saved when you load them.
 
       2026-03-09 14:20, Oslo, down                  a check: time, location, result
       2026-03-09 14:15, 2026-03-09 14:24, Deploy    a window: start, end, optional note
 
-A time is ISO 8601, or Unix seconds or milliseconds (10 or 13 digits), from 1970 to 2099. A date alone means the midnight that starts it. A pass is `up`, `ok`, `pass`, `passed`, `success`, `true`, `1` or HTTP 200–399. A failure is `down`, `fail`, `failed`, `failure`, `error`, `timeout`, `false`, `0` or HTTP 400–599. With a header such as `status,region,timestamp`, the columns can be in any order.
+A time is ISO 8601, or Unix seconds or milliseconds (10 or 13 digits), from 1970 to 2099. A date alone means the midnight that starts it. A pass is `up`, `ok`, `pass`, `passed`, `success`, `true`, `1` or HTTP 200–399. A failure is `down`, `fail`, `failed`, `failure`, `error`, `timeout`, `false`, `0` or HTTP 400–599. With a header such as `status,region,timestamp`, the columns can be in any order. If it names several results, a word for failure in any of them stands, so `200` beside `down` is a failure.
 
-Each paste has one separator, which is the one that reads the most of its first lines. Only the first line that isn't blank can be a header, and only if it has no time in it. For windows, a header begins with `start`, `from` or `begin`.
+A date and its time of day go in one cell, and a line that has them apart is refused. Names that differ only in case, spacing or invisible characters are one location.
+
+Each paste has one separator, which is the one that reads the most of its first lines. Only the first line that isn't blank can be a header, and only if it has no time in it. For windows, a header begins with `start`, `from` or `begin`, and the end is the column called `end`, `to`, `until` or `finish`, or else the second.
 
 ## Open questions
 
@@ -31,7 +33,13 @@ The spec leaves these open. This is what the page does today.
 - **Is the time between joined flickers downtime?** No. Joining changes the number of incidents, and never the availability.
 - **Does unknown time count against the service?** It counts neither way. Availability is up ÷ (up + down), and beside it is what that would be if all the unknown time was down.
 - **Does unknown time or maintenance earn budget?** No, since that would treat it as up. So a month that's half over has half its budget.
-- **What if too few locations are failing, and none is passing?** That second is unknown.
+- **What if too few locations are failing, and none is passing?** That second is unknown. A retired or misspelled location still counts toward the quorum, so if only one is reporting, it can fail for hours while the page says 100%. Only the unknown time and the worst case show it. The quorum could instead be lowered to the locations that are reporting.
+- **How long may one pass vouch for the service?** For as long as the team chooses, up to a week, and the copied report says how long. A long setting turns real gaps in the checks into uptime.
+- **Where does the whole history end?** With the last check's minute or day. If that check failed, the rest of its downtime is in a longer period, but not in the whole history.
+- **Which columns count?** Without a header, only the first three, so `200, down` is a pass. With both `region` and `probe`, the region is the location, and its probes have one vote.
+- **May a quoted cell run over several lines?** No, so that a stray quote can't swallow checks. Such lines are counted as unreadable. They tend to be failures, so skipping them flatters the service.
+- **Should a report say that lines were skipped?** It doesn't. Only the dialog does.
+- **Should new results be added to the saved ones?** No. Loading replaces them, and there's no way to add to or copy out more than 100 KB of text, so keep your own files.
 - **Which incident is longest?** The one with the most downtime charged inside the selection, and the earliest of a tie. The table also gives each one's time from start to end.
 - **Is a line of only commas, semicolons or bars blank?** No. It's counted as unreadable, so an export's empty rows have to be skipped by the button.
 - **Whose days and months?** UTC's. A pasted time with an offset is converted.
@@ -53,20 +61,23 @@ These hold for every input, for calls that return. So they say nothing about a s
 - **The budget is the share of the time up or down that the target leaves,** rounded down. It's overspent exactly when the availability misses the target (tally.stet).
 - **The budget line runs across the whole period,** and each corner is the budget less the downtime so far. Between corners it's level, or falls by one each second. "It ran out" is the first second of downtime that the budget didn't cover, and there's one exactly when it's overspent (report.stet).
 - **The quorum is lowered to the number of locations** if there are too few, so a team with one location still has outages (site/src/policy.stet).
-- **No pasted line is lost unnoticed.** The checks or windows that were read, the unreadable lines and at most one header add up to the lines that aren't blank (site/src/pasted/).
-- **No pasted location is listed twice,** even in another case, so it can't make a quorum with itself. There are at most 50 (site/src/pasted/checks.stet).
-- **Saved results are removed only after a confirmation,** though loading others replaces them. The compiler also checks that the page's code makes no network request, which doesn't cover style sheets or Stet's own runtime (site/src/app.stet).
+- **The reader loses no line unnoticed.** The checks or windows that were read, the unreadable lines and at most one header add up to the lines that aren't blank (site/src/pasted/).
+- **No pasted location is listed twice,** even in another case. There are at most 50 (site/src/pasted/checks.stet).
+- **Saved results are removed only after a confirmation.** They're replaced only after a confirmation, or after a test has found that this tab has seen them. The claims don't say which question was confirmed, or that the test is right. The compiler also checks that the page's code makes no network request, which doesn't cover style sheets or Stet's own runtime (site/src/app.stet).
 
 ### Only tested
 
 The proofs of the figures begin at a list of checks and windows, and end at a report. What comes before and after is tested.
 
 - **What a line is read as:** its separator, time, location and result, and whether it's a header or unreadable. A reader that refused every line would keep the claims above, so generated checks and windows have to read back, with each separator.
+- **That the reader gets all the text,** whatever its line endings. A file replaces a field's text only if you agree, and several files at once are refused.
+- That spacing and invisible characters don't make a second location.
 - **That the page passes the right values to the rules,** such as the selected period, the target, and minutes as seconds.
 - **All that's written or drawn,** including the copied report, the calendar and the gestures.
 - The first few unreadable lines are explained, and they're skipped only by a button that says so.
 - The whole history is rounded out to whole minutes, or to whole days if it's over a week. Finding its first and last checks is proved.
-- The rules and the last results that were loaded outlast a reload. Loading the sample keeps them, and **Forget my results** removes the results.
+- The rules and the last results that were loaded outlast a reload. Loading the sample keeps them, and **Forget my results** removes the results. The browser asks before you leave text that isn't saved.
+- A tab notices that another has saved results, and asks before replacing them. It looks and then writes, so two tabs that save at the same instant can still miss each other.
 
 In case a claim is itself wrong, rules/model.tests compares whole reports with a slow model, on generated histories with up to four locations and varied rules.
 
