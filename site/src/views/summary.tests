@@ -95,3 +95,13 @@ test "one end can be typed while the other is just outside the years that can be
   tab.press("enter")
   expect tab.texts(css("#period")) == ["31 Dec 1969 – 2 Jan 1970"]
 }
+
+test "the report can be copied straight after typing a time" {
+  set_time_limit(2m)
+  tab = open_tab("/")
+  (typed, period) = each(("2026-02-01", "January 2026"), ("soon", "2026"))
+  tab.type("Until (UTC)", typed)
+  tab.point_at("Copy the report", 10.0, 10.0)
+  tab.click("Copy the report")
+  expect (tab.copied() else "").starts_with("Availability report for {period} (UTC)")
+}
