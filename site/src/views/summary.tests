@@ -105,3 +105,22 @@ test "the report can be copied straight after typing a time" {
   tab.click("Copy the report")
   expect (tab.copied() else "").starts_with("Availability report for {period} (UTC)")
 }
+
+// A time is taken as its field loses the focus, which is half way through a click elsewhere.
+test "no period or message changes the panel's height" {
+  set_time_limit(3m)
+  tab = open_tab("/")
+  tab.resize(each(1280, 360), 800)
+  height = tab.bounding_box(css(".summary")).height.round()
+  for (from, to) in [
+    ("2026-02-01", "2026-03-01"),
+    ("2026-03-01", "2026-04-01"),
+    ("2026-05-09", "2026-05-10"),
+    ("2026-03-20 23:49:30", "2026-11-28 05:57:30"),
+    ("2026-12-01", "soon"),
+    ("2026-12-01", "2026-01-01"),
+  ] {
+    select(tab, from, to)
+    expect (to, tab.bounding_box(css(".summary")).height.round()) == (to, height)
+  }
+}
