@@ -94,5 +94,5 @@ view ExactTimes() {
     "From (UTC)" <input value={@from} on.input={@typed_from = value} on.change={apply()}/>
   </label>
   <label>"Until (UTC)" <input value={@to} on.input={@typed_to = value} on.change={apply()}/></label>
-  if not @problem.is_empty() { <p class="danger" role="alert">{@problem}</p> }
+  <p class="danger" role="alert">{@problem}</p>
 }

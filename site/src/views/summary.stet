@@ -22,11 +22,11 @@ pub view Summary() {
       <LongestIncident report={selection.current}/>
     </dl>
     <Breakdown seconds={selection.current.tally}/>
+    <button on.click={copy_report()}>"Copy the report"</button>
     <details id="explanation">
       <summary>"Explain its first second"</summary>
       <SecondCard second={selection.period.from}/>
     </details>
-    <button on.click={copy_report()}>"Copy the report"</button>
   </section>
 }
 
