@@ -26,23 +26,27 @@ A date and its time of day go in one cell, and a line that has them apart is ref
 
 Each paste has one separator, which is the one that reads the most of its first lines. Only the first line that isn't blank can be a header, and only if it has no time in it. For windows, a header begins with `start`, `from` or `begin`, and the end is the column called `end`, `to`, `until` or `finish`, or else the second.
 
+## Rules that the spec doesn't give
+
+- **The time between joined flickers isn't downtime.** Joining changes the number of incidents, and never the availability.
+- **Unknown time counts neither for the service nor against it.** Availability is up ÷ (up + down), and beside it is what that would be if all the unknown time was down.
+- **Unknown time and maintenance earn no budget,** since that would treat them as up. So a month that's half over has half its budget.
+- **A pass vouches for the service for as long as the team chooses,** up to a week, and the copied report says how long. A long setting turns real gaps in the checks into uptime.
+- **The whole history ends with the last check's minute or day.** If that check failed, the rest of its downtime is in a longer period, but not in the whole history.
+- **The longest incident is the one with the most downtime charged inside the selection,** and the earliest of a tie. The table also gives each one's time from start to end.
+- **Days and months are UTC's.** A pasted time with an offset is converted.
+- **Under a header with both `region` and `probe`, the region is the location,** and its probes have one vote.
+- **Loading replaces the saved results.** There's no way to add to or copy out more than 100 KB of text, so keep your own files.
+
 ## Open questions
 
 The spec leaves these open. This is what the page does today.
 
-- **Is the time between joined flickers downtime?** No. Joining changes the number of incidents, and never the availability.
-- **Does unknown time count against the service?** It counts neither way. Availability is up ÷ (up + down), and beside it is what that would be if all the unknown time was down.
-- **Does unknown time or maintenance earn budget?** No, since that would treat it as up. So a month that's half over has half its budget.
 - **What if too few locations are failing, and none is passing?** That second is unknown. A retired or misspelled location still counts toward the quorum, so if only one is reporting, it can fail for hours while the page says 100%. Only the unknown time and the worst case show it. The quorum could instead be lowered to the locations that are reporting.
-- **How long may one pass vouch for the service?** For as long as the team chooses, up to a week, and the copied report says how long. A long setting turns real gaps in the checks into uptime.
-- **Where does the whole history end?** With the last check's minute or day. If that check failed, the rest of its downtime is in a longer period, but not in the whole history.
-- **Which columns count?** Without a header, only the first three, so `200, down` is a pass. With both `region` and `probe`, the region is the location, and its probes have one vote.
+- **Which columns count?** Without a header, only the first three, so `200, down` is a pass.
 - **May a quoted cell run over several lines?** No, so that a stray quote can't swallow checks. Such lines are counted as unreadable. They tend to be failures, so skipping them flatters the service.
 - **Should a report say that lines were skipped?** It doesn't. Only the dialog does.
-- **Should new results be added to the saved ones?** No. Loading replaces them, and there's no way to add to or copy out more than 100 KB of text, so keep your own files.
-- **Which incident is longest?** The one with the most downtime charged inside the selection, and the earliest of a tie. The table also gives each one's time from start to end.
 - **Is a line of only commas, semicolons or bars blank?** No. It's counted as unreadable, so an export's empty rows have to be skipped by the button.
-- **Whose days and months?** UTC's. A pasted time with an offset is converted.
 
 ## The rules, and what's proved
 
