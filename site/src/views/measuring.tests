@@ -1,10 +1,15 @@
-// Reads back where things are drawn on the ruler.
+// Reads back a period's report, and where things are drawn on the ruler.
 import test_tabs { BrowserTab, css, wait }
 
 pub fn select(tab: BrowserTab, from: Str, to: Str) {
   tab.type("From (UTC)", from)
   tab.type("Until (UTC)", to)
   tab.press("enter")
+}
+
+pub fn copied_report(tab: BrowserTab) -> Text {
+  tab.click("Copy the report")
+  tab.copied() else panic("nothing was copied")
 }
 
 // Selects a period, and fills the ruler with it.

@@ -1,6 +1,6 @@
 import test_tabs { css, open_tab, role }
-import ./measuring { select }
-import ./opening { open_with }
+import ./measuring { copied_report, select }
+import ./opening { lone_failures, open_with }
 
 with test_tabs
 
@@ -122,5 +122,78 @@ test "no period or message changes the panel's height" {
   ] {
     select(tab, from, to)
     expect (to, tab.bounding_box(css(".summary")).height.round()) == (to, height)
+  }
+}
+
+test "failures that nobody confirms are shown, with a warning if they'd miss the target" {
+  set_time_limit(2m)
+  tab = open_with(lone_failures)
+  select(tab, "2026-03-09 14:00", "2026-03-09 15:00")
+  expect tab.texts(css("#breakdown dd")) == ["20m", "0s", "0s", "40m", "1h"]
+  expect tab.texts(css("#availability dd > *")) == ["100%", "May miss 99.9%"]
+  expect tab.texts(css("#availability .note")) == [
+    "33.333% if all the unknown time was down",
+    "30m of the unknown time had only failing checks: 40.000% if that was down",
+  ]
+  expect copied_report(tab) == """
+    Availability report for 9 Mar 2026, 14:00–15:00 (UTC)
+
+    Availability: 100% (target 99.9%)
+    If all unknown time was down: 33.333%
+    30m of the unknown time had only failing checks: 40.000% if that was down
+    Warning: May miss 99.9%
+    Downtime budget: 1s left (1s allowed)
+    Longest incident: none
+
+    Up: 20m
+    Down: 0s
+    Maintenance: 0s
+    Unknown: 40m
+
+    Incidents: 0
+
+    An outage takes 2 of 2 locations. A check counts for up to 10m. Outages up to 15m apart are one incident.
+    """
+
+  tab.type("Target availability, in percent", "40")
+  tab.press("enter")
+  expect tab.texts(css("#availability .badge.success")) == ["Meets 40%"]
+  report = copied_report(tab)
+  expect report.contains("only failing checks") and not report.contains("May miss")
+
+  tab.type("Target availability, in percent", "40.001")
+  tab.press("enter")
+  expect tab.texts(css("#availability .badge.warning")) == ["May miss 40.001%"]
+  expect copied_report(tab).contains("May miss 40.001%")
+}
+
+test "maintenance is never unconfirmed, and a period that isn't measured still shows what is" {
+  set_time_limit(2m)
+  tab = open_with(lone_failures, windows: "2026-03-09 14:15,2026-03-09 14:25")
+  select(tab, "2026-03-09 14:00", "2026-03-09 15:00")
+  expect tab.texts(css("#breakdown dd")) == ["20m", "0s", "10m", "30m", "1h"]
+  partly = "20m of the unknown time had only failing checks: 50.000% if that was down"
+  expect tab.is_visible(partly) and copied_report(tab).lines().has(partly)
+
+  select(tab, "2026-03-09 14:30", "2026-03-09 14:40")
+  expect tab.texts(css("#availability dd > *")) == ["Not measured"]
+  wholly = "10m of the unknown time had only failing checks: 0.000% if that was down"
+  report = copied_report(tab)
+  expect tab.is_visible(wholly) and report.lines().has(wholly) and not report.contains("May miss")
+}
+
+test "with no unconfirmed time, nothing is said of it" {
+  set_time_limit(2m)
+  (from, quorum, totals, headline) = each(
+    ("14:40", "2 of 2", "10m, 0s, 0s, 10m, 20m", "100%, Meets 99.9%"),
+    ("14:00", "1 of 2", "20m, 30m, 0s, 10m, 1h", "40.000%, Misses 99.9%"),
+  )
+  tab = open_with(lone_failures)
+  tab.type("Locations that must agree", quorum)
+  select(tab, "2026-03-09 {from}", "2026-03-09 15:00")
+  expect tab.texts(css("#breakdown dd")).join(", ") == totals
+  expect tab.texts(css("#availability dd > *")).join(", ") == headline
+  for said in [tab.screen(), copied_report(tab)] {
+    expect not said.contains("only failing checks") and not said.contains("May miss")
   }
 }
