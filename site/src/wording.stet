@@ -1,6 +1,7 @@
 // How times, lengths and shares are put to the reader.
 import time
 import ./calendar { Grain, date_of }
+import ./rules/report { Standing }
 import ./rules/span { Span, day, hour, minute }
 import ./rules/tally { Share }
 
@@ -29,6 +30,13 @@ pub fn percent(share: Share) -> Text {
 // A target is written without zeros at its end, as in 99.9%.
 pub fn target(share: Share) -> Text {
   if share % 1000 == 0 { "{share / 1000}%" } else { "{F64(share) / 1000.0}%" }
+}
+
+pub fn standing(found: Standing, goal: Share) -> Text {
+  match found {
+    :meets => "Meets {target(goal)}"
+    :misses => "Misses {target(goal)}"
+  }
 }
 
 pub fn clock(second: Int) -> Text {

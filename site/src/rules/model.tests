@@ -49,6 +49,10 @@ fn Scene.seconds_marked(self, letter: Str) -> List<Int> {
   seconds
 }
 
+fn Scene.unconfirmed(self) -> Int {
+  @seconds_marked("?").count(second => @rows.any(row => @mark_at(row, second) == 'x'))
+}
+
 // A row of the incident table.
 data Entry { from: Int, to: Int, outages: Int = 0, down: Int = 0, excused: Int = 0 }
 
@@ -99,6 +103,10 @@ fn expect_agreement(scene: Scene) {
   expect found.tally == Tally { up, down, maintenance: planned, unknown }
   expect found.tally.availability() == share(up, up + down)
   expect found.tally.worst_case() == share(up, up + down + unknown)
+
+  if_down = share(up, up + down + scene.unconfirmed())
+  expect (found.standing() == :meets)
+    == (up + down > 0 and if_down is some(it) and it >= scene.target)
 
   entries = scene.entries()
   expect found.charges.map(entry_of) == entries

@@ -12,6 +12,9 @@ part proofs/report
 // A corner of the line that shows the budget being used up.
 pub data Balance { at: Int, left: Int }
 
+// How a period stands against its target.
+pub type Standing = meets | misses
+
 // `states` is what it was made from, which only the claims need.
 pub type Report {
   pub readonly period: Span,
@@ -121,6 +124,12 @@ pub fn Report.longest(self) -> Charge? {
 
   longest = try @charges.max_by(other => other.down)
   if longest.down > 0 { longest } else { none }
+}
+
+// A period that isn't measured has none.
+pub fn Report.standing(self) -> Standing? {
+  share = try @tally.availability()
+  if share < @target { :misses } else { :meets }
 }
 
 pub fn Report.allowance(self) -> Int {

@@ -42,7 +42,7 @@ fn Votes.verdict(self, quorum: Quorum) -> State {
   if @failing >= quorum { :down } else if @passing > 0 { :up } else { :unknown }
 }
 
-spec fn saying(locations: [Location], reading: Reading, second: Int, lifetime: Int) -> Int {
+pub spec fn saying(locations: [Location], reading: Reading, second: Int, lifetime: Int) -> Int {
   locations.count(location => location.reading_at(second, lifetime) == reading)
 }
 
@@ -51,7 +51,7 @@ spec fn observed_at(history: History, second: Int, quorum: Int, lifetime: Int) -
   if saying(history.locations, :passing, second, lifetime) > 0 { :up } else { :unknown }
 }
 
-spec fn is_in_window(history: History, second: Int) -> Bool {
+pub spec fn is_in_window(history: History, second: Int) -> Bool {
   any window in history.windows { window.span.from <= second < window.span.to }
 }
 

@@ -1,6 +1,6 @@
 // The selected period's figures.
 import widgets/toasts
-import ../rules/report { Report }
+import ../rules/report { Report, Standing }
 import ../rules/tally { Tally }
 import ../rules/timeline { State }
 import ../state/evidence
@@ -41,17 +41,19 @@ action copy_report() {
   }
 }
 
+table tone(standing: Standing) -> Literal {
+  :meets => "success"
+  :misses => "danger"
+}
+
 view Availability(report: Report) {
   <div id="availability">
     <dt>"Availability"</dt>
     if report.tally.availability() is some(share) {
-      target = wording.target(report.target)
       <dd class="headline">
         <strong>{percent(share)}</strong>
-        if share >= report.target {
-          <span class="badge success">"Meets {target}"</span>
-        } else {
-          <span class="badge danger">"Misses {target}"</span>
+        if report.standing() is some(standing) {
+          <span class="badge {tone(standing)}">{wording.standing(standing, report.target)}</span>
         }
       </dd>
       if report.tally.unknown > 0 and report.tally.worst_case() is some(worst) {

@@ -38,6 +38,38 @@ pub proof fn downtime_is_never_hidden(found: Report, second: Int) {
   tally.count_grows_slowly(found.states, :down, found.period.from, second + 1, found.period.to)
 }
 
+// The seconds that a customer could call down: those outside every window in which there's an
+// outage, or a failure that no pass contradicts.
+spec fn failed_seconds(checks: History, quorum: Int, lifetime: Int, from: Int, to: Int) -> Int {
+  decreases to - from
+
+  if to <= from { return 0 }
+  failing = timeline.saying(checks.locations, :failing, to - 1, lifetime)
+  passing = timeline.saying(checks.locations, :passing, to - 1, lifetime)
+  has_failed = failing >= quorum or (failing > 0 and passing == 0)
+  failed_seconds(checks, quorum, lifetime, from, to - 1)
+    + Int(has_failed and not timeline.is_in_window(checks, to - 1))
+}
+
+// A period is never said to meet a target that its failed checks would make it miss.
+pub proof fn failures_never_pass_for_clean(
+  checks: History,
+  quorum: Quorum,
+  lifetime: Size,
+  max_gap: Size,
+  period: Span,
+  target: Share,
+) {
+  spec failed = failed_seconds(checks, quorum, lifetime, period.from, period.to)
+  claim if judge(checks, quorum, lifetime) returns judged {
+    if Ledger(judged, max_gap) returns source {
+      if Report(source, period, target) returns found and found.standing() returns some(:meets) {
+        found.tally.up * 100_000 >= target * (found.tally.up + failed)
+      }
+    }
+  }
+}
+
 // Nobody can improve the availability or the budget by changing how flickers are joined.
 pub proof fn joining_changes_no_total(
   judged: Timeline,
