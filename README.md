@@ -30,6 +30,8 @@ Each paste has one separator, which is the one that reads the most of its first 
 
 - **The time between joined flickers isn't downtime.** Joining changes the number of incidents, and never the availability.
 - **Unknown time counts neither for the service nor against it.** Availability is up ÷ (up + down), and beside it is what that would be if all the unknown time was down.
+- **A second in which too few locations are failing, and none is passing, is unknown.** An outage takes agreement, so a retired or misspelled location still counts toward the quorum.
+- **An unknown second in which a location is failing is *unconfirmed*.** It's part of the unknown time, and maintenance is never unconfirmed. If the selection has any, the summary and the copied report say how much, and give up ÷ (up + down + unconfirmed), even under "Not measured". If the availability meets the target and that figure doesn't, both say "May miss".
 - **Unknown time and maintenance earn no budget,** since that would treat them as up. So a month that's half over has half its budget.
 - **A pass vouches for the service for as long as the team chooses,** up to a week, and the copied report says how long. A long setting turns real gaps in the checks into uptime.
 - **The whole history ends with the last check's minute or day.** If that check failed, the rest of its downtime is in a longer period, but not in the whole history.
@@ -42,7 +44,6 @@ Each paste has one separator, which is the one that reads the most of its first 
 
 The spec leaves these open. This is what the page does today.
 
-- **What if too few locations are failing, and none is passing?** That second is unknown. A retired or misspelled location still counts toward the quorum, so if only one is reporting, it can fail for hours while the page says 100%. Only the unknown time and the worst case show it. The quorum could instead be lowered to the locations that are reporting.
 - **Which columns count?** Without a header, only the first three, so `200, down` is a pass.
 - **May a quoted cell run over several lines?** No, so that a stray quote can't swallow checks. Such lines are counted as unreadable. They tend to be failures, so skipping them flatters the service.
 - **Should a report say that lines were skipped?** It doesn't. Only the dialog does.
@@ -62,6 +63,8 @@ These hold for every input, for calls that return. So they say nothing about a s
 - **A report lists exactly the incidents that have an outage in its period,** in order. Each is charged for its outages' seconds that are in the period and down, and excused those in maintenance. The charges add up to the period's downtime (ledger.stet, report.stet).
 - **The longest incident is the one that's charged most,** and the earliest of a tie. There is one whenever a second of the period is down (report.stet, proofs/report.stet).
 - **Availability and its worst case are rounded down,** to a thousandth of a percent, so any downtime keeps them below 100%. The worst case counts unknown time as down, and is never the higher of the two. The flicker limit changes none of the totals (tally.stet, proofs/report.stet).
+- **A period never meets a target that it would miss with its unconfirmed time counted as down.** It misses exactly when its availability is below the target, meets exactly when it would with that time down, and otherwise may miss. With no time up or down, it does none of these. Putting that on the badge is only tested (report.stet, proofs/report.stet).
+- **A report's unconfirmed time is a count of its unknown seconds in which a location is failing,** so it's never more than the unknown time. The availability with that time down is rounded down (timeline.stet, ledger.stet, report.stet).
 - **The budget is the share of the time up or down that the target leaves,** rounded down. It's overspent exactly when the availability misses the target (tally.stet).
 - **The budget line runs across the whole period,** and each corner is the budget less the downtime so far. Between corners it's level, or falls by one each second. "It ran out" is the first second of downtime that the budget didn't cover, and there's one exactly when it's overspent (report.stet).
 - **The quorum is lowered to the number of locations** if there are too few, so a team with one location still has outages (site/src/policy.stet).

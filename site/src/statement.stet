@@ -9,12 +9,13 @@ pub fn write(report: Report, settings: Policy, location_count: Size) -> Text {
   seconds = report.tally
   breakdown = State.all.map(state => "{state.label}: {duration(seconds.of(state))}")
   incidents = report.charges.map(charge => "\n- {describe(charge)}")
+  doubts = doubts_about(report).map(doubt => "\n{doubt}")
 
   """
     Availability report for {wording.period(report.period)} (UTC)
 
     Availability: {seconds.availability().map(percent) else "not measured"} (target {wording.target(report.target)})
-    If all unknown time was down: {seconds.worst_case().map(percent) else "not measured"}
+    If all unknown time was down: {seconds.worst_case().map(percent) else "not measured"}{doubts.join("")}
     Downtime budget: {wording.balance(report.budget_left())} ({duration(report.allowance())} allowed)
     Longest incident: {report.longest().map(describe) else "none"}
 
@@ -24,6 +25,16 @@ pub fn write(report: Report, settings: Policy, location_count: Size) -> Text {
 
     {method(settings, location_count)}
     """
+}
+
+fn doubts_about(report: Report) -> List<Text> {
+  var doubts = List<Text>()
+  if wording.unconfirmed(report) is some(sentence) { doubts.push(sentence) }
+  if report.standing() == :may_miss {
+    doubts.push("Warning: {wording.standing(:may_miss, report.target)}")
+  }
+
+  doubts
 }
 
 fn describe(charge: Charge) -> Text {

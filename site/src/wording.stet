@@ -1,7 +1,7 @@
 // How times, lengths and shares are put to the reader.
 import time
 import ./calendar { Grain, date_of }
-import ./rules/report { Standing }
+import ./rules/report { Report, Standing }
 import ./rules/span { Span, day, hour, minute }
 import ./rules/tally { Share }
 
@@ -35,8 +35,16 @@ pub fn target(share: Share) -> Text {
 pub fn standing(found: Standing, goal: Share) -> Text {
   match found {
     :meets => "Meets {target(goal)}"
+    :may_miss => "May miss {target(goal)}"
     :misses => "Misses {target(goal)}"
   }
+}
+
+// Returns none if the period has no unconfirmed time.
+pub fn unconfirmed(found: Report) -> Text? {
+  if found.unconfirmed == 0 { return none }
+  share = try found.availability_if_confirmed()
+  "{duration(found.unconfirmed)} of the unknown time had only failing checks: {percent(share)} if that was down"
 }
 
 pub fn clock(second: Int) -> Text {

@@ -2,13 +2,18 @@
 import ./incidents { Incident, are_apart, join_flickers }
 import ./span { Span, are_in_order }
 import ./tally { seconds_in }
-import ./timeline { State, Timeline }
+import ./timeline { State, Timeline, is_part_of_unknown }
 import ./track { Track }
 
 part proofs/ledger
 
 // The verdict on each second, with the incidents that belong to it and to no other verdict.
-pub type Ledger { pub readonly states: Track<State>, pub readonly incidents: List<Incident> }
+pub type Ledger {
+  pub readonly states: Track<State>,
+  pub readonly unconfirmed: Track<Bool>,
+  pub readonly incidents: List<Incident>,
+}
+  claim is_part_of_unknown(@unconfirmed, @states)
   claim are_apart(@incidents)
   claim every second: Int {
     @states.at(second) == :maintenance
@@ -21,9 +26,14 @@ pub data Charge { incident: Incident, down: Int, excused: Int }
 
 pub fn Ledger.new(judged: Timeline, max_gap: Size) -> Ledger {
   claim identical(result.states, judged.states)
+    and identical(result.unconfirmed, judged.unconfirmed)
   claim result.incidents == join_flickers(judged.outages, max_gap)
 
-  Ledger { states: judged.states, incidents: join_flickers(judged.outages, max_gap) }
+  Ledger {
+    states: judged.states,
+    unconfirmed: judged.unconfirmed,
+    incidents: join_flickers(judged.outages, max_gap),
+  }
 }
 
 // Counts the seconds of an incident's outages that are in a state, one at a time.

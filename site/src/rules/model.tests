@@ -105,6 +105,9 @@ fn expect_agreement(scene: Scene) {
   expect found.tally.worst_case() == share(up, up + down + unknown)
 
   if_down = share(up, up + down + scene.unconfirmed())
+  expect found.unconfirmed == scene.unconfirmed() and found.availability_if_confirmed() == if_down
+  expect (found.standing() is none) == (up + down == 0)
+  expect (found.standing() == :misses) == (share(up, up + down) is some(it) and it < scene.target)
   expect (found.standing() == :meets)
     == (up + down > 0 and if_down is some(it) and it >= scene.target)
 

@@ -3,7 +3,7 @@ import ./history { History }
 import ./incidents { are_apart }
 import ./ledger { Charge, Ledger }
 import ./span { Span }
-import ./tally { Share, Tally, seconds_in }
+import ./tally { Share, Tally, seconds_in, seconds_marked }
 import ./timeline { Quorum, State, Timeline, judge }
 import ./track { Track }
 
@@ -12,20 +12,23 @@ part proofs/report
 // A corner of the line that shows the budget being used up.
 pub data Balance { at: Int, left: Int }
 
-// How a period stands against its target.
-pub type Standing = meets | misses
+// How a period stands against its target. It may miss if that depends on its unconfirmed time.
+pub type Standing = meets | may_miss | misses
 
+// `unconfirmed` is how many of the unknown seconds had a location failing.
 // `states` is what it was made from, which only the claims need.
 pub type Report {
   pub readonly period: Span,
   pub readonly target: Share,
   pub readonly tally: Tally,
+  pub readonly unconfirmed: Size,
   pub readonly charges: List<Charge>,
   pub readonly balances: List<Balance>,
   states: ProofOnly<Track<State>>,
 }
   claim @tally.is_count_of(@states, @period)
   claim @tally.up + @tally.down + @tally.maintenance + @tally.unknown == @period.to - @period.from
+  claim @unconfirmed <= @tally.unknown
   claim @charges.sum(charge => charge.down) == @tally.down
   claim are_apart(@charges.map(charge => charge.incident))
   claim is_budget_line(@balances, @states, @period, permitted(@tally, @target))
@@ -67,15 +70,18 @@ pub fn Report.new(source: Ledger, period: Span, target: Share) -> Report {
   claim result.period == period
     and result.target == target
     and identical(result.states, source.states)
+  claim result.unconfirmed == seconds_marked(source.unconfirmed, period.from, period.to)
   claim result.charges.map(charge => charge.incident)
     == source.incidents.filter(incident => incident.reaches(period))
   claim every charge in result.charges { source.is_fair(charge, period) }
 
   seconds = tally.count(source.states, period)
+  proof tally.part_is_no_longer(source.unconfirmed, source.states, period.from, period.to)
   Report {
     period,
     target,
     tally: seconds,
+    unconfirmed: tally.count_marked(source.unconfirmed, period),
     charges: source.charges(period),
     balances: spend(seconds.allowance(target), source.states, period),
     states: proof_only(source.states),
@@ -126,10 +132,33 @@ pub fn Report.longest(self) -> Charge? {
   if longest.down > 0 { longest } else { none }
 }
 
+// What the availability would be if every unconfirmed second had been down.
+pub fn Report.availability_if_confirmed(self) -> Share? {
+  spec checked = @tally.up + @tally.down + @unconfirmed
+  claim (result is none) == (checked == 0)
+  claim if result is some(share) {
+    share * checked <= @tally.up * 100_000 < (share + 1) * checked
+  }
+
+  Tally { up: @tally.up, down: @tally.down + @unconfirmed }.availability()
+}
+
+spec fn is_enough(up: Int, down: Int, target: Share) -> Bool {
+  up * 100_000 >= target * (up + down)
+}
+
 // A period that isn't measured has none.
 pub fn Report.standing(self) -> Standing? {
+  claim (result is none) == (@tally.up + @tally.down == 0)
+  claim if result is some(found) {
+    (found == :misses) != is_enough(@tally.up, @tally.down, @target)
+      and (found == :meets) == is_enough(@tally.up, @tally.down + @unconfirmed, @target)
+  }
+
   share = try @tally.availability()
-  if share < @target { :misses } else { :meets }
+  if_confirmed = try @availability_if_confirmed()
+  if share < @target { return :misses }
+  if if_confirmed < @target { :may_miss } else { :meets }
 }
 
 pub fn Report.allowance(self) -> Int {

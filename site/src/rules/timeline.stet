@@ -15,10 +15,12 @@ pub type Quorum = Int where it >= 1
 
 // `readings` has a track for each location. `observed` is what they add up to, and `states` is that
 // with the maintenance windows laid over it. `outages` are the spans in which `observed` is down.
+// `unconfirmed` marks the unknown seconds in which a location is failing.
 pub type Timeline {
   pub readonly readings: List<Track<Reading>>,
   pub readonly observed: Track<State>,
   pub readonly states: Track<State>,
+  pub readonly unconfirmed: Track<Bool>,
   pub readonly outages: List<Span>,
 }
   claim are_in_order(@outages)
@@ -26,6 +28,12 @@ pub type Timeline {
     @states.at(second) == :maintenance
       or (@states.at(second) == :down) == any outage in @outages { outage.has(second) }
   }
+
+  claim is_part_of_unknown(@unconfirmed, @states)
+
+pub spec fn is_part_of_unknown(marks: Track<Bool>, states: Track<State>) -> Bool {
+  every second: Int { not marks.at(second) or states.at(second) == :unknown }
+}
 
 data Votes { passing: Int = 0, failing: Int = 0 }
 
@@ -65,6 +73,12 @@ pub fn judge(history: History, quorum: Quorum, lifetime: Size) -> Timeline {
       == if is_in_window(history, second) { :maintenance } else { result.observed.at(second) }
   }
 
+  claim every second: Int {
+    result.unconfirmed.at(second)
+      == (result.states.at(second) == :unknown
+        and saying(history.locations, :failing, second, lifetime) > 0)
+  }
+
   claim every i in 1..result.outages.size { result.outages[i - 1].to < result.outages[i].from }
   claim every second: Int {
     (any outage in result.outages { outage.has(second) })
@@ -97,12 +111,13 @@ pub fn judge(history: History, quorum: Quorum, lifetime: Size) -> Timeline {
     if is_planned { State.maintenance } else { state }
   })
 
+  unconfirmed = track.combine(states, votes, (state, all) => state == :unknown and all.failing > 0)
   outages = match spoken_for(history, lifetime) {
     some(span) => observed.spans_of(:down, span)
     none => List<Span>()
   }
 
-  Timeline { readings, observed, states, outages }
+  Timeline { readings, observed, states, unconfirmed, outages }
 }
 
 // The last check still speaks for a while, so an outage can end after it.

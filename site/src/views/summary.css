@@ -4,10 +4,11 @@ dl, dd { margin: 0 }
 
 /* Each part keeps room for its longest text, or a period that's taken mid-click would move the button. */
 .figures > div { display: block; min-height: 4.5rem }
-.figures > #availability { min-height: 5.1rem }
+.figures > #availability { min-height: 7.5rem }
 
 .figures dt { color: var(--muted-foreground); font-size: 0.8rem; font-weight: 500 }
 .figures strong { font-size: 1.3rem; font-weight: 650; letter-spacing: -0.01em }
+.unconfirmed { color: var(--foreground) }
 .over { color: var(--down) }
 
 .headline { display: flex; flex-wrap: wrap; align-items: center; justify-content: space-between }

@@ -42,8 +42,9 @@ action copy_report() {
 }
 
 table tone(standing: Standing) -> Literal {
-  :meets => "success"
-  :misses => "danger"
+  :meets    => "success"
+  :may_miss => "warning"
+  :misses   => "danger"
 }
 
 view Availability(report: Report) {
@@ -62,6 +63,9 @@ view Availability(report: Report) {
     } else {
       <dd><strong>"Not measured"</strong></dd>
       <dd class="note">"No second of this period is up or down."</dd>
+    }
+    if wording.unconfirmed(report) is some(sentence) {
+      <dd class="note unconfirmed">{sentence}</dd>
     }
   </div>
 }

@@ -197,3 +197,29 @@ test "with no unconfirmed time, nothing is said of it" {
     expect not said.contains("only failing checks") and not said.contains("May miss")
   }
 }
+
+// Oslo passes for a week at a time, and then fails alone for more than a year.
+test "unconfirmed time and the widest badge don't change the panel's height" {
+  set_time_limit(3m)
+  weeks = List.filled_by(
+    70,
+    week => "{1_767_225_600 + week * 604_800},Oslo,{if week < 2 { "up" } else { "down" }}",
+  )
+  tab = open_with(
+    "2026-01-01 00:00:01,Olso,up\n2025-12-31 23:59:59,Olso,down\n2025-12-31 23:59:59,Oslo,down\n{weeks.join("\n")}"
+  )
+  tab.resize(each(1280, 360), 800)
+  tab.type("Minutes that a check counts for", "10080")
+  tab.type("Target availability, in percent", "99.995")
+  select(tab, "2026-01-01", "2026-01-02")
+  height = tab.bounding_box(css(".summary")).height.round()
+  for (from, to, headline) in [
+    ("2025-12-31", "2027-03-01 23:59:59", "99.999%, May miss 99.995%"),
+    ("2026-02-01", "2027-03-01 23:59:59", "Not measured"),
+  ] {
+    select(tab, from, to)
+    expect tab.texts(css("#availability dd > *")).join(", ") == headline
+    expect tab.is_visible(css(".unconfirmed"))
+    expect (from, tab.bounding_box(css(".summary")).height.round()) == (from, height)
+  }
+}

@@ -51,6 +51,24 @@ spec fn failed_seconds(checks: History, quorum: Int, lifetime: Int, from: Int, t
     + Int(has_failed and not timeline.is_in_window(checks, to - 1))
 }
 
+proof fn failed_is_down_or_unconfirmed(
+  checks: History,
+  quorum: Quorum,
+  lifetime: Size,
+  from: Int,
+  to: Int,
+) {
+  decreases to - from
+  claim if judge(checks, quorum, lifetime) returns judged {
+    failed_seconds(checks, quorum, lifetime, from, to)
+      == seconds_in(judged.states, :down, from, to) + seconds_marked(judged.unconfirmed, from, to)
+  }
+
+  if from < to {
+    failed_is_down_or_unconfirmed(checks, quorum, lifetime, from, to - 1)
+  }
+}
+
 // A period is never said to meet a target that its failed checks would make it miss.
 pub proof fn failures_never_pass_for_clean(
   checks: History,
@@ -68,6 +86,8 @@ pub proof fn failures_never_pass_for_clean(
       }
     }
   }
+
+  failed_is_down_or_unconfirmed(checks, quorum, lifetime, period.from, period.to)
 }
 
 // Nobody can improve the availability or the budget by changing how flickers are joined.
