@@ -1,4 +1,6 @@
 import test_tabs { BrowserTab, css, open_tab }
+import ../views/measuring { copied_report, select }
+import ../views/opening { lone_failures }
 
 with test_tabs
 
@@ -165,4 +167,38 @@ test "saved results can be opened and forgotten, whatever the slot says of them"
     tab.click("Open your results")
     expect tab.is_visible("10 checks from 2 locations") and tab.is_visible("Forget my results")
   }
+}
+
+// What the page and the copied report, which have to agree, say of lines that were skipped.
+fn said_of_skipped(tab: BrowserTab) -> Text {
+  shown = tab.texts(css("#skipped")).join("\n")
+  expect copied_report(tab).lines().filter(line => line.contains("left out")).join("\n") == shown
+  shown
+}
+
+test "skipped lines are owned up to until results without any are loaded" {
+  set_time_limit(3m)
+  notice = "2 lines of checks and 1 line of windows couldn't be read and were left out."
+  tab = open_tab("/")
+  tab.click("Paste your results")
+  tab.type("Checks", "{lone_failures}\nrubbish\n2026-03-09 14:50,Oslo,maybe")
+  tab.type("Maintenance windows", "tomorrow")
+  tab.click("Skip 3 lines and load")
+  expect said_of_skipped(tab) == notice
+
+  tab.reload()
+  expect said_of_skipped(tab) == notice
+
+  select(tab, "2026-03-10", "2026-03-11")
+  expect said_of_skipped(tab) == notice
+
+  tab.click("Open your results")
+  tab.type("Checks", lone_failures)
+  tab.type("Maintenance windows", "")
+  tab.click("Close")
+  expect said_of_skipped(tab) == notice
+
+  tab.click("Open your results")
+  tab.click("Load")
+  expect said_of_skipped(tab) == ""
 }
