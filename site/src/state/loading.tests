@@ -202,3 +202,47 @@ test "skipped lines are owned up to until results without any are loaded" {
   tab.click("Load")
   expect said_of_skipped(tab) == ""
 }
+
+// Each step has how many bad lines of checks and of windows it types, and what's said after it.
+test "what's said to be skipped is true of the results on show, however they got there" {
+  set_time_limit(5m)
+  one_check = "1 line of checks couldn't be read and was left out."
+  one_window = "1 line of windows couldn't be read and was left out."
+  many_windows = "7 lines of windows couldn't be read and were left out."
+  both = "1 line of checks and 1 line of windows couldn't be read and were left out."
+  tab = open_tab("/")
+  for (step, bad_checks, bad_windows, notice) in [
+    ("edit", 3, 3, ""),
+    ("load", 1, 0, one_check),
+    ("edit", 5, 2, one_check),
+    ("fail to save", 0, 7, many_windows),
+    ("reload", 0, 0, one_check),
+    ("sample", 0, 0, ""),
+    ("reload", 0, 0, ""),
+    ("load", 0, 1, one_window),
+    ("load", 0, 0, ""),
+    ("edit", 2, 2, ""),
+    ("load", 1, 1, both),
+    ("forget", 0, 0, ""),
+  ] {
+    match step {
+      "reload" => tab.reload()
+      "sample" => tab.click("Load the sample year")
+      "forget" => {
+        for button in ["Open your results", "Forget my results", "Remove", "Close"] {
+          tab.click(button)
+        }
+      }
+      else => {
+        tab.set_storage_full(step == "fail to save")
+        tab.click(css(".masthead .primary"))
+        tab.type("Checks", "2026-01-01 10:00,Oslo,up\n" + "?\n".repeat(bad_checks))
+        tab.type("Maintenance windows", "?\n".repeat(bad_windows))
+        tab.click(css(if step == "edit" { ".paste .close" } else { ".paste .primary" }))
+        tab.set_storage_full(false)
+      }
+    }
+
+    expect (step, said_of_skipped(tab)) == (step, "{notice}")
+  }
+}
