@@ -38,6 +38,7 @@ Each paste has one separator, which is the one that reads the most of its first 
 - **The longest incident is the one with the most downtime charged inside the selection,** and the earliest of a tie. The table also gives each one's time from start to end.
 - **Days and months are UTC's.** A pasted time with an offset is converted.
 - **Under a header with both `region` and `probe`, the region is the location,** and its probes have one vote.
+- **Figures from results with skipped lines always say so.** The page and the copied report give how many lines of checks and of windows were left out of what's loaded, whatever is selected or being edited.
 - **Loading replaces the saved results.** There's no way to add to or copy out more than 100 KB of text, so keep your own files.
 
 ## Open questions
@@ -46,7 +47,6 @@ The spec leaves these open. This is what the page does today.
 
 - **Which columns count?** Without a header, only the first three, so `200, down` is a pass.
 - **May a quoted cell run over several lines?** No, so that a stray quote can't swallow checks. Such lines are counted as unreadable. They tend to be failures, so skipping them flatters the service.
-- **Should a report say that lines were skipped?** It doesn't. Only the dialog does.
 - **Is a line of only commas, semicolons or bars blank?** No. It's counted as unreadable, so an export's empty rows have to be skipped by the button.
 
 ## The rules, and what's proved
@@ -81,7 +81,7 @@ The proofs of the figures begin at a list of checks and windows, and end at a re
 - That spacing and invisible characters don't make a second location.
 - **That the page passes the right values to the rules,** such as the selected period, the target, and minutes as seconds.
 - **All that's written or drawn,** including the copied report, the calendar and the gestures.
-- The first few unreadable lines are explained, and they're skipped only by a button that says so.
+- The first few unreadable lines are explained, and they're skipped only by a button that says so. The page and the copied report then count them, after a reload too.
 - The whole history is rounded out to whole minutes, or to whole days if it's over a week. Finding its first and last checks is proved.
 - The rules and the last results that were loaded outlast a reload. Loading the sample keeps them, and **Forget my results** removes the results. The browser asks before you leave text that isn't saved.
 - A tab notices that another has saved results, and asks before replacing them. It looks and then writes, so two tabs that save at the same instant can still miss each other.

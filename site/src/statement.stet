@@ -1,18 +1,20 @@
 // A period's report as plain text, to paste into a ticket or an email.
+import ./pasted/skipped { Skipped }
 import ./policy { Policy }
 import ./rules/ledger { Charge }
 import ./rules/report { Report }
 import ./rules/timeline { State }
 import ./wording { duration, percent }
 
-pub fn write(report: Report, settings: Policy, location_count: Size) -> Text {
+pub fn write(report: Report, settings: Policy, location_count: Size, left_out: Skipped) -> Text {
   seconds = report.tally
   breakdown = State.all.map(state => "{state.label}: {duration(seconds.of(state))}")
   incidents = report.charges.map(charge => "\n- {describe(charge)}")
+  notice = left_out.notice().map(it => "\n{it}") else ""
   doubts = doubts_about(report).map(doubt => "\n{doubt}")
 
   """
-    Availability report for {wording.period(report.period)} (UTC)
+    Availability report for {wording.period(report.period)} (UTC){notice}
 
     Availability: {seconds.availability().map(percent) else "not measured"} (target {wording.target(report.target)})
     If all unknown time was down: {seconds.worst_case().map(percent) else "not measured"}{doubts.join("")}

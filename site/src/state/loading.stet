@@ -6,10 +6,11 @@ import storage
 import widgets/dialog
 import widgets/toasts
 import ../pasted/checks
+import ../pasted/skipped { Skipped }
 import ../pasted/windows
 import ../rules/history { History }
 import ./camera
-import ./evidence
+import ./evidence { Results }
 import ./selection
 
 // A year of checks is too large for a slot, so the text is saved as a file.
@@ -139,10 +140,13 @@ fn draft_in(file: File) -> Draft? {
 }
 
 fn show_draft() {
-  show(History { locations: @read_checks.locations, windows: @read_windows.windows })
+  show(Results {
+    history: History { locations: @read_checks.locations, windows: @read_windows.windows },
+    skipped: Skipped { checks: @read_checks.problems.size, windows: @read_windows.problems.size },
+  })
 }
 
-fn show(take loaded: History?) {
+fn show(take loaded: Results?) {
   evidence.use(loaded)
   selection.choose(none)
   camera.reset()

@@ -14,3 +14,4 @@ h1 { margin: 0; font-size: 1.25rem; letter-spacing: -0.02em }
 }
 
 #source { margin: 0; font-size: 0.85rem }
+#skipped { margin: 0 0 0.9rem }

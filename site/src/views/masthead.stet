@@ -26,5 +26,8 @@ pub view Masthead() {
       if loading.draft.checks.is_empty() { "Paste your results" } else { "Open your results" }
     </button>
   </header>
+  if evidence.skipped.notice() is some(notice) {
+    <p id="skipped" class="alert warning" role="status">{notice}</p>
+  }
   if @is_pasting { <PasteDialog on.close={@is_pasting = false}/> }
 }

@@ -8,7 +8,11 @@ pub fn select(tab: BrowserTab, from: Str, to: Str) {
 }
 
 pub fn copied_report(tab: BrowserTab) -> Text {
+  tab.set_clipboard("an earlier copy")
   tab.click("Copy the report")
+
+  // A test's clock stands still, so these would pile up over the button.
+  tab.click(css(".toast[data-kind=success] button"))
   tab.copied() else panic("nothing was copied")
 }
 

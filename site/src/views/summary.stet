@@ -33,7 +33,9 @@ pub view Summary() {
 action copy_report() {
   skip if running
 
-  text = statement.write(selection.current, findings.settings, evidence.history.locations.size)
+  text = statement.write(
+    selection.current, findings.settings, evidence.history.locations.size, evidence.skipped,
+  )
   if await Clipboard.write(text) {
     toasts.show("The report has been copied.", kind: :success)
   } else {

@@ -1,0 +1,13 @@
+// How many lines of each field couldn't be read, and so aren't in the figures.
+pub data Skipped { checks: Size, windows: Size }
+
+// Returns none if nothing was skipped.
+pub fn Skipped.notice(self) -> Text? {
+  parts = [(@checks, "checks"), (@windows, "windows")]
+    .filter(part => part.0 > 0)
+    .map(((count, field)) => "{count.with_noun("line", "lines")} of {field}")
+  if parts.is_empty() { return none }
+
+  verb = if @checks + @windows == 1 { "was" } else { "were" }
+  "{parts.join(" and ")} couldn't be read and {verb} left out."
+}
