@@ -168,3 +168,22 @@ test "a file replaces what's in a field only if the person agrees" {
     expect tab.texts(css(".found")).any(it => it.starts_with("{count.with_commas()} "))
   }
 }
+
+test "a failure whose quoted message runs over two lines is still an outage" {
+  set_time_limit(2m)
+  tab = open_dialog()
+  tab.type(
+    "Checks",
+    """
+      time,location,result,message
+      2026-03-09 14:00,Oslo,up,
+      2026-03-09 14:05,Oslo,down,"timeout
+      after 30s"
+      2026-03-09 14:10,Oslo,up,
+      """,
+  )
+  expect tab.texts(css(".found")) == ["3 checks from 1 location", "0 windows"]
+  expect tab.texts(css(".problems li")).map(it => "{it.cut(':').0}") == ["Line 4"]
+  tab.click("Skip 1 line and load")
+  expect tab.texts(css("#breakdown dd")) == ["6m", "5m", "0s", "0s", "11m"]
+}
