@@ -221,3 +221,50 @@ test "names that differ only in spacing or in what can't be seen are one locatio
   found = read(names.map(name => "1970-01-01,{name},up").join("\n"))
   expect found.locations.map(it => "{it.name} {it.probes.size}") == ["New York 2", "Newark 1"]
 }
+
+test "a line with a quote left open is read exactly when its check's columns all come first" (
+  message: List<Phrase>,
+  divider: Divider,
+) {
+  open_cell = "\"{typing.prose_of(message).replace(`"`, `""`)}"
+  between = "{divider.mark}{divider.padding}"
+  (column_count, has_header) = each((3, false), (3, true), (4, true))
+  for position in 0..=column_count {
+    var lines: List<List<Text>> = [
+      ["time", "location", "result", "state"],
+      ["1970-01-01 00:01", `"Oslo"`, "down", "down"],
+      ["1970-01-01 00:02", `"Oslo"`, "up", "up"],
+    ]
+    for edit cells in lines { cells.truncate(column_count) }
+    for i, cell in ["message", open_cell[..], "fine"] { lines[i].insert(position, cell) }
+    if not has_header {
+      lines.remove(0)
+      lines[1].remove(position)
+    }
+
+    found = read(lines.map(cells => cells.join(between)).join("\n"))
+    marks = found.locations.flat_map(it => it.probes.map(probe => (probe.at, probe.has_failed)))
+    if position == column_count {
+      expect marks == [(60, true), (120, false)] and found.problems.is_empty()
+    } else {
+      expect marks == [(120, false)] and found.problems.map(it => Int(it.line)) == [lines.size - 1]
+    }
+  }
+}
+
+test "a result or a location that may go on in the next line isn't read" {
+  found = read(
+    each(
+      "1970-01-01,Oslo,\"up",
+      "time,result,location\n1970-01-01,up,\"Oslo",
+      "time,location,status_code,state\n1970-01-01,Oslo,200,\"down",
+    )
+  )
+  expect found.problems.map(it => it.reason) == ["A quotation mark is out of place."]
+}
+
+test "a quote that's left open hides neither a time of day nor a second check" {
+  found =
+    read(each("1970-01-01,Oslo,down,\"14:05", "1970-01-01,Oslo,up,\"ok\r1970-01-02,Oslo,down"))
+  expect found.locations.is_empty() and found.problems.size == 1
+}

@@ -83,3 +83,8 @@ test "a window ends at the column that its header calls the end" {
   found = read("start,actual end,end\n2026-03-09 01:00,2026-03-09 05:00,2026-03-09 03:00")
   expect found.windows.map(it => it.span) == [during("2026-03-09 01:00", "2026-03-09 03:00")]
 }
+
+test "a window with a quote left open is unreadable, and so excuses nothing" {
+  found = read(`2026-03-09 01:00,2026-03-09 03:00,"Deploy`)
+  expect found.problems.map(it => it.reason) == ["A quotation mark is out of place."]
+}
