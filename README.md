@@ -24,6 +24,8 @@ A time is ISO 8601, or Unix seconds or milliseconds (10 or 13 digits), from 1970
 
 A date and its time of day go in one cell, and a line that has them apart is refused. Names that differ only in case, spacing or invisible characters are one location.
 
+Each line stands alone, so that a stray quote swallows nothing. If a quote is left open, a check is still read when its time, its location and every result column come before that cell. The rest of such a message is usually unreadable, and has to be skipped. A window with a quote left open is unreadable.
+
 Each paste has one separator, which is the one that reads the most of its first lines. Only the first line that isn't blank can be a header, and only if it has no time in it. For windows, a header begins with `start`, `from` or `begin`, and the end is the column called `end`, `to`, `until` or `finish`, or else the second.
 
 ## Rules that the spec doesn't give
@@ -46,7 +48,6 @@ Each paste has one separator, which is the one that reads the most of its first 
 The spec leaves these open. This is what the page does today.
 
 - **Which columns count?** Without a header, only the first three, so `200, down` is a pass.
-- **May a quoted cell run over several lines?** No, so that a stray quote can't swallow checks. Such lines are counted as unreadable. They tend to be failures, so skipping them flatters the service.
 - **Is a line of only commas, semicolons or bars blank?** No. It's counted as unreadable, so an export's empty rows have to be skipped by the button.
 
 ## The rules, and what's proved

@@ -2,7 +2,7 @@
 import csv { Separator }
 import unicode
 import ../rules/history { Location, Probe }
-import ./rows { Flaw, Problem, quoted }
+import ./rows { Flaw, Problem, Row, quoted }
 
 // More than this usually means that the wrong column is being read as the location.
 const most_locations = 50
@@ -62,7 +62,7 @@ fn read_with(text: Str, separator: Separator) -> Checks {
   for done, line in lines[Int(has_header)..] {
     invariant roster.probes.sum(own => own.size) + problems.size == done
 
-    roster.add(line.cells(separator), columns) catch flaw {
+    roster.add(line.row(separator), columns) catch flaw {
       problems.push(Problem { line: line.number, reason: flaw.reason })
     }
   }
@@ -89,12 +89,18 @@ fn find_any(names: [Text], choices: [Str]) -> Size? {
   none
 }
 
-fn probe_in(cells: [Text], columns: Columns) -> Probe {
-  if cells.size <= max(columns.time, max(columns.location, columns.outcome)) {
+fn probe_in(row: Row, columns: Columns) -> Probe {
+  cells = row.whole_cells()
+  is_short = cells.size <= max(columns.time, max(columns.location, columns.outcome))
+  if row.has_open_quote and (is_short or columns.all_outcomes.any(it => it >= cells.size)) {
+    fail rows.misplaced_quote
+  }
+
+  if is_short {
     fail Flaw { reason: "Give a time, a location and a result, with commas or tabs between them." }
   }
 
-  at = rows.time_in(cells, columns.time)
+  at = rows.time_in(row.cells, columns.time)
   outcome = cells[columns.outcome]
   has_failed = is_failure(outcome)
     else fail Flaw { reason: "{quoted(outcome)} isn't a result like up, down or 503." }
@@ -118,11 +124,11 @@ fn is_failure(outcome: Str) -> Bool? {
   }
 }
 
-fn Roster.add(edit self, cells: [Text], columns: Columns) {
+fn Roster.add(edit self, row: Row, columns: Columns) {
   claim @probes.sum(own => own.size) == (old @probes).sum(own => own.size) + Int(succeeds)
 
-  probe = probe_in(cells, columns)
-  name = cells[columns.location]
+  probe = probe_in(row, columns)
+  name = row.cells[columns.location]
   position = @positions.get(name) else @enroll(name)
   @probes[position].push(probe)
 }

@@ -230,10 +230,12 @@ test "a line with a quote left open is read exactly when its check's columns all
   between = "{divider.mark}{divider.padding}"
   (column_count, has_header) = each((3, false), (3, true), (4, true))
   for position in 0..=column_count {
+    // Quotes in a later cell would close the one that's meant to stay open.
+    name = if position > 1 { `"Oslo"` } else { "Oslo" }
     var lines: List<List<Text>> = [
       ["time", "location", "result", "state"],
-      ["1970-01-01 00:01", `"Oslo"`, "down", "down"],
-      ["1970-01-01 00:02", `"Oslo"`, "up", "up"],
+      ["1970-01-01 00:01", name, "down", "down"],
+      ["1970-01-01 00:02", name, "up", "up"],
     ]
     for edit cells in lines { cells.truncate(column_count) }
     for i, cell in ["message", open_cell[..], "fine"] { lines[i].insert(position, cell) }

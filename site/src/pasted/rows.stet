@@ -8,8 +8,15 @@ const as_people_write = csv.Leniency { quotes: :allow_stray, trim_around_quotes:
 // The first is number 1.
 pub data Line { number: Size, text: Str }
 
+// If a quote is left open, the last cell has only the part that's on this line.
+pub data Row { cells: List<Text>, has_open_quote: Bool }
+
+pub fn Row.whole_cells(self) -> [Text] { @cells[..@cells.size - Int(@has_open_quote)] }
+
 // Why a row can't be used.
 pub data Flaw { reason: Text }
+
+pub const misplaced_quote = Flaw { reason: "A quotation mark is out of place." }
 
 pub data Problem { line: Size, reason: Text }
 
@@ -42,12 +49,26 @@ pub fn headings(lines: [Line], separator: Separator) -> List<Text> {
   cells.map(cell => cell.lower_ascii())
 }
 
-// Each line stands alone, so a stray quote can't swallow the lines after it.
+// Fails unless every cell is whole.
 pub fn Line.cells(self, separator: Separator) -> List<Text> {
-  rows = csv.rows(csv.repair(@text, separator, as_people_write), separator) catch _ {
-    fail Flaw { reason: "A quotation mark is out of place." }
+  row = @row(separator)
+  if row.has_open_quote { fail misplaced_quote }
+  row.cells
+}
+
+// Each line stands alone, so a stray quote can't swallow the lines after it.
+pub fn Line.row(self, separator: Separator) -> Row {
+  cells = split(@text, separator) catch csv.ParseError(error) {
+    if error.kind != :unclosed_quote or @text.has('\r') { fail misplaced_quote }
+    closed = split("{@text}\"", separator) catch _ { fail misplaced_quote }
+    return Row { cells: closed, has_open_quote: true }
   }
 
+  Row { cells, has_open_quote: false }
+}
+
+fn split(line: Str, separator: Separator) -> List<Text> {
+  rows = csv.rows(csv.repair(line, separator, as_people_write), separator)
   if rows.size > 1 {
     fail Flaw { reason: "There's a line break inside this line." }
   }
