@@ -270,3 +270,10 @@ test "a quote that's left open hides neither a time of day nor a second check" {
     read(each("1970-01-01,Oslo,down,\"14:05", "1970-01-01,Oslo,up,\"ok\r1970-01-02,Oslo,down"))
   expect found.locations.is_empty() and found.problems.size == 1
 }
+
+test "a long first line that can't be read doesn't decide the separator" {
+  check = ["1970-01-01", "Oslo", "down"].join(each(",", "\t", ";", "|"))
+  rubbish = "trace{each(",", "\t", ";", "|", " ")}".repeat(each(1, 680, 5000))
+  found = read("{rubbish}\n{check}")
+  expect check_count(found) == 1 and found.problems.map(it => it.line) == [1]
+}
