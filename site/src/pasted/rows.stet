@@ -5,6 +5,10 @@ import ../timestamps
 // Error messages and notes have quotes in them, and logs and people don't escape those.
 const as_people_write = csv.Leniency { quotes: :allow_stray, trim_around_quotes: true }
 
+// The separator is chosen from at least this much of a paste.
+const opening_bytes = 4096
+const opening_lines = 20
+
 // The first is number 1.
 pub data Line { number: Size, text: Str }
 
@@ -23,10 +27,22 @@ pub data Problem { line: Size, reason: Text }
 // The separator that leaves the fewest of the first lines unread. The shape of the text only breaks
 // a tie, since by that alone the commas in a note can outnumber the tabs around it.
 pub fn separator_of(text: Str, count_unread: fn(Str, Separator) -> Int) -> Separator {
-  opening = text.first_bytes(4096)
+  opening = opening_of(text)
   likeliest = csv.guess_separator(opening)
   choices: List<Separator> = [likeliest, ',', '\t', ';', '|']
   choices.min_by(separator => count_unread(opening, separator)) else likeliest
+}
+
+fn opening_of(text: Str) -> Text {
+  var opening = "", count = 0
+  for line in text.split('\n') {
+    if line.is_blank() { continue }
+    opening.add("{line.first_bytes(opening_bytes)}\n")
+    count += 1
+    if count >= opening_lines and opening.size >= opening_bytes { break }
+  }
+
+  opening
 }
 
 pub fn filled_lines(text: Str) -> List<Line> {
