@@ -74,3 +74,22 @@ test "outages fifteen minutes apart are joined, and those a second further apart
   expect tab.texts(css(".incidents .charged")) == ["2m", "2m"]
   expect tab.texts(css("#longest dd")) == ["2m down", "9 Mar 2026, 14:00–14:17"]
 }
+
+test "without a header, 200 and then down is an outage" {
+  set_time_limit(2m)
+  tab = open_with("""
+    2026-03-09 14:00,Oslo,200,up
+    2026-03-09 14:05,Oslo,200,down
+    2026-03-09 14:10,Oslo,200,up
+    """)
+  expect tab.texts(css("#breakdown dd")) == ["6m", "5m", "0s", "0s", "11m"]
+
+  var fourth: Str = "down"
+  for ignored in ["false", "0", "503"] {
+    tab.click("Open your results")
+    tab.type("Checks", tab.value("Checks").replace("200,{fourth}", "200,{ignored}"))
+    tab.click("Load")
+    expect tab.texts(css("#breakdown dd")) == ["11m", "0s", "0s", "0s", "11m"]
+    fourth = ignored
+  }
+}
