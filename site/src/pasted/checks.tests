@@ -277,3 +277,21 @@ test "a long first line that can't be read doesn't decide the separator" {
   found = read("{rubbish}\n{check}")
   expect check_count(found) == 1 and found.problems.map(it => it.line) == [1]
 }
+
+test "without a header, only a plain failure in the fourth cell overrules a pass" (style: Style) {
+  failures = ["down", "fail", "failed", "failure", "error", "timeout", "DOWN", "TimeOut"]
+  others = ["false", "FALSE", "0", "503", "up", "", "no error", "timeout: 30s", "errors"]
+  for (third, is_pass) in [("200", true), ("up", true), ("503", false)] {
+    for fourth in failures[..] + others[..] {
+      mark = if is_pass and others.has(fourth) { "+" } else { "x" }
+      expect outline(style.write([["1970-01-01", "Oslo", third, fourth, "down"]])) == "Oslo 0{mark}"
+      expect outline(style.write([["1970-01-01", "Oslo", third, fourth]])) == "Oslo 0{mark}"
+    }
+  }
+}
+
+test "a fourth cell isn't a result if a header says otherwise, or if it goes on in the next line" {
+  expect outline("time,location,result,previous\n1970-01-01,Oslo,up,down") == "Oslo 0+"
+  expect outline(`1970-01-01,Oslo,up,"timeout`) == "Oslo 0+"
+  expect outline(`1970-01-01,Oslo,200,"down","timeout`) == "Oslo 0x"
+}
