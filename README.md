@@ -20,7 +20,7 @@ It opens on a sample year. Look for the migration that overran in March, the fli
       2026-03-09 14:20, Oslo, down                  a check: time, location, result
       2026-03-09 14:15, 2026-03-09 14:24, Deploy    a window: start, end, optional note
 
-A time is ISO 8601, or Unix seconds or milliseconds (10 or 13 digits), from 1970 to 2099. A date alone means the midnight that starts it. A pass is `up`, `ok`, `pass`, `passed`, `success`, `true`, `1` or HTTP 200–399. A failure is `down`, `fail`, `failed`, `failure`, `error`, `timeout`, `false`, `0` or HTTP 400–599. With a header such as `status,region,timestamp`, the columns can be in any order. If it names several results, a word for failure in any of them stands, so `200` beside `down` is a failure.
+A time is ISO 8601, or Unix seconds or milliseconds (10 or 13 digits), from 1970 to 2099. A date alone means the midnight that starts it. A pass is `up`, `ok`, `pass`, `passed`, `success`, `true`, `1` or HTTP 200–399. A failure is `down`, `fail`, `failed`, `failure`, `error`, `timeout`, `false`, `0` or HTTP 400–599. With a header such as `status,region,timestamp`, the columns can be in any order. If it names several results, a word for failure in any of them stands, so `200` beside `down` is a failure. Without a header, a fourth cell that's just `down`, `fail`, `failed`, `failure`, `error` or `timeout`, in any case, makes the check a failure. Anything else after the third cell is ignored, including `false`, numbers and a cell whose quote is left open, so give such results a header.
 
 A date and its time of day go in one cell, and a line that has them apart is refused. Names that differ only in case, spacing or invisible characters are one location.
 
@@ -47,7 +47,6 @@ Each paste has one separator, which is the one that reads the most of its first 
 
 The spec leaves these open. This is what the page does today.
 
-- **Which columns count?** Without a header, only the first three, so `200, down` is a pass.
 - **Is a line of only commas, semicolons or bars blank?** No. It's counted as unreadable, so an export's empty rows have to be skipped by the button.
 
 ## The rules, and what's proved

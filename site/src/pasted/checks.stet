@@ -12,11 +12,13 @@ pub data Checks { locations: List<Location>, problems: List<Problem>, has_header
 const outcome_names: [Str; 5] = ["result", "success", "status", "status_code", "state"]
 
 // `all_outcomes` has each column that a header calls a result, and `outcome` is the best of them.
+// Without a header, the `unnamed` column may be a second result, or anything else.
 data Columns {
   time: Size = 0,
   location: Size = 1,
   outcome: Size = 2,
   all_outcomes: List<Size> = [],
+  unnamed: Size? = 3,
 }
 
 // `positions` has each spelling that's been seen, since comparing names properly is slow.
@@ -77,6 +79,7 @@ fn columns_named(names: [Text]) -> Columns? {
     location: try find_any(names, ["location", "region", "probe", "site", "source"]),
     outcome: try find_any(names, outcome_names),
     all_outcomes: outcome_names.filter_map(name => find_any(names, [name])),
+    unnamed: none,
   }
 }
 
@@ -107,10 +110,14 @@ fn probe_in(row: Row, columns: Columns) -> Probe {
 
   // A page can answer 200 and still fail its check. A 404 beside "up" may be what was expected.
   is_called_failed = columns.all_outcomes.any(it => it < cells.size and is_failure_word(cells[it]))
+    or (columns.unnamed is some(it) and it < cells.size and is_plain_failure(cells[it]))
   Probe { at, has_failed: has_failed or is_called_failed }
 }
 
 fn is_failure_word(cell: Str) -> Bool { is_failure(cell) == true and cell.parse_digits(10) is none }
+
+// In a column with no name, "false" could answer any question.
+fn is_plain_failure(cell: Str) -> Bool { is_failure_word(cell) and cell.lower_ascii() != "false" }
 
 fn is_failure(outcome: Str) -> Bool? {
   match outcome.lower_ascii() {
