@@ -26,7 +26,7 @@ A date and its time of day go in one cell, and a line that has them apart is ref
 
 Each line stands alone, so that a stray quote swallows nothing. If a quote is left open, a check is still read when its time, its location and every result column come before that cell. The rest of such a message is usually unreadable, and has to be skipped. A window with a quote left open is unreadable.
 
-Each paste has one separator, which is the one that reads the most of its first lines. Only the first line that isn't blank can be a header, and only if it has no time in it. For windows, a header begins with `start`, `from` or `begin`, and the end is the column called `end`, `to`, `until` or `finish`, or else the second.
+Each paste has one separator, which is the one that reads the most of its first lines. In both fields, a line of only commas, semicolons, bars and white space is blank. Only the first line that isn't blank can be a header, and only if it has no time in it. For windows, a header begins with `start`, `from` or `begin`, and the end is the column called `end`, `to`, `until` or `finish`, or else the second.
 
 ## Rules that the spec doesn't give
 
@@ -42,12 +42,6 @@ Each paste has one separator, which is the one that reads the most of its first 
 - **Under a header with both `region` and `probe`, the region is the location,** and its probes have one vote.
 - **Figures from results with skipped lines always say so.** The page and the copied report give how many lines of checks and of windows were left out of what's loaded, whatever is selected or being edited.
 - **Loading replaces the saved results.** There's no way to add to or copy out more than 100 KB of text, so keep your own files.
-
-## Open questions
-
-The spec leaves these open. This is what the page does today.
-
-- **Is a line of only commas, semicolons or bars blank?** No. It's counted as unreadable, so an export's empty rows have to be skipped by the button.
 
 ## The rules, and what's proved
 
@@ -68,7 +62,7 @@ These hold for every input, for calls that return. So they say nothing about a s
 - **The budget is the share of the time up or down that the target leaves,** rounded down. It's overspent exactly when the availability misses the target (tally.stet).
 - **The budget line runs across the whole period,** and each corner is the budget less the downtime so far. Between corners it's level, or falls by one each second. "It ran out" is the first second of downtime that the budget didn't cover, and there's one exactly when it's overspent (report.stet).
 - **The quorum is lowered to the number of locations** if there are too few, so a team with one location still has outages (site/src/policy.stet).
-- **The reader loses no line unnoticed.** The checks or windows that were read, the unreadable lines and at most one header add up to the lines that aren't blank (site/src/pasted/).
+- **The reader loses no line unnoticed.** The checks or windows that were read, the unreadable lines and at most one header add up to the lines that aren't blank. A line is blank exactly when it has only commas, semicolons, bars and white space (site/src/pasted/).
 - **No pasted location is listed twice,** even in another case. There are at most 50 (site/src/pasted/checks.stet).
 - **Saved results are removed only after a confirmation.** They're replaced only after a confirmation, or after a test has found that this tab has seen them. The claims don't say which question was confirmed, or that the test is right. The compiler also checks that the page's code makes no network request, which doesn't cover style sheets or Stet's own runtime (site/src/app.stet).
 

@@ -42,7 +42,7 @@ spec fn is_valid_roster(names: [Text]) -> Bool {
 // Each line that isn't blank or the header is either read or counted as unreadable.
 spec fn Checks.accounts_for(self, text: Str) -> Bool {
   @locations.sum(location => location.probes.size) + @problems.size + Int(@has_header)
-    == text.lines().count(line => not line.is_blank())
+    == text.lines().count(line => not rows.is_blank(line))
 }
 
 pub fn read(text: Str) -> Checks {

@@ -62,7 +62,7 @@ fn check_count(found: Checks) -> Int { found.locations.sum(location => location.
 test "any text can be read" (text: Text) {
   found = read(text)
   expect check_count(found) + found.problems.size + Int(found.has_header)
-    == text.lines().count(line => not line.is_blank())
+    == text.lines().count(line => not rows.is_blank(line))
 }
 
 test "the good lines are read and the others are named, in any mixture" (kinds: List<Kind>) {
@@ -294,4 +294,14 @@ test "a fourth cell isn't a result if a header says otherwise, or if it goes on 
   expect outline("time,location,result,previous\n1970-01-01,Oslo,up,down") == "Oslo 0+"
   expect outline(`1970-01-01,Oslo,up,"timeout`) == "Oslo 0+"
   expect outline(`1970-01-01,Oslo,200,"down","timeout`) == "Oslo 0x"
+}
+
+test "a spreadsheet's empty rows are blank, even before the header" {
+  found = read(",,\ntime,location,result\n2026-03-09 14:00,Oslo,up\n ; ; \nrubbish")
+  expect check_count(found) == 1 and found.has_header
+  expect found.problems.map(it => it.line) == [5]
+}
+
+test "empty rows don't decide the separator, however many there are" {
+  expect outline(",,\n".repeat(2000) + "1970-01-01;Oslo;down") == "Oslo 0x"
 }

@@ -36,7 +36,7 @@ pub fn separator_of(text: Str, count_unread: fn(Str, Separator) -> Int) -> Separ
 fn opening_of(text: Str) -> Text {
   var opening = "", count = 0
   for line in text.split('\n') {
-    if line.is_blank() { continue }
+    if is_blank(line) { continue }
     opening.add("{line.first_bytes(opening_bytes)}\n")
     count += 1
     if count >= opening_lines and opening.size >= opening_bytes { break }
@@ -45,13 +45,26 @@ fn opening_of(text: Str) -> Text {
   opening
 }
 
+// A spreadsheet writes an empty row as just its separators.
+pub fn is_blank(line: Str) -> Bool {
+  claim result == every code in utf8_chars(line) {
+    is_blank_char(code) or code == Int(',') or code == Int(';') or code == Int('|')
+  }
+
+  for mark in line.chars {
+    if not (mark is ',' | ';' | '|' or "{mark}".is_blank()) { return false }
+  }
+
+  true
+}
+
 pub fn filled_lines(text: Str) -> List<Line> {
-  claim result.map(line => line.text) == text.lines().filter(line => not line.is_blank())
+  claim result.map(line => line.text) == text.lines().filter(line => not is_blank(line))
   claim every line in result { text.lines().get(line.number - 1) == line.text }
 
   var filled = List<Line>()
   for index, line in text.lines() {
-    if not line.is_blank() { filled.push(Line { number: index + 1, text: line }) }
+    if not is_blank(line) { filled.push(Line { number: index + 1, text: line }) }
   }
 
   filled

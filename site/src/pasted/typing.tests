@@ -30,7 +30,16 @@ fn Divider.write_cell(self, cell: Str) -> Text {
 }
 
 // The kinds of line that a paste may have, in any order.
-pub type Kind = good | header | empty | spaces | only_commas | stray_quote | prose | bad_time
+pub type Kind =
+  | good
+  | header
+  | empty
+  | spaces
+  | only_commas
+  | only_separators
+  | stray_quote
+  | prose
+  | bad_time
 
 pub fn text_of(kinds: [Kind], good: Str, header: Str) -> Text {
   var text = ""
@@ -41,6 +50,7 @@ pub fn text_of(kinds: [Kind], good: Str, header: Str) -> Text {
       :empty => ""
       :spaces => " \t"
       :only_commas => ",,"
+      :only_separators => " ; |\t;"
       :stray_quote => "\"2026-01-01"
       :prose => "Exported today"
       :bad_time => "2026-02-30,2026-03-01,up"
@@ -56,7 +66,7 @@ pub fn text_of(kinds: [Kind], good: Str, header: Str) -> Text {
 pub fn unreadable_lines(kinds: [Kind]) -> List<Int> {
   var numbers = List<Int>(), is_first = true
   for index, kind in kinds {
-    if kind is :empty | :spaces { continue }
+    if kind is :empty | :spaces | :only_commas | :only_separators { continue }
     if kind != :good and not (kind == :header and is_first) { numbers.push(index + 1) }
     is_first = false
   }

@@ -9,7 +9,7 @@ pub data Windows { windows: List<Maintenance>, problems: List<Problem>, has_head
 pub fn read(text: Str) -> Windows {
   // Each line that isn't blank or the header is either read or counted as unreadable.
   claim result.windows.size + result.problems.size + Int(result.has_header)
-    == text.lines().count(line => not line.is_blank())
+    == text.lines().count(line => not rows.is_blank(line))
 
   read_with(text, rows.separator_of(text, (part, tried) => read_with(part, tried).problems.size))
 }

@@ -49,7 +49,7 @@ test "windows read back as they were written, with the end wherever a header put
 test "any text can be read" (text: Text) {
   found = read(text)
   expect found.windows.size + found.problems.size + Int(found.has_header)
-    == text.lines().count(line => not line.is_blank())
+    == text.lines().count(line => not rows.is_blank(line))
 }
 
 test "the good lines are read and the others are named, in any mixture" (kinds: List<Kind>) {

@@ -46,7 +46,7 @@ test "bad lines are named, and the button says that they'll be skipped" {
 test "the bad lines that aren't explained are still counted" {
   set_time_limit(2m)
   tab = open_dialog()
-  tab.type("Checks", "2026-01-01 10:00, Oslo, up\n" + ",,\n".repeat(7))
+  tab.type("Checks", "2026-01-01 10:00, Oslo, up\n" + "?,,\n".repeat(7))
   expect tab.count(css(".problems li")) == 5 and tab.is_visible("And 3 more.")
   expect tab.is_visible("Skip 7 lines and load")
 }
