@@ -64,7 +64,7 @@ These hold for every input, for calls that return. So they say nothing about a s
 - **The quorum is lowered to the number of locations** if there are too few, so a team with one location still has outages (site/src/policy.stet).
 - **The reader loses no line unnoticed.** The checks or windows that were read, the unreadable lines and at most one header add up to the lines that aren't blank. A line is blank exactly when it has only commas, semicolons, bars and white space (site/src/pasted/).
 - **No pasted location is listed twice,** even in another case. There are at most 50 (site/src/pasted/checks.stet).
-- **Saved results are removed only after a confirmation.** They're replaced only after a confirmation, or after a test has found that this tab has seen them. The claims don't say which question was confirmed, or that the test is right. The compiler also checks that the page's code makes no network request, which doesn't cover style sheets or Stet's own runtime (site/src/app.stet).
+- **Saved results are removed only after a confirmation.** They're replaced only after a confirmation, or after a test has found that this tab has seen them. That test passes exactly when no file is there, when it reads as the results that this tab last noted, or when the read fails and the browser notes no saved results. The claims don't say which question was confirmed. Decoding the file, and keeping those two notes up to date, are only tested. The compiler also checks that the page's code makes no network request, which doesn't cover style sheets or Stet's own runtime (site/src/app.stet, site/src/state/loading.stet).
 
 ### Only tested
 

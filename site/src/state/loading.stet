@@ -126,6 +126,18 @@ fn read_saved() -> Draft? {
 }
 
 pub fn has_seen_what_is_saved() -> Bool {
+  // A page test can't fake Storage, so only this claim covers a read that fails.
+  claim result
+    == any Storage.get_file(name) returned answer {
+      name == file_key and match answer {
+        :found(file) => any draft_in(opened) returned saved {
+          identical(opened, file) and saved == @last_saved
+        }
+        :missing => true
+        :failed(_) => @kept.value == :nothing
+      }
+    }
+
   match await Storage.get_file(file_key) {
     :found(file) => await draft_in(file) == @last_saved
     :missing => true
