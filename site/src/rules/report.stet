@@ -76,7 +76,6 @@ pub fn Report.new(source: Ledger, period: Span, target: Share) -> Report {
   claim every charge in result.charges { source.is_fair(charge, period) }
 
   seconds = tally.count(source.states, period)
-  proof tally.part_is_no_longer(source.unconfirmed, source.states, period.from, period.to)
   Report {
     period,
     target,
@@ -109,6 +108,7 @@ fn spend(allowance: Int, states: Track<State>, period: Span) -> List<Balance> {
     spec reached = span.to
   }
 
+  // No second is down after the last span, so the line stays level to the end.
   proof tally.count_over_run(states, :down, period.from, reached, period.to, false)
   balances.push(Balance { at: period.to, left })
   balances

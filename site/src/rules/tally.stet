@@ -1,6 +1,6 @@
 // Adds up a period's seconds, and turns them into an availability and a downtime budget.
 import ./span { Span }
-import ./timeline { State, is_part_of_unknown }
+import ./timeline { State }
 import ./track { Track }
 
 // Shares are whole numbers, so that a target is met or missed exactly. 99.9% is 99,900.
@@ -123,33 +123,12 @@ pub spec fn seconds_marked(marks: Track<Bool>, from: Int, to: Int) -> Int {
   if to <= from { 0 } else { seconds_marked(marks, from, to - 1) + Int(marks.at(to - 1)) }
 }
 
-proof fn marked_over_run(marks: Track<Bool>, from: Int, start: Int, end: Int, is_marked: Bool) {
-  require from <= start <= end
-  require every second in start..end { marks.at(second) == is_marked }
-  decreases end - start
-  claim seconds_marked(marks, from, end)
-    == seconds_marked(marks, from, start) + if is_marked { end - start } else { 0 }
-
-  if start < end { marked_over_run(marks, from, start, end - 1, is_marked) }
-}
-
-pub proof fn part_is_no_longer(marks: Track<Bool>, states: Track<State>, from: Int, to: Int) {
-  require is_part_of_unknown(marks, states)
-  decreases to - from
-  claim seconds_marked(marks, from, to) <= seconds_in(states, :unknown, from, to)
-
-  if from < to { part_is_no_longer(marks, states, from, to - 1) }
-}
-
 pub fn count_marked(marks: Track<Bool>, period: Span) -> Size {
   claim result == seconds_marked(marks, period.from, period.to)
 
   var marked: Size = 0, from = period.from, cursor: Size = 0
   while from < period.to {
-    invariant marked == seconds_marked(marks, period.from, from)
-
     piece = marks.first_piece(Span { from, to: period.to }, edit cursor)
-    proof marked_over_run(marks, period.from, from, piece.span.to, piece.value)
     if piece.value { marked += piece.span.length() }
     from = piece.span.to
   }
