@@ -28,6 +28,34 @@ Each line stands alone, so that a stray quote swallows nothing. If a quote is le
 
 Each paste has one separator, which is the one that reads the most of its first lines. In both fields, a line of only commas, semicolons, bars and white space is blank. Only the first line that isn't blank can be a header, and only if it has no time in it. For windows, a header begins with `start`, `from` or `begin`, and the end is the column called `end`, `to`, `until` or `finish`, or else the second.
 
+## Several services
+
+Under a header, a column called `service`, or failing that `monitor`, names each check's service. Try these checks and this window:
+
+    time,service,location,result
+    2026-03-09 14:00,api,Oslo,up
+    2026-03-09 14:00,web,Oslo,up
+    2026-03-09 14:10,api,Oslo,down
+    2026-03-09 14:10,web,Oslo,up
+    2026-03-09 14:20,api,Oslo,up
+    2026-03-09 14:20,web,Oslo,down
+    2026-03-09 14:29,web,Oslo,up
+
+    start,end,service,note
+    2026-03-09 14:10,2026-03-09 14:15,api,Deploy
+
+Alone, api has 80.000% and web has 70.000%. Together they have 44.000%.
+
+- **Reading.** Service names are compared as location names are. A check is unreadable if its service is missing, isn't before an open quote, or would be the 21st. The limit of 50 locations covers the whole paste, and an unreadable line counts toward neither limit.
+- **Windows.** If their header has that column too, a window excuses only the service that it names, or every service if it names none. One that names a service with no checks is unreadable. If the checks have no such column, a window's is just part of its note.
+- **Each service is judged alone,** from its own checks and windows, so its figures are what they'd be if only those had been pasted. The rules are shared, but the quorum is lowered for a service with too few locations. The list of quorums goes up to the most locations that a chosen service has.
+- **Choosing.** A table lists every service in order of first appearance, with its own figures for the selected period. Tick one or more, or press **Only** to choose one alone. The rest of the page is about those chosen, except for the counts at its top. Choosing changes neither the period nor the zoom, and the whole history spans every service's checks.
+- **Loading chooses all, and a reload keeps the choice.** Each tab has its own, and a new tab starts with the latest. If the saved results lack a service that was chosen, all are chosen.
+- **With several chosen, a second is down if any is down.** Otherwise it's unknown if any is unknown, and otherwise maintenance if any is in maintenance. So it's up only if all are up. An unknown second is unconfirmed if it is for any of them.
+- **Their outage is an unbroken stretch in which any of them has one.** An incident is charged for its outages' seconds that are down. The rest are "In maintenance", even those that are unknown in the totals because another service wasn't being checked. The ruler, the incident table and the explanation of a second have services in place of locations.
+- **Together they never look better than any one of them.** They have no more time up, no less time down and no higher availability, and never say "Meets" while one says "Misses" or "May miss".
+- **The copied report names the chosen services and no others.** With several, it has the combined figures and then a line for each. It counts all skipped lines, whatever is chosen.
+
 ## Rules that the spec doesn't give
 
 - **The time between joined flickers isn't downtime.** Joining changes the number of incidents, and never the availability.
