@@ -1,7 +1,7 @@
 // Reads the results of checks: a time, a location and a result on each line.
 import csv { Separator }
-import unicode
 import ../rules/history { Location, Probe }
+import ./names { Names, are_distinct }
 import ./rows { Flaw, Problem, Row, quoted }
 
 // More than this usually means that the wrong column is being read as the location.
@@ -21,23 +21,10 @@ data Columns {
   unnamed: Size? = 3,
 }
 
-// `positions` has each spelling that's been seen, since comparing names properly is slow.
-type Roster {
-  names: List<Text> = [],
-  probes: List<List<Probe>> = [],
-  positions: Map<Text, Int> = Map(),
-}
-  claim @names.size == @probes.size
-  claim is_valid_roster(@names)
+type Roster { names: Names = Names(), probes: List<List<Probe>> = [] }
+  claim @names.listed.size == @probes.size <= 50
 
-// No location is listed twice, even in another case.
-spec fn is_valid_roster(names: [Text]) -> Bool {
-  names.size <= 50 and every later in 0..names.size {
-    every earlier in 0..later {
-      unicode.name_key(names[earlier]) != unicode.name_key(names[later])
-    }
-  }
-}
+spec fn is_valid_roster(listed: [Text]) -> Bool { listed.size <= 50 and are_distinct(listed) }
 
 // Each line that isn't blank or the header is either read or counted as unreadable.
 spec fn Checks.accounts_for(self, text: Str) -> Bool {
@@ -69,7 +56,8 @@ fn read_with(text: Str, separator: Separator) -> Checks {
     }
   }
 
-  locations = List.filled_by(roster.names.size, i => Location(roster.names[i], roster.probes[i]))
+  locations =
+    List.filled_by(roster.probes.size, i => Location(roster.names.listed[i], roster.probes[i]))
   Checks { locations, problems, has_header }
 }
 
@@ -136,31 +124,10 @@ fn Roster.add(edit self, row: Row, columns: Columns) {
 
   probe = probe_in(row, columns)
   name = row.cells[columns.location]
-  position = @positions.get(name) else @enroll(name)
+  @names.check(name, "location", most_locations)
+
+  // "Oslo" and "oslo" are one location, or it could make a quorum with itself.
+  position = @names.enroll(name)
+  if position == @probes.size { @probes.push([]) }
   @probes[position].push(probe)
-}
-
-// "Oslo" and "oslo" are one location, or it could make a quorum with itself.
-fn Roster.enroll(edit self, spelling: Str) -> Int {
-  name = as_it_looks(spelling)
-  key = unicode.name_key(name)
-  if key.is_empty() { fail Flaw { reason: "The location is missing." } }
-  position = @names.find_where(known => unicode.name_key(known) == key) else @names.size
-  if position == most_locations {
-    fail Flaw { reason: "There can be at most {most_locations} locations." }
-  }
-
-  if position == @names.size {
-    @names.push(name)
-    @probes.push([])
-  }
-
-  @positions[spelling] = position
-  position
-}
-
-// Drops what can't be seen, and leaves one plain space between words.
-fn as_it_looks(spelling: Str) -> Text {
-  visible = unicode.split_where(spelling, unicode.is_default_ignorable).join("")
-  unicode.words(visible).join(" ")
 }

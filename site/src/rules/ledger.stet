@@ -2,7 +2,7 @@
 import ./incidents { Incident, are_apart, join_flickers }
 import ./span { Span, are_in_order }
 import ./tally { seconds_in }
-import ./timeline { State, Timeline, is_part_of_unknown }
+import ./timeline { State, Timeline, agrees_with_outage, is_part_of_unknown }
 import ./track { Track }
 
 part proofs/ledger
@@ -16,12 +16,14 @@ pub type Ledger {
   claim is_part_of_unknown(@unconfirmed, @states)
   claim are_apart(@incidents)
   claim every second: Int {
-    @states.at(second) == :maintenance
-      or (@states.at(second) == :down)
-        == any incident in @incidents { incident.is_failing_at(second) }
+    agrees_with_outage(
+      @states.at(second),
+      any incident in @incidents { incident.is_failing_at(second) },
+    )
   }
 
-// An incident's seconds of outage inside a period. Those in a maintenance window are `excused`.
+// An incident's seconds of outage inside a period. Those that aren't down are `excused`, since
+// each service that was failing then was in a maintenance window.
 pub data Charge { incident: Incident, down: Int, excused: Int }
 
 pub fn Ledger.new(judged: Timeline, max_gap: Size) -> Ledger {
@@ -49,6 +51,7 @@ pub spec fn Ledger.seconds_of(self, incident: Incident, state: State, from: Int,
 pub spec fn Ledger.is_fair(self, charge: Charge, period: Span) -> Bool {
   charge.down == @seconds_of(charge.incident, :down, period.from, period.to)
     and charge.excused == @seconds_of(charge.incident, :maintenance, period.from, period.to)
+      + @seconds_of(charge.incident, :unknown, period.from, period.to)
 }
 
 pub fn Ledger.charges(self, period: Span) -> List<Charge> {

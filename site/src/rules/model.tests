@@ -6,21 +6,15 @@ import ./report { Report }
 import ./sketch { history_of, letters }
 import ./span { Span }
 import ./tally { Tally }
-import ./timeline { judge }
+import ./timeline { Timeline, judge, together }
 
 // Every check is stale by this second, and every window and period is over.
 const horizon = 32
 
 // The rows and windows are as in sketch.tests.
-data Scene {
-  rows: List<Text>,
-  windows: List<(Int, Int)>,
-  quorum: Size,
-  lifetime: Size,
-  gap: Size,
-  target: Int,
-  period: Span,
-}
+data Service { rows: List<Text>, windows: List<(Int, Int)>, quorum: Size }
+
+data Scene { services: List<Service>, lifetime: Size, gap: Size, target: Int, period: Span }
 
 fn Scene.mark_at(self, row: Str, second: Int) -> u8 {
   for age in 0..@lifetime {
@@ -30,14 +24,24 @@ fn Scene.mark_at(self, row: Str, second: Int) -> u8 {
   ' '
 }
 
+fn Scene.failing(self, service: Service, second: Int) -> Int {
+  service.rows.count(row => @mark_at(row, second) == 'x')
+}
+
 fn Scene.is_outage(self, second: Int) -> Bool {
-  @rows.count(row => @mark_at(row, second) == 'x') >= @quorum
+  @services.any(service => @failing(service, second) >= service.quorum)
+}
+
+fn Scene.own_letter(self, service: Service, second: Int) -> Literal {
+  if service.windows.any(((from, to)) => from <= second < to) { return "M" }
+  if @failing(service, second) >= service.quorum { return "D" }
+  if service.rows.any(row => @mark_at(row, second) == '+') { "U" } else { "?" }
 }
 
 fn Scene.letter_at(self, second: Int) -> Literal {
-  if @windows.any(((from, to)) => from <= second < to) { return "M" }
-  if @is_outage(second) { return "D" }
-  if @rows.any(row => @mark_at(row, second) == '+') { "U" } else { "?" }
+  if @services.all(service => @own_letter(service, second) == "U") { return "U" }
+  if @services.any(service => @own_letter(service, second) == "D") { return "D" }
+  if @services.any(service => @own_letter(service, second) == "?") { "?" } else { "M" }
 }
 
 fn Scene.seconds_marked(self, letter: Str) -> List<Int> {
@@ -50,7 +54,9 @@ fn Scene.seconds_marked(self, letter: Str) -> List<Int> {
 }
 
 fn Scene.unconfirmed(self) -> Int {
-  @seconds_marked("?").count(second => @rows.any(row => @mark_at(row, second) == 'x'))
+  @seconds_marked("?").count(second => {
+    @services.any(service => @own_letter(service, second) == "?" and @failing(service, second) > 0)
+  })
 }
 
 // A row of the incident table.
@@ -67,7 +73,7 @@ fn Scene.entries(self) -> List<Entry> {
     entry.to = second + 1
     if not @is_outage(second - 1) { entry.outages += 1 }
     if @period.from <= second < @period.to {
-      if @letter_at(second) == "M" { entry.excused += 1 } else { entry.down += 1 }
+      if @letter_at(second) == "D" { entry.down += 1 } else { entry.excused += 1 }
     }
   }
 
@@ -88,12 +94,18 @@ fn share(part: Int, all: Int) -> Int? {
   if all == 0 { none } else { part * 100_000 / all }
 }
 
-fn expect_agreement(scene: Scene) {
-  judged = judge(
-    history_of(scene.rows.map(row => row[..]), windows: scene.windows),
-    scene.quorum,
-    scene.lifetime,
+fn timelines_of(scene: Scene) -> List<Timeline> {
+  scene.services.map(
+    service => judge(
+      history_of(service.rows.map(row => row[..]), windows: service.windows),
+      service.quorum,
+      scene.lifetime,
+    )
   )
+}
+
+fn expect_agreement(scene: Scene) {
+  judged = together(timelines_of(scene))
   found = Report(Ledger(judged, scene.gap), scene.period, scene.target)
   expect letters(judged.states, horizon)
     == List.filled_by(horizon, it => scene.letter_at(it)).join("")
@@ -140,13 +152,11 @@ fn scene_from(seed: u32) -> Scene {
 
   from = rng.below(20) - 2
   Scene {
-    quorum: 1 + rng.below(rows.size),
+    services: [Service { quorum: 1 + rng.below(rows.size), rows, windows }],
     lifetime: 1 + rng.below(4),
     gap: rng.below(5),
     target: rng.below(11) * 10_000,
     period: Span { from, to: from + 1 + rng.below(horizon - from) },
-    rows,
-    windows,
   }
 }
 
@@ -159,7 +169,7 @@ test "the first scenes agree too, and have each of the hard cases in them" {
   for seed in 0..300 {
     scene = scene_from(u32(seed))
     expect_agreement(scene)
-    if scene.quorum == 1 { continue }
+    if scene.services[0].quorum == 1 { continue }
 
     entries = scene.entries()
     most = entries.map(it => it.down).max() else continue
@@ -170,4 +180,26 @@ test "the first scenes agree too, and have each of the hard cases in them" {
   }
 
   for cases in [overruns, excused, cut_flickers, ties] { expect cases >= 3 }
+}
+
+// The first seed's rules and period, with a service from each seed.
+fn scene_of_several(first: u32, others: [u32]) -> Scene {
+  var scene = scene_from(first)
+  for seed in others { scene.services += scene_from(seed).services }
+  scene
+}
+
+test "a report on services together agrees with the model" (first: u32, others: List<u32>) {
+  expect_agreement(scene_of_several(first, others))
+}
+
+test "the first pairs agree too, and some have an excused outage in unknown time" {
+  var hard_cases = 0
+  for seed in 0..300 {
+    scene = scene_of_several(u32(seed), [u32(seed + 300)])
+    expect_agreement(scene)
+    if scene.seconds_marked("?").any(second => scene.is_outage(second)) { hard_cases += 1 }
+  }
+
+  expect hard_cases >= 3
 }

@@ -1,5 +1,5 @@
 import ./sketch { history_of, letters }
-import ./timeline { judge }
+import ./timeline { judge, together }
 
 fn report_on(row: Str, period: Span, windows: [(Int, Int)] = []) -> Report {
   judged = judge(history_of([row], windows: windows), 1, 1)
@@ -13,6 +13,14 @@ fn seconds_charged(report: Report) -> List<(Int, Int)> {
 test "an outage that outlasts a window is one incident, charged for the part outside it" {
   report = report_on("+xxxxxx+++", Span { from: 0, to: 10 }, windows: [(0, 5)])
   expect seconds_charged(report) == [(2, 4)]
+}
+
+test "an outage in one service's window is excused, even while another isn't being checked" {
+  planned = judge(history_of(["xxxx"], windows: [(0, 4)]), 1, 1)
+  patchy = judge(history_of(["+  x"]), 1, 1)
+  report = Report(Ledger(together([planned, patchy]), 1), Span { from: 0, to: 4 }, 75_000)
+  expect report.tally == Tally { down: 1, maintenance: 1, unknown: 2 }
+  expect seconds_charged(report) == [(1, 3)]
 }
 
 test "an incident is charged only for its part of the period" {

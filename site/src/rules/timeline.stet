@@ -1,4 +1,4 @@
-// Decides how the service stood at every second.
+// Decides how a service stood at every second, and how several stood together.
 import ./history { History, Location, Reading }
 import ./span { Span, are_in_order }
 import ./track { Track }
@@ -15,7 +15,8 @@ pub type Quorum = Int where it >= 1
 
 // `readings` has a track for each location. `observed` is what they add up to, and `states` is that
 // with the maintenance windows laid over it. `outages` are the spans in which `observed` is down.
-// `unconfirmed` marks the unknown seconds in which a location is failing.
+// `unconfirmed` marks the unknown seconds in which a location is failing. Several services together
+// have no `readings`, and an outage that one's window excuses may be in another's unknown time.
 pub type Timeline {
   pub readonly readings: List<Track<Reading>>,
   pub readonly observed: Track<State>,
@@ -25,11 +26,22 @@ pub type Timeline {
 }
   claim are_in_order(@outages)
   claim every second: Int {
-    @states.at(second) == :maintenance
-      or (@states.at(second) == :down) == any outage in @outages { outage.has(second) }
+    (@observed.at(second) == :down) == any outage in @outages { outage.has(second) }
   }
 
+  claim every second: Int {
+    agrees_with_outage(@states.at(second), @observed.at(second) == :down)
+  }
   claim is_part_of_unknown(@unconfirmed, @states)
+
+// Each second that's down is in an outage, and none that's up is.
+pub spec fn agrees_with_outage(state: State, is_in_outage: Bool) -> Bool {
+  if is_in_outage { state != :up } else { state != :down }
+}
+
+pub spec fn Timeline.has_outage_at(self, second: Int) -> Bool {
+  any outage in @outages { outage.has(second) }
+}
 
 pub spec fn is_part_of_unknown(marks: Track<Bool>, states: Track<State>) -> Bool {
   every second: Int { not marks.at(second) or states.at(second) == :unknown }
@@ -130,6 +142,56 @@ fn spoken_for(history: History, lifetime: Size) -> Span? {
 
   checked = try history.checked_span()
   Span { ..checked, to: checked.to + lifetime }
+}
+
+table worse(one: State, other: State) -> State {
+  :down    | _        => :down
+  _        | :down    => :down
+  :unknown | _        => :unknown
+  _        | :unknown => :unknown
+  :up      | :up      => :up
+  _        | _        => :maintenance
+}
+
+pub spec fn state_together(parts: [Timeline], second: Int) -> State {
+  if any part in parts { part.states.at(second) == :down } { return :down }
+  if any part in parts { part.states.at(second) == :unknown } { return :unknown }
+  if any part in parts { part.states.at(second) == :maintenance } { :maintenance } else { :up }
+}
+
+// Makes one timeline of those of several services.
+pub fn together(parts: [Timeline]) -> Timeline {
+  require parts.size > 0
+  claim if parts.size == 1 { identical(result, parts[0]) }
+  claim every second: Int { result.states.at(second) == state_together(parts, second) }
+  claim every second: Int {
+    result.unconfirmed.at(second)
+      == (result.states.at(second) == :unknown
+        and any part in parts { part.unconfirmed.at(second) })
+  }
+
+  claim every second: Int {
+    result.has_outage_at(second) == any part in parts { part.has_outage_at(second) }
+  }
+
+  claim if parts.size > 1 {
+    every i in 1..result.outages.size { result.outages[i - 1].to < result.outages[i].from }
+  }
+
+  if parts.size == 1 { return parts[0] }
+
+  var observed = track.constant(State.up), states = track.constant(State.up)
+  var doubted = track.constant(false)
+  for part in parts {
+    observed = track.combine(observed, part.observed, (all, own) => worse(all, own))
+    states = track.combine(states, part.states, (all, own) => worse(all, own))
+    doubted = track.combine(doubted, part.unconfirmed, (all, own) => all or own)
+  }
+
+  unconfirmed =
+    track.combine(states, doubted, (state, is_doubted) => state == :unknown and is_doubted)
+  outages = track.merged(parts.flat_map(part => part.outages))
+  Timeline { readings: [], observed, states, unconfirmed, outages }
 }
 
 // Time without checks never counts as up: behind each second that's up is a recent check that

@@ -50,3 +50,22 @@ test "an outage goes on through a window, and past the last check" {
   outages = judge(history_of(["x+ x x"], windows: [(4, 5)]), 1, 3).outages
   expect outages == [Span { from: 0, to: 1 }, Span { from: 3, to: 8 }]
 }
+
+fn alone(row: Str, windows: [(Int, Int)] = []) -> Timeline {
+  judge(history_of([row], windows: windows), 1, 1)
+}
+
+test "together, down comes before unknown, and that before maintenance" {
+  var parts: List<Timeline> = [
+    alone("++++xxxx", windows: [(8, 12)]),
+    alone("+x  +x  +x  +x", windows: [(2, 3), (6, 7), (10, 11), (14, 15)]),
+  ]
+  expect parts.map(part => letters(part.states, 16)) == ["UUUUDDDDMMMM????", "UDM?UDM?UDM?UDM?"]
+  if each(false, true) { parts.reverse() }
+  expect letters(together(parts).states, 16) == "UDM?DDDDMDM??D??"
+}
+
+test "outages of different services are one if they overlap or touch" {
+  outages = together([alone("xx+++xxx+x"), alone("++xx++x+++")]).outages
+  expect outages.map(it => (it.from, it.to)) == [(0, 4), (5, 8), (9, 10)]
+}

@@ -140,3 +140,16 @@ pub fn covered_by(spans: [Span]) -> Track<Bool> {
 
   is_covered
 }
+
+// The unbroken stretches that the spans cover, in order.
+pub fn merged(spans: [Span]) -> List<Span> {
+  claim are_in_order(result)
+  claim every i in 1..result.size { result[i - 1].to < result[i].from }
+  claim every second: Int {
+    (any span in result { span.has(second) }) == any span in spans { span.has(second) }
+  }
+
+  first = spans.min_by(span => span.from) else return []
+  last = spans.max_by(span => span.to) else return []
+  covered_by(spans).spans_of(true, first.joined(last))
+}

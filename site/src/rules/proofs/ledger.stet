@@ -19,6 +19,7 @@ proof fn outages_are_down_or_excused(ledger: Ledger, incident: Incident, from: I
   claim total_overlap(incident.outages, from, to)
     == ledger.seconds_of(incident, :down, from, to)
       + ledger.seconds_of(incident, :maintenance, from, to)
+      + ledger.seconds_of(incident, :unknown, from, to)
 
   if from < to {
     outages_are_down_or_excused(ledger, incident, from, to - 1)

@@ -104,3 +104,23 @@ pub proof fn joining_changes_no_total(
     }
   }
 }
+
+// A service's own outages are never in its unknown time, so alone it's excused only maintenance.
+pub proof fn alone_only_maintenance_is_excused(
+  checks: History,
+  quorum: Quorum,
+  lifetime: Size,
+  max_gap: Size,
+  period: Span,
+  target: Share,
+) {
+  claim if judge(checks, quorum, lifetime) returns judged {
+    if Ledger(judged, max_gap) returns source {
+      if Report(source, period, target) returns found {
+        every charge in found.charges {
+          charge.excused == source.seconds_of(charge.incident, :maintenance, period.from, period.to)
+        }
+      }
+    }
+  }
+}
