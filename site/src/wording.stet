@@ -1,6 +1,7 @@
 // How times, lengths and shares are put to the reader.
 import time
 import ./calendar { Grain, date_of }
+import ./rules/history { Service }
 import ./rules/report { Report, Standing }
 import ./rules/span { Span, day, hour, minute }
 import ./rules/tally { Share }
@@ -45,6 +46,13 @@ pub fn unconfirmed(found: Report) -> Text? {
   if found.unconfirmed == 0 { return none }
   share = try found.availability_if_confirmed()
   "{duration(found.unconfirmed)} of the unknown time had only failing checks: {percent(share)} if that was down"
+}
+
+pub fn check_counts(services: [Service], location_count: Size) -> Text {
+  checks = services.sum(service => service.history.probe_count()).with_noun("check", "checks")
+  text = "{checks} from {location_count.with_noun("location", "locations")}"
+  named = services.count(service => not service.name.is_empty())
+  if named == 0 { text } else { "{text}, for {named.with_noun("service", "services")}" }
 }
 
 pub fn clock(second: Int) -> Text {

@@ -1,13 +1,21 @@
-// Reads the results of checks: a time, a location and a result on each line.
+// Reads the results of checks: a time, a location, a result and perhaps a service on each line.
 import csv { Separator }
-import ../rules/history { Location, Probe }
-import ./names { Names, are_distinct }
+import ../rules/history { History, Location, Probe, Service }
+import ./names { Names, are_distinct, are_same }
 import ./rows { Flaw, Problem, Row, quoted }
 
 // More than this usually means that the wrong column is being read as the location.
 const most_locations = 50
+const most_services = 20
 
-pub data Checks { locations: List<Location>, problems: List<Problem>, has_header: Bool }
+// `service_names` is none unless a column has them. `location_names` is for the whole paste.
+pub data Checks {
+  services: List<Service>,
+  service_names: Names?,
+  location_names: List<Text>,
+  problems: List<Problem>,
+  has_header: Bool,
+}
 
 const outcome_names: [Str; 5] = ["result", "success", "status", "status_code", "state"]
 
@@ -19,46 +27,79 @@ data Columns {
   outcome: Size = 2,
   all_outcomes: List<Size> = [],
   unnamed: Size? = 3,
+  service: Size? = none,
 }
 
-type Roster { names: Names = Names(), probes: List<List<Probe>> = [] }
-  claim @names.listed.size == @probes.size <= 50
+// One service's checks, by location.
+type Roster { locations: Names = Names(), probes: List<List<Probe>> = [] }
+  claim @locations.listed.size == @probes.size
 
-spec fn is_valid_roster(listed: [Text]) -> Bool { listed.size <= 50 and are_distinct(listed) }
+// All the checks so far, with a roster for each service.
+type Intake { services: Names = Names(), locations: Names = Names(), rosters: List<Roster> = [] }
+  claim @services.listed.size == @rosters.size <= 20
+  claim @locations.listed.size <= 50
+  claim every roster in @rosters { are_among(roster.locations.listed, @locations.listed) }
+
+spec fn are_among(some_names: [Text], all_names: [Text]) -> Bool {
+  every name in some_names {
+    any known in all_names { are_same(name, known) }
+  }
+}
+
+// Nothing is listed twice, and the limits hold for the whole paste.
+spec fn Checks.has_valid_names(self) -> Bool {
+  @services.size <= 20
+    and are_distinct(@services.map(service => service.name))
+    and @location_names.size <= 50
+    and are_distinct(@location_names)
+    and every service in @services {
+      own = service.history.locations.map(location => location.name)
+      are_distinct(own) and are_among(own, @location_names)
+    }
+}
 
 // Each line that isn't blank or the header is either read or counted as unreadable.
 spec fn Checks.accounts_for(self, text: Str) -> Bool {
-  @locations.sum(location => location.probes.size) + @problems.size + Int(@has_header)
+  @services.sum(service => service.history.locations.sum(location => location.probes.size))
+      + @problems.size
+      + Int(@has_header)
     == text.lines().count(line => not rows.is_blank(line))
 }
 
 pub fn read(text: Str) -> Checks {
   claim result.accounts_for(text)
-  claim is_valid_roster(result.locations.map(location => location.name))
+  claim result.has_valid_names()
 
   read_with(text, rows.separator_of(text, (part, tried) => read_with(part, tried).problems.size))
 }
 
 fn read_with(text: Str, separator: Separator) -> Checks {
   claim result.accounts_for(text)
-  claim is_valid_roster(result.locations.map(location => location.name))
+  claim result.has_valid_names()
 
   lines = rows.filled_lines(text)
   named = columns_named(rows.headings(lines, separator))
   has_header = named is not none
   columns = named else Columns {}
-  var roster = Roster {}, problems = List<Problem>()
+  var intake = Intake {}, problems = List<Problem>()
   for done, line in lines[Int(has_header)..] {
-    invariant roster.probes.sum(own => own.size) + problems.size == done
+    invariant intake.check_count() + problems.size == done
 
-    roster.add(line.row(separator), columns) catch flaw {
+    intake.add(line.row(separator), columns) catch flaw {
       problems.push(Problem { line: line.number, reason: flaw.reason })
     }
   }
 
-  locations =
-    List.filled_by(roster.probes.size, i => Location(roster.names.listed[i], roster.probes[i]))
-  Checks { locations, problems, has_header }
+  Checks {
+    services: List.filled_by(intake.rosters.size, i => Service {
+      name: intake.services.listed[i],
+      history: intake.rosters[i].history(),
+    }),
+    service_names: if columns.service is none { none } else { intake.services },
+    location_names: intake.locations.listed,
+    problems,
+    has_header,
+  }
 }
 
 fn columns_named(names: [Text]) -> Columns? {
@@ -68,8 +109,11 @@ fn columns_named(names: [Text]) -> Columns? {
     outcome: try find_any(names, outcome_names),
     all_outcomes: outcome_names.filter_map(name => find_any(names, [name])),
     unnamed: none,
+    service: service_column(names),
   }
 }
+
+pub fn service_column(names: [Text]) -> Size? { find_any(names, ["service", "monitor"]) }
 
 // An earlier choice is preferred, wherever its column is.
 fn find_any(names: [Text], choices: [Str]) -> Size? {
@@ -119,15 +163,45 @@ fn is_failure(outcome: Str) -> Bool? {
   }
 }
 
-fn Roster.add(edit self, row: Row, columns: Columns) {
-  claim @probes.sum(own => own.size) == (old @probes).sum(own => own.size) + Int(succeeds)
+// Returns none if the paste has no column for it.
+fn service_in(row: Row, columns: Columns) -> Str? {
+  column = try columns.service
+  if column < row.whole_cells().size { return row.cells[column][..] }
+  if row.has_open_quote { fail rows.misplaced_quote }
+  ""
+}
+
+spec fn Intake.check_count(self) -> Int {
+  @rosters.sum(roster => roster.probes.sum(own => own.size))
+}
+
+fn Intake.add(edit self, row: Row, columns: Columns) {
+  // An unreadable line adds no service or location, which could change a quorum or fill a limit.
+  claim if fails { identical(self, old self) } else { @check_count() == old @check_count() + 1 }
 
   probe = probe_in(row, columns)
-  name = row.cells[columns.location]
-  @names.check(name, "location", most_locations)
+  service = service_in(row, columns)
+  location = row.cells[columns.location]
+  if service is some(name) { @services.check(name, "service", most_services) }
+  @locations.check(location, "location", most_locations)
+
+  _ = @locations.enroll(location)
+  position = @services.enroll(service else "")
+  if position == @rosters.size { @rosters.push(Roster {}) }
+  @rosters[position].add(location, probe)
+}
+
+fn Roster.add(edit self, location: Str, probe: Probe) {
+  claim @probes.sum(own => own.size) == (old @probes).sum(own => own.size) + 1
 
   // "Oslo" and "oslo" are one location, or it could make a quorum with itself.
-  position = @names.enroll(name)
+  position = @locations.enroll(location)
   if position == @probes.size { @probes.push([]) }
   @probes[position].push(probe)
+}
+
+fn Roster.history(self) -> History {
+  History {
+    locations: List.filled_by(@probes.size, i => Location(@locations.listed[i], @probes[i])),
+  }
 }

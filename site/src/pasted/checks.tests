@@ -2,10 +2,14 @@ import ../timestamps
 import ../wording
 import ./typing { Divider, Kind, Phrase, Style }
 
+fn locations_in(found: Checks) -> List<Location> {
+  found.services.flat_map(service => service.history.locations)
+}
+
 fn outline(text: Str) -> Text {
   found = read(text)
   expect found.problems.is_empty()
-  found.locations
+  locations_in(found)
     .map(location => {
       marks = location.probes.map(it => "{it.at}{if it.has_failed { "x" } else { "+" }}")
       "{location.name} {marks.join(" ")}"
@@ -37,7 +41,7 @@ test "each bad line is named, and the good ones are still read" {
     1970-01-01 00:01,Lima
     1970-01-01 00:02,Oslo,up
     """)
-  expect found.locations.map(it => it.probes.size) == [1]
+  expect locations_in(found).map(it => it.probes.size) == [1]
   expect found.problems.map(it => "{it.line}: {it.reason}") == [
     "1: “yesterday” isn't a time like 2026-03-09 14:05, from 1970 to 2099.",
     "3: “slow” isn't a result like up, down or 503.",
@@ -54,10 +58,10 @@ test "a lone line that no separator can read is still explained by its own cells
 
 test "the fifty-first location is refused" {
   found = read(List.filled_by(51, i => "2026-01-01,Site {i},up").join("\n"))
-  expect found.locations.size == 50 and found.problems.map(it => it.line) == [51]
+  expect locations_in(found).size == 50 and found.problems.map(it => it.line) == [51]
 }
 
-fn check_count(found: Checks) -> Int { found.locations.sum(location => location.probes.size) }
+fn check_count(found: Checks) -> Int { locations_in(found).sum(location => location.probes.size) }
 
 test "any text can be read" (text: Text) {
   found = read(text)
@@ -86,7 +90,7 @@ test "each result that README.md lists is a pass or a failure, and those beside 
 
   for word in ["", "2", "199", "600", "-200", "200ms", "unknown", "not ok"] {
     found = read("1970-01-01,Oslo,{word}")
-    expect found.locations.is_empty() and found.problems.size == 1
+    expect locations_in(found).is_empty() and found.problems.size == 1
   }
 }
 
@@ -118,14 +122,14 @@ test "checks read back as they were written, with the columns in any order under
   }
 
   found = read(style.write(lines))
-  read_back = found.locations.flat_map(location => {
+  read_back = locations_in(found).flat_map(location => {
     location.probes.map(probe => "{probe.at} {location.name} {probe.has_failed}")
   })
 
   written = made.map(((at, place, has_failed)) => "{at} {place.spelling} {has_failed}")
   expect found.problems.is_empty()
   expect read_back.sorted() == written.sorted()
-  expect found.locations.size == Place.all.count(place => made.any(check => check.1 == place))
+  expect locations_in(found).size == Place.all.count(place => made.any(check => check.1 == place))
 }
 
 test "a failure is read even if its message has quotation marks in it" {
@@ -150,7 +154,7 @@ test "a message after a check changes nothing" (message: List<Phrase>, divider: 
 
 test "a line with a second check hidden behind a CR isn't read as just the first" {
   found = read("1970-01-01 00:01,Oslo,up\r1970-01-01 00:02,Oslo,down")
-  expect found.locations.is_empty() and found.problems.size == 1
+  expect locations_in(found).is_empty() and found.problems.size == 1
 }
 
 test "a check that the monitor calls down isn't a pass because its page answered" {
@@ -180,7 +184,7 @@ test "whichever two result columns there are, a failure in words stands" {
 
 test "a check whose time of day has its own column isn't moved to midnight" {
   found = read("Date,Time (UTC),Location,Status\n2026-03-09,14:05,Oslo,down")
-  expect found.locations.is_empty()
+  expect locations_in(found).is_empty()
   expect found.problems.map(it => it.reason)
     == ["Put the date and the time of day in one cell, like 2026-03-09 14:05."]
 }
@@ -190,7 +194,7 @@ test "a check is read at its own time or refused, however its time of day is set
   for heading in ["Time", "Time (UTC)", "hour", "checked"] {
     for cell in [clock, "{clock}Z", "{clock} UTC", "{clock.strip_prefix("0") else clock}"] {
       found = read("Date,Location,{heading},Status\n{date},Oslo,{cell},up")
-      expect found.problems.size == 1 or found.locations[0].probes[0].at == at
+      expect found.problems.size == 1 or locations_in(found)[0].probes[0].at == at
 
       // If the time is whole, a column that repeats part of it does no harm.
       whole = "Timestamp,Location,{heading},Status\n{date} {clock},Oslo,{cell},up"
@@ -219,7 +223,7 @@ test "names that differ only in spacing or in what can't be seen are one locatio
   extra = fillers.map(it => it.written).join("")
   names: List<Text> = ["{extra}New {extra}York{extra}", "new york", "Newark"]
   found = read(names.map(name => "1970-01-01,{name},up").join("\n"))
-  expect found.locations.map(it => "{it.name} {it.probes.size}") == ["New York 2", "Newark 1"]
+  expect locations_in(found).map(it => "{it.name} {it.probes.size}") == ["New York 2", "Newark 1"]
 }
 
 test "a line with a quote left open is read exactly when its check's columns all come first" (
@@ -245,7 +249,7 @@ test "a line with a quote left open is read exactly when its check's columns all
     }
 
     found = read(lines.map(cells => cells.join(between)).join("\n"))
-    marks = found.locations.flat_map(it => it.probes.map(probe => (probe.at, probe.has_failed)))
+    marks = locations_in(found).flat_map(it => it.probes.map(probe => (probe.at, probe.has_failed)))
     if position == column_count {
       expect marks == [(60, true), (120, false)] and found.problems.is_empty()
     } else {
@@ -268,7 +272,7 @@ test "a result or a location that may go on in the next line isn't read" {
 test "a quote that's left open hides neither a time of day nor a second check" {
   found =
     read(each("1970-01-01,Oslo,down,\"14:05", "1970-01-01,Oslo,up,\"ok\r1970-01-02,Oslo,down"))
-  expect found.locations.is_empty() and found.problems.size == 1
+  expect locations_in(found).is_empty() and found.problems.size == 1
 }
 
 test "a long first line that can't be read doesn't decide the separator" {
@@ -304,4 +308,68 @@ test "a spreadsheet's empty rows are blank, even before the header" {
 
 test "empty rows don't decide the separator, however many there are" {
   expect outline(",,\n".repeat(2000) + "1970-01-01;Oslo;down") == "Oslo 0x"
+}
+
+// Each service, with how many checks it has from each location.
+fn services_in(found: Checks) -> List<Text> {
+  found.services.map(service => {
+    counts = service.history.locations.map(it => "{it.name} {it.probes.size}")
+    "{service.name}: {counts.join(", ")}"
+  })
+}
+
+test "a column called service, or else monitor, names each check's service" (style: Style) {
+  for (first, last, services) in [
+    ("Service", "note", "web: Oslo 1, Lima 1; api: lima 1"),
+    ("MONITOR", "note", "web: Oslo 1, Lima 1; api: lima 1"),
+    ("monitor", "service", "shop: Oslo 1, lima 2"),
+    ("name", "note", ": Oslo 1, lima 2"),
+  ] {
+    found = read(style.write([
+      [first, "time", "location", "result", last],
+      ["web", "1970-01-02", "Oslo", "up", "shop"],
+      ["api", "1970-01-01", "lima", "up", "shop"],
+      ["W\u{200b}EB\u{a0}", "1970-01-01", "Lima", "up", "shop"],
+    ]))
+    expect services_in(found).join("; ") == services and found.problems.is_empty()
+    expect found.location_names == ["Oslo", "lima"]
+    expect (found.service_names is none) == (first == "name")
+  }
+}
+
+test "a check is unreadable if its service is missing, or isn't before an open quote" {
+  found = read("""
+    time,location,result,service,message
+    1970-01-01,Lima,up,
+    1970-01-01,Lima,up
+    1970-01-01,Lima,up,\u{ad}
+    1970-01-01,Lima,up,"api
+    1970-01-01,,up,web
+    1970-01-01,Oslo,down,api,"timeout
+    """)
+  expect services_in(found) == ["api: Oslo 1"] and found.location_names == ["Oslo"]
+  expect found.problems.map(it => "{it.line}: {it.reason}") == [
+    "2: The service is missing.",
+    "3: The service is missing.",
+    "4: The service is missing.",
+    "5: A quotation mark is out of place.",
+    "6: The location is missing.",
+  ]
+}
+
+fn read_pairs(pairs: [Text]) -> Checks {
+  read("service,location,time,result\n" + pairs.map(pair => "{pair},2026-01-01,up").join("\n"))
+}
+
+test "the twenty-first service is refused, and its location isn't counted" {
+  found = read_pairs(List.filled_by(21, i => "App {i},Site {i}") + ["APP 19,Site 0"])
+  expect found.problems == [Problem { line: 22, reason: "There can be at most 20 services." }]
+  expect found.services.size == 20 and found.location_names.size == 20
+  expect services_in(found)[19] == "App 19: Site 19 1, Site 0 1"
+}
+
+test "the limit on locations covers the whole paste, and a line that it refuses adds no service" {
+  found = read_pairs(List.filled_by(51, i => "App {i / 25},Site {i}") + ["App 0,SITE 49"])
+  expect found.problems == [Problem { line: 52, reason: "There can be at most 50 locations." }]
+  expect found.services.map(it => it.history.locations.size) == [26, 25]
 }

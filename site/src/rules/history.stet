@@ -23,6 +23,9 @@ pub data Maintenance { span: Span, note: Text = "" }
 
 pub data History { locations: List<Location>, windows: List<Maintenance> = [] }
 
+// If the checks don't say which service they're for, there's one, and its name is empty.
+pub data Service { name: Text, history: History }
+
 // What one location has to say about one second.
 pub type Reading = passing | failing | silent
 
@@ -154,4 +157,20 @@ pub fn History.checked_span(self) -> Span? {
   first = try @locations.filter_map(location => location.probes.first()?.at).min()
   last = try @locations.filter_map(location => location.probes.last()?.at).max()
   Span.between(first, last + 1)
+}
+
+// From the first check of any of the services to the last.
+pub fn checked_span_of(services: [Service]) -> Span? {
+  claim every service in services {
+    every second: Int {
+      if service.history.has_check_at(second) { result is some(span) and span.has(second) }
+    }
+  }
+
+  claim if result is some(span) {
+    (any service in services { service.history.has_check_at(span.from) })
+      and any service in services { service.history.has_check_at(span.to - 1) }
+  }
+
+  Span.around(services.filter_map(service => service.history.checked_span()))
 }

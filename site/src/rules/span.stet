@@ -31,6 +31,13 @@ pub fn Span.joined(self, other: Span) -> Span {
   Span { from: min(@from, other.from), to: max(@to, other.to) }
 }
 
+// The shortest span that holds them all, or none if there aren't any.
+pub fn Span.around(spans: [Span]) -> Span? {
+  first = try spans.min_by(span => span.from)
+  last = try spans.max_by(span => span.to)
+  first.joined(last)
+}
+
 pub spec fn are_in_order(spans: [Span]) -> Bool {
   every later in 0..spans.size {
     every earlier in 0..later { spans[earlier].to <= spans[later].from }

@@ -149,7 +149,6 @@ pub fn merged(spans: [Span]) -> List<Span> {
     (any span in result { span.has(second) }) == any span in spans { span.has(second) }
   }
 
-  first = spans.min_by(span => span.from) else return []
-  last = spans.max_by(span => span.to) else return []
-  covered_by(spans).spans_of(true, first.joined(last))
+  within = Span.around(spans) else return []
+  covered_by(spans).spans_of(true, within)
 }

@@ -1,16 +1,30 @@
-// The history that's being looked at.
+// The services that are being looked at.
 import ../pasted/skipped { Skipped }
-import ../rules/history { History }
+import ../rules/history { Service }
 import ../sample
 
 // A team's history can't be shown without saying what was left out of it.
-pub data Results { history: History, skipped: Skipped }
+pub data Results { services: List<Service>, location_count: Size, skipped: Skipped }
 
 var own: Results? = none
 
 pub live is_sample = @own is none
-pub live history = @own?.history else sample.year()
+pub live services: List<Service> = @own?.services else [Service { name: "", history: sample.year() }]
+pub live location_count = @own?.location_count else @services[0].history.locations.size
 pub live skipped = @own?.skipped else Skipped { checks: 0, windows: 0 }
+
+// The positions of the services that are reported on.
+pub live chosen = List.filled_by(@services.size, position => position)
+pub live chosen_names = @chosen.map(position => @services[position].name)
+
+// This is none if several are chosen.
+pub live lone: Int? = if @chosen.size == 1 { @chosen[0] } else { none }
+
+// The most that any chosen service has.
+pub live most_locations = @chosen.map(it => @services[it].history.locations.size).max()
+  else panic("no service is chosen")
+
+pub live windows = @services[@chosen[0]].history.windows
 
 // None stands for the sample.
 pub fn use(take loaded: Results?) { @own = loaded }

@@ -2,21 +2,27 @@
 import storage
 import ../calendar { Grain }
 import ../policy { Policy }
+import ../rules/history
 import ../rules/ledger { Ledger }
 import ../rules/span { day, minute }
-import ../rules/timeline { judge }
+import ../rules/timeline { judge, together }
 import ./evidence
 
 live saved = storage.slot("policy", Policy {})
 
 pub live settings = @saved.value
-pub live quorum = @settings.quorum_among(evidence.history.locations.size)
 pub live lifetime = @settings.lifetime_minutes * minute
 
-pub live judged = judge(evidence.history, @quorum, @lifetime)
+// Each service is judged alone, whether or not it's chosen.
+pub live quorums = evidence.services.map(it => @settings.quorum_among(it.history.locations.size))
+pub live timelines = List.filled_by(evidence.services.size, i => {
+  judge(evidence.services[i].history, @quorums[i], @lifetime)
+})
+
+pub live judged = together(evidence.chosen.map(position => @timelines[position]))
 pub live ledger = Ledger(@judged, @settings.gap_minutes * minute)
 
-live checked = evidence.history.checked_span() else panic("a history with no checks was loaded")
+live checked = history.checked_span_of(evidence.services) else panic("a history with no checks was loaded")
 
 // The whole history, in whole days if it's long.
 pub live extent = if @checked.length() > 7 * day {

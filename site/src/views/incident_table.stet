@@ -2,6 +2,7 @@
 import fields
 import extra/data_table
 import ../rules/history { History }
+import ../rules/incidents { Incident }
 import ../rules/ledger { Charge }
 import ../rules/span { Span }
 import ../rules/timeline { Timeline }
@@ -11,7 +12,7 @@ import ../state/findings
 import ../state/selection
 import ../wording { duration }
 
-data Row { began: Moment, lasted: Int, down: Int, excused: Int, outages: Int, seen_from: Text }
+data Row { began: Moment, lasted: Int, down: Int, excused: Int, outages: Int, failing: Text }
 
 Row is fields.Fields
 
@@ -20,34 +21,51 @@ fn Row.span(self) -> Span {
   Span { from, to: from + @lasted }
 }
 
-fn row_for(charge: Charge, history: History, judged: Timeline) -> Row {
-  span = charge.incident.span
+fn locations_failing(incident: Incident, history: History, judged: Timeline) -> Text {
   var names = List<Text>()
   for i, readings in judged.readings {
-    saw_it =
-      charge.incident.outages.any(outage => not readings.spans_of(:failing, outage).is_empty())
+    saw_it = incident.outages.any(outage => not readings.spans_of(:failing, outage).is_empty())
     if saw_it { names.push(history.locations[i].name) }
   }
 
+  if names.size == history.locations.size { "Everywhere" } else { names.join(", ") }
+}
+
+fn services_failing(incident: Incident) -> Text {
+  evidence.chosen
+    .filter(it => not findings.timelines[it].observed.spans_of(:down, incident.span).is_empty())
+    .map(it => evidence.services[it].name)
+    .join(", ")
+}
+
+fn row_for(charge: Charge) -> Row {
+  span = charge.incident.span
   Row {
     began: Moment.epoch() + 1s * span.from,
     lasted: span.length(),
     down: charge.down,
     excused: charge.excused,
     outages: charge.incident.outages.size,
-    seen_from: if names.size == history.locations.size { "Everywhere" } else { names.join(", ") },
+    failing: match evidence.lone {
+      some(it) => locations_failing(charge.incident, evidence.services[it].history, findings.judged)
+      none => services_failing(charge.incident)
+    },
   }
 }
 
 pub view IncidentTable() {
-  live rows = selection.current.charges.map(it => row_for(it, evidence.history, findings.judged))
+  live rows = selection.current.charges.map(it => row_for(it))
   live columns = [
     data_table.column("began", "Began"),
     data_table.column("lasted", "Start to end"),
     data_table.column("outages", "Outages"),
     data_table.column("down", "Charged"),
     data_table.column("excused", "In maintenance"),
-    data_table.column("seen_from", "Seen from", cell_class: "wrap"),
+    data_table.column(
+      "failing",
+      if evidence.lone is none { "Services" } else { "Seen from" },
+      cell_class: "wrap",
+    ),
   ]
   live table = data_table.table(@rows, row => "{row.began}", @columns, default_sort: "began")
 

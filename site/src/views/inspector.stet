@@ -45,12 +45,39 @@ view BarCard(bar: Span) {
 
 pub view SecondCard(second: Int) {
   state = findings.judged.states.at(second)
+
+  <p><strong>{wording.moment(second)}</strong><strong>{state.label}</strong></p>
+  if evidence.lone is some(position) {
+    <ByLocation position={position} second={second} state={state}/>
+  } else {
+    <ByService second={second} state={state}/>
+  }
+}
+
+table reason_together(state: State) -> Str {
+  :down        => "At least one service is down."
+  :unknown     => "No service is down, but at least one is unknown."
+  :maintenance => "At least one service is in a planned window, and any others are up."
+  :up          => "Every chosen service is up."
+}
+
+view ByService(second: Int, state: State) {
+  <div class="note">{reason_together(state)}</div>
+  for position in evidence.chosen {
+    own = findings.timelines[position].states.at(second)
+    <p>
+      <span><i class="swatch is-{own.name}"></i>{evidence.services[position].name}</span>
+      <span>{own.label}</span>
+    </p>
+  }
+}
+
+view ByLocation(position: Int, second: Int, state: State) {
   readings = findings.judged.readings.map(it => it.at(second))
   failing = readings.count(it => it == :failing)
 
-  <p><strong>{wording.moment(second)}</strong><strong>{state.label}</strong></p>
-  <div class="note">{reason(state, failing, findings.quorum)}</div>
-  for i, location in evidence.history.locations key i {
+  <div class="note">{reason(state, failing, findings.quorums[position])}</div>
+  for i, location in evidence.services[position].history.locations key i {
     <p>
       <span><i class="swatch is-{readings[i].name}"></i>{location.name}</span>
       <span>{testimony(location, readings[i], second)}</span>

@@ -2,20 +2,20 @@ import icons { Icon }
 import ../state/commands
 import ../state/evidence
 import ../state/loading
+import ../wording
 import ./paste_dialog { PasteDialog }
 
 pub view Masthead() {
   var is_pasting = false
 
   origin = if evidence.is_sample { "A sample year" } else { "Your results" }
-  checks = evidence.history.probe_count().with_noun("check", "checks")
-  locations = evidence.history.locations.size.with_noun("location", "locations")
+  counts = wording.check_counts(evidence.services, evidence.location_count)
 
   <header class="masthead">
     <span class="logo"><Icon name={icons.ruler}/></span>
     <hgroup>
       <h1>"Uptime History Ruler"</h1>
-      <p id="source">"{origin}: {checks} from {locations}"</p>
+      <p id="source">"{origin}: {counts}"</p>
     </hgroup>
     <button class="ghost" on.click={commands.run(:help)}>"How it works"</button>
     if not evidence.is_sample {

@@ -11,6 +11,29 @@ pub const lone_failures = """
   2026-03-09 14:40,Oslo,up
   """
 
+// api is down from 14:10 to 14:30. web is down from 14:25 to 14:35, and unknown from 14:45 to 14:50.
+pub const api_and_web = """
+  time,service,location,result
+  2026-03-09 14:00,api,Oslo,up
+  2026-03-09 14:10,api,Oslo,down
+  2026-03-09 14:20,api,Oslo,down
+  2026-03-09 14:30,api,Oslo,up
+  2026-03-09 14:40,api,Oslo,up
+  2026-03-09 14:50,api,Oslo,up
+  2026-03-09 14:00,api,Lima,up
+  2026-03-09 14:10,api,Lima,down
+  2026-03-09 14:20,api,Lima,down
+  2026-03-09 14:30,api,Lima,up
+  2026-03-09 14:40,api,Lima,up
+  2026-03-09 14:50,api,Lima,up
+  2026-03-09 14:00,web,Oslo,up
+  2026-03-09 14:10,web,Oslo,up
+  2026-03-09 14:20,web,Oslo,up
+  2026-03-09 14:25,web,Oslo,down
+  2026-03-09 14:35,web,Oslo,up
+  2026-03-09 14:50,web,Oslo,up
+  """
+
 pub fn open_with(checks: Str, windows: Str = "") -> BrowserTab {
   tab = open_tab("/")
   tab.click("Paste your results")

@@ -1,6 +1,7 @@
 // Where the team gives the page its own results.
 import widgets/dialog
 import ../state/loading
+import ../wording
 import ./source { Source }
 
 const example_checks = """
@@ -66,13 +67,10 @@ pub view PasteDialog(on.close) {
 }
 
 view ChecksField() {
-  locations = loading.read_checks.locations
-  count = locations.sum(location => location.probes.size)
-
   <Source
     label="Checks"
     hint="A time, a location and a result on each line, such as up, down or an HTTP status."
-    found="{count.with_noun("check", "checks")} from {locations.size.with_noun("location", "locations")}"
+    found={wording.check_counts(loading.read_checks.services, loading.read_checks.location_names.size)}
     text={loading.draft.checks}
     problems={loading.read_checks.problems}
     on.edit={loading.set_checks(value)}

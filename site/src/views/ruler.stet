@@ -17,6 +17,11 @@ import ./stretch { Stretch }
 import ./tape { Tape }
 
 pub view Ruler() {
+  live row_names = match evidence.lone {
+    some(position) => evidence.services[position].history.locations.map(it => it.name)
+    none => evidence.chosen_names
+  }
+
   <section id="ruler" class="panel" aria-label="Ruler">
     <header>
       <h2>"Showing " <span id="showing">{wording.period(camera.goal.span())}</span></h2>
@@ -31,8 +36,8 @@ pub view Ruler() {
         <div class="lane-row">"Verdict"</div>
         <div class="lane-row">"Incidents"</div>
         <div class="lane-row last-finding">"Maintenance"</div>
-        for i, location in evidence.history.locations key i {
-          <div class="lane-row" title={location.name}>{location.name}</div>
+        for i, name in @row_names key i {
+          <div class="lane-row" title={name}>{name}</div>
         }
       </div>
       <Rows shown={camera.shown}/>
@@ -94,12 +99,20 @@ view Rows(shown: Viewport) {
       <IncidentLane all={findings.ledger.incidents} states={findings.judged.states} shown={shown}/>
     </div>
     <div class="lane-row last-finding" on.pointerenter={pointer.enter(:other)}>
-      <WindowLane windows={evidence.history.windows} shown={shown}/>
+      <WindowLane windows={evidence.windows} shown={shown}/>
     </div>
-    for i, location in evidence.history.locations key i {
-      <div class="lane-row" on.pointerenter={pointer.enter(:other)}>
-        <LocationLane location={location} readings={findings.judged.readings[i]} shown={shown}/>
-      </div>
+    if evidence.lone is some(position) {
+      for i, location in evidence.services[position].history.locations key i {
+        <div class="lane-row" on.pointerenter={pointer.enter(:other)}>
+          <LocationLane location={location} readings={findings.judged.readings[i]} shown={shown}/>
+        </div>
+      }
+    } else {
+      for position in evidence.chosen {
+        <div class="lane-row service" on.pointerenter={pointer.enter(:other)}>
+          <VerdictLane states={findings.timelines[position].states} shown={shown}/>
+        </div>
+      }
     }
     if selection.chosen is some(period) { <Stretch class="selected" span={period} shown={shown}/> }
     <Hairline/>

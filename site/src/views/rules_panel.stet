@@ -12,7 +12,7 @@ type Target = Percent where 0 <= it <= 100, "Enter a percentage from 0 to 100."
 
 pub view RulesPanel() {
   settings = findings.settings
-  location_count = evidence.history.locations.size
+  location_count = evidence.most_locations
   target: Target = Percent.units(settings.target)
 
   <section class="panel rules" aria-label="Rules">
@@ -29,7 +29,7 @@ pub view RulesPanel() {
     <label>
       "Locations that must agree"
       <select
-        value={findings.quorum}
+        value={settings.quorum_among(location_count)}
         on.change={findings.adopt(Policy { ..settings, quorum: value })}
       >
         for count in 1..=location_count {
@@ -37,6 +37,9 @@ pub view RulesPanel() {
         }
       </select>
     </label>
+    if evidence.lone is none {
+      <p class="note">"For a service with fewer locations than that, all of its own must agree."</p>
+    }
     <label>
       "Minutes that a check counts for"
       <input
@@ -68,7 +71,11 @@ pub view RulesPanel() {
 }
 
 view StaleWarning() {
-  live interval = evidence.history.locations.filter_map(it => it.usual_interval()).max()
+  live intervals = evidence.services.map(service => {
+    service.history.locations.filter_map(it => it.usual_interval()).max()
+  })
+
+  live interval = evidence.chosen.filter_map(position => @intervals[position]).max()
 
   if @interval is some(seconds) and seconds > findings.lifetime {
     <p class="alert warning">

@@ -34,7 +34,7 @@ action copy_report() {
   skip if running
 
   text = statement.write(
-    selection.current, findings.settings, evidence.history.locations.size, evidence.skipped,
+    selection.current, findings.settings, evidence.most_locations, evidence.skipped,
   )
   if await Clipboard.write(text) {
     toasts.show("The report has been copied.", kind: :success)
