@@ -68,3 +68,40 @@ test "outages of different services join into incidents as usual" {
     == "9 Mar 2026, 14:10 | 25m | 1 | 25m | – | api, web | "
       + "9 Mar 2026, 14:45 | 5m | 1 | 5m | – | web"
 }
+
+fn window_for(service: Str, from: Str, to: Str) -> Text {
+  "start,end,service,note\n2026-03-09 {from},2026-03-09 {to},{service},Deploy"
+}
+
+test "a window excuses only the service that it names" {
+  set_time_limit(2m)
+  tab = open_hour(api_and_web, windows: window_for("API", "14:05", "14:30"))
+  expect totals(tab) == "25m | 10m | 20m | 5m" and shown(tab, ".headline strong") == "71.428%"
+  expect incidents(tab) == "9 Mar 2026, 14:10 | 25m | 1 | 10m | 15m | api, web"
+  expect shown(tab, ".window") == "api: Deploy"
+}
+
+test "a window that names no service excuses all, and one for an unchecked service is unreadable" {
+  set_time_limit(2m)
+  tab = open_hour(api_and_web, windows: window_for("", "14:05", "14:30"))
+  expect totals(tab) == "25m | 5m | 25m | 5m" and shown(tab, ".headline strong") == "83.333%"
+  expect shown(tab, ".window") == "Deploy"
+
+  tab.click("Open your results")
+  tab.type("Maintenance windows", window_for("apu", "14:05", "14:30"))
+  expect shown(tab, ".problems li") == "Line 2: There are no checks of “apu”."
+  expect tab.is_visible("Skip 1 line and load")
+
+  tab.type("Checks", "{api_and_web}\n2026-03-09 14:00,apu,Oslo,up")
+  expect shown(tab, ".found") == "19 checks from 2 locations, for 3 services | 1 window"
+}
+
+test "one service's window doesn't hide another's unconfirmed failures" {
+  set_time_limit(2m)
+  checks = api_and_web.lines().filter(line => not line.ends_with("Lima,down")).join("\n")
+  tab = open_with(checks, windows: window_for("web", "14:10", "14:20"))
+  select(tab, "2026-03-09 14:00", "2026-03-09 14:20")
+  expect totals(tab) == "10m | 0s | 0s | 10m" and shown(tab, ".headline .badge") == "May miss 99.9%"
+  expect shown(tab, ".unconfirmed")
+    == "10m of the unknown time had only failing checks: 50.000% if that was down"
+}

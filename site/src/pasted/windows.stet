@@ -2,27 +2,33 @@
 import csv { Separator }
 import ../rules/history { Maintenance }
 import ../rules/span { Span }
-import ./rows { Flaw, Problem }
+import ./checks { service_column }
+import ./names { Names, is_missing }
+import ./rows { Flaw, Problem, quoted }
 
 pub data Windows { windows: List<Maintenance>, problems: List<Problem>, has_header: Bool }
 
-pub fn read(text: Str) -> Windows {
+// `services` is none if the checks don't name theirs, and then a window's is only a note.
+pub fn read(text: Str, services: Names? = none) -> Windows {
   // Each line that isn't blank or the header is either read or counted as unreadable.
   claim result.windows.size + result.problems.size + Int(result.has_header)
     == text.lines().count(line => not rows.is_blank(line))
 
-  read_with(text, rows.separator_of(text, (part, tried) => read_with(part, tried).problems.size))
+  separator =
+    rows.separator_of(text, (part, tried) => read_with(part, tried, services).problems.size)
+  read_with(text, separator, services)
 }
 
-fn read_with(text: Str, separator: Separator) -> Windows {
+fn read_with(text: Str, separator: Separator, services: Names?) -> Windows {
   lines = rows.filled_lines(text)
   names = rows.headings(lines, separator)
   has_header = names.first() is some("start" | "from" | "begin")
   named_end = names.find_where(name => name is "end" | "to" | "until" | "finish")
   end_column: Size = if has_header { named_end else 1 } else { 1 }
+  named_in = if has_header and services is not none { service_column(names) } else { none }
   var windows = List<Maintenance>(), problems = List<Problem>()
   for line in lines[Int(has_header)..] {
-    windows.push(window_in(line.cells(separator), end_column)) catch flaw {
+    windows.push(window_in(line.cells(separator), end_column, named_in, services)) catch flaw {
       problems.push(Problem { line: line.number, reason: flaw.reason })
     }
   }
@@ -30,15 +36,30 @@ fn read_with(text: Str, separator: Separator) -> Windows {
   Windows { windows, problems, has_header }
 }
 
-fn window_in(cells: [Text], end_column: Size) -> Maintenance {
+fn window_in(cells: [Text], end_column: Size, named_in: Size?, services: Names?) -> Maintenance {
   if cells.size <= end_column {
     fail Flaw { reason: "Give a start and an end, with a comma or a tab between them." }
   }
 
   span = Span.between(rows.time_in(cells, 0), rows.time_in(cells, end_column))
     else fail Flaw { reason: "The end has to be after the start." }
-  others = cells[1..end_column] + cells[end_column + 1..]
-  Maintenance { span, note: others.filter(cell => not cell.is_empty()).join(", ") }
+  var service: Text? = none, notes = List<Text>()
+  for column, cell in cells {
+    if column == named_in and services is some(known) {
+      service = service_named(cell, known)
+    } else if column != 0 and column != end_column and not cell.is_empty() {
+      notes.push(cell)
+    }
+  }
+
+  Maintenance { span, note: notes.join(", "), service }
+}
+
+// The name as the checks spell it, or none if the cell has no name.
+fn service_named(cell: Str, services: Names) -> Text? {
+  if services.find(cell) is some(position) { return services.listed[position] }
+  if is_missing(cell) { return none }
+  fail Flaw { reason: "There are no checks of {quoted(cell)}." }
 }
 
 test "windows may have a header and notes, and can't run backward" {

@@ -88,3 +88,36 @@ test "a window with a quote left open is unreadable, and so excuses nothing" {
   found = read(`2026-03-09 01:00,2026-03-09 03:00,"Deploy`)
   expect found.problems.map(it => it.reason) == ["A quotation mark is out of place."]
 }
+
+fn api_and_web() -> Names? {
+  checks.read(
+    "time,service,site,state\n1970-01-01,api,Oslo,up\n1970-01-01,web,Oslo,up"
+  ).service_names
+}
+
+test "a window names a service that has checks, or none" (style: Style) {
+  text = style.write([
+    ["start", "end", each("service", "Monitor"), "note"],
+    ["1970-01-01", "1970-01-02", "API", "Deploy"],
+    ["1970-01-01", "1970-01-02", "", "Power"],
+    ["1970-01-01", "1970-01-02"],
+    ["1970-01-01", "1970-01-02", "apu", "Deploy"],
+  ])
+  found = read(text, services: api_and_web())
+  expect found.windows.map(it => "{it.service else "all"}: {it.note}")
+    == ["api: Deploy", "all: Power", "all: "]
+  expect found.problems == [Problem { line: 5, reason: "There are no checks of “apu”." }]
+
+  // If the checks name no services, the column is part of the note.
+  expect read(text).windows.map(it => "{it.service else "all"}: {it.note}")
+    == ["all: API, Deploy", "all: Power", "all: ", "all: apu, Deploy"]
+}
+
+test "only a header's service column, or else its monitor column, names a window's service" {
+  span = during("1970-01-01", "1970-01-02")
+  named = read("start,monitor,service,end\n1970-01-01,web,api,1970-01-02", services: api_and_web())
+  expect named.windows == [Maintenance { span, note: "web", service: "api" }]
+
+  bare = read("1970-01-01,1970-01-02,api", services: api_and_web())
+  expect bare.windows == [Maintenance { span, note: "api" }]
+}

@@ -19,7 +19,8 @@ spec fn are_sorted(probes: [Probe]) -> Bool {
 pub type Location { pub readonly name: Text, pub readonly probes: List<Probe> }
   claim are_sorted(@probes)
 
-pub data Maintenance { span: Span, note: Text = "" }
+// A window that names no service is for all of them.
+pub data Maintenance { span: Span, note: Text = "", service: Text? = none }
 
 pub data History { locations: List<Location>, windows: List<Maintenance> = [] }
 
@@ -157,6 +158,18 @@ pub fn History.checked_span(self) -> Span? {
   first = try @locations.filter_map(location => location.probes.first()?.at).min()
   last = try @locations.filter_map(location => location.probes.last()?.at).max()
   Span.between(first, last + 1)
+}
+
+// Gives the service those of the windows that excuse it.
+pub fn Service.with_windows(self, all: [Maintenance]) -> Service {
+  claim result.name == @name and result.history.locations == @history.locations
+  claim every window: Maintenance {
+    result.history.windows.has(window)
+      == (all.has(window) and (window.service is none or window.service == @name))
+  }
+
+  windows = all.filter(window => (window.service else @name) == @name)
+  Service { ..self, history: History { ..@history, windows } }
 }
 
 // From the first check of any of the services to the last.

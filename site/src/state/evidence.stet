@@ -24,7 +24,10 @@ pub live lone: Int? = if @chosen.size == 1 { @chosen[0] } else { none }
 pub live most_locations = @chosen.map(it => @services[it].history.locations.size).max()
   else panic("no service is chosen")
 
-pub live windows = @services[@chosen[0]].history.windows
+// The chosen services' windows. Those that are for every service come just once.
+pub live windows = @chosen.flat_map(position => {
+  @services[position].history.windows.filter(it => it.service is not none or position == @chosen[0])
+})
 
 // None stands for the sample.
 pub fn use(take loaded: Results?) { @own = loaded }

@@ -8,7 +8,6 @@ import widgets/toasts
 import ../pasted/checks
 import ../pasted/skipped { Skipped }
 import ../pasted/windows
-import ../rules/history { History, Service }
 import ./camera
 import ./evidence { Results }
 import ./selection
@@ -37,7 +36,8 @@ pub var draft = Draft {}
 var last_saved = Draft {}
 
 pub live read_checks = checks.read(@draft.checks)
-pub live read_windows = windows.read(@draft.windows)
+live service_names = @read_checks.service_names
+pub live read_windows = windows.read(@draft.windows, services: @service_names)
 pub live can_load = not @read_checks.services.is_empty()
 
 pub fn set_checks(text: Str) { @draft.checks = as_in_a_field(text) }
@@ -153,10 +153,7 @@ fn draft_in(file: File) -> Draft? {
 
 fn show_draft() {
   show(Results {
-    services: @read_checks.services.map(it => Service {
-      ..it,
-      history: History { ..it.history, windows: @read_windows.windows },
-    }),
+    services: @read_checks.services.map(it => it.with_windows(@read_windows.windows)),
     location_count: @read_checks.location_names.size,
     skipped: Skipped { checks: @read_checks.problems.size, windows: @read_windows.problems.size },
   })

@@ -60,10 +60,15 @@ pub view IncidentLane(all: [Incident], states: Track<State>, shown: Viewport) {
   }
 }
 
+fn caption(window: Maintenance) -> Text {
+  service = window.service else return window.note
+  if window.note.is_empty() { service } else { "{service}: {window.note}" }
+}
+
 pub view WindowLane(windows: [Maintenance], shown: Viewport) {
   for i, window in windows key i {
     <Stretch class="tag window" span={window.span} shown={shown}>
-      <span>{window.note}</span>
+      <span>{caption(window)}</span>
     </Stretch>
   }
 }
