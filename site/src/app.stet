@@ -9,6 +9,7 @@ import ./views/incident_table { IncidentTable }
 import ./views/masthead { Masthead }
 import ./views/ruler { Ruler }
 import ./views/rules_panel { RulesPanel }
+import ./views/service_table { ServiceTable }
 import ./views/summary { Summary }
 
 // What a team pastes stays in its browser, until it agrees to remove it.
@@ -27,7 +28,7 @@ view Page() {
     } else {
       <Masthead/>
       <main>
-        <div class="column"><Ruler/><BudgetChart/><IncidentTable/></div>
+        <div class="column"><ServiceTable/><Ruler/><BudgetChart/><IncidentTable/></div>
         <div class="column"><Summary/><RulesPanel/></div>
       </main>
     }

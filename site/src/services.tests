@@ -1,7 +1,7 @@
 // Several services on the page, alone and together.
 import test_tabs { BrowserTab, css }
 import ./views/measuring { drawn, look_at, select }
-import ./views/opening { api_and_web, open_with }
+import ./views/opening { api_and_web, lone_failures, open_with }
 
 with test_tabs
 
@@ -20,6 +20,11 @@ fn totals(tab: BrowserTab) -> Text { shown(tab, "#breakdown div:not(.total) dd")
 
 fn incidents(tab: BrowserTab) -> Text { shown(tab, ".incidents tbody :is(td, th)") }
 
+// A service's figures in the table. The first is number 1.
+fn listed(tab: BrowserTab, number: Int) -> Text {
+  shown(tab, ".services tbody tr:nth-child({number}) > :not(:first-child)")
+}
+
 fn row_names(tab: BrowserTab) -> Text { shown(tab, ".names .lane-row[title]") }
 
 test "one service's pass doesn't cancel another's failure" {
@@ -30,6 +35,10 @@ test "one service's pass doesn't cancel another's failure" {
   expect headlines(tab) == "54.545% | Misses 99.9% | 24m 57s over"
   expect incidents(tab) == "9 Mar 2026, 14:10 | 25m | 1 | 25m | – | api, web"
   expect tab.texts(css(".incidents thead th")).last() == "Services"
+  expect shown(tab, "#subject") == "Services together: api, web"
+  expect shown(tab, ".services label") == "api | web"
+  expect listed(tab, 1) == "66.666% | Misses 99.9% | 20m | 19m 57s over"
+  expect listed(tab, 2) == "81.818% | Misses 99.9% | 10m | 9m 57s over"
 }
 
 test "each service has a row on the ruler, and a line in the explanation of a second" {
@@ -79,6 +88,13 @@ test "a window excuses only the service that it names" {
   expect totals(tab) == "25m | 10m | 20m | 5m" and shown(tab, ".headline strong") == "71.428%"
   expect incidents(tab) == "9 Mar 2026, 14:10 | 25m | 1 | 10m | 15m | api, web"
   expect shown(tab, ".window") == "api: Deploy"
+  expect listed(tab, 1) == "100% | Meets 99.9% | 0s | 2s left"
+  expect listed(tab, 2) == "81.818% | Misses 99.9% | 10m | 9m 57s over"
+
+  tab.click("Only api")
+  expect totals(tab) == "35m | 0s | 25m | 0s" and tab.count(css(".window")) == 1
+  tab.click("Only web")
+  expect totals(tab) == "45m | 10m | 0s | 5m" and tab.count(css(".window")) == 0
 }
 
 test "a window that names no service excuses all, and one for an unchecked service is unreadable" {
@@ -104,4 +120,81 @@ test "one service's window doesn't hide another's unconfirmed failures" {
   expect totals(tab) == "10m | 0s | 0s | 10m" and shown(tab, ".headline .badge") == "May miss 99.9%"
   expect shown(tab, ".unconfirmed")
     == "10m of the unknown time had only failing checks: 50.000% if that was down"
+  expect shown(tab, ".services .badge") == "May miss 99.9% | Meets 99.9%"
+}
+
+test "with one service chosen, the page has just its locations, and the table still has all" {
+  set_time_limit(2m)
+  tab = open_hour(api_and_web)
+  tab.click("Only web")
+  expect shown(tab, "#subject") == "Service: web" and totals(tab) == "45m | 10m | 0s | 5m"
+  expect row_names(tab) == "Oslo" and shown(tab, ".rules option") == "1 of 1"
+  expect incidents(tab) == "9 Mar 2026, 14:25 | 10m | 1 | 10m | – | Everywhere"
+  expect shown(tab, "#outcome") == "It ran out on 9 Mar 2026, 14:25:03."
+  expect tab.count(css(".bar .is-down")) == 10
+  expect listed(tab, 1) == "66.666% | Misses 99.9% | 20m | 19m 57s over"
+
+  // Changing another rule doesn't save web's lowered quorum for api.
+  tab.type("Minutes between flickers to join", "9")
+  tab.click("Only api")
+  expect row_names(tab) == "Oslo | Lima" and tab.value("Locations that must agree") == "2"
+}
+
+const with_staging = "{api_and_web}\n2026-03-09 14:50,staging,Oslo,up"
+
+test "the keyboard can choose any of the services, but not none" {
+  set_time_limit(2m)
+  tab = open_hour(with_staging)
+  expect totals(tab) == "10m | 25m | 0s | 25m" and shown(tab, ".headline strong") == "28.571%"
+
+  tab.press_in("staging", "space")
+  expect shown(tab, "#subject") == "Services together: api, web"
+  expect totals(tab) == "30m | 25m | 0s | 5m" and row_names(tab) == "api | web"
+
+  tab.press_in("Only staging", "enter")
+  expect tab.is_checked("staging") and tab.is_disabled("staging") and not tab.is_checked("api")
+  expect tab.is_focused("Only staging")
+  tab.type("Period", "Whole history")
+  expect shown(tab, "#period") == "9 Mar 2026, 14:00–14:51"
+
+  tab.press_in("web", "space")
+  expect shown(tab, "#subject") == "Services together: web, staging"
+  expect incidents(tab) == "9 Mar 2026, 14:25 | 10m | 1 | 10m | – | web"
+  tab.press_in("Choose all", "enter")
+  expect shown(tab, "#subject") == "Services together: api, web, staging"
+}
+
+test "choosing changes neither the period nor the zoom" {
+  set_time_limit(2m)
+  tab = open_with(with_staging)
+  look_at(tab, "2026-03-09 14:05", "2026-03-09 14:25")
+  select(tab, "2026-03-09 14:10", "2026-03-09 14:20")
+  for control in ["Only staging", "api", "Choose all"] {
+    tab.click(control)
+    expect shown(tab, "#showing, #period") == "9 Mar 2026, 14:05–14:25 | 9 Mar 2026, 14:10–14:20"
+  }
+
+  expect listed(tab, 3) == "– | Not measured | 0s | 0s left"
+}
+
+test "if the checks name no service, the page doesn't speak of any" {
+  set_time_limit(2m)
+  tab = open_with(lone_failures, windows: window_for("api", "14:15", "14:25"))
+  expect tab.count(css(".services, #subject")) == 0 and shown(tab, ".window") == "api, Deploy"
+}
+
+// The table is above the ruler and the summary, so it mustn't move them in a drag or a click.
+test "a long name fits a phone, and no period changes the table's height" {
+  set_time_limit(4m)
+  address = "https://checkout.example.com/{"health/".repeat(8)}"
+  tab = open_hour("{api_and_web}\n2026-03-09 14:00,{address},Oslo,down")
+  tab.click("Explain its first second")
+  for width in [1280, 700, 360] {
+    tab.resize(width, 800)
+    select(tab, "2026-03-10", "2026-03-11")
+    height = tab.bounding_box(css(".services")).height.round()
+    select(tab, "2026-03-09 14:00", "2026-03-09 15:00")
+    expect (width, tab.bounding_box(css(".services")).height.round()) == (width, height)
+    expect not tab.overflows_horizontally(css("html"))
+  }
 }

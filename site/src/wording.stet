@@ -55,6 +55,15 @@ pub fn check_counts(services: [Service], location_count: Size) -> Text {
   if named == 0 { text } else { "{text}, for {named.with_noun("service", "services")}" }
 }
 
+// Says which services some figures are for. Returns none if the checks name no service.
+pub fn subject(names: [Text]) -> Text? {
+  match names {
+    [""] => none
+    [name] => "Service: {name}"
+    else => "Services together: {names.join(", ")}"
+  }
+}
+
 pub fn clock(second: Int) -> Text {
   since_midnight = second.floor_mod(day)
   text = "{(since_midnight / hour).zero_pad(2)}:{(since_midnight % hour / minute).zero_pad(2)}"

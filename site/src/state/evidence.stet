@@ -1,4 +1,5 @@
 // The services that are being looked at.
+import ../choice
 import ../pasted/skipped { Skipped }
 import ../rules/history { Service }
 import ../sample
@@ -8,13 +9,16 @@ pub data Results { services: List<Service>, location_count: Size, skipped: Skipp
 
 var own: Results? = none
 
+// The names of the services that were chosen. While it's empty, they all are.
+var wanted: List<Text> = []
+
 pub live is_sample = @own is none
 pub live services: List<Service> = @own?.services else [Service { name: "", history: sample.year() }]
 pub live location_count = @own?.location_count else @services[0].history.locations.size
 pub live skipped = @own?.skipped else Skipped { checks: 0, windows: 0 }
 
 // The positions of the services that are reported on.
-pub live chosen = List.filled_by(@services.size, position => position)
+pub live chosen = choice.positions(@services.map(service => service.name), @wanted)
 pub live chosen_names = @chosen.map(position => @services[position].name)
 
 // This is none if several are chosen.
@@ -30,4 +34,6 @@ pub live windows = @chosen.flat_map(position => {
 })
 
 // None stands for the sample.
-pub fn use(take loaded: Results?) { @own = loaded }
+pub fn use(take loaded: Results?) { (@own, @wanted) = (loaded, []) }
+
+pub fn choose(take names: List<Text>) { @wanted = names }

@@ -11,6 +11,9 @@ pub live period = @chosen else findings.extent
 
 pub live current = Report(findings.ledger, @period, findings.settings.target)
 
+// A report on each service alone, whether or not it's chosen.
+pub live by_service = findings.ledgers.map(own => Report(own, @period, findings.settings.target))
+
 pub fn choose(span: Span?) {
   @chosen = if span == findings.extent { none } else { span }
 }

@@ -1,5 +1,7 @@
 dl, dd { margin: 0 }
 
+#subject { font-size: 0.875rem; font-weight: 600; overflow-wrap: anywhere }
+
 .figures { display: grid; grid-template-columns: 1fr; gap: 0.8rem }
 
 /* Each part keeps room for its longest text, or a period that's taken mid-click would move the button. */

@@ -16,6 +16,9 @@ pub view Summary() {
   <section class="panel summary" aria-label="Selected period">
     <PeriodHeading/>
     <PeriodFields/>
+    if wording.subject(evidence.chosen_names) is some(subject) {
+      <p id="subject" aria-live="polite">{subject}</p>
+    }
     <dl class="figures">
       <Availability report={selection.current}/>
       <Budget report={selection.current}/>
@@ -49,15 +52,19 @@ table tone(standing: Standing) -> Literal {
   :misses   => "danger"
 }
 
+pub view Badge(report: Report) {
+  standing = report.standing() else return
+
+  <span class="badge {tone(standing)}">{wording.standing(standing, report.target)}</span>
+}
+
 view Availability(report: Report) {
   <div id="availability">
     <dt>"Availability"</dt>
     if report.tally.availability() is some(share) {
       <dd class="headline">
         <strong>{percent(share)}</strong>
-        if report.standing() is some(standing) {
-          <span class="badge {tone(standing)}">{wording.standing(standing, report.target)}</span>
-        }
+        <Badge report={report}/>
       </dd>
       if report.tally.unknown > 0 and report.tally.worst_case() is some(worst) {
         <dd class="note">"{percent(worst)} if all the unknown time was down"</dd>

@@ -1,0 +1,86 @@
+// Each service's own figures for the selected period, and the choice of which to report on.
+import fields
+import extra/data_table
+import ../state/evidence
+import ../state/selection
+import ../wording
+import ./summary { Badge }
+
+data Row { name: Text, position: Int }
+
+Row is fields.Fields
+
+pub view ServiceTable() {
+  live rows = List.filled_by(evidence.services.size, i => Row {
+    name: evidence.services[i].name,
+    position: i,
+  })
+
+  live columns = [
+    data_table.column("name", "Service", sortable: false, cell_class: "wrap"),
+    data_table.column("availability", "Availability", numeric: true, has_data: false),
+    data_table.column("standing", "Target", has_data: false),
+    data_table.column("down", "Downtime", numeric: true, has_data: false),
+    data_table.column("budget", "Budget", numeric: true, has_data: false),
+  ]
+  live table = data_table.table(@rows, row => row.name, @columns)
+
+  if @rows.all(row => row.name.is_empty()) { return }
+
+  <section class="panel services" aria-label="Services">
+    <header>
+      <h2>"Services"</h2>
+      <button class="ghost small" on.click={evidence.choose([])}>"Choose all"</button>
+    </header>
+    <data_table.Table table={@table} label="Services">
+      view cell(row, field) {
+        if field == "name" {
+          <Chooser name={row.name}/>
+        } else {
+          <Figure position={row.position} field={field}/>
+        }
+      }
+    </data_table.Table>
+    <p class="note">
+      "These are each service's own figures for the selected period. Choose one or more to report on."
+    </p>
+  </section>
+}
+
+view Chooser(name: Str) {
+  fn tick(is_ticked: Bool) {
+    var names = evidence.chosen_names.filter(other => other != name)
+    if is_ticked { names.push(name) }
+    evidence.choose(names)
+  }
+
+  is_chosen = evidence.chosen_names.has(name)
+
+  <div class="chooser">
+    <button class="small" aria-label="Only {name}" on.click={evidence.choose([name])}>
+      "Only"
+    </button>
+    <label>
+      <input
+        type="checkbox"
+        checked={is_chosen}
+        disabled={is_chosen and evidence.lone is not none}
+        on.change={tick(checked)}
+      />
+      {name}
+    </label>
+  </div>
+}
+
+view Figure(position: Int, field: Str) {
+  report = selection.by_service.get(position) else return
+  left = report.budget_left()
+
+  match field {
+    "availability" => "{report.tally.availability().map(wording.percent) else "–"}"
+    "standing" if report.standing() is none => <span class="badge">"Not measured"</span>
+    "standing" => <Badge report={report}/>
+    "down" => "{wording.duration(report.tally.down)}"
+    else => <span class.danger={left < 0}>{wording.balance(left)}</span>
+  }
+}
