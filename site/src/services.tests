@@ -1,5 +1,5 @@
 // Several services on the page, alone and together.
-import test_tabs { BrowserTab, css }
+import test_tabs { BrowserTab, css, open_tab }
 import ./views/measuring { drawn, look_at, select }
 import ./views/opening { api_and_web, lone_failures, open_with }
 
@@ -197,4 +197,45 @@ test "a long name fits a phone, and no period changes the table's height" {
     expect (width, tab.bounding_box(css(".services")).height.round()) == (width, height)
     expect not tab.overflows_horizontally(css("html"))
   }
+}
+
+test "a reload keeps the choice, loading chooses all, and forgetting leaves no names" {
+  set_time_limit(4m)
+  tab = open_with(with_staging)
+  tab.click("staging")
+  tab.reload()
+  expect shown(tab, "#subject") == "Services together: api, web" and not tab.is_checked("staging")
+
+  for button in ["Open your results", "Load"] { tab.click(button) }
+  expect shown(tab, "#subject") == "Services together: api, web, staging"
+  tab.reload()
+  expect shown(tab, "#subject") == "Services together: api, web, staging"
+
+  for button in ["Only web", "Open your results", "Forget my results", "Remove"] {
+    tab.click(button)
+  }
+
+  expect tab.stored(:local, "choice") == "[]" and tab.stored(:session, "tab_choice") == "[]"
+}
+
+test "each tab keeps its own choice, and a new one starts with the latest" {
+  set_time_limit(4m)
+  first = open_with(with_staging)
+  first.click("Only staging")
+  second = open_tab("/")
+  expect shown(second, "#subject") == "Service: staging"
+
+  second.click("Only web")
+  for (tab, subject) in [(first, "Service: staging"), (second, "Service: web")] {
+    expect shown(tab, "#subject") == subject
+    tab.reload()
+    expect shown(tab, "#subject") == subject
+  }
+
+  // The results that the first tab will open next have no staging.
+  second.click("Open your results")
+  second.type("Checks", api_and_web)
+  second.click("Load")
+  first.reload()
+  expect shown(first, "#subject") == "Services together: api, web"
 }

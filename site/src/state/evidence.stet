@@ -1,4 +1,5 @@
 // The services that are being looked at.
+import storage
 import ../choice
 import ../pasted/skipped { Skipped }
 import ../rules/history { Service }
@@ -11,6 +12,12 @@ var own: Results? = none
 
 // The names of the services that were chosen. While it's empty, they all are.
 var wanted: List<Text> = []
+
+// Tabs may be reporting to different customers, so each keeps its own. A new one takes the latest.
+live kept_in_tab = storage.slot("tab_choice", List<Text>(), area: :session, shows_notice: false)
+live latest = storage.slot("choice", List<Text>())
+
+pub live kept_choice = @kept_in_tab.found else @latest.value
 
 pub live is_sample = @own is none
 pub live services: List<Service> = @own?.services else [Service { name: "", history: sample.year() }]
@@ -34,6 +41,13 @@ pub live windows = @chosen.flat_map(position => {
 })
 
 // None stands for the sample.
-pub fn use(take loaded: Results?) { (@own, @wanted) = (loaded, []) }
+pub fn use(take loaded: Results?) {
+  @own = loaded
+  choose([])
+}
 
-pub fn choose(take names: List<Text>) { @wanted = names }
+pub fn choose(take names: List<Text>) {
+  @kept_in_tab.set(names)
+  if @latest.value != names { @latest.set(names) }
+  @wanted = names
+}

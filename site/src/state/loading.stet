@@ -114,7 +114,9 @@ task restore {
   if @has_saved and not @can_load {
     toasts.show("Your saved results couldn't be read.", kind: :error, duration: 0s)
   } else if @kept.value == :in_use {
+    names = evidence.kept_choice
     show_draft()
+    evidence.choose(names)
   }
 
   @is_restoring = false
