@@ -1,6 +1,6 @@
 // Several services on the page, alone and together.
 import test_tabs { BrowserTab, css, open_tab }
-import ./views/measuring { drawn, look_at, select }
+import ./views/measuring { copied_report, drawn, look_at, select }
 import ./views/opening { api_and_web, lone_failures, open_with }
 
 with test_tabs
@@ -238,4 +238,59 @@ test "each tab keeps its own choice, and a new one starts with the latest" {
   second.click("Load")
   first.reload()
   expect shown(first, "#subject") == "Services together: api, web"
+}
+
+test "the copied report has the chosen services together and then alone, and no others" {
+  set_time_limit(3m)
+  tab = open_hour(with_staging)
+  tab.click("staging")
+  expect copied_report(tab) == """
+    Availability report for 9 Mar 2026, 14:00–15:00 (UTC)
+    Services together: api, web
+
+    Availability: 54.545% (target 99.9%)
+    If all unknown time was down: 50.000%
+    Downtime budget: 24m 57s over (3s allowed)
+    Longest incident: 9 Mar 2026, 14:10–14:35, 25m down
+
+    Up: 30m
+    Down: 25m
+    Maintenance: 0s
+    Unknown: 5m
+
+    Incidents: 1
+    - 9 Mar 2026, 14:10–14:35, 25m down
+
+    Each service alone:
+    - api: 66.666%, Misses 99.9%, 20m down. An outage takes 2 of 2 locations.
+    - web: 81.818%, Misses 99.9%, 10m down. An outage takes 1 of 1 location.
+
+    Together they're down if any is down, and up only if all are up. A check counts for up to 10m. Outages up to 15m apart are one incident.
+    """
+
+  for service in ["staging", "api"] { tab.click(service) }
+  select(tab, "2026-03-09 14:00", "2026-03-09 14:20")
+  expect copied_report(tab).lines().filter(line => line.starts_with("- ")) == [
+    "- web: 100%, Meets 99.9%, 0s down. An outage takes 1 of 1 location.",
+    "- staging: not measured, 0s down. An outage takes 1 of 1 location.",
+  ]
+}
+
+test "a check with no service is counted as skipped, whatever is chosen" {
+  set_time_limit(3m)
+  notice = "1 line of checks couldn't be read and was left out."
+  tab = open_tab("/")
+  tab.click("Paste your results")
+  tab.type("Checks", "{api_and_web.replace("service", "monitor")}\n2026-03-09 14:05,,Oslo,down")
+  expect shown(tab, ".problems li") == "Line 20: The service is missing."
+  tab.click("Skip 1 line and load")
+  select(tab, "2026-03-09 14:00", "2026-03-09 15:00")
+  expect totals(tab) == "30m | 25m | 0s | 5m"
+  expect shown(tab, "#skipped") == notice and copied_report(tab).lines().has(notice)
+
+  tab.click("Only api")
+  report = copied_report(tab)
+  expect shown(tab, "#skipped") == notice and report.contains("(UTC)\nService: api\n{notice}\n")
+  expect report.contains("\nAn outage takes 2 of 2 locations. A check")
+    and not report.contains("web")
 }

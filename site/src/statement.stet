@@ -6,15 +6,19 @@ import ./rules/report { Report }
 import ./rules/timeline { State }
 import ./wording { duration, percent }
 
-pub fn write(report: Report, settings: Policy, location_count: Size, left_out: Skipped) -> Text {
+// One of the services that the report covers, with its figures alone.
+pub data Covered { name: Text, location_count: Size, alone: Report }
+
+pub fn write(report: Report, services: [Covered], settings: Policy, left_out: Skipped) -> Text {
   seconds = report.tally
   breakdown = State.all.map(state => "{state.label}: {duration(seconds.of(state))}")
   incidents = report.charges.map(charge => "\n- {describe(charge)}")
+  subject = wording.subject(services.map(it => it.name)).map(it => "\n{it}") else ""
   notice = left_out.notice().map(it => "\n{it}") else ""
   doubts = doubts_about(report).map(doubt => "\n{doubt}")
 
   """
-    Availability report for {wording.period(report.period)} (UTC){notice}
+    Availability report for {wording.period(report.period)} (UTC){subject}{notice}
 
     Availability: {seconds.availability().map(percent) else "not measured"} (target {wording.target(report.target)})
     If all unknown time was down: {seconds.worst_case().map(percent) else "not measured"}{doubts.join("")}
@@ -25,7 +29,7 @@ pub fn write(report: Report, settings: Policy, location_count: Size, left_out: S
 
     Incidents: {incidents.size}{incidents.join("")}
 
-    {method(settings, location_count)}
+    {scope(services, settings)} {method(settings)}
     """
 }
 
@@ -44,9 +48,34 @@ fn describe(charge: Charge) -> Text {
   if charge.excused == 0 { text } else { "{text} and {duration(charge.excused)} in maintenance" }
 }
 
+fn scope(services: [Covered], settings: Policy) -> Text {
+  if services is [service] { return quorum(service, settings) }
+
+  """
+    Each service alone:
+    {services.map(service => "- {own_figures(service)}. {quorum(service, settings)}").join("\n")}
+
+    Together they're down if any is down, and up only if all are up.
+    """
+}
+
+fn own_figures(service: Covered) -> Text {
+  report = service.alone
+  headline = match (report.tally.availability(), report.standing()) {
+    (some(share), some(standing)) => "{percent(share)}, {wording.standing(standing, report.target)}"
+    else => "not measured"
+  }
+
+  "{service.name}: {headline}, {duration(report.tally.down)} down"
+}
+
+fn quorum(service: Covered, settings: Policy) -> Text {
+  count = service.location_count
+  "An outage takes {settings.quorum_among(count)} of {count.with_noun("location", "locations")}."
+}
+
 // The figures depend on these choices, so a reader needs them too.
-fn method(settings: Policy, location_count: Size) -> Text {
-  "An outage takes {settings.quorum_among(location_count)} of {location_count.with_noun("location", "locations")}. "
-    + "A check counts for up to {settings.lifetime_minutes}m. "
+fn method(settings: Policy) -> Text {
+  "A check counts for up to {settings.lifetime_minutes}m. "
     + "Outages up to {settings.gap_minutes}m apart are one incident."
 }

@@ -36,9 +36,13 @@ pub view Summary() {
 action copy_report() {
   skip if running
 
-  text = statement.write(
-    selection.current, findings.settings, evidence.most_locations, evidence.skipped,
-  )
+  services = evidence.chosen.map(position => statement.Covered {
+    name: evidence.services[position].name,
+    location_count: evidence.services[position].history.locations.size,
+    alone: selection.by_service[position],
+  })
+
+  text = statement.write(selection.current, services, findings.settings, evidence.skipped)
   if await Clipboard.write(text) {
     toasts.show("The report has been copied.", kind: :success)
   } else {
