@@ -3,3 +3,4 @@
 header { display: flex; align-items: center; justify-content: space-between }
 h2 { margin: 0 }
 ul { padding: 0; list-style: none }
+.examples { margin-bottom: 1rem }

@@ -1,7 +1,23 @@
+import extra/code_view
 import widgets/dialog
 import widgets/shortcuts
 import ../rules/timeline { State }
 import ../state/commands
+
+const example_checks = """
+  time,service,location,result
+  2026-03-09 14:00,api,Oslo,up
+  2026-03-09 14:00,web,Oslo,up
+  2026-03-09 14:10,api,Oslo,down
+  2026-03-09 14:10,web,Oslo,up
+  2026-03-09 14:20,api,Oslo,up
+  2026-03-09 14:20,web,Oslo,down
+  2026-03-09 14:29,web,Oslo,up
+  """
+const example_windows = """
+  start,end,service,note
+  2026-03-09 14:10,2026-03-09 14:15,api,Deploy
+  """
 
 table meaning(state: State) -> Str {
   :maintenance => "if it's in a planned window, whatever the checks say."
@@ -29,7 +45,26 @@ pub view Help() {
     <p>
       "Availability and the budget come from the up and down seconds alone. The gaps between an incident's flickers aren't charged. A hollow incident was wholly inside a window."
     </p>
+    <SeveralServices/>
     <h3>"Keys"</h3>
     <shortcuts.Sheet commands={commands.all}/>
   </dialog.Dialog>
+}
+
+view SeveralServices() {
+  <h3>"Several services"</h3>
+  <p>
+    "Under a header, a column called “service” or “monitor” names each check's service. There can be up to 20, and each is judged alone. Windows may have that column too, and one that names no service excuses them all."
+  </p>
+  <p>
+    "In the table of services, tick those to report on, or press Only to choose one alone. The copied report names just those."
+  </p>
+  <p>
+    "Together, a second is down if any service is down. Otherwise it's unknown if any is unknown, and otherwise maintenance if any is in maintenance. So it's up only if all are up. Their outage lasts while any of them has one, and is charged for its seconds that are down."
+  </p>
+  <p>"To try it, paste these as your results:"</p>
+  <div class="stack examples">
+    <code_view.Code text={example_checks} title="Example checks" line_numbers={false}/>
+    <code_view.Code text={example_windows} title="Example windows" line_numbers={false}/>
+  </div>
 }

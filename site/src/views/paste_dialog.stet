@@ -69,7 +69,7 @@ pub view PasteDialog(on.close) {
 view ChecksField() {
   <Source
     label="Checks"
-    hint="A time, a location and a result on each line, such as up, down or an HTTP status."
+    hint="A time, a location and a result on each line, such as up, down or an HTTP status. For several services, add a header with a “service” column."
     found={wording.check_counts(loading.read_checks.services, loading.read_checks.location_names.size)}
     text={loading.draft.checks}
     problems={loading.read_checks.problems}
@@ -80,7 +80,7 @@ view ChecksField() {
 view WindowsField() {
   <Source
     label="Maintenance windows"
-    hint="A start, an end and an optional note on each line. Leave this empty if there were none."
+    hint="A start, an end and an optional note on each line. Under a header, a “service” column says whose it is. Leave this empty if there were none."
     found={loading.read_windows.windows.size.with_noun("window", "windows")}
     text={loading.draft.windows}
     problems={loading.read_windows.problems}

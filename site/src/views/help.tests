@@ -1,0 +1,17 @@
+import test_tabs { css, open_tab }
+import ./opening { open_with }
+
+test "the example can be copied, and has the figures that README.md gives" with test_tabs {
+  set_time_limit(2m)
+  help = open_tab("/")
+  help.click("How it works")
+  var copies = List<Text>()
+  for number in 1..=2 {
+    help.press_in(css(".examples > :nth-child({number}) button"), "enter")
+    copies.push(help.copied() else "")
+  }
+
+  tab = open_with(copies[0], windows: copies[1])
+  expect tab.texts(css(".services tbody tr > :nth-child(2), .headline strong"))
+    == ["80.000%", "70.000%", "44.000%"]
+}
