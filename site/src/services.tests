@@ -1,5 +1,7 @@
 // Several services on the page, alone and together.
 import test_tabs { BrowserTab, css, open_tab }
+import ./dates { at }
+import ./timestamps
 import ./views/measuring { copied_report, drawn, look_at, select }
 import ./views/opening { api_and_web, lone_failures, open_with }
 
@@ -293,4 +295,33 @@ test "a check with no service is counted as skipped, whatever is chosen" {
   expect shown(tab, "#skipped") == notice and report.contains("(UTC)\nService: api\n{notice}\n")
   expect report.contains("\nAn outage takes 2 of 2 locations. A check")
     and not report.contains("web")
+}
+
+// The first service fails all through 1 June, and the second all through 2 June.
+fn year_of_five_services() -> Text {
+  var text = "time,service,location,result\n"
+  for step in 0..365 * 288 {
+    time = timestamps.write(at("2026-01-01") + step * 300)
+    for number in 1..=5 {
+      outcome = if number <= 2 and time.starts_with("2026-06-0{number}") { "down" } else { "up" }
+      for name in ["Oslo", "Lima", "Perth"] { text.add("{time},s{number},{name},{outcome}\n") }
+    }
+  }
+
+  text
+}
+
+test "a whole year of five services can be loaded" {
+  set_time_limit(8m)
+  tab = open_tab("/")
+  tab.click("Paste your results")
+  tab.add_file("year.csv", "text/csv", year_of_five_services().bytes)
+  tab.drop_files("Checks", ["year.csv"])
+  tab.click("Load")
+  expect shown(tab, "#source") == "Your results: 1,576,800 checks from 3 locations, for 5 services"
+  expect shown(tab, ".services tbody tr > :nth-child(2)")
+    == "99.726% | 99.726% | 100% | 100% | 100%"
+  expect shown(tab, "#period, .headline strong") == "2026 | 99.452%"
+  expect totals(tab) == "363d | 2d | 0s | 0s"
+  expect incidents(tab) == "1 Jun 2026, 00:00 | 2d | 1 | 2d | – | s1, s2"
 }
