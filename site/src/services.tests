@@ -217,7 +217,8 @@ test "a reload keeps the choice, loading chooses all, and forgetting leaves no n
     tab.click(button)
   }
 
-  expect tab.stored(:local, "choice") == "[]" and tab.stored(:session, "tab_choice") == "[]"
+  expect tab.stored(:local, "choice") == `{"names":[]}`
+  expect tab.stored(:session, "tab_choice") == `{"names":[]}`
 }
 
 test "each tab keeps its own choice, and a new one starts with the latest" {

@@ -1,4 +1,5 @@
 // The services that are being looked at.
+import json { Json }
 import storage
 import ../choice
 import ../pasted/skipped { Skipped }
@@ -13,11 +14,15 @@ var own: Results? = none
 // The names of the services that were chosen. While it's empty, they all are.
 var wanted: List<Text> = []
 
-// Tabs may be reporting to different customers, so each keeps its own. A new one takes the latest.
-live kept_in_tab = storage.slot("tab_choice", List<Text>(), area: :session, shows_notice: false)
-live latest = storage.slot("choice", List<Text>())
+data Choice { names: List<Text> = [] }
 
-pub live kept_choice = @kept_in_tab.found else @latest.value
+Choice is Json
+
+// Tabs may be reporting to different customers, so each keeps its own. A new one takes the latest.
+live kept_in_tab = storage.slot("tab_choice", Choice {}, area: :session, shows_notice: false)
+live latest = storage.slot("choice", Choice {})
+
+pub live kept_choice = (@kept_in_tab.found else @latest.value).names
 
 pub live is_sample = @own is none
 pub live services: List<Service> = @own?.services else [Service { name: "", history: sample.year() }]
@@ -47,7 +52,7 @@ pub fn use(take loaded: Results?) {
 }
 
 pub fn choose(take names: List<Text>) {
-  @kept_in_tab.set(names)
-  if @latest.value != names { @latest.set(names) }
+  @kept_in_tab.set(Choice { names })
+  if @latest.value.names != names { @latest.set(Choice { names }) }
   @wanted = names
 }
