@@ -1,7 +1,7 @@
 // Reads the results of checks: a time, a location, a result and perhaps a service on each line.
 import csv { Separator }
 import ../rules/history { History, Location, Probe, Service }
-import ./names { Names, are_distinct, are_same }
+import ./names { Names, are_distinct, are_same, as_it_looks }
 import ./rows { Flaw, Problem, Row, quoted }
 
 // More than this usually means that the wrong column is being read as the location.
@@ -83,7 +83,7 @@ fn read_with(text: Str, separator: Separator) -> Checks {
   columns = named else Columns {}
   var intake = Intake {}, problems = List<Problem>()
   for done, line in lines[Int(has_header)..] {
-    invariant intake.check_count() + problems.size == done
+    invariant intake.check_count() + problems.size == done and intake.fits(columns)
 
     intake.add(line.row(separator), columns) catch flaw {
       problems.push(Problem { line: line.number, reason: flaw.reason })
@@ -91,10 +91,7 @@ fn read_with(text: Str, separator: Separator) -> Checks {
   }
 
   Checks {
-    services: List.filled_by(intake.rosters.size, i => Service {
-      name: intake.services.listed[i],
-      history: intake.rosters[i].history(),
-    }),
+    services: intake.all_services(),
     service_names: if columns.service is none { none } else { intake.services },
     location_names: intake.locations.listed,
     problems,
@@ -175,7 +172,15 @@ spec fn Intake.check_count(self) -> Int {
   @rosters.sum(roster => roster.probes.sum(own => own.size))
 }
 
+// Without a column of services, all the checks go to one that has no name.
+spec fn Intake.fits(self, columns: Columns) -> Bool {
+  columns.service is not none or @rosters.size == 0 or @services.has("")
+}
+
 fn Intake.add(edit self, row: Row, columns: Columns) {
+  proved require @fits(columns)
+  claim @fits(columns)
+
   // An unreadable line adds no service or location, which could change a quorum or fill a limit.
   claim if fails { identical(self, old self) } else { @check_count() == old @check_count() + 1 }
 
@@ -191,8 +196,28 @@ fn Intake.add(edit self, row: Row, columns: Columns) {
   @rosters[position].add(location, probe)
 }
 
+fn Intake.all_services(self) -> List<Service> {
+  claim result.map(service => service.name) == @services.listed
+  claim every i, service in result {
+    service.history.locations.map(location => location.name) == @rosters[i].locations.listed
+  }
+
+  claim result.sum(service => service.history.locations.sum(location => location.probes.size))
+    == @check_count()
+
+  var services = List<Service>()
+  for i, roster in @rosters {
+    services.push(Service { name: @services.listed[i], history: roster.history() })
+  }
+
+  services
+}
+
 fn Roster.add(edit self, location: Str, probe: Probe) {
   claim @probes.sum(own => own.size) == (old @probes).sum(own => own.size) + 1
+  claim every name in @locations.listed {
+    (old @locations).listed.has(name) or name == as_it_looks(location)
+  }
 
   // "Oslo" and "oslo" are one location, or it could make a quorum with itself.
   position = @locations.enroll(location)
@@ -201,6 +226,9 @@ fn Roster.add(edit self, location: Str, probe: Probe) {
 }
 
 fn Roster.history(self) -> History {
+  claim result.locations.map(location => location.name) == @locations.listed
+  claim result.locations.sum(location => location.probes.size) == @probes.sum(own => own.size)
+
   History {
     locations: List.filled_by(@probes.size, i => Location(@locations.listed[i], @probes[i])),
   }

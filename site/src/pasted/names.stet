@@ -22,7 +22,16 @@ pub spec fn are_distinct(names: [Text]) -> Bool {
 
 pub fn Names.new() -> Names { Names { listed: [], positions: Map() } }
 
+pub spec fn Names.has(self, spelling: Str) -> Bool {
+  any known in @listed { are_same(known, as_it_looks(spelling)) }
+}
+
 pub fn Names.find(self, spelling: Str) -> Size? {
+  claim (result is not none) == @has(spelling)
+  claim if result is some(found) {
+    found < @listed.size and are_same(@listed[found], as_it_looks(spelling))
+  }
+
   if @positions.get(spelling) is some(position) { return position }
   key = unicode.name_key(as_it_looks(spelling))
   @listed.find_where(known => unicode.name_key(known) == key)
@@ -30,6 +39,13 @@ pub fn Names.find(self, spelling: Str) -> Size? {
 
 // Returns the name's position, which is at the end if it's new.
 pub fn Names.enroll(edit self, spelling: Str) -> Size {
+  claim result < @listed.size and are_same(@listed[result], as_it_looks(spelling))
+  claim if old @has(spelling) {
+    @listed == old @listed
+  } else {
+    @listed == old @listed + [as_it_looks(spelling)] and result == old @listed.size
+  }
+
   if @positions.get(spelling) is some(position) { return position }
   position = @find(spelling) else @listed.size
   if position == @listed.size { @listed.push(as_it_looks(spelling)) }
@@ -41,13 +57,15 @@ pub fn is_missing(spelling: Str) -> Bool { unicode.name_key(as_it_looks(spelling
 
 // Fails if the name is missing, or would be one too many.
 pub fn Names.check(self, spelling: Str, noun: Str, most: Size) {
+  claim succeeds == (@has(spelling) or (@listed.size < most and not is_missing(spelling)))
+
   if @find(spelling) is not none { return }
   if is_missing(spelling) { fail Flaw { reason: "The {noun} is missing." } }
   if @listed.size >= most { fail Flaw { reason: "There can be at most {most} {noun}s." } }
 }
 
 // Drops what can't be seen, and leaves one plain space between words.
-fn as_it_looks(spelling: Str) -> Text {
+pub fn as_it_looks(spelling: Str) -> Text {
   visible = unicode.split_where(spelling, unicode.is_default_ignorable).join("")
   unicode.words(visible).join(" ")
 }

@@ -16,10 +16,9 @@ pub type Ledger {
   claim is_part_of_unknown(@unconfirmed, @states)
   claim are_apart(@incidents)
   claim every second: Int {
-    agrees_with_outage(
-      @states.at(second),
-      any incident in @incidents { incident.is_failing_at(second) },
-    )
+    agrees_with_outage(@states.at(second), any incident in @incidents {
+      incident.is_failing_at(second)
+    })
   }
 
 // An incident's seconds of outage inside a period. Those that aren't down are `excused`, since
@@ -30,6 +29,10 @@ pub fn Ledger.new(judged: Timeline, max_gap: Size) -> Ledger {
   claim identical(result.states, judged.states)
     and identical(result.unconfirmed, judged.unconfirmed)
   claim result.incidents == join_flickers(judged.outages, max_gap)
+  claim every second: Int {
+    (any incident in result.incidents { incident.is_failing_at(second) })
+      == judged.has_outage_at(second)
+  }
 
   Ledger {
     states: judged.states,
@@ -50,8 +53,9 @@ pub spec fn Ledger.seconds_of(self, incident: Incident, state: State, from: Int,
 
 pub spec fn Ledger.is_fair(self, charge: Charge, period: Span) -> Bool {
   charge.down == @seconds_of(charge.incident, :down, period.from, period.to)
-    and charge.excused == @seconds_of(charge.incident, :maintenance, period.from, period.to)
-      + @seconds_of(charge.incident, :unknown, period.from, period.to)
+    and charge.excused
+      == @seconds_of(charge.incident, :maintenance, period.from, period.to)
+        + @seconds_of(charge.incident, :unknown, period.from, period.to)
 }
 
 pub fn Ledger.charges(self, period: Span) -> List<Charge> {

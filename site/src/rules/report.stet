@@ -1,6 +1,6 @@
 // Everything that's reported about one period.
 import ./history { History }
-import ./incidents { are_apart }
+import ./incidents { Incident, are_apart }
 import ./ledger { Charge, Ledger }
 import ./span { Span }
 import ./tally { Share, Tally, seconds_in, seconds_marked }

@@ -182,7 +182,17 @@ pub fn together(parts: [Timeline]) -> Timeline {
 
   var observed = track.constant(State.up), states = track.constant(State.up)
   var doubted = track.constant(false)
-  for part in parts {
+  for done, part in parts {
+    invariant every second: Int {
+      (observed.at(second) == :down)
+        == any other in parts[..done] { other.observed.at(second) == :down }
+    }
+
+    invariant every second: Int { states.at(second) == state_together(parts[..done], second) }
+    invariant every second: Int {
+      doubted.at(second) == any other in parts[..done] { other.unconfirmed.at(second) }
+    }
+
     observed = track.combine(observed, part.observed, (all, own) => worse(all, own))
     states = track.combine(states, part.states, (all, own) => worse(all, own))
     doubted = track.combine(doubted, part.unconfirmed, (all, own) => all or own)
@@ -190,8 +200,17 @@ pub fn together(parts: [Timeline]) -> Timeline {
 
   unconfirmed =
     track.combine(states, doubted, (state, is_doubted) => state == :unknown and is_doubted)
-  outages = track.merged(parts.flat_map(part => part.outages))
-  Timeline { readings: [], observed, states, unconfirmed, outages }
+  Timeline { readings: [], observed, states, unconfirmed, outages: outages_together(parts) }
+}
+
+fn outages_together(parts: [Timeline]) -> List<Span> {
+  claim are_in_order(result) and every i in 1..result.size { result[i - 1].to < result[i].from }
+  claim every second: Int {
+    (any outage in result { outage.has(second) })
+      == any part in parts { part.observed.at(second) == :down }
+  }
+
+  track.merged(parts.flat_map(part => part.outages))
 }
 
 // Time without checks never counts as up: behind each second that's up is a recent check that

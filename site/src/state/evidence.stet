@@ -25,7 +25,10 @@ live latest = storage.slot("choice", Choice {})
 pub live kept_choice = (@kept_in_tab.found else @latest.value).names
 
 pub live is_sample = @own is none
-pub live services: List<Service> = @own?.services else [Service { name: "", history: sample.year() }]
+
+pub live services: List<Service> =
+  @own?.services else [Service { name: "", history: sample.year() }]
+
 pub live location_count = @own?.location_count else @services[0].history.locations.size
 pub live skipped = @own?.skipped else Skipped { checks: 0, windows: 0 }
 
@@ -37,8 +40,8 @@ pub live chosen_names = @chosen.map(position => @services[position].name)
 pub live lone: Int? = if @chosen.size == 1 { @chosen[0] } else { none }
 
 // The most that any chosen service has.
-pub live most_locations = @chosen.map(it => @services[it].history.locations.size).max()
-  else panic("no service is chosen")
+pub live most_locations =
+  @chosen.map(it => @services[it].history.locations.size).max() else panic("no service is chosen")
 
 // The chosen services' windows. Those that are for every service come just once.
 pub live windows = @chosen.flat_map(position => {

@@ -16,15 +16,18 @@ live gap = @settings.gap_minutes * minute
 
 // Each service is judged alone, whether or not it's chosen.
 pub live quorums = evidence.services.map(it => @settings.quorum_among(it.history.locations.size))
+
 pub live timelines = List.filled_by(evidence.services.size, i => {
   judge(evidence.services[i].history, @quorums[i], @lifetime)
 })
+
 pub live ledgers = @timelines.map(own => Ledger(own, @gap))
 
 pub live judged = together(evidence.chosen.map(position => @timelines[position]))
 pub live ledger = Ledger(@judged, @gap)
 
-live checked = history.checked_span_of(evidence.services) else panic("a history with no checks was loaded")
+live checked =
+  history.checked_span_of(evidence.services) else panic("a history with no checks was loaded")
 
 // The whole history, in whole days if it's long.
 pub live extent = if @checked.length() > 7 * day {

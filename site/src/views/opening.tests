@@ -11,7 +11,7 @@ pub const lone_failures = """
   2026-03-09 14:40,Oslo,up
   """
 
-// api is down from 14:10 to 14:30. web is down from 14:25 to 14:35, and unknown from 14:45 to 14:50.
+// api is down for 14:10–14:30. web is down for 14:25–14:35, and unknown for 14:45–14:50.
 pub const api_and_web = """
   time,service,location,result
   2026-03-09 14:00,api,Oslo,up

@@ -70,7 +70,9 @@ view ChecksField() {
   <Source
     label="Checks"
     hint="A time, a location and a result on each line, such as up, down or an HTTP status. For several services, add a header with a “service” column."
-    found={wording.check_counts(loading.read_checks.services, loading.read_checks.location_names.size)}
+    found={wording.check_counts(
+      loading.read_checks.services, loading.read_checks.location_names.size,
+    )}
     text={loading.draft.checks}
     problems={loading.read_checks.problems}
     on.edit={loading.set_checks(value)}

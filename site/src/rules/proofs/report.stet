@@ -105,6 +105,17 @@ pub proof fn joining_changes_no_total(
   }
 }
 
+proof fn no_outage_is_unknown(source: Ledger, incident: Incident, from: Int, to: Int) {
+  require every second: Int {
+    not incident.is_failing_at(second) or source.states.at(second) != :unknown
+  }
+
+  decreases to - from
+  claim source.seconds_of(incident, :unknown, from, to) == 0
+
+  if from < to { no_outage_is_unknown(source, incident, from, to - 1) }
+}
+
 // A service's own outages are never in its unknown time, so alone it's excused only maintenance.
 pub proof fn alone_only_maintenance_is_excused(
   checks: History,
@@ -120,6 +131,16 @@ pub proof fn alone_only_maintenance_is_excused(
         every charge in found.charges {
           charge.excused == source.seconds_of(charge.incident, :maintenance, period.from, period.to)
         }
+      }
+    }
+  }
+
+  if judge(checks, quorum, lifetime) returns judged {
+    if Ledger(judged, max_gap) returns source {
+      prove every incident in source.incidents {
+        source.seconds_of(incident, :unknown, period.from, period.to) == 0
+      } by {
+        no_outage_is_unknown(source, incident, period.from, period.to)
       }
     }
   }
