@@ -4,10 +4,11 @@ import ./incidents { Incident, are_apart }
 import ./ledger { Charge, Ledger }
 import ./span { Span }
 import ./tally { Share, Tally, seconds_in, seconds_marked }
-import ./timeline { Quorum, State, Timeline, judge }
+import ./timeline { Quorum, State, Timeline, judge, together }
 import ./track { Track }
 
 part proofs/report
+part proofs/together
 
 // A corner of the line that shows the budget being used up.
 pub data Balance { at: Int, left: Int }
