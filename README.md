@@ -75,40 +75,46 @@ Alone, api has 80.000% and web has 70.000%. Together they have 44.000%.
 
 ### Proved
 
-These hold for every input, for calls that return. So they say nothing about a sum too large for 64 bits, which panics. The file in brackets has the claims, and is in site/src/rules/ unless a path is given.
+These hold for every input, for calls that return. So they say nothing about a sum too large for 64 bits, which panics. The file in brackets has the claims, and is in site/src/rules/ unless a path is given. Those about how checks and windows are judged are for one service alone.
 
 - **Every second of a selection is exactly one of up, down, maintenance or unknown.** Each total in a report equals a count made second by second over that report's period, and the four add up to its length (tally.stet, report.stet).
 - **Time without checks never counts as up.** Behind each second that's up is a check that passed, and that wasn't yet too old. A period that no check speaks for is reported with no time up or down (timeline.stet, proofs/report.stet).
 - **A check counts from its own second** until that location's next check, or until it's too old. If a location passes and fails in the same second, the failure stands, whichever was given first (history.stet).
 - **An outage that outlasts a window is charged for the part outside it.** A second is maintenance exactly when it's in a window. It's down exactly when it's in none and enough locations are failing. Otherwise it's up if any location is passing (timeline.stet).
 - **Flickers are joined, and nothing else is.** The outages are exactly the unbroken stretches in which enough locations are failing, and each is in exactly one incident. The gaps inside an incident are no longer than the limit, and those between incidents are longer (timeline.stet, incidents.stet).
-- **A report lists exactly the incidents that have an outage in its period,** in order. Each is charged for its outages' seconds that are in the period and down, and excused those in maintenance. The charges add up to the period's downtime (ledger.stet, report.stet).
+- **A report lists exactly the incidents that have an outage in its period,** in order. Each is charged for its outages' seconds that are in the period and down, and excused the rest, which for one service are all in maintenance. The charges add up to the period's downtime (ledger.stet, report.stet, proofs/report.stet).
 - **The longest incident is the one that's charged most,** and the earliest of a tie. There is one whenever a second of the period is down (report.stet, proofs/report.stet).
 - **Availability and its worst case are rounded down,** to a thousandth of a percent, so any downtime keeps them below 100%. The worst case counts unknown time as down, and is never the higher of the two. The flicker limit changes none of the totals (tally.stet, proofs/report.stet).
 - **A period never meets a target that it would miss with its unconfirmed time counted as down.** It misses exactly when its availability is below the target, meets exactly when it would with that time down, and otherwise may miss. With no time up or down, it does none of these. Putting that on the badge is only tested (report.stet, proofs/report.stet).
 - **A report's unconfirmed time is a count of its unknown seconds in which a location is failing,** so it's never more than the unknown time. The availability with that time down is rounded down (timeline.stet, ledger.stet, report.stet).
 - **The budget is the share of the time up or down that the target leaves,** rounded down. It's overspent exactly when the availability misses the target (tally.stet).
 - **The budget line runs across the whole period,** and each corner is the budget less the downtime so far. Between corners it's level, or falls by one each second. "It ran out" is the first second of downtime that the budget didn't cover, and there's one exactly when it's overspent (report.stet).
+- **Services together are down, unknown, in maintenance, up or unconfirmed exactly as "Several services" says,** and their outages are the unbroken stretches in which any has one. So a second is up only if each has a recent check that passed. What's proved above of a report's totals, charges and budget holds for them too (timeline.stet).
+- **Services together never look better than any one of them,** for the same period and target. They have no more time up, no less time down and no higher availability, and don't meet the target if that one misses or may miss it (proofs/together.stet).
+- **A service gets exactly the windows that name it or name none.** Reading which one a window names is only tested (history.stet).
+- **The choice of services is never empty.** It's exactly those wanted, or all if none is wanted or one isn't there (site/src/choice.stet).
 - **The quorum is lowered to the number of locations** if there are too few, so a team with one location still has outages (site/src/policy.stet).
 - **The reader loses no line unnoticed.** The checks or windows that were read, the unreadable lines and at most one header add up to the lines that aren't blank. A line is blank exactly when it has only commas, semicolons, bars and white space (site/src/pasted/).
-- **No pasted location is listed twice,** even in another case. There are at most 50 (site/src/pasted/checks.stet).
+- **No pasted service is listed twice, nor any location within one,** even in another case. The whole paste has at most 20 services and 50 locations, and an unreadable line adds neither (site/src/pasted/checks.stet).
 - **Saved results are removed only after a confirmation.** They're replaced only after a confirmation, or after a test has found that this tab has seen them. That test passes exactly when no file is there, when it reads as the results that this tab last noted, or when the read fails and the browser notes no saved results. The claims don't say which question was confirmed. Decoding the file, and keeping those two notes up to date, are only tested. The compiler also checks that the page's code makes no network request, which doesn't cover style sheets or Stet's own runtime (site/src/app.stet, site/src/state/loading.stet).
 
 ### Only tested
 
 The proofs of the figures begin at a list of checks and windows, and end at a report. What comes before and after is tested.
 
-- **What a line is read as:** its separator, time, location and result, and whether it's a header or unreadable. A reader that refused every line would keep the claims above, so generated checks and windows have to read back, with each separator.
+- **What a line is read as:** its separator, time, service, location and result, and whether it's a header or unreadable. A reader that refused every line would keep the claims above, so generated checks and windows have to read back, with each separator.
 - **That the reader gets all the text,** whatever its line endings. A file replaces a field's text only if you agree, and several files at once are refused.
-- That spacing and invisible characters don't make a second location.
-- **That the page passes the right values to the rules,** such as the selected period, the target, and minutes as seconds.
+- That spacing and invisible characters don't make a second location or service.
+- **That a service's figures are what its own lines alone would give.** Generated pastes of several have to give each the same checks and windows as if they'd been split by hand. That each is then judged with its own quorum is tested on the page.
+- That the copied report names only the chosen services, and that the choice outlasts a reload.
+- **That the page passes the right values to the rules,** such as the chosen services, the selected period, the target, and minutes as seconds.
 - **All that's written or drawn,** including the copied report, the calendar and the gestures.
 - The first few unreadable lines are explained, and they're skipped only by a button that says so. The page and the copied report then count them, after a reload too.
 - The whole history is rounded out to whole minutes, or to whole days if it's over a week. Finding its first and last checks is proved.
 - The rules and the last results that were loaded outlast a reload. Loading the sample keeps them, and **Forget my results** removes the results. The browser asks before you leave text that isn't saved.
 - A tab notices that another has saved results, and asks before replacing them. It looks and then writes, so two tabs that save at the same instant can still miss each other.
 
-In case a claim is itself wrong, rules/model.tests compares whole reports with a slow model, on generated histories with up to four locations and varied rules.
+In case a claim is itself wrong, rules/model.tests compares whole reports with a slow model, on generated services, alone and together, with up to four locations each and varied rules.
 
 ### Checked at run time
 
@@ -118,11 +124,12 @@ The bars enlarge their small parts, by a cube root, so that minutes show in a mo
 
 ## The code
 
-In site/src/, rules/ has the judging and the sums, pasted/ reads text, state/ has the page's vars, and views/ draws them. Start at rules/track.stet, since the rest is built on it. A History of checks is judged into a Timeline, a Ledger adds its incidents, and a Report covers one period of that.
+In site/src/, rules/ has the judging and the sums, pasted/ reads text, state/ has the page's vars, and views/ draws them. Start at rules/track.stet, since the rest is built on it. A History of checks is judged into a Timeline, and `together` makes one Timeline of several. A Ledger adds its incidents, and a Report covers one period of that.
 
 It uses Stet's look, data_table, code_view, gestures, uploads, icons, dialog, toasts, tooltips, shortcuts and floating. It leaves out these parts:
 
 - **zoomable** enlarges a finished picture in both directions. The ruler zooms only time, some 50,000 times, and is redrawn in new units as it goes.
 - **range_slider** has a fixed range, and a selection has to be made at any zoom.
 - **combobox** and **menus** aren't needed for a short list of periods, which a plain select handles.
+- **data_table's own checkboxes** keep a selection that can be empty and is lost in a reload, so the table of services draws its own.
 - **panes** fill a fixed frame, and this page scrolls.
