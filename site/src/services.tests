@@ -326,3 +326,18 @@ test "a whole year of five services can be loaded" {
   expect totals(tab) == "363d | 2d | 0s | 0s"
   expect incidents(tab) == "1 Jun 2026, 00:00 | 2d | 1 | 2d | – | s1, s2"
 }
+
+test "the warning about rare checks is only for the chosen services" {
+  set_time_limit(2m)
+  tab = open_with("{with_staging}\n2026-03-09 14:00,staging,Oslo,up")
+  expect tab.has_text(css(".rules .alert"), "allow at least 50 minutes")
+  tab.click("staging")
+  expect tab.count(css(".rules .alert")) == 0
+}
+
+test "clicking and typing at random breaks nothing, with several services" {
+  set_time_limit(5m)
+  tab = open_with(with_staging, windows: window_for("api", "14:05", "14:30"))
+  tab.set_frame_rate(5)
+  tab.run_random_steps(40)
+}
