@@ -53,8 +53,19 @@ Alone, api has 80.000% and web has 70.000%. Together they have 44.000%.
 - **Loading chooses all, and a reload keeps the choice.** Each tab has its own, and a new tab starts with the latest. If the saved results lack a service that was chosen, all are chosen.
 - **With several chosen, a second is down if any is down.** Otherwise it's unknown if any is unknown, and otherwise maintenance if any is in maintenance. So it's up only if all are up. An unknown second is unconfirmed if it is for any of them.
 - **Their outage is an unbroken stretch in which any of them has one.** An incident is charged for its outages' seconds that are down. The rest are "In maintenance", even those that are unknown in the totals because another service wasn't being checked. The ruler, the incident table and the explanation of a second have services in place of locations.
-- **Together they never look better than any one of them.** They have no more time up, no less time down and no higher availability, and never say "Meets" while one says "Misses" or "May miss".
+- **Together they never look better than any one of them.** They have no more time up, no less time down and no higher availability, and never say "Meets" while one says "Misses" or "May miss", even of its own target.
 - **The copied report names the chosen services and no others.** With several, it has the combined figures and then a line for each. It counts all skipped lines, whatever is chosen.
+
+## A service's own target
+
+In the table of services, type a percentage under **Own target**, whether or not that service is chosen. In the example above, api meets an own target of 75, and web misses one of 75.
+
+- **It's from 0 to 100, with up to three decimals.** Anything else is refused with a message, and the earlier target stands. Emptying the field removes it, and a service that has none follows the target under Rules.
+- **It decides the service's badge and budget in the table, and its line in the copied report.** With that service chosen alone, it also decides the summary, the budget line, the copied report and which bars' figures are red, and a note under Rules says so. So a service's figures are what they'd be if only its own lines had been pasted, and its target had been typed under Rules.
+- **No target changes an availability, an incident, or the time up, down, in maintenance or unknown.**
+- **Several services together are measured against the target under Rules.** If they meet that while one of them misses or may miss its own, they still don't say "Meets". The badge says "A service misses" or "A service may miss", and the copied report has a warning that names it. Their budget and their bars still follow the target under Rules.
+- **It belongs to the service's name,** compared as usual, and is the same in every tab. It outlasts a reload, **Reset**, and loading other results, even ones that lack that service. **Forget my results** removes them all, and is offered while there are any.
+- **Results that name no service, and the sample,** always follow the target under Rules.
 
 ## Rules that the spec doesn't give
 
