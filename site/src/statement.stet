@@ -15,7 +15,7 @@ pub fn write(report: Report, services: [Covered], settings: Policy, left_out: Sk
   incidents = report.charges.map(charge => "\n- {describe(charge)}")
   subject = wording.subject(services.map(it => it.name)).map(it => "\n{it}") else ""
   notice = left_out.notice().map(it => "\n{it}") else ""
-  doubts = doubts_about(report).map(doubt => "\n{doubt}")
+  doubts = doubts_about(report, services).map(doubt => "\n{doubt}")
 
   """
     Availability report for {wording.period(report.period)} (UTC){subject}{notice}
@@ -33,14 +33,27 @@ pub fn write(report: Report, services: [Covered], settings: Policy, left_out: Sk
     """
 }
 
-fn doubts_about(report: Report) -> List<Text> {
+fn doubts_about(report: Report, services: [Covered]) -> List<Text> {
   var doubts = List<Text>()
   if wording.unconfirmed(report) is some(sentence) { doubts.push(sentence) }
   if report.standing() == :may_miss {
     doubts.push("Warning: {wording.standing(:may_miss, report.target)}")
   }
 
+  // With no warning, a reader would take it that every promise was kept.
+  if report.standing() == :meets { doubts += services.filter_map(shortfall) }
+
   doubts
+}
+
+fn shortfall(service: Covered) -> Text? {
+  verb = match try service.alone.standing() {
+    :meets => return none
+    :may_miss => "may miss"
+    :misses => "misses"
+  }
+
+  "Warning: {service.name} {verb} its own target of {wording.target(service.alone.target)}"
 }
 
 fn describe(charge: Charge) -> Text {

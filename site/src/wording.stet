@@ -5,6 +5,7 @@ import ./rules/history { Service }
 import ./rules/report { Report, Standing }
 import ./rules/span { Span, day, hour, minute }
 import ./rules/tally { Share }
+import ./rules/verdict { Verdict }
 
 const weekdays: [Str; 7] = ["Mon", "Tue", "Wed", "Thu", "Fri", "Sat", "Sun"]
 
@@ -38,6 +39,14 @@ pub fn standing(found: Standing, goal: Share) -> Text {
     :meets => "Meets {target(goal)}"
     :may_miss => "May miss {target(goal)}"
     :misses => "Misses {target(goal)}"
+  }
+}
+
+pub fn badge(found: Verdict, goal: Share) -> Text {
+  match found {
+    :overall(overall) => standing(overall, goal)
+    :service_misses => "A service misses"
+    :service_may_miss => "A service may miss"
   }
 }
 

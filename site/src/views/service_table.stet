@@ -79,7 +79,7 @@ view Figure(position: Int, field: Str) {
   match field {
     "availability" => "{report.tally.availability().map(wording.percent) else "–"}"
     "standing" if report.standing() is none => <span class="badge">"Not measured"</span>
-    "standing" => <Badge report={report}/>
+    "standing" => <Badge report={report} alone={[]}/>
     "down" => "{wording.duration(report.tally.down)}"
     else => <span class.danger={left < 0}>{wording.balance(left)}</span>
   }

@@ -3,6 +3,7 @@ import widgets/toasts
 import ../rules/report { Report, Standing }
 import ../rules/tally { Tally }
 import ../rules/timeline { State }
+import ../rules/verdict { Verdict }
 import ../state/evidence
 import ../state/findings
 import ../state/selection
@@ -50,25 +51,30 @@ action copy_report() {
   }
 }
 
-table tone(standing: Standing) -> Literal {
-  :meets    => "success"
-  :may_miss => "warning"
-  :misses   => "danger"
+fn tone(found: Verdict) -> Literal {
+  match found {
+    :overall(:meets) => "success"
+    :overall(:may_miss) | :service_may_miss => "warning"
+    :overall(:misses) | :service_misses => "danger"
+  }
 }
 
-pub view Badge(report: Report) {
+pub view Badge(report: Report, alone: [Standing]) {
   standing = report.standing() else return
+  found = verdict.decide(standing, alone)
 
-  <span class="badge {tone(standing)}">{wording.standing(standing, report.target)}</span>
+  <span class="badge {tone(found)}">{wording.badge(found, report.target)}</span>
 }
 
 view Availability(report: Report) {
+  live alone = evidence.chosen.filter_map(position => selection.by_service[position].standing())
+
   <div id="availability">
     <dt>"Availability"</dt>
     if report.tally.availability() is some(share) {
       <dd class="headline">
         <strong>{percent(share)}</strong>
-        <Badge report={report}/>
+        <Badge report={report} alone={@alone}/>
       </dd>
       if report.tally.unknown > 0 and report.tally.worst_case() is some(worst) {
         <dd class="note">"{percent(worst)} if all the unknown time was down"</dd>
