@@ -2,30 +2,12 @@
 import test_tabs { BrowserTab, css, open_tab }
 import ./dates { at }
 import ./timestamps
-import ./views/measuring { copied_report, drawn, look_at, select }
-import ./views/opening { api_and_web, lone_failures, open_with }
+import ./views/measuring {
+  copied_report, drawn, headlines, incidents, listed, look_at, select, shown, totals,
+}
+import ./views/opening { api_and_web, lone_failures, open_hour, open_with }
 
 with test_tabs
-
-fn open_hour(checks: Str, windows: Str = "") -> BrowserTab {
-  tab = open_with(checks, windows: windows)
-  select(tab, "2026-03-09 14:00", "2026-03-09 15:00")
-  tab
-}
-
-fn shown(tab: BrowserTab, selector: Str) -> Text { tab.texts(css(selector)).join(" | ") }
-
-fn headlines(tab: BrowserTab) -> Text { shown(tab, "#availability dd > *, #budget strong") }
-
-// Up, down, maintenance and unknown.
-fn totals(tab: BrowserTab) -> Text { shown(tab, "#breakdown div:not(.total) dd") }
-
-fn incidents(tab: BrowserTab) -> Text { shown(tab, ".incidents tbody :is(td, th)") }
-
-// A service's figures in the table. The first is number 1.
-fn listed(tab: BrowserTab, number: Int) -> Text {
-  shown(tab, ".services tbody tr:nth-child({number}) > :not(:first-child)")
-}
 
 fn row_names(tab: BrowserTab) -> Text { shown(tab, ".names .lane-row[title]") }
 

@@ -45,6 +45,26 @@ pub fn Targets.for_report(self, services: [Text], shared: Share) -> Share {
   if services is [name] { @own(name) else shared } else { shared }
 }
 
+// Reads a percentage from 0 to 100 with up to three decimals. Some phones' keypads have a comma
+// and no point, so either will do.
+pub fn read(typed: Str) -> Share? {
+  number = typed.trim().replace(",", ".")
+  (whole, after_point) = number.cut('.')
+  decimals = after_point else ""
+  if decimals.size > 3 or whole.size + decimals.size == 0 { return none }
+  Share.of(try "{whole}{decimals.pad_end(3, fill: '0')}".parse_digits(10))
+}
+
+test "a target is read exactly" {
+  expect ["0", "100", "100.000", "66.667", " 99,9 ", ".05", "060."].map(read)
+    == [0, 100_000, 100_000, 66_667, 99_900, 50, 60_000]
+}
+
+test "anything else is refused" {
+  typed = each("100.001", "99.9999", "0.0001", "high", "-1", "1e1", ".", "1.2.3", "9 9", "9.-1")
+  expect read(typed) is none and read("9".repeat(30)) is none
+}
+
 test "a target belongs to a name in any case, until it's removed" {
   var targets = Targets()
   targets.set("api", 60_000)

@@ -30,8 +30,10 @@ pub fn percent(share: Share) -> Text {
 }
 
 // A target is written without zeros at its end, as in 99.9%.
-pub fn target(share: Share) -> Text {
-  if share % 1000 == 0 { "{share / 1000}%" } else { "{F64(share) / 1000.0}%" }
+pub fn target(share: Share) -> Text { "{target_number(share)}%" }
+
+pub fn target_number(share: Share) -> Text {
+  if share % 1000 == 0 { "{share / 1000}" } else { "{F64(share) / 1000.0}" }
 }
 
 pub fn standing(found: Standing, goal: Share) -> Text {

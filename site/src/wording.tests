@@ -1,4 +1,5 @@
 import ./dates { during }
+import ./targets
 
 expect [0, 59, 3600, 3601, 90_061].map(duration) == ["0s", "59s", "1h", "1h 1s", "1d 1h 1m 1s"]
 expect percent(99_005) == "99.005%" and percent(0) == "0.000%" and percent(100_000) == "100%"
@@ -38,4 +39,8 @@ test "every availability and every target reads back exactly" {
       expect Thousandths.read(text.strip_suffix("%") else "")?.units == share
     }
   }
+}
+
+test "every target reads back as its field shows it" {
+  for share in 0..=100_000 { expect targets.read(target_number(share)) == share }
 }

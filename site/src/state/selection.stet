@@ -9,10 +9,12 @@ pub var chosen: Span? = none
 
 pub live period = @chosen else findings.extent
 
-pub live current = Report(findings.ledger, @period, findings.settings.target)
+pub live current = Report(findings.ledger, @period, findings.target)
 
 // A report on each service alone, whether or not it's chosen.
-pub live by_service = findings.ledgers.map(own => Report(own, @period, findings.settings.target))
+pub live by_service = List.filled_by(findings.ledgers.size, i => {
+  Report(findings.ledgers[i], @period, findings.targets_alone[i])
+})
 
 pub fn choose(span: Span?) {
   @chosen = if span == findings.extent { none } else { span }

@@ -7,6 +7,20 @@ pub fn select(tab: BrowserTab, from: Str, to: Str) {
   tab.press("enter")
 }
 
+pub fn shown(tab: BrowserTab, selector: Str) -> Text { tab.texts(css(selector)).join(" | ") }
+
+pub fn headlines(tab: BrowserTab) -> Text { shown(tab, "#availability dd > *, #budget strong") }
+
+// Up, down, maintenance and unknown.
+pub fn totals(tab: BrowserTab) -> Text { shown(tab, "#breakdown div:not(.total) dd") }
+
+pub fn incidents(tab: BrowserTab) -> Text { shown(tab, ".incidents tbody :is(td, th)") }
+
+// A service's figures in the table. The first is number 1.
+pub fn listed(tab: BrowserTab, number: Int) -> Text {
+  shown(tab, ".services tbody tr:nth-child({number}) > :not(:first-child, :last-child)")
+}
+
 pub fn copied_report(tab: BrowserTab) -> Text {
   tab.set_clipboard("an earlier copy")
   tab.click("Copy the report")

@@ -1,5 +1,6 @@
 // Opens the page on a team's own results.
 import test_tabs { BrowserTab, open_tab }
+import ./measuring { select }
 
 // One line misspells Oslo, so an outage takes two locations and only one is reporting.
 pub const lone_failures = """
@@ -40,5 +41,11 @@ pub fn open_with(checks: Str, windows: Str = "") -> BrowserTab {
   tab.type("Checks", checks)
   tab.type("Maintenance windows", windows)
   tab.click("Load")
+  tab
+}
+
+pub fn open_hour(checks: Str, windows: Str = "") -> BrowserTab {
+  tab = open_with(checks, windows: windows)
+  select(tab, "2026-03-09 14:00", "2026-03-09 15:00")
   tab
 }

@@ -90,7 +90,7 @@ view Rows(shown: Viewport) {
   >
     <div class="tape-row" on.pointerenter={pointer.enter(:other)}><Tape shown={shown}/></div>
     <div class="bars-row" on.pointerenter={pointer.enter(:bars)}>
-      <Bars states={findings.judged.states} target={findings.settings.target} shown={shown}/>
+      <Bars states={findings.judged.states} target={findings.target} shown={shown}/>
     </div>
     <div class="lane-row" on.pointerenter={pointer.enter(:other)}>
       <VerdictLane states={findings.judged.states} shown={shown}/>

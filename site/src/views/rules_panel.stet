@@ -67,6 +67,11 @@ pub view RulesPanel() {
         on.change={findings.adopt(Policy { ..settings, target: Share(value.units) })}
       />
     </label>
+    if evidence.chosen_names is [name] and findings.own_targets.own(name) is some(own) {
+      <p id="own-target" class="note">
+        "{name} has its own target of {wording.target(own)}, which is used in place of this one."
+      </p>
+    }
   </section>
 }
 

@@ -1,8 +1,11 @@
 // Each service's own figures for the selected period, and the choice of which to report on.
 import fields
 import extra/data_table
+import widgets/toasts
 import ../state/evidence
+import ../state/findings
 import ../state/selection
+import ../targets
 import ../wording
 import ./summary { Badge }
 
@@ -22,6 +25,7 @@ pub view ServiceTable() {
     data_table.column("standing", "Target", has_data: false),
     data_table.column("down", "Downtime", numeric: true, has_data: false),
     data_table.column("budget", "Budget", numeric: true, has_data: false),
+    data_table.column("own_target", "Own target", numeric: true, has_data: false),
   ]
   live table = data_table.table(@rows, row => row.name, @columns)
 
@@ -34,15 +38,15 @@ pub view ServiceTable() {
     </header>
     <data_table.Table table={@table} label="Services">
       view cell(row, field) {
-        if field == "name" {
-          <Chooser name={row.name}/>
-        } else {
-          <Figure position={row.position} field={field}/>
+        match field {
+          "name" => <Chooser name={row.name}/>
+          "own_target" => <OwnTarget name={row.name}/>
+          else => <Figure position={row.position} field={field}/>
         }
       }
     </data_table.Table>
     <p class="note">
-      "These are each service's own figures for the selected period. Choose one or more to report on."
+      "These are each service's own figures for the selected period. Choose one or more to report on. A service with no target of its own follows the one under Rules."
     </p>
   </section>
 }
@@ -70,6 +74,27 @@ view Chooser(name: Str) {
       {name}
     </label>
   </div>
+}
+
+// A field that's tied to a Decimal wouldn't say what's allowed, and refuses 99.999 in some languages.
+view OwnTarget(name: Str) {
+  fn enter(typed: Str) {
+    own = targets.read(typed)
+    if own is not none or typed.is_blank() { return findings.set_own_target(name, own) }
+    toasts.show(
+      "The target for {name} wasn't changed. Enter a percentage from 0 to 100, with up to three decimals.",
+      kind: :error,
+    )
+  }
+
+  <input
+    class="own-target"
+    inputmode="decimal"
+    aria-label="Own target for {name}, in percent"
+    placeholder="%"
+    value={findings.own_targets.own(name).map(wording.target_number) else ""}
+    on.change={enter(value)}
+  />
 }
 
 view Figure(position: Int, field: Str) {

@@ -1,0 +1,111 @@
+// Services with targets of their own, on the page.
+import test_tabs { BrowserTab, css }
+import ./views/measuring { copied_report, headlines, incidents, listed, select, shown, totals }
+import ./views/opening { api_and_web, open_hour, open_with }
+
+with test_tabs
+
+const shared_field = "Target availability, in percent"
+
+fn field_of(service: Str) -> Text { "Own target for {service}, in percent" }
+
+fn enter(tab: BrowserTab, field: Str, text: Str) {
+  tab.type(field, text)
+  tab.press("enter")
+}
+
+fn open_with_60_and_90() -> BrowserTab {
+  tab = open_hour(api_and_web)
+  enter(tab, field_of("api"), "60")
+  enter(tab, field_of("web"), "90")
+  tab
+}
+
+test "each service is held to its own target, and together to the one under Rules" {
+  set_time_limit(3m)
+  tab = open_with_60_and_90()
+  expect listed(tab, 1) == "66.666% | Meets 60% | 20m | 4m left"
+  expect listed(tab, 2) == "81.818% | Misses 90% | 10m | 4m 30s over"
+  expect headlines(tab) == "54.545% | Misses 99.9% | 24m 57s over"
+  expect totals(tab) == "30m | 25m | 0s | 5m" and shown(tab, "#own-target") == ""
+  expect incidents(tab) == "9 Mar 2026, 14:10 | 25m | 1 | 25m | – | api, web"
+  expect copied_report(tab).lines().filter(line => line.contains("%")) == [
+    "Availability: 54.545% (target 99.9%)",
+    "If all unknown time was down: 50.000%",
+    "- api: 66.666%, Meets 60%, 20m down. An outage takes 2 of 2 locations.",
+    "- web: 81.818%, Misses 90%, 10m down. An outage takes 1 of 1 location.",
+  ]
+}
+
+test "a service that's chosen alone is reported against its own target" {
+  set_time_limit(3m)
+  tab = open_with_60_and_90()
+  tab.click("Only api")
+  expect headlines(tab) == "66.666% | Meets 60% | 4m left"
+  expect shown(tab, "#budget .note") == "20m used of 24m allowed"
+  expect copied_report(tab).lines().has("Availability: 66.666% (target 60%)")
+  expect tab.value(shared_field).to_float() == 99.9 and tab.is_disabled("Reset")
+  expect shown(tab, ".rules #own-target")
+    == "api has its own target of 60%, which is used in place of this one."
+
+  tab.click("Only web")
+  expect shown(tab, "#budget .note") == "10m used of 5m 30s allowed"
+  expect shown(tab, "#outcome") == "It ran out on 9 Mar 2026, 14:30:30."
+
+  enter(tab, field_of("web"), "")
+  expect shown(tab, ".headline .badge, #own-target") == "Misses 99.9%"
+}
+
+test "a service with no target of its own follows the one under Rules" {
+  set_time_limit(2m)
+  tab = open_hour(api_and_web)
+  enter(tab, field_of("api"), "60")
+  enter(tab, shared_field, "50")
+  expect listed(tab, 1) == "66.666% | Meets 60% | 20m | 4m left"
+  expect listed(tab, 2) == "81.818% | Meets 50% | 10m | 17m 30s left"
+  expect headlines(tab) == "54.545% | Meets 50% | 2m 30s left"
+}
+
+test "an own target is exact, is kept when an entry is refused, and goes when it's emptied" {
+  set_time_limit(3m)
+  tab = open_hour(api_and_web)
+  for (typed, standing, budget) in [
+    ("66.666", "Meets 66.666%", "0s left"),
+    ("66.667", "Misses 66.667%", "1s over"),
+    ("0", "Meets 0%", "40m left"),
+  ] {
+    enter(tab, field_of("api"), typed)
+    expect listed(tab, 1) == "66.666% | {standing} | 20m | {budget}"
+  }
+
+  for typed in ["100.001", "99.9999", "high"] {
+    enter(tab, field_of("api"), typed)
+    expect tab.count(css(".toast")) == 1 and tab.has_text(css(".toast"), "for api wasn't changed")
+    expect listed(tab, 1) == "66.666% | Meets 0% | 20m | 40m left"
+    expect tab.value(field_of("api")) == "0"
+    tab.click(css(".toast button"))
+  }
+
+  enter(tab, field_of("api"), "")
+  expect listed(tab, 1) == "66.666% | Misses 99.9% | 20m | 19m 57s over"
+  expect tab.count(css(".toast")) == 0
+}
+
+fn open_with_unconfirmed() -> BrowserTab {
+  tab = open_with(api_and_web.lines().filter(line => not line.ends_with("Lima,down")).join("\n"))
+  select(tab, "2026-03-09 14:00", "2026-03-09 14:20")
+  tab
+}
+
+test "unconfirmed time may miss an own target" {
+  set_time_limit(3m)
+  tab = open_with_unconfirmed()
+  tab.click("Only api")
+  expect totals(tab) == "10m | 0s | 0s | 10m" and tab.has_text(css(".unconfirmed"), "10m of the")
+  enter(tab, field_of("api"), "50")
+  expect shown(tab, ".headline .badge") == "Meets 50%"
+  enter(tab, field_of("api"), "50.001")
+  expect shown(tab, ".headline .badge") == "May miss 50.001%"
+  expect copied_report(tab).lines().filter(line => line.starts_with("Warning"))
+    == ["Warning: May miss 50.001%"]
+}
