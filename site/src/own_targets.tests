@@ -1,7 +1,7 @@
 // Services with targets of their own, on the page.
-import test_tabs { BrowserTab, css }
+import test_tabs { BrowserTab, css, open_tab }
 import ./views/measuring { copied_report, headlines, incidents, listed, select, shown, totals }
-import ./views/opening { api_and_web, open_hour, open_with }
+import ./views/opening { api_and_web, lone_failures, open_hour, open_with }
 
 with test_tabs
 
@@ -108,4 +108,86 @@ test "unconfirmed time may miss an own target" {
   expect shown(tab, ".headline .badge") == "May miss 50.001%"
   expect copied_report(tab).lines().filter(line => line.starts_with("Warning"))
     == ["Warning: May miss 50.001%"]
+}
+
+fn load(tab: BrowserTab, checks: Str, opener: Str = "Open your results") {
+  tab.click(opener)
+  tab.type("Checks", checks)
+  tab.click("Load")
+  select(tab, "2026-03-09 14:00", "2026-03-09 15:00")
+}
+
+fn badges(tab: BrowserTab) -> Text { shown(tab, ".services :is(label, .badge)") }
+
+fn lines_of(service: Str) -> Text {
+  api_and_web.lines().filter(line => line.contains(",{service},")).join("\n")
+}
+
+const header = "time,service,location,result"
+
+test "an own target stays with its name until the results are forgotten" {
+  set_time_limit(5m)
+  tab = open_with_60_and_90()
+  tab.reload()
+  expect badges(tab) == "api | Meets 60% | web | Misses 90%"
+  expect tab.value(field_of("api")) == "60" and tab.value(field_of("web")) == "90"
+
+  enter(tab, "Minutes between flickers to join", "9")
+  tab.click("Reset")
+  expect badges(tab) == "api | Meets 60% | web | Misses 90%"
+
+  load(tab, "{header}\n{lines_of("web")}")
+  expect badges(tab) == "web | Misses 90%" and shown(tab, ".headline .badge") == "Misses 90%"
+  load(tab, "{header}\n{lines_of("web")}\n{lines_of("api").replace("api", "API")}")
+  expect badges(tab) == "web | Misses 90% | API | Meets 60%"
+  expect tab.value(field_of("API")) == "60" and tab.value(field_of("web")) == "90"
+
+  for button in ["Open your results", "Forget my results", "Cancel", "Close"] { tab.click(button) }
+  expect badges(tab) == "web | Misses 90% | API | Meets 60%"
+
+  for button in ["Open your results", "Forget my results", "Remove", "Close"] { tab.click(button) }
+  expect tab.stored(:local, "targets") == `{"by_name_key":{}}`
+  load(tab, api_and_web, opener: "Paste your results")
+  expect badges(tab) == "api | Misses 99.9% | web | Misses 99.9%"
+}
+
+test "the sample and results that name no service follow Rules, and remove no target" {
+  set_time_limit(4m)
+  tab = open_with_60_and_90()
+  tab.click("Only api")
+  tab.click("Load the sample year")
+  expect shown(tab, ".headline .badge, #own-target") == "Meets 99.9%"
+  load(tab, lone_failures)
+  expect shown(tab, ".headline .badge, #own-target") == "May miss 99.9%"
+  load(tab, api_and_web.replace("api", "a\u{200B}pi"))
+  expect badges(tab) == "api | Meets 60% | web | Misses 90%"
+}
+
+test "two tabs share their targets, which can be forgotten even with no results saved" {
+  set_time_limit(4m)
+  first = open_with(api_and_web)
+  second = open_tab("/")
+  first.type(field_of("api"), "60")
+  enter(second, field_of("web"), "90")
+  first.press("enter")
+  for tab in [first, second] { expect badges(tab) == "api | Meets 60% | web | Misses 90%" }
+
+  for button in ["Open your results", "Forget my results", "Remove"] { first.click(button) }
+  expect badges(second) == "api | Misses 99.9% | web | Misses 99.9%"
+  expect not first.is_visible("Forget my results")
+
+  enter(second, field_of("web"), "70")
+  first.click("Forget my results")
+  expect first.is_visible("Every service's own target will be removed too.")
+  first.click("Remove")
+  expect second.value(field_of("web")) == ""
+}
+
+test "rules that were saved before there were own targets still open" {
+  set_time_limit(2m)
+  tab = open_with(api_and_web)
+  tab.store(:local, "policy", `{"quorum":2,"lifetime_minutes":10,"gap_minutes":15,"target":70000}`)
+  tab.reload()
+  expect tab.stored(:local, "targets") is none
+  expect badges(tab) == "api | Misses 70% | web | Meets 70%"
 }

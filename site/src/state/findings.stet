@@ -52,3 +52,5 @@ pub live extent = if @checked.length() > 7 * day {
 pub fn adopt(changed: Policy) { @saved.set(changed) }
 
 pub fn set_own_target(name: Str, own: Share?) { @saved_targets.change(it => it.set(name, own)) }
+
+pub fn forget_own_targets() { @saved_targets.set(Targets()) }

@@ -10,6 +10,7 @@ import ../pasted/skipped { Skipped }
 import ../pasted/windows
 import ./camera
 import ./evidence { Results }
+import ./findings
 import ./selection
 
 // A year of checks is too large for a slot, so the text is saved as a file.
@@ -93,6 +94,7 @@ pub action forget() {
   }
 
   @kept.set(:nothing)
+  findings.forget_own_targets()
   (@draft, @last_saved) = (Draft {}, Draft {})
   show(none)
 }

@@ -1,5 +1,6 @@
 // Where the team gives the page its own results.
 import widgets/dialog
+import ../state/findings
 import ../state/loading
 import ../wording
 import ./source { Source }
@@ -21,6 +22,7 @@ const example_windows = "2026-03-09 14:15, 2026-03-09 14:24, Deploy"
 
 pub view PasteDialog(on.close) {
   unread = loading.read_checks.problems.size + loading.read_windows.problems.size
+  live has_targets = not findings.own_targets.is_empty()
 
   fn fill_in_example() {
     loading.set_checks(example_checks)
@@ -37,6 +39,7 @@ pub view PasteDialog(on.close) {
 
     if await dialog.confirm(
       "Remove your results from this browser?",
+      detail: if @has_targets { "Every service's own target will be removed too." } else { "" },
       accept: "Remove",
       is_destructive: true,
     ) {
@@ -55,7 +58,7 @@ pub view PasteDialog(on.close) {
       if loading.draft == loading.Draft {} {
         <button class="ghost" on.click={fill_in_example()}>"Fill in an example"</button>
       }
-      if loading.has_saved {
+      if loading.has_saved or @has_targets {
         <button class="ghost" on.click={forget()}>"Forget my results"</button>
       }
       <button class="close" on.click={on.close()}>"Close"</button>
