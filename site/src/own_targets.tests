@@ -1,5 +1,5 @@
 // Services with targets of their own, on the page.
-import test_tabs { BrowserTab, css, open_tab }
+import test_tabs { BrowserTab, css, open_tab, wait }
 import ./views/measuring { copied_report, headlines, incidents, listed, select, shown, totals }
 import ./views/opening { api_and_web, lone_failures, open_hour, open_with }
 
@@ -190,4 +190,91 @@ test "rules that were saved before there were own targets still open" {
   tab.reload()
   expect tab.stored(:local, "targets") is none
   expect badges(tab) == "api | Misses 70% | web | Meets 70%"
+}
+
+test "together they don't say Meets while a chosen service misses its own target" {
+  set_time_limit(3m)
+  tab = open_hour("{api_and_web}\n2026-03-09 14:00,staging,Oslo,down")
+  enter(tab, shared_field, "50")
+  tab.click("staging")
+  expect headlines(tab) == "54.545% | Meets 50% | 2m 30s left"
+
+  enter(tab, field_of("web"), "90")
+  enter(tab, field_of("staging"), "95")
+  expect headlines(tab) == "54.545% | A service misses | 2m 30s left"
+  expect shown(tab, ".headline .danger") == "A service misses"
+  report = copied_report(tab)
+  expect report.lines().has("Availability: 54.545% (target 50%)") and not report.contains("staging")
+  expect report.lines().filter(line => line.starts_with("Warning"))
+    == ["Warning: web misses its own target of 90%"]
+  expect listed(tab, 3) == "0.000% | Misses 95% | 10m | 9m 30s over"
+}
+
+test "nor while one may miss it, and saying so moves nothing" {
+  set_time_limit(3m)
+  tab = open_with_unconfirmed()
+  tab.resize(each(1280, 360), 800)
+  enter(tab, shared_field, "50")
+  expect shown(tab, ".headline .badge") == "Meets 50%"
+  height = tab.bounding_box(css(".summary")).height.round()
+
+  enter(tab, field_of("api"), "50.001")
+  expect shown(tab, ".headline .warning") == "A service may miss"
+  expect tab.bounding_box(css(".summary")).height.round() == height
+}
+
+// A check weeks later makes each bar a day, which is long enough to have a figure.
+const late_check = "2026-03-25 00:00,api,Oslo,up"
+
+fn all_figures(tab: BrowserTab) -> List<Text> {
+  [
+    shown(tab, ".figures, #breakdown, .budget, .incidents"),
+    tab.attribute(css(".balance"), "points") else panic("there's no budget line"),
+    "{tab.count(css(".share"))} bars, {tab.count(css(".share.missed"))} red",
+    copied_report(tab),
+  ]
+}
+
+test "a service's figures are those of its lines alone, with its target under Rules" {
+  set_time_limit(5m)
+  (target, bars) = each(("60", "2 bars, 0 red"), ("70", "2 bars, 1 red"))
+  tab = open_hour("{api_and_web}\n{late_check}")
+  enter(tab, field_of("api"), target)
+  enter(tab, field_of("web"), "5")
+  tab.click("Only api")
+  with_own = all_figures(tab)
+  expect with_own[2] == bars
+
+  enter(tab, field_of("api"), "")
+  load(tab, "{header}\n{lines_of("api")}\n{late_check}")
+  enter(tab, shared_field, target)
+  expect all_figures(tab) == with_own
+}
+
+test "the keyboard reaches each field, and what's typed there is no shortcut" {
+  set_time_limit(2m)
+  tab = open_with(api_and_web)
+  tab.click("Zoom in")
+  wait(1s)
+  showing = shown(tab, "#showing")
+  tab.focus("api")
+  for key in ["tab", "6", "0", "tab"] { tab.press(key) }
+  wait(1s)
+  expect tab.is_focused("Only web") and shown(tab, "#showing") == showing
+  expect badges(tab) == "api | Meets 60% | web | Misses 99.9%"
+}
+
+test "the field is in sight at any width, and takes a phone's decimal comma" {
+  set_time_limit(3m)
+  tab = open_hour(api_and_web)
+  for width in [1280, 1060, 770, 360] {
+    tab.resize(width, 800)
+    (panel, field) = (tab.bounding_box(css(".services")), tab.bounding_box(field_of("web")))
+    expect (width, field.x + field.width < panel.x + panel.width) == (width, true)
+  }
+
+  tab.type(field_of("web"), "81,818")
+  tab.click("Only api")
+  expect badges(tab) == "api | Misses 99.9% | web | Meets 81.818%"
+  expect shown(tab, "#subject") == "Service: api"
 }
