@@ -46,6 +46,7 @@ pub view Help() {
       "Availability and the budget come from the up and down seconds alone. The gaps between an incident's flickers aren't charged. A hollow incident was wholly inside a window."
     </p>
     <SeveralServices/>
+    <OwnTargets/>
     <h3>"Keys"</h3>
     <shortcuts.Sheet commands={commands.all}/>
   </dialog.Dialog>
@@ -67,4 +68,17 @@ view SeveralServices() {
     <code_view.Code text={example_checks} title="Example checks" line_numbers={false}/>
     <code_view.Code text={example_windows} title="Example windows" line_numbers={false}/>
   </div>
+}
+
+view OwnTargets() {
+  <h3>"A service's own target"</h3>
+  <p>
+    "In the table of services, type a percentage under Own target, from 0 to 100 with up to three decimals. It decides that service's badge and budget, and the whole report when it's chosen alone. Empty the field to follow the target under Rules again. In the example, api meets an own target of 75, and web misses one."
+  </p>
+  <p>
+    "Several services together are measured against the target under Rules. But they never say “Meets” while one of them misses or may miss its own: the badge then says “A service misses” or “A service may miss”."
+  </p>
+  <p>
+    "An own target stays with the service's name through a reload, Reset and loading other results. “Forget my results” removes them all."
+  </p>
 }

@@ -14,4 +14,12 @@ test "the example can be copied, and has the figures that README.md gives" with 
   tab = open_with(copies[0], windows: copies[1])
   expect tab.texts(css(".services tbody tr > :nth-child(2), .headline strong"))
     == ["80.000%", "70.000%", "44.000%"]
+
+  expect help.is_visible("A service's own target")
+  for service in ["api", "web"] {
+    tab.type("Own target for {service}, in percent", "75")
+    tab.press("enter")
+  }
+
+  expect tab.texts(css(".services .badge")) == ["Meets 75%", "Misses 75%"]
 }
