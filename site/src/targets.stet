@@ -15,7 +15,13 @@ pub fn Targets.new() -> Targets {
   Targets {}
 }
 
-pub fn Targets.is_empty(self) -> Bool { @by_name_key.is_empty() }
+pub fn Targets.is_empty(self) -> Bool {
+  claim if result {
+    every name: Text { @own(name) is none }
+  }
+
+  @by_name_key.is_empty()
+}
 
 // The sample's name is empty, as is that of results that name no service.
 pub fn Targets.own(self, name: Str) -> Share? {

@@ -76,7 +76,8 @@ view Chooser(name: Str) {
   </div>
 }
 
-// A field that's tied to a Decimal wouldn't say what's allowed, and refuses 99.999 in some languages.
+// A field that's tied to a Decimal wouldn't say what's allowed, and refuses 99.999 in some
+// languages.
 view OwnTarget(name: Str) {
   fn enter(typed: Str) {
     own = targets.read(typed)

@@ -105,6 +105,17 @@ pub proof fn joining_changes_no_total(
   }
 }
 
+// A target changes only the badge and the budget.
+pub proof fn target_changes_no_measurement(source: Ledger, period: Span, one: Share, other: Share) {
+  claim if Report(source, period, one) returns first
+      and Report(source, period, other) returns second {
+    first.tally == second.tally
+      and first.tally.availability() == second.tally.availability()
+      and first.unconfirmed == second.unconfirmed
+      and first.charges == second.charges
+  }
+}
+
 proof fn no_outage_is_unknown(source: Ledger, incident: Incident, from: Int, to: Int) {
   require every second: Int {
     not incident.is_failing_at(second) or source.states.at(second) != :unknown

@@ -33,27 +33,39 @@ spec fn hides_no_miss(combined: Report, alone: Report) -> Bool {
   }
 }
 
-proof fn figures_follow_totals(combined: Report, alone: Report) {
-  require has_no_better_totals(combined, alone) and combined.target == alone.target
-  claim has_no_higher_availability(combined, alone)
-  claim hides_no_miss(combined, alone)
+proof fn enough_for_a_lower_target(up: Size, down: Int, target: Share, lower: Share) {
+  require down >= 0 and lower <= target and is_enough(up, down, target)
+  claim is_enough(up, down, lower)
 }
 
+proof fn figures_follow_totals(combined: Report, alone: Report) {
+  require has_no_better_totals(combined, alone)
+  claim has_no_higher_availability(combined, alone)
+  claim if alone.target <= combined.target { hides_no_miss(combined, alone) }
+
+  (up, failed) = (combined.tally.up, combined.tally.down + combined.unconfirmed)
+  if alone.target <= combined.target and is_enough(up, failed, combined.target) {
+    enough_for_a_lower_target(up, failed, combined.target, alone.target)
+  }
+}
+
+// Only a stricter own target can be missed while they meet theirs. `verdict.decide` covers that.
 pub proof fn together_never_looks_better(
   parts: [Timeline],
   own: Timeline,
   max_gap: Size,
   period: Span,
   target: Share,
+  own_target: Share,
 ) {
   require parts.has(own)
   claim if together(parts) returns all {
     if Ledger(all, max_gap) returns shared and Ledger(own, max_gap) returns single {
       if Report(shared, period, target) returns combined
-          and Report(single, period, target) returns alone {
+          and Report(single, period, own_target) returns alone {
         has_no_better_totals(combined, alone)
           and has_no_higher_availability(combined, alone)
-          and hides_no_miss(combined, alone)
+          and (own_target > target or hides_no_miss(combined, alone))
       }
     }
   }
@@ -62,7 +74,7 @@ pub proof fn together_never_looks_better(
   if together(parts) returns all {
     if Ledger(all, max_gap) returns shared and Ledger(own, max_gap) returns single {
       if Report(shared, period, target) returns combined
-          and Report(single, period, target) returns alone {
+          and Report(single, period, own_target) returns alone {
         figures_follow_totals(combined, alone)
       }
     }
