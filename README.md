@@ -60,7 +60,7 @@ Alone, api has 80.000% and web has 70.000%. Together they have 44.000%.
 
 In the table of services, type a percentage under **Own target**, whether or not that service is chosen. In the example above, api meets an own target of 75, and web misses one of 75.
 
-- **It's from 0 to 100, with up to three decimals.** Anything else is refused with a message, and the earlier target stands. Emptying the field removes it, and a service that has none follows the target under Rules.
+- **It's from 0 to 100, with up to three decimals,** after a point or a comma. Anything else is refused with a message, and the earlier target stands. Emptying the field removes it, and a service that has none follows the target under Rules.
 - **It decides the service's badge and budget in the table, and its line in the copied report.** With that service chosen alone, it also decides the summary, the budget line, the copied report and which bars' figures are red, and a note under Rules says so. So a service's figures are what they'd be if only its own lines had been pasted, and its target had been typed under Rules.
 - **No target changes an availability, an incident, or the time up, down, in maintenance or unknown.**
 - **Several services together are measured against the target under Rules.** If they meet that while one of them misses or may miss its own, they still don't say "Meets". The badge says "A service misses" or "A service may miss", and the copied report has a warning that names it. Their budget and their bars still follow the target under Rules.
@@ -101,7 +101,10 @@ These hold for every input, for calls that return. So they say nothing about a s
 - **The budget is the share of the time up or down that the target leaves,** rounded down. It's overspent exactly when the availability misses the target (tally.stet).
 - **The budget line runs across the whole period,** and each corner is the budget less the downtime so far. Between corners it's level, or falls by one each second. "It ran out" is the first second of downtime that the budget didn't cover, and there's one exactly when it's overspent (report.stet).
 - **Services together are down, unknown, in maintenance, up or unconfirmed exactly as "Several services" says,** and their outages are the unbroken stretches in which any has one. So a second is up only if each has a recent check that passed. What's proved above of a report's totals, charges and budget holds for them too (timeline.stet).
-- **Services together never look better than any one of them,** for the same period and target. They have no more time up, no less time down and no higher availability, and don't meet the target if that one misses or may miss it (proofs/together.stet).
+- **Services together never look better than any one of them,** for the same period. Whatever the targets, they have no more time up, no less time down and no higher availability. They don't meet their target if that one misses or may miss the same target, or a lower one (proofs/together.stet).
+- **The verdict on services together is never "Meets" while one misses or may miss its own target.** It's "A service misses" or "A service may miss" exactly when they'd otherwise meet theirs and one does, and a miss comes first. Passing it each chosen service's standing is only tested (verdict.stet).
+- **No target changes an availability, an incident, or the time up, down, in maintenance, unknown or unconfirmed.** Two reports on the same judged checks and period agree on all of those, whatever their targets (proofs/report.stet).
+- **Setting or removing an own target changes it for that name, in any case, and for no other.** The target for a report is the service's own if there's just one and it has one, and otherwise the shared one. Results that name no service never have one (site/src/targets.stet).
 - **A service gets exactly the windows that name it or name none.** Reading which one a window names is only tested (history.stet).
 - **The choice of services is never empty.** It's exactly those wanted, or all if none is wanted or one isn't there (site/src/choice.stet).
 - **The quorum is lowered to the number of locations** if there are too few, so a team with one location still has outages (site/src/policy.stet).
@@ -117,6 +120,9 @@ The proofs of the figures begin at a list of checks and windows, and end at a re
 - **That the reader gets all the text,** whatever its line endings. A file replaces a field's text only if you agree, and several files at once are refused.
 - That spacing and invisible characters don't make a second location or service.
 - **That a service's figures are what its own lines alone would give.** Generated pastes of several have to give each the same checks and windows as if they'd been split by hand. That each is then judged with its own quorum is tested on the page.
+- **That a service with its own target has the figures of its lines alone with that target under Rules.** A page test compares the summary, the budget line, the incidents, the red bars and the copied report.
+- What's typed as an own target is read exactly or refused, and each of the 100,001 targets reads back as its field shows it. Own targets outlast a reload, **Reset** and other results, are shared by tabs, and are forgotten with the results.
+- That the copied report warns of a service that falls short of its own target, while together they meet theirs.
 - That the copied report names only the chosen services, and that the choice outlasts a reload.
 - **That the page passes the right values to the rules,** such as the chosen services, the selected period, the target, and minutes as seconds.
 - **All that's written or drawn,** including the copied report, the calendar and the gestures.
@@ -143,4 +149,5 @@ It uses Stet's look, data_table, code_view, gestures, uploads, icons, dialog, to
 - **range_slider** has a fixed range, and a selection has to be made at any zoom.
 - **combobox** and **menus** aren't needed for a short list of periods, which a plain select handles.
 - **data_table's own checkboxes** keep a selection that can be empty and is lost in a reload, so the table of services draws its own.
+- **data_table's grid** edits cells with a spreadsheet's cursor, which would take over the keys of the table's buttons and checkboxes. An own target is a plain field.
 - **panes** fill a fixed frame, and this page scrolls.
