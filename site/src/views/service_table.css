@@ -14,5 +14,5 @@
 
 /* Beside the summary, the usual padding would push the last column out of sight. */
 @media (min-width: 1051px) {
-  .services :global(:is(th, td):not(:first-child, :last-child)) { padding-inline: 0.75rem 0 }
+  .services :global(:is(th, td):not(:first-child, :last-child)) { padding-inline: 0.75rem clamp(0px, 4vw - 42px, 12px) }
 }
