@@ -86,35 +86,47 @@ In the table of services, type a percentage under **Own target**, whether or not
 
 ### Proved
 
-These hold for every input, for calls that return. So they say nothing about a sum too large for 64 bits, which panics. The file in brackets has the claims, and is in site/src/rules/ unless a path is given. Those about how checks and windows are judged are for one service alone.
+These hold for every input, unless the code panics, as it would on a sum too large for 64 bits. The files in brackets have the claims, and are in site/src/rules/ unless a path is given.
 
-- **Every second of a selection is exactly one of up, down, maintenance or unknown.** Each total in a report equals a count made second by second over that report's period, and the four add up to its length (tally.stet, report.stet).
-- **Time without checks never counts as up.** Behind each second that's up is a check that passed, and that wasn't yet too old. A period that no check speaks for is reported with no time up or down (timeline.stet, proofs/report.stet).
+The proofs of the figures begin with checks and windows that have been read, and end with a report. Reading each line rightly, passing on your choices and showing the answers are only tested, and REVIEWS.md lists lines that are misread today.
+
+For one service:
+
+- **Time without checks never counts as up.** Behind each second that's up is a check that passed, and that wasn't yet too old. A period that no check counts for has no time up or down (timeline.stet, proofs/report.stet).
 - **A check counts from its own second** until that location's next check, or until it's too old. If a location passes and fails in the same second, the failure stands, whichever was given first (history.stet).
-- **An outage that outlasts a window is charged for the part outside it.** A second is maintenance exactly when it's in a window. It's down exactly when it's in none and enough locations are failing. Otherwise it's up if any location is passing (timeline.stet).
-- **Flickers are joined, and nothing else is.** The outages are exactly the unbroken stretches in which enough locations are failing, and each is in exactly one incident. The gaps inside an incident are no longer than the limit, and those between incidents are longer (timeline.stet, incidents.stet).
-- **A report lists exactly the incidents that have an outage in its period,** in order. Each is charged for its outages' seconds that are in the period and down, and excused the rest, which for one service are all in maintenance. The charges add up to the period's downtime (ledger.stet, report.stet, proofs/report.stet).
+- **An outage that outlasts a window is charged for the part outside it.** A second in a window is maintenance. Any other is down if enough locations are failing, or else up if any is passing, or else unknown (timeline.stet).
+- **An outage is an unbroken stretch in which enough locations are failing.** If a service has fewer locations than the rules ask for, all of its own are enough (timeline.stet, site/src/policy.stet).
+- **A second is unconfirmed exactly when it's unknown and a location is failing** (timeline.stet).
+- **A service gets exactly the windows that were read as its own, or as every service's** (history.stet).
+
+For any report, on one service or several:
+
+- **Every second of a selection is exactly one of up, down, maintenance or unknown.** Those four totals add up to its length. Each of them, and the unconfirmed time, equals a count made second by second (tally.stet, report.stet).
+- **Flickers are joined, and nothing else is.** Each outage is in exactly one incident. The gaps inside an incident are no longer than the limit, and those between incidents are longer. The limit changes none of the four totals (incidents.stet, proofs/report.stet).
+- **A report lists exactly the incidents that have an outage in its period,** in order. Each is charged for its seconds that are down in the period, and the charges add up to the period's downtime. For one service, the rest of its outages' time in the period is maintenance (ledger.stet, report.stet, proofs/report.stet).
 - **The longest incident is the one that's charged most,** and the earliest of a tie. There is one whenever a second of the period is down (report.stet, proofs/report.stet).
-- **Availability and its worst case are rounded down,** to a thousandth of a percent, so any downtime keeps them below 100%. The worst case counts unknown time as down, and is never the higher of the two. The flicker limit changes none of the totals (tally.stet, proofs/report.stet).
-- **A period never meets a target that it would miss with its unconfirmed time counted as down.** It misses exactly when its availability is below the target, meets exactly when it would with that time down, and otherwise may miss. With no time up or down, it does none of these. Putting that on the badge is only tested (report.stet, proofs/report.stet).
-- **A report's unconfirmed time is a count of its unknown seconds in which a location is failing,** so it's never more than the unknown time. The availability with that time down is rounded down (timeline.stet, ledger.stet, report.stet).
-- **The budget is the share of the time up or down that the target leaves,** rounded down. It's overspent exactly when the availability misses the target (tally.stet).
-- **The budget line runs across the whole period,** and each corner is the budget less the downtime so far. Between corners it's level, or falls by one each second. "It ran out" is the first second of downtime that the budget didn't cover, and there's one exactly when it's overspent (report.stet).
-- **Services together are down, unknown, in maintenance, up or unconfirmed exactly as "Several services" says,** and their outages are the unbroken stretches in which any has one. So a second is up only if each has a recent check that passed. What's proved above of a report's totals, charges and budget holds for them too (timeline.stet).
-- **Services together never look better than any one of them,** for the same period. Whatever the targets, they have no more time up, no less time down and no higher availability. They don't meet their target if that one misses or may miss the same target, or a lower one (proofs/together.stet).
-- **The verdict on services together is never "Meets" while one misses or may miss its own target.** It's "A service misses" or "A service may miss" exactly when they'd otherwise meet theirs and one does, and a miss comes first. Passing it each chosen service's standing is only tested (verdict.stet).
-- **No target changes an availability, an incident, or the time up, down, in maintenance, unknown or unconfirmed.** Two reports on the same judged checks and period agree on all of those, whatever their targets (proofs/report.stet).
-- **Setting or removing an own target changes it for that name, in any case, and for no other.** The target for a report is the service's own if there's just one and it has one, and otherwise the shared one. Results that name no service never have one (site/src/targets.stet).
-- **A service gets exactly the windows that name it or name none.** Reading which one a window names is only tested (history.stet).
-- **The choice of services is never empty.** It's exactly those wanted, or all if none is wanted or one isn't there (site/src/choice.stet).
-- **The quorum is lowered to the number of locations** if there are too few, so a team with one location still has outages (site/src/policy.stet).
-- **The reader loses no line unnoticed.** The checks or windows that were read, the unreadable lines and at most one header add up to the lines that aren't blank. A line is blank exactly when it has only commas, semicolons, bars and white space (site/src/pasted/).
-- **No pasted service is listed twice, nor any location within one,** even in another case. The whole paste has at most 20 services and 50 locations, and an unreadable line adds neither (site/src/pasted/checks.stet).
-- **Saved results are removed only after a confirmation.** They're replaced only after a confirmation, or after a test has found that this tab has seen them. That test passes exactly when no file is there, when it reads as the results that this tab last noted, or when the read fails and the browser notes no saved results. The claims don't say which question was confirmed. Decoding the file, and keeping those two notes up to date, are only tested. The compiler also checks that the page's code makes no network request, which doesn't cover style sheets or Stet's own runtime (site/src/app.stet, site/src/state/loading.stet).
+- **Availability is rounded down,** to a thousandth of a percent, so any downtime keeps it below 100%. The figures that count unknown or unconfirmed time as down are rounded down too (tally.stet, report.stet).
+- **A period meets its target only if it would with its unconfirmed time counted as down.** It misses if its availability is below the target, and "may miss" if the unconfirmed time decides. With no time up or down, it's not measured (report.stet, proofs/report.stet).
+- **The budget is the downtime that the target allows,** as a share of the time up or down, rounded down. It's overspent exactly when the availability misses the target (tally.stet).
+- **The budget line shows the budget less the downtime so far,** across the whole period. If it's overspent, "It ran out" is the first second of downtime that it didn't cover (report.stet).
+- **No target changes an availability, an incident, or the time up, down, in maintenance, unknown or unconfirmed** (proofs/report.stet).
+
+For several services:
+
+- **Together they're judged as "Several services" says.** So a second is up only if each has a recent check that passed, and their outage lasts while any of them has one (timeline.stet).
+- **Together they never look better than any one of them.** For the same period, they have no more time up, no less time down and no higher availability (proofs/together.stet).
+- **Together they never get "Meets" while one misses or may miss its target.** If they'd otherwise meet theirs, they get "A service misses" if one does, or else "A service may miss" (verdict.stet, proofs/together.stet).
+- **A report on one service uses its own target, if it has one.** Every other report uses the target under Rules. Setting or removing an own target changes no other service's (site/src/targets.stet).
+- **At least one service is always chosen.** The choice is exactly yours, unless one of its services is missing, and then it's all of them. A name whose case has changed counts as missing (site/src/choice.stet).
+
+For what you paste:
+
+- **The reader counts every line.** Each is read, called unreadable, taken as the one header, or blank. A blank line has only commas, semicolons, bars and white space (site/src/pasted/).
+- **No service is listed twice, nor any location within one.** There are at most 20 services and 50 locations, and an unreadable line adds neither. Here and for own targets, case is ignored by Unicode's default rules, so Turkish `İzmir` and `izmir` count as two names (site/src/pasted/checks.stet).
+- **Saved results are removed only after you confirm.** They're replaced without asking only if this tab has seen them, which is the usual case, or if they can't be fetched and the page has no note of saving any. That the right question is asked, and that the page remembers what it has seen and saved, are only tested (site/src/app.stet, site/src/state/loading.stet).
+- **The page's code makes no network request.** That doesn't cover style sheets or Stet's own runtime (site/src/app.stet).
 
 ### Only tested
-
-The proofs of the figures begin at a list of checks and windows, and end at a report. What comes before and after is tested.
 
 - **What a line is read as:** its separator, time, service, location and result, and whether it's a header or unreadable. A reader that refused every line would keep the claims above, so generated checks and windows have to read back, with each separator.
 - **That the reader gets all the text,** whatever its line endings. A file replaces a field's text only if you agree, and several files at once are refused.
@@ -124,7 +136,7 @@ The proofs of the figures begin at a list of checks and windows, and end at a re
 - What's typed as an own target is read exactly or refused, and each of the 100,001 targets reads back as its field shows it. Own targets outlast a reload, **Reset** and other results, are shared by tabs, and are forgotten with the results.
 - That the copied report warns of a service that falls short of its own target, while together they meet theirs.
 - That the copied report names only the chosen services, and that the choice outlasts a reload.
-- **That the page passes the right values to the rules,** such as the chosen services, the selected period, the target, and minutes as seconds.
+- **That the page passes the right values to the rules,** such as the chosen services, how each stands against its target, the selected period, the target, and minutes as seconds.
 - **All that's written or drawn,** including the copied report, the calendar and the gestures.
 - The first few unreadable lines are explained, and they're skipped only by a button that says so. The page and the copied report then count them, after a reload too.
 - The whole history is rounded out to whole minutes, or to whole days if it's over a week. Finding its first and last checks is proved.
