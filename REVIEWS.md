@@ -87,3 +87,75 @@ README.md allows each of these, but they could hurt a user.
 - **Should a service's line in the copied report give its unconfirmed time?** One whose only checks failed, short of its quorum, reads "not measured, 0s down". The report gives that time only for the services together.
 - **Is a minute's wait acceptable for the largest teams?** A year of 20 services, checked every five minutes from three locations (230 MB), froze the page for 53 s as it was read, and took 52 s to reload. One service took about 5 s.
 - **Is "A service misses" wanted?** TICKET.md measures services together against the target under Rules. With 50 there and 90 for web, History S from 14:00 until 15:00 has 54.545%, and that badge in place of "Meets 50%".
+
+## 2027-01-08, of 59128b6
+
+This is a second review of the same code, which looked where the first didn't. Its eight bugs are still open, so the numbers go on from there. I saw everything below in the built page in Chromium, with the same defaults and History S.
+
+**Tried, and found nothing wrong:** taps, drags, a pinch and scrolling on an emulated touch screen; keys while a dialog is open; sorting the incidents, and going through them with `n` and `p`; undoing a paste; the print layout; a browser in another time zone; plain HTTP; odd offsets and a leap second; 50 locations; 7,300 windows; and changing rules and windows with 6.3 million checks loaded. With storage blocked, the rules and own targets still work. I didn't repeat the random comparison of the proved figures, and tried no other browser or real device.
+
+### Bugs, worst first
+
+**9. A comma in a message or a note shifts the later columns, and silently hides an outage.**
+
+    time,location,status_code,message,state
+    2026-03-09 14:00,Oslo,200,fine,up
+    2026-03-09 14:10,Oslo,200,wanted ok, got err,down
+    2026-03-09 14:20,Oslo,200,fine,up
+
+- Right: 10m down and 52.380%, as when the message is in quotes, or else the line is called unreadable. It has more cells than its header, and README.md says that `200` beside `down` is a failure.
+- Seen: no warning, and 100%, "Meets 99.9%". A quoted message with backslashes does the same: `"wanted \"ok\", got \"err\""`. So does `30,250,timeout` under `time,location,latency_ms,result`.
+- Windows have it too. Load History S with `2026-03-09 14:10,2026-03-09 14:40,Disks, cables,,api` under `start,end,note,ticket,service`. api's window excuses web, which has 100% in place of 78.260%.
+
+**10. If the checks' header isn't recognized, skipping it merges the services.** This is like bug 2, but in the checks.
+
+    Time (UTC),Location,Result,Service
+    2026-03-09 14:00:00,Oslo,down,api
+    2026-03-09 14:00:01,Oslo,up,web
+    2026-03-09 14:09:00,Oslo,down,api
+    2026-03-09 14:09:01,Oslo,up,web
+
+- Right: two services, with 10m down and 0.000% together, as with `time` for `Time (UTC)`. Refusing the checks would be fair too. Nobody would expect that skipping a header changes what the other lines mean.
+- Seen: only "Line 1: “Time (UTC)” isn't a time…". After skipping it there's no table of services, and web's passes end api's failures: 2s down and 99.666%. The notice says only that a line was left out.
+- A title or Excel's `sep=,` above a good header does the same. So does pasting this export, with a good header, below one that has no service column.
+
+**11. A large year crashes the tab, and a larger one is read as empty.** Open a file for all of 2026, with a check each minute from four locations, in lines like `2026-01-01 00:00:00,checkout,Oslo,up` under History S's header.
+
+- Right: the figures, or a message that the file is too large. It's well within 20 services and 50 locations, and README.md gives no other limit.
+- Seen, with five services (10,512,000 checks, 363 MB): the page takes a minute or more to read it, and says that all of it has been read. **Load** then crashes the tab. It did so in both of two tries, the second with 22 GB free. The results that were saved before survive.
+- Seen, with eight services (576 MB): after **Replace**, the checks that were in the field are gone. It's empty, with "0 checks from 0 locations" and no message.
+
+**12. A reload loses the only copy of a tab's results without asking.** Load History S. Open a second tab, and load other results there. The first still has History S, which is no longer saved. Reload it.
+
+- Right: the browser asks first. README.md says that it "asks before you leave text that isn't saved", and it does if the second tab's results are the unsaved ones, after **Keep them**.
+- Seen: no question in either tab. The first comes back with the second's results, and History S is gone.
+
+**13. In high contrast, the ruler is blank.** Open the sample with forced colors, which a Windows contrast theme turns on. I emulated them.
+
+- Right: the bars and the rows can be seen. They're what SPEC.md is about.
+- Seen: the tape and the text, but no bars, outages, windows, shading, overview or swatches. History S is the same, in a light theme. The figures and the budget line still show.
+
+**14. The card that explains a second spills over the ruler.** In a window of 1366 × 768, load a check from each of 12 locations, and point at the Verdict row.
+
+- Right: every location's line can be read.
+- Seen: the card holds three. The other nine have no background, and are printed over the tape's labels and the bars. It begins to spill at 8 locations, and at 5 in a window that's 650 high.
+
+**15. Frequent checks never zoom to single probes.** Load half an hour of checks from one location, two seconds apart, and zoom all the way in.
+
+- Right: single probes, as SPEC.md says.
+- Seen: the zoom stops at ten minutes, with no probe drawn and no word of why. Three seconds apart works. Five seconds apart works too, unless the export is pasted twice.
+
+Two of the first review's bugs reach further than it says:
+
+- **Bug 1:** the window `2026-03-09 UTC,2026-03-10 UTC,22:00,02:00` excuses the whole day too, although its times have colons.
+- **Bug 4:** a no-break space after `down` makes `200,down` a pass, with no warning, whether or not there's a header. A zero-width space before `service` merges the services.
+
+### For the owner to decide
+
+- **Should an unknown word in a second result column be refused?** `200,unhealthy` under `status_code,state` is a pass, with no warning. So is a line that's cut short after its `200`.
+- **Should one probe's pass end another's failure?** Under `time,region,probe,result`, one probe fails at 14:00 and 14:09, and another in its region passes a second after each. That's 2s down, but a failure in the same second would stand. Two monitors under `service,monitor` do the same.
+- **Should two checks on one line be noticed?** If exports are joined with no line break, and the first ends in a message, the next check becomes part of that message. A failure vanished that way, with no line skipped.
+- **Should a window's end be guessed?** Under `start,announced,end time`, the second column is the end, with no warning. A 30-minute window excused a day.
+- **Should looking at the sample in one tab affect the others?** After it, a tab that had the team's results reloads to the sample. They can still be opened.
+- **Should the field close in the middle of typing?** The key that takes it past 100 KB leaves only **Clear**, so the half-typed line can't be finished.
+- **Should the target under Rules take what an own target does?** In an English browser it refuses `99,95`, with just "This isn't valid". An own target may have a comma.
