@@ -35,6 +35,15 @@ pub const api_and_web = """
   2026-03-09 14:50,web,Oslo,up
   """
 
+// api is down throughout. Read as one service, web's passes would end its failures.
+pub const crossed_services = """
+  time,location,result,service
+  2026-03-09 14:00:00,Oslo,down,api
+  2026-03-09 14:00:01,Oslo,up,web
+  2026-03-09 14:09:00,Oslo,down,api
+  2026-03-09 14:09:01,Oslo,up,web
+  """
+
 pub fn open_with(checks: Str, windows: Str = "") -> BrowserTab {
   tab = open_tab("/")
   tab.click("Paste your results")

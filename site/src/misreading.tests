@@ -1,0 +1,69 @@
+// Lines that could be misread in a way that hides an outage, from the field to the figures.
+import test_tabs { BrowserTab, css, open_tab }
+import ./views/measuring { listed, shown, totals }
+import ./views/opening { crossed_services }
+
+with test_tabs
+
+// Up, down, maintenance and unknown, and then the availability.
+const the_outage = "11m | 10m | 0s | 0s | 52.380% | Misses 99.9%"
+
+fn figures(tab: BrowserTab) -> Text { "{totals(tab)} | {shown(tab, "#availability dd > *")}" }
+
+fn three_checks(header: Str, passing: Str, failing: Str) -> Text {
+  lines: List<Text> = [
+    header,
+    "2026-03-09 14:00,Oslo,{passing}",
+    "2026-03-09 14:10,Oslo,{failing}",
+    "2026-03-09 14:20,Oslo,{passing}",
+  ]
+  lines.filter(line => not line.is_empty()).join("\n")
+}
+
+// Fills in both fields, and returns what the page says of their lines.
+fn enter(tab: BrowserTab, checks: Str, windows: Str = "") -> Text {
+  if tab.count(css(".paste")) == 0 { tab.click(css(".masthead .primary")) }
+  tab.type("Checks", checks)
+  tab.type("Maintenance windows", windows)
+  shown(tab, ".problems li")
+}
+
+fn expect_the_outage(tab: BrowserTab, checks: Str) {
+  expect (checks, enter(tab, checks)) == (checks, "")
+  tab.click("Load")
+  expect (checks, figures(tab)) == (checks, "{the_outage}")
+}
+
+const too_many_cells = "There are more cells than the header has. Put quotes around a message or a note that has a separator in it."
+
+test "a comma in a message can't shift a check's result" {
+  set_time_limit(3m)
+  tab = open_tab("/")
+  header = "time,location,status_code,message,state"
+  for checks in [
+    three_checks(header, "200,fine,up", "200,wanted ok, got err,down"),
+    three_checks(header, "200,fine,up", `200,"wanted \"ok\", got \"err\"",down`),
+    three_checks("time,location,latency_ms,result", "120,up", "30,250,timeout"),
+  ] {
+    expect enter(tab, checks) == "Line 3: {too_many_cells}"
+  }
+
+  expect_the_outage(tab, three_checks(header, "200,fine,up", `200,"wanted ok, got err",down`))
+  expect_the_outage(
+    tab,
+    three_checks("time,location,result,message", "up,fine", "down,wanted ok, got err"),
+  )
+}
+
+test "a comma in a note can't make one service's window excuse another" {
+  set_time_limit(2m)
+  tab = open_tab("/")
+  span = "2026-03-09 14:00,2026-03-09 14:05"
+  shifted = "start,end,note,ticket,service\n{span},Disks, cables,,api"
+  expect enter(tab, crossed_services, windows: shifted) == "Line 2: {too_many_cells}"
+
+  note_last = "start,end,service,note\n{span},api,Disks, cables"
+  expect enter(tab, crossed_services, windows: note_last) == ""
+  tab.click("Load")
+  expect listed(tab, 1) == "0.000% | Misses 99.9% | 5m | 5m over"
+}
