@@ -1,0 +1,104 @@
+// Wherever a header puts its columns, a line is read as it was meant, or not at all.
+import ../rules/history { Probe }
+import ../rules/span { Span }
+import ./checks { Checks }
+import ./typing { Divider }
+import ./windows
+
+data Column { heading: Text, cell: Text, is_read: Bool = true }
+
+fn read_column(heading: Str, cell: Str) -> Column { Column { heading, cell } }
+
+// Each drawn number picks the column that comes next.
+fn shuffled(take columns: List<Column>, picks: [u8]) -> List<Column> {
+  for i, pick in picks {
+    if i < columns.size { columns.swap(i, i + pick % (columns.size - i)) }
+  }
+
+  columns
+}
+
+// A header and one line, with nothing in quotes.
+fn text_of(columns: [Column], divider: Divider) -> Text {
+  between = "{divider.mark}{divider.padding}"
+  "{columns.map(it => it.heading).join(between)}\n{columns.map(it => it.cell).join(between)}"
+}
+
+fn checks_in(found: Checks) -> List<(Text, Text, Probe)> {
+  found.services.flat_map(service => {
+    service.history.locations.flat_map(location => {
+      location.probes.map(probe => (service.name, location.name, probe))
+    })
+  })
+}
+
+// Each of these could pass for a cell of some other column.
+table Part | wording: Str {
+  nothing  | ""
+  word     | "got err"
+  pass     | "up"
+  code     | "200"
+  service  | "web"
+  time     | "1970-01-01 00:09"
+}
+
+fn note_of(first: Part, rest: [Part], divider: Divider) -> Text {
+  first.wording + rest.map(part => "{divider.mark}{part.wording}").join("")
+}
+
+test "a separator in a message never changes what a check is read as" (
+  first: Part,
+  rest: List<Part>,
+  picks: List<u8>,
+  divider: Divider,
+) {
+  // The last three are ignored because another column is preferred.
+  heading = each("message", "", "date", "probe", "monitor")
+  columns = shuffled(
+    [
+      read_column("time", "1970-01-01 00:01"),
+      read_column("location", "Oslo"),
+      read_column("status_code", "200"),
+      read_column("state", "down"),
+      read_column("service", "api"),
+      Column { heading, cell: note_of(first, rest, divider), is_read: false },
+    ],
+    picks,
+  )
+  found = checks.read(text_of(columns, divider))
+  if rest.is_empty() or not columns[5].is_read {
+    expect checks_in(found) == [("api", "Oslo", Probe { at: 60, has_failed: true })]
+  } else {
+    expect found.services.is_empty() and found.problems.map(it => it.line) == [2]
+  }
+}
+
+fn api_and_web() -> Checks {
+  checks.read("time,service,site,state\n1970-01-01,api,Oslo,up\n1970-01-01,web,Oslo,up")
+}
+
+test "a separator in a note never changes what a window excuses" (
+  first: Part,
+  rest: List<Part>,
+  picks: List<u8>,
+  divider: Divider,
+  has_services: Bool,
+) {
+  columns = [read_column("start", "1970-01-01 00:01")] + shuffled(
+    [
+      read_column("end", "1970-01-01 00:02"),
+      Column { heading: "service", cell: "api", is_read: has_services },
+      Column { heading: "note", cell: note_of(first, rest, divider), is_read: false },
+    ],
+    picks,
+  )
+  services = if has_services { api_and_web().service_names } else { none }
+  found = windows.read(text_of(columns, divider), services: services)
+  read_come_first = columns == columns.sorted_by(it => not it.is_read)
+  if rest.is_empty() or read_come_first {
+    expect found.windows.map(it => (it.span, it.service == "api"))
+      == [(Span { from: 60, to: 120 }, has_services)]
+  } else {
+    expect found.windows.is_empty() and found.problems.map(it => it.line) == [2]
+  }
+}
