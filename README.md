@@ -26,6 +26,8 @@ A date and its time of day go in one cell, and a line that has them apart is ref
 
 Each line stands alone, so that a stray quote swallows nothing. If a quote is left open, a check is still read when its time, its location and every result column come before that cell. The rest of such a message is usually unreadable, and has to be skipped. A window with a quote left open is unreadable.
 
+A separator in a message moves the later cells along, unless the message is in quotes. So if a header has a note or an ignored column before a column that's read, a line with more cells than the header is unreadable, even if they're empty. Under any other header, extra cells are ignored, or are part of a window's note. A line that also leaves off its last cells may be no longer than the header, and then the shift isn't noticed.
+
 Each paste has one separator, which is the one that reads the most of its first lines. In both fields, a line of only commas, semicolons, bars and white space is blank. Only the first line that isn't blank can be a header, and only if it has no time in it. For windows, a header begins with `start`, `from` or `begin`, and the end is the column called `end`, `to`, `until` or `finish`, or else the second.
 
 ## Several services

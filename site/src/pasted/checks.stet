@@ -1,6 +1,7 @@
 // Reads the results of checks: a time, a location, a result and perhaps a service on each line.
 import csv { Separator }
 import ../rules/history { History, Location, Probe, Service }
+import ./layout { Layout }
 import ./names { Names, are_distinct, are_same, as_it_looks }
 import ./rows { Flaw, Problem, Row, quoted }
 
@@ -28,6 +29,7 @@ data Columns {
   all_outcomes: List<Size> = [],
   unnamed: Size? = 3,
   service: Size? = none,
+  layout: Layout = Layout([0, 1, 2], 0),
 }
 
 // One service's checks, by location.
@@ -100,14 +102,13 @@ fn read_with(text: Str, separator: Separator) -> Checks {
 }
 
 fn columns_named(names: [Text]) -> Columns? {
-  Columns {
-    time: try find_any(names, ["timestamp", "datetime", "checked_at", "time", "date"]),
-    location: try find_any(names, ["location", "region", "probe", "site", "source"]),
-    outcome: try find_any(names, outcome_names),
-    all_outcomes: outcome_names.filter_map(name => find_any(names, [name])),
-    unnamed: none,
-    service: service_column(names),
-  }
+  time = try find_any(names, ["timestamp", "datetime", "checked_at", "time", "date"])
+  location = try find_any(names, ["location", "region", "probe", "site", "source"])
+  outcome = try find_any(names, outcome_names)
+  all_outcomes = outcome_names.filter_map(name => find_any(names, [name]))
+  service = service_column(names)
+  layout = Layout([time, location, service].filter_map(it => it) + all_outcomes, names.size)
+  Columns { time, location, outcome, all_outcomes, unnamed: none, service, layout }
 }
 
 pub fn service_column(names: [Text]) -> Size? { find_any(names, ["service", "monitor"]) }
@@ -122,6 +123,7 @@ fn find_any(names: [Text], choices: [Str]) -> Size? {
 }
 
 fn probe_in(row: Row, columns: Columns) -> Probe {
+  columns.layout.check_width(row.cells)
   cells = row.whole_cells()
   is_short = cells.size <= max(columns.time, max(columns.location, columns.outcome))
   if row.has_open_quote and (is_short or columns.all_outcomes.any(it => it >= cells.size)) {

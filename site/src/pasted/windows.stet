@@ -3,10 +3,13 @@ import csv { Separator }
 import ../rules/history { Maintenance }
 import ../rules/span { Span }
 import ./checks { service_column }
+import ./layout { Layout }
 import ./names { Names, is_missing }
 import ./rows { Flaw, Problem, quoted }
 
 pub data Windows { windows: List<Maintenance>, problems: List<Problem>, has_header: Bool }
+
+data Columns { end: Size = 1, service: Size? = none, layout: Layout = Layout([0, 1], 0) }
 
 // `services` is none if the checks don't name theirs, and then a window's is only a note.
 pub fn read(text: Str, services: Names? = none) -> Windows {
@@ -21,14 +24,12 @@ pub fn read(text: Str, services: Names? = none) -> Windows {
 
 fn read_with(text: Str, separator: Separator, services: Names?) -> Windows {
   lines = rows.filled_lines(text)
-  names = rows.headings(lines, separator)
-  has_header = names.first() is some("start" | "from" | "begin")
-  named_end = names.find_where(name => name is "end" | "to" | "until" | "finish")
-  end_column: Size = if has_header { named_end else 1 } else { 1 }
-  named_in = if has_header and services is not none { service_column(names) } else { none }
+  named = columns_named(rows.headings(lines, separator), services is not none)
+  has_header = named is not none
+  columns = named else Columns {}
   var windows = List<Maintenance>(), problems = List<Problem>()
   for line in lines[Int(has_header)..] {
-    windows.push(window_in(line.cells(separator), end_column, named_in, services)) catch flaw {
+    windows.push(window_in(line.cells(separator), columns, services)) catch flaw {
       problems.push(Problem { line: line.number, reason: flaw.reason })
     }
   }
@@ -36,18 +37,26 @@ fn read_with(text: Str, separator: Separator, services: Names?) -> Windows {
   Windows { windows, problems, has_header }
 }
 
-fn window_in(cells: [Text], end_column: Size, named_in: Size?, services: Names?) -> Maintenance {
-  if cells.size <= end_column {
+fn columns_named(names: [Text], has_services: Bool) -> Columns? {
+  if names.first() is not some("start" | "from" | "begin") { return none }
+  end: Size = names.find_where(name => name is "end" | "to" | "until" | "finish") else 1
+  service = if has_services { service_column(names) } else { none }
+  Columns { end, service, layout: Layout([0, end, service].filter_map(it => it), names.size) }
+}
+
+fn window_in(cells: [Text], columns: Columns, services: Names?) -> Maintenance {
+  columns.layout.check_width(cells)
+  if cells.size <= columns.end {
     fail Flaw { reason: "Give a start and an end, with a comma or a tab between them." }
   }
 
-  span = Span.between(rows.time_in(cells, 0), rows.time_in(cells, end_column))
+  span = Span.between(rows.time_in(cells, 0), rows.time_in(cells, columns.end))
     else fail Flaw { reason: "The end has to be after the start." }
   var service: Text? = none, notes = List<Text>()
   for column, cell in cells {
-    if column == named_in and services is some(known) {
+    if column == columns.service and services is some(known) {
       service = service_named(cell, known)
-    } else if column != 0 and column != end_column and not cell.is_empty() {
+    } else if column != 0 and column != columns.end and not cell.is_empty() {
       notes.push(cell)
     }
   }
