@@ -67,3 +67,25 @@ test "a comma in a note can't make one service's window excuse another" {
   tab.click("Load")
   expect listed(tab, 1) == "0.000% | Misses 99.9% | 5m | 5m over"
 }
+
+const time_apart = "Put the date and the time of day in one cell, like 2026-03-09 14:05."
+
+test "a night's window doesn't excuse the morning because its times of day have their own cells" {
+  set_time_limit(3m)
+  tab = open_tab("/")
+  checks = "2026-03-09 10:00,Oslo,down\n2026-03-09 10:10,Oslo,up\n2026-03-10 10:00,Oslo,up"
+  for window in [
+    "2026-03-09,2026-03-10,22.00,02.00",
+    "2026-03-09,2026-03-10,10pm,2am",
+    "2026-03-09,2026-03-10,2200,0200",
+    "2026-03-09 UTC,2026-03-10 UTC,22:00,02:00",
+  ] {
+    expect enter(tab, checks, windows: window) == "Line 1: {time_apart}"
+    tab.click("Skip 1 line and load")
+    expect figures(tab) == "11m | 10m | 0s | 23h 40m | 52.380% | Misses 99.9%"
+  }
+
+  expect enter(tab, checks, windows: "2026-03-09,2026-03-10,Move") == ""
+  tab.click("Load")
+  expect figures(tab) == "1m | 0s | 14h | 10h | 100% | Meets 99.9%"
+}

@@ -189,6 +189,13 @@ test "a check whose time of day has its own column isn't moved to midnight" {
     == ["Put the date and the time of day in one cell, like 2026-03-09 14:05."]
 }
 
+test "nor is one whose time of day has no colon, but a date that's really alone is midnight" {
+  found = read("Date,Time (UTC),Location,Result\n2026-03-09,14.10,Oslo,down")
+  expect found.problems.map(it => it.reason)
+    == ["Put the date and the time of day in one cell, like 2026-03-09 14:05."]
+  expect outline("2026-03-09,Oslo,200") == "Oslo 1773014400+"
+}
+
 test "a check is read at its own time or refused, however its time of day is set apart" (at: u16) {
   (date, clock) = ("1970-01-01", wording.clock(at))
   for heading in ["Time", "Time (UTC)", "hour", "checked"] {
