@@ -102,3 +102,97 @@ test "a separator in a note never changes what a window excuses" (
     expect found.windows.is_empty() and found.problems.map(it => it.line) == [2]
   }
 }
+
+table Day   | written: Str {
+  plain     | "1970-01-02"
+  in_utc    | "1970-01-02 UTC"
+  basic     | "19700102"
+  week_date | "1970-W01-5 UTC"
+}
+
+// What people put between the hour and the minutes, before them and after them.
+table Notation | before: Str | between: Str | after: Str {
+  colon        | ""          | ":"          | ""
+  point        | ""          | "."          | ""
+  military     | ""          | ""           | "Z"
+  french       | ""          | " h "        | ""
+  afternoon    | ""          | "."          | "pm"
+  copied       | "\u{a0}"    | "."          | ""
+  marked       | "\u{200e}"  | ":"          | ""
+}
+
+type Hour = Int where 0 <= it < 24
+type Minute = Int where 0 <= it < 60
+
+fn Notation.write(self, hour: Hour, minute: Minute) -> Text {
+  "{@before}{hour}{@between}{minute.zero_pad(2)}{@after}"
+}
+
+test "a check is never moved to midnight, however its time of day is written, and wherever" (
+  day: Day,
+  clock: (Notation, Hour, Minute),
+  picks: List<u8>,
+  divider: Divider,
+) {
+  apart = clock.0.write(clock.1, clock.2)
+  for (time, other, is_read) in [
+    (day.written, apart[..], false),
+    (day.written, "slow at 14.10", true),
+    ("1970-01-02 00:00", apart[..], true),
+  ] {
+    // The cells that are read may begin with a digit.
+    columns = shuffled(
+      [
+        read_column("date", time),
+        read_column("location", "1st floor"),
+        read_column("status_code", "200"),
+        read_column("state", "1"),
+        read_column("service", "3d"),
+        Column { heading: "Time (UTC)", cell: other, is_read: false },
+      ],
+      picks,
+    )
+    for text in [
+      text_of(columns, divider),
+      [time, "1st floor", "200", other].join(divider.mark),
+      [time, "1st floor", "200", "up", other].join(divider.mark),
+      "date,site,state\n{time},1st floor,200,{other}",
+    ] {
+      expect checks_in(checks.read(text)).map(it => it.2.at) == List.filled(Int(is_read), 86_400)
+    }
+  }
+}
+
+test "a window is never moved to midnight, however its time of day is written, and wherever" (
+  day: Day,
+  clock: (Notation, Hour, Minute),
+  picks: List<u8>,
+  divider: Divider,
+) {
+  apart = clock.0.write(clock.1, clock.2)
+  for (start, end, note, is_read) in [
+    (day.written, "1970-01-03 00:00", apart[..], false),
+    ("1970-01-01 00:00", day.written, apart[..], false),
+    (day.written, "1970-01-03", "Rack 12", true),
+    ("1970-01-01 00:00", "1970-01-02 00:00", apart[..], true),
+  ] {
+    columns = [read_column("start", start)] + shuffled(
+      [
+        read_column("end", end),
+        Column { heading: "what", cell: "Move", is_read: false },
+        Column { heading: "hour", cell: note, is_read: false },
+      ],
+      picks,
+    )
+    for text in [text_of(columns, divider), [start, end, note].join(divider.mark)] {
+      expect windows.read(text).windows.size == Int(is_read)
+    }
+  }
+}
+
+test "a service's name may begin with a digit beside a date alone, unless it's only a note" {
+  text = "start,end,service\n1970-01-01,1970-01-02,3d"
+  services = checks.read("time,service,site,state\n1970-01-01,3d,Oslo,up").service_names
+  expect windows.read(text, services: services).problems.is_empty()
+  expect windows.read(text).windows.is_empty()
+}
