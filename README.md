@@ -22,7 +22,12 @@ It opens on a sample year. Look for the migration that overran in March, the fli
 
 A time is ISO 8601, or Unix seconds or milliseconds (10 or 13 digits), from 1970 to 2099. A date alone means the midnight that starts it. A pass is `up`, `ok`, `pass`, `passed`, `success`, `true`, `1` or HTTP 200–399. A failure is `down`, `fail`, `failed`, `failure`, `error`, `timeout`, `false`, `0` or HTTP 400–599. With a header such as `status,region,timestamp`, the columns can be in any order. If it names several results, a word for failure in any of them stands, so `200` beside `down` is a failure. Without a header, a fourth cell that's just `down`, `fail`, `failed`, `failure`, `error` or `timeout`, in any case, makes the check a failure. Anything else after the third cell is ignored, including `false`, numbers and a cell whose quote is left open, so give such results a header.
 
-A date and its time of day go in one cell, and a line that has them apart is refused. Names that differ only in case, spacing or invisible characters are one location.
+A date and its time of day go in one cell. In both fields, a line whose time, start or end is a date alone, with or without `UTC`, is unreadable if any cell begins like `14:05`, or if a note or an ignored cell begins with a digit. That rule has limits:
+
+- It refuses harmless cells too, such as the note `2 disks` or a latency of `120`. Write the time in full, as `2026-03-09 00:00`, and they're read.
+- It misses a time of day that doesn't begin its cell with a digit, such as `noon`, `at 22.00` or `T2200`, and one with no colon in a column that's read, such as the location's. The date then means midnight, with no warning.
+
+Names that differ only in case, spacing or invisible characters are one location.
 
 Each line stands alone, so that a stray quote swallows nothing. If a quote is left open, a check is still read when its time, its location and every result column come before that cell. The rest of such a message is usually unreadable, and has to be skipped. A window with a quote left open is unreadable.
 

@@ -14,7 +14,9 @@ pub fn parse(text: Str) -> Int? {
 }
 
 // Only a date, in any of ISO's forms, can have a time of day added to it.
-pub fn is_date_alone(text: Str) -> Bool { parse_iso("{text}T00") is not none }
+pub fn is_date_alone(text: Str) -> Bool { parse_iso("{without_utc(text)}T00") is not none }
+
+fn without_utc(text: Str) -> Str { text.strip_suffix(" UTC") else text }
 
 fn parse_unix(text: Str) -> Int? {
   match text.size {
@@ -25,7 +27,7 @@ fn parse_unix(text: Str) -> Int? {
 }
 
 fn parse_iso(text: Str) -> Int? {
-  parsed = try zone.parse_iso8601(text.strip_suffix(" UTC") else text)
+  parsed = try zone.parse_iso8601(without_utc(text))
   local = parsed.local_time()
   calendar.start_of(local.date) + local.time.ms_since_midnight() / 1000 - (parsed.offset else 0)
 }

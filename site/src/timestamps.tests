@@ -29,5 +29,8 @@ test "what's written reads back" (second: u32) {
   expect parse(write(second)) == if known_years.has(second) { some(Int(second)) } else { none }
 }
 
-expect is_date_alone(each("2026-03-09", "20260309", "2026-W11-1"))
-expect not is_date_alone(each("2026-03-09 00:00", "2026-03-09T00", "1773014400"))
+expect is_date_alone(each("2026-03-09", "2026-03-09 UTC", "20260309", "2026-W11-1"))
+
+expect not is_date_alone(
+  each("2026-03-09 00:00", "2026-03-09 00 UTC", "2026-03-09T00", "1773014400")
+)

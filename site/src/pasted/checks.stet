@@ -134,7 +134,7 @@ fn probe_in(row: Row, columns: Columns) -> Probe {
     fail Flaw { reason: "Give a time, a location and a result, with commas or tabs between them." }
   }
 
-  at = rows.time_in(row.cells, columns.time)
+  at = columns.layout.time_in(row.cells, columns.time)
   outcome = cells[columns.outcome]
   has_failed = is_failure(outcome)
     else fail Flaw { reason: "{quoted(outcome)} isn't a result like up, down or 503." }

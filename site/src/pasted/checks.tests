@@ -295,8 +295,9 @@ test "without a header, only a plain failure in the fourth cell overrules a pass
   for (third, is_pass) in [("200", true), ("up", true), ("503", false)] {
     for fourth in failures[..] + others[..] {
       mark = if is_pass and others.has(fourth) { "+" } else { "x" }
-      expect outline(style.write([["1970-01-01", "Oslo", third, fourth, "down"]])) == "Oslo 0{mark}"
-      expect outline(style.write([["1970-01-01", "Oslo", third, fourth]])) == "Oslo 0{mark}"
+      cells: List<Text> = ["1970-01-01 00:00", "Oslo", third, fourth]
+      expect outline(style.write([cells + ["down"]])) == "Oslo 0{mark}"
+      expect outline(style.write([cells])) == "Oslo 0{mark}"
     }
   }
 }

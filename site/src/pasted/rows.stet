@@ -105,25 +105,6 @@ fn split(line: Str, separator: Separator) -> List<Text> {
   rows.flat_map(row => row.map(cell => "{cell.trim()}"))
 }
 
-pub fn time_in(cells: [Text], column: Size) -> Int {
-  cell = cells[column]
-  second = timestamps.parse(cell) else fail Flaw {
-    reason: "{quoted(cell)} isn't a time like 2026-03-09 14:05, from 1970 to 2099.",
-  }
-
-  // A date alone would mean midnight, which is wrong if another cell has the rest of the time.
-  if cells.any(other => starts_like_clock(other)) and timestamps.is_date_alone(cell) {
-    fail Flaw { reason: "Put the date and the time of day in one cell, like 2026-03-09 14:05." }
-  }
-
-  second
-}
-
-fn starts_like_clock(cell: Str) -> Bool {
-  (hours, some(rest)) = cell.cut(':') else return false
-  hours.parse_digits(10) is some(0..=24) and rest.first_bytes(2).parse_digits(10) is some(0..=59)
-}
-
 pub fn quoted(cell: Str) -> Text {
   if cell.size > 40 { "“{cell.first_bytes(40)}…”" } else { "“{cell}”" }
 }

@@ -50,8 +50,8 @@ fn window_in(cells: [Text], columns: Columns, services: Names?) -> Maintenance {
     fail Flaw { reason: "Give a start and an end, with a comma or a tab between them." }
   }
 
-  span = Span.between(rows.time_in(cells, 0), rows.time_in(cells, columns.end))
-    else fail Flaw { reason: "The end has to be after the start." }
+  (start, end) = (columns.layout.time_in(cells, 0), columns.layout.time_in(cells, columns.end))
+  span = Span.between(start, end) else fail Flaw { reason: "The end has to be after the start." }
   var service: Text? = none, notes = List<Text>()
   for column, cell in cells {
     if column == columns.service and services is some(known) {
