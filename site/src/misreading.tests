@@ -89,3 +89,20 @@ test "a night's window doesn't excuse the morning because its times of day have 
   tab.click("Load")
   expect figures(tab) == "1m | 0s | 14h | 10h | 100% | Meets 99.9%"
 }
+
+fn expect_services_apart(tab: BrowserTab) {
+  expect shown(tab, ".services label") == "api | web"
+  expect figures(tab) == "0s | 10m | 0s | 0s | 0.000% | Misses 99.9%"
+}
+
+test "a character that can't be seen neither merges services nor turns a failure into a pass" {
+  set_time_limit(3m)
+  tab = open_tab("/")
+  for heading in ["service\u{a0}", "\u{200b}service"] {
+    expect enter(tab, crossed_services.replace("service", heading)) == ""
+    tab.click("Load")
+    expect_services_apart(tab)
+  }
+
+  expect_the_outage(tab, three_checks("", "200,up", "200,down\u{a0}"))
+}
