@@ -1,0 +1,69 @@
+// Spaces of any kind, and characters that can't be seen, change no heading and no result.
+import ./checks
+import ./windows
+
+table Unseen      | written: Str | has_width: Bool {
+  space           | " "          | true
+  vertical_tab    | "\u{b}"      | true
+  no_break_space  | "\u{a0}"     | true
+  thin_space      | "\u{2009}"   | true
+  wide_space      | "\u{3000}"   | true
+  zero_width      | "\u{200b}"   | false
+  direction_mark  | "\u{200e}"   | false
+  soft_hyphen     | "\u{ad}"     | false
+  byte_order_mark | "\u{feff}"   | false
+}
+
+data Disguise { before: List<Unseen>, inside: List<Unseen>, after: List<Unseen>, is_quoted: Bool }
+
+fn joined(marks: [Unseen]) -> Text { marks.map(it => it.written).join("") }
+
+fn Disguise.apply(self, word: Str) -> Text {
+  quote = if @is_quoted { `"` } else { "" }
+  middle = "{word[..1]}{joined(@inside.filter(it => not it.has_width))}{word[1..]}"
+  "{joined(@before)}{quote}{middle}{quote}{joined(@after)}"
+}
+
+// The text with each word that's in brackets written plainly, and then with one at a time
+// disguised.
+fn variants(template: Str, disguise: Disguise) -> (Text, List<Text>) {
+  parts = template.replace(">", "<").split('<').list()
+  var disguised = List<Text>()
+  for i in 1..parts.size by 2 {
+    disguised.push(parts[..i].join("") + disguise.apply(parts[i]) + parts[i + 1..].join(""))
+  }
+
+  (parts.join(""), disguised)
+}
+
+const checks_under_header = """
+  <Time>,<location>,<status_code>,<state>,<service>
+  1970-01-01,Oslo,<200>,<down>,api
+  1970-01-01,Oslo,<OK>,<up>,web
+  1970-01-02,Oslo,<0>,up,web
+  """
+const bare_checks = """
+  1970-01-01,Oslo,<200>,<Timeout>
+  1970-01-02,Oslo,<503>
+  1970-01-03,Oslo,<up>,<false>
+  """
+
+test "checks are read as they look" (disguise: Disguise) {
+  (plain, disguised) = variants(each(checks_under_header, bare_checks), disguise)
+  expected = checks.read(plain)
+  expect expected.problems.is_empty()
+  for text in disguised {
+    expect (text, checks.read(text).services) == (text, expected.services)
+  }
+}
+
+test "windows are read as they look" (disguise: Disguise) {
+  services = checks.read(variants(checks_under_header, disguise).0).service_names
+  (plain, disguised) =
+    variants("<start>,<Monitor>,note,<end>\n1970-01-01,api,Move,1970-01-02", disguise)
+  expected = windows.read(plain, services: services)
+  expect expected.windows.map(it => it.service) == ["api"]
+  for text in disguised {
+    expect (text, windows.read(text, services: services)) == (text, expected)
+  }
+}
