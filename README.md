@@ -27,7 +27,7 @@ A date and its time of day go in one cell. In both fields, a line whose time, st
 - It refuses harmless cells too, such as the note `2 disks` or a latency of `120`. Write the time in full, as `2026-03-09 00:00`, and they're read.
 - It misses a time of day that doesn't begin its cell with a digit, such as `noon`, `at 22.00` or `T2200`, and one with no colon in a column that's read, such as the location's. The date then means midnight, with no warning.
 
-Names that differ only in case, spacing or invisible characters are one location.
+Names that differ only in case, spacing or invisible characters are one location. In headings and results too, surrounding spaces of any kind and invisible characters count for nothing.
 
 Each line stands alone, so that a stray quote swallows nothing. If a quote is left open, a check is still read when its time, its location and every result column come before that cell. The rest of such a message is usually unreadable, and has to be skipped. A window with a quote left open is unreadable.
 

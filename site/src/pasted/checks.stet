@@ -2,8 +2,8 @@
 import csv { Separator }
 import ../rules/history { History, Location, Probe, Service }
 import ./layout { Layout }
-import ./names { Names, are_distinct, are_same, as_it_looks }
-import ./rows { Flaw, Problem, Row, quoted }
+import ./names { Names, are_distinct, are_same }
+import ./rows { Flaw, Problem, Row, as_it_looks, quoted, word_in }
 
 // More than this usually means that the wrong column is being read as the location.
 const most_locations = 50
@@ -136,7 +136,7 @@ fn probe_in(row: Row, columns: Columns) -> Probe {
 
   at = columns.layout.time_in(row.cells, columns.time)
   outcome = cells[columns.outcome]
-  has_failed = is_failure(outcome)
+  has_failed = is_failure(word_in(outcome))
     else fail Flaw { reason: "{quoted(outcome)} isn't a result like up, down or 503." }
 
   // A page can answer 200 and still fail its check. A 404 beside "up" may be what was expected.
@@ -145,16 +145,19 @@ fn probe_in(row: Row, columns: Columns) -> Probe {
   Probe { at, has_failed: has_failed or is_called_failed }
 }
 
-fn is_failure_word(cell: Str) -> Bool { is_failure(cell) == true and cell.parse_digits(10) is none }
+fn is_failure_word(cell: Str) -> Bool {
+  word = word_in(cell)
+  is_failure(word) == true and word.parse_digits(10) is none
+}
 
 // In a column with no name, "false" could answer any question.
-fn is_plain_failure(cell: Str) -> Bool { is_failure_word(cell) and cell.lower_ascii() != "false" }
+fn is_plain_failure(cell: Str) -> Bool { is_failure_word(cell) and word_in(cell) != "false" }
 
-fn is_failure(outcome: Str) -> Bool? {
-  match outcome.lower_ascii() {
+fn is_failure(word: Str) -> Bool? {
+  match word {
     "up" | "ok" | "pass" | "passed" | "success" | "true" | "1" => false
     "down" | "fail" | "failed" | "failure" | "error" | "timeout" | "false" | "0" => true
-    else => match try outcome.parse_digits(10) {
+    else => match try word.parse_digits(10) {
       200..=399 => false
       400..=599 => true
       else => none

@@ -2,8 +2,7 @@
 import unicode
 import ../rules/span { day }
 import ../timestamps
-import ./names { as_it_looks }
-import ./rows { Flaw, quoted }
+import ./rows { Flaw, as_it_looks, quoted }
 
 // `most_cells` is none if extra cells can do no harm.
 pub type Layout { read_columns: List<Size>, most_cells: Size? }

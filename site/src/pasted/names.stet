@@ -1,6 +1,6 @@
 // The names of locations or of services, each once, in order of first appearance.
 import unicode
-import ./rows { Flaw }
+import ./rows { Flaw, as_it_looks }
 
 // `positions` has each spelling that's been seen, since comparing names properly is slow.
 pub type Names { pub readonly listed: List<Text>, positions: Map<Text, Size> }
@@ -62,10 +62,4 @@ pub fn Names.check(self, spelling: Str, noun: Str, most: Size) {
   if @find(spelling) is not none { return }
   if is_missing(spelling) { fail Flaw { reason: "The {noun} is missing." } }
   if @listed.size >= most { fail Flaw { reason: "There can be at most {most} {noun}s." } }
-}
-
-// Drops what can't be seen, and leaves one plain space between words.
-pub fn as_it_looks(spelling: Str) -> Text {
-  visible = unicode.split_where(spelling, unicode.is_default_ignorable).join("")
-  unicode.words(visible).join(" ")
 }

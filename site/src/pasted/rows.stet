@@ -1,5 +1,6 @@
 // Splits pasted text into lines, and those into cells.
 import csv { Separator }
+import unicode
 import ../timestamps
 
 // Error messages and notes have quotes in them, and logs and people don't escape those.
@@ -70,12 +71,12 @@ pub fn filled_lines(text: Str) -> List<Line> {
   filled
 }
 
-// The first line's cells in lower case, if it could be a header. A line with a time in it can't.
+// The first line's cells as words, if it could be a header. A line with a time in it can't.
 pub fn headings(lines: [Line], separator: Separator) -> List<Text> {
   first = lines.first() else return []
   cells = first.cells(separator) catch _ { return [] }
   if cells.any(cell => timestamps.parse(cell) is not none) { return [] }
-  cells.map(cell => cell.lower_ascii())
+  cells.map(word_in)
 }
 
 // Fails unless every cell is whole.
@@ -103,6 +104,22 @@ fn split(line: Str, separator: Separator) -> List<Text> {
   }
 
   rows.flat_map(row => row.map(cell => "{cell.trim()}"))
+}
+
+// Drops what can't be seen, and leaves one plain space between words.
+pub fn as_it_looks(spelling: Str) -> Text {
+  visible = unicode.split_where(spelling, unicode.is_default_ignorable).join("")
+  unicode.words(visible).join(" ")
+}
+
+// A heading or a result as it looks, in lower case.
+pub fn word_in(cell: Str) -> Text {
+  // Nearly every cell is plain, and as_it_looks is slow.
+  if cell.bytes.all(byte => byte is ' '..='~') { return cell.lower_ascii() }
+
+  // An odd character outside a cell's quotes has kept them from being taken off.
+  visible = as_it_looks(cell)
+  (visible.strip_prefix(`"`)?.strip_suffix(`"`) else visible).trim().lower_ascii()
 }
 
 pub fn quoted(cell: Str) -> Text {
