@@ -1,4 +1,5 @@
 // Lines that could be misread in a way that hides an outage, from the field to the figures.
+import json
 import test_tabs { BrowserTab, css, open_tab }
 import ./views/measuring { listed, shown, totals }
 import ./views/opening { crossed_services }
@@ -105,4 +106,81 @@ test "a character that can't be seen neither merges services nor turns a failure
   }
 
   expect_the_outage(tab, three_checks("", "200,up", "200,down\u{a0}"))
+}
+
+// The numbers of the lines that the page says can't be skipped, while it won't load.
+fn headers_in_the_way(tab: BrowserTab) -> List<Text> {
+  expect tab.is_disabled(css(".paste .primary")) and shown(tab, ".paste .primary") == "Load"
+  expect tab.has_text(css(".paste"), "A header comes first")
+  tab.texts(css(".problems li"))
+    .filter(it => it.contains("looks like a header"))
+    .map(it => "{it.cut(':').0}")
+}
+
+test "a header that names services can't be skipped, in either field" {
+  set_time_limit(3m)
+  tab = open_tab("/")
+  _ = enter(tab, crossed_services.replace("time", "Time (UTC)"))
+  expect headers_in_the_way(tab) == ["Line 1"]
+  expect tab.has_text(css(".problems"), "timestamp, datetime, checked_at, time or date")
+
+  _ = enter(tab, "March checks\n{crossed_services}")
+  expect headers_in_the_way(tab) == ["Line 2"]
+
+  _ = enter(tab, "?\n".repeat(9) + crossed_services + "\n?")
+  expect headers_in_the_way(tab) == ["Line 10"] and tab.is_visible("And 6 more.")
+
+  windows = "start_time,end_time,service\n2026-03-09 14:00,2026-03-09 14:05,api"
+  _ = enter(tab, crossed_services, windows: windows)
+  expect headers_in_the_way(tab) == ["Line 1"]
+  expect tab.has_text(css(".problems"), "start, from or begin")
+
+  expect enter(tab, crossed_services, windows: windows.replace("_time", "")) == ""
+  tab.click("Load")
+  expect listed(tab, 2) == "100% | Meets 99.9% | 0s | 0s left"
+}
+
+test "a repeated header can be skipped, and so can one that names no services" {
+  set_time_limit(2m)
+  tab = open_tab("/")
+  _ = enter(tab, "{crossed_services}\n{crossed_services}")
+  tab.click("Skip 1 line and load")
+  expect shown(tab, "#source") == "Your results: 8 checks from 1 location, for 2 services"
+  expect_services_apart(tab)
+
+  _ = enter(tab, three_checks("Time (UTC),Location,Result", "up", "down"))
+  tab.click("Skip 1 line and load")
+  expect figures(tab) == the_outage
+}
+
+fn reload_with_saved(tab: BrowserTab, checks: Str) -> Text {
+  saved = "\{\"checks\":{json.encode(checks)},\"windows\":\"\"}"
+  tab.store(:local, "kept", `"in_use"`)
+  tab.store_file("results", saved.bytes)
+  tab.reload()
+  saved
+}
+
+test "saved results that can no longer be loaded keep their text, and the page says so" {
+  set_time_limit(3m)
+  checks = "March checks\n{crossed_services}"
+  tab = open_tab("/")
+  saved = reload_with_saved(tab, checks)
+  expect tab.has_text(css("#source"), "A sample year")
+  expect tab.has_text(css(".toast"), "Their text has been kept")
+  expect tab.stored_file("results")?.text() == saved
+
+  tab.click("Open your results")
+  expect tab.value("Checks") == checks and headers_in_the_way(tab) == ["Line 2"]
+  expect enter(tab, crossed_services) == ""
+  tab.click("Load")
+  tab.reload()
+  expect_services_apart(tab)
+}
+
+test "saved results own up to a line that has become unreadable" {
+  set_time_limit(2m)
+  tab = open_tab("/")
+  _ = reload_with_saved(tab, three_checks("time,location,ms,result", "120,up", "30,250,timeout"))
+  expect shown(tab, "#skipped") == "1 line of checks couldn't be read and was left out."
 }
