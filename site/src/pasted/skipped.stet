@@ -1,3 +1,9 @@
+// The lines that couldn't be read, and whether the rest can be loaded without them.
+import ./checks { Checks }
+import ./windows { Windows }
+
+pub fn can_load(found: Checks, _planned: Windows) -> Bool { not found.services.is_empty() }
+
 // How many lines of each field couldn't be read, and so aren't in the figures.
 pub data Skipped { checks: Size, windows: Size }
 

@@ -39,7 +39,7 @@ var last_saved = Draft {}
 pub live read_checks = checks.read(@draft.checks)
 live service_names = @read_checks.service_names
 pub live read_windows = windows.read(@draft.windows, services: @service_names)
-pub live can_load = not @read_checks.services.is_empty()
+pub live can_load = skipped.can_load(@read_checks, @read_windows)
 
 pub fn set_checks(text: Str) { @draft.checks = as_in_a_field(text) }
 

@@ -1,0 +1,98 @@
+import ./typing { Divider }
+
+// What can happen to a header. It's written with commas, and its first column is for a time.
+type Slip =
+  | no_slip
+  | loud
+  | unknown_heading
+  | other_service_heading
+  | titled
+  | swapped
+  | own_divider(Divider)
+  | quote_left_open
+  | quotes_run_together
+  | below_older_export
+
+// One export of these rows, whose third cell names a service.
+fn export(take lines: List<List<Text>>, slip: Slip, divider: Divider) -> Text {
+  var header_divider = divider
+  match slip {
+    :no_slip => {}
+    :loud => lines[0] = lines[0].map(heading => "\u{200b}{heading.upper_ascii()}\u{a0}")
+    :unknown_heading => lines[0][0].add(" (UTC)")
+    :other_service_heading => lines[0][2] = "Monitor"
+    :titled => lines.insert(0, ["March"])
+    :swapped => for edit cells in lines { cells.swap(2, 3) }
+    :own_divider(other) => header_divider = other
+    :quote_left_open => lines[0][1] = "\"{lines[0][1]}"
+    :quotes_run_together => lines[0][3] = `"a""b" c`
+    :below_older_export => lines.insert(0, [lines[0][0], lines[0][1], "note", lines[0][3]])
+  }
+
+  var text = ""
+  for i, cells in lines {
+    used = if i == 0 { header_divider } else { divider }
+    text.add(cells.join("{used.mark}{used.padding}") + "\n")
+  }
+
+  text
+}
+
+// Only api fails, and only api has a window.
+const check_rows: List<List<Text>> = [
+  ["time", "location", "service", "result"],
+  ["1970-01-01 00:01", "Oslo", "api", "down"],
+  ["1970-01-01 00:02", "Oslo", "web", "up"],
+]
+
+const window_rows: List<List<Text>> = [
+  ["start", "end", "service", "note"],
+  ["1970-01-01 00:01", "1970-01-01 00:02", "api", "web"],
+]
+
+fn joined(rows: List<List<Text>>, slips: [Slip], divider: Divider) -> Text {
+  slips.map(slip => export(rows, slip, divider)).join("")
+}
+
+test "whatever is skipped, no check is loaded as another service's" (
+  slips: List<Slip>,
+  divider: Divider,
+) {
+  found = checks.read(joined(check_rows, slips, divider))
+  if not can_load(found, windows.read("")) { return }
+  for service in found.services {
+    for probe in service.history.locations.flat_map(it => it.probes) {
+      expect service.name == if probe.has_failed { "api" } else { "web" }
+    }
+  }
+}
+
+test "whatever is skipped, no window excuses another service" (
+  slips: List<Slip>,
+  divider: Divider,
+) {
+  found = checks.read(export(check_rows, :no_slip, divider))
+  planned = windows.read(joined(window_rows, slips, divider), services: found.service_names)
+  if can_load(found, planned) { expect planned.windows.all(it => it.service == "api") }
+}
+
+test "exports with the same header can be joined" (are_loud: List<Bool>, divider: Divider) {
+  slips = [Slip.no_slip] + are_loud.map(it => if it { Slip.loud } else { Slip.no_slip })
+  found = checks.read(joined(check_rows, slips, divider))
+  planned = windows.read(joined(window_rows, slips, divider), services: found.service_names)
+  expect can_load(found, planned) and planned.windows.size == slips.size
+  expect found.services.map(it => it.history.probe_count()) == [slips.size, slips.size]
+}
+
+test "a line that has a time, or only speaks of a service, can still be skipped" {
+  line = each(
+    "1970-01-01 00:03,monitor,slow",
+    "1970-01-01 00:03;monitor;slow",
+    "the service is down,again",
+    "time,location,services,service_name",
+    `yesterday,Oslo,down,"db; service; web"`,
+  )
+  found = checks.read("1970-01-01,Oslo,up\n1970-01-02,Oslo,up\n{line}")
+  planned = windows.read("1970-01-01,1970-01-02\n1970-01-02,1970-01-03\n{line}")
+  expect found.problems.size == 1 and planned.problems.size == 1 and can_load(found, planned)
+}
