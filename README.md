@@ -33,7 +33,24 @@ Each line stands alone, so that a stray quote swallows nothing. If a quote is le
 
 A separator in a message moves the later cells along, unless the message is in quotes. So if a header has a note or an ignored column before a column that's read, a line with more cells than the header is unreadable, even if they're empty. Under any other header, extra cells are ignored, or are part of a window's note. A line that also leaves off its last cells may be no longer than the header, and then the shift isn't noticed.
 
-Each paste has one separator, which is the one that reads the most of its first lines. In both fields, a line of only commas, semicolons, bars and white space is blank. Only the first line that isn't blank can be a header, and only if it has no time in it. For windows, a header begins with `start`, `from` or `begin`, and the end is the column called `end`, `to`, `until` or `finish`, or else the second.
+Each paste has one separator, which is the one that reads the most of its first lines. In both fields, a line of only commas, semicolons, bars and white space is blank.
+
+### Headers
+
+Only the first line that isn't blank can be a header, and only if it has no time in it. A heading has to be exactly one of these, in any case, so `Time (UTC)` and `start_time` aren't:
+
+| Field | Column | Headings |
+|-|-|-|
+| Checks | time | `timestamp`, `datetime`, `checked_at`, `time`, `date` |
+| Checks | location | `location`, `region`, `probe`, `site`, `source` |
+| Checks | result | `result`, `success`, `status`, `status_code`, `state` |
+| Windows | start | `start`, `from`, `begin` |
+| Windows | end | `end`, `to`, `until`, `finish` |
+| Both | service | `service`, `monitor` |
+
+A header of checks needs a time, a location and a result. If it has several headings from one row above, the earliest in that row is preferred, and any other column is ignored unless it's a result. A header of windows begins with the start. Its end is the first column that's called one, or else the second column, and the rest are the service and the note.
+
+**A header that names services can't be skipped.** In either field, if an unreadable line has no time in it, and a cell that's just `service` or `monitor`, nothing can be loaded until it's corrected or removed. That holds even if its quotes are out of place, or if it takes another separator to find that cell, so long as that one gives at least as many cells. The page lists up to four such lines, however many others are unreadable. A repeat of the header in use can be skipped, and so can a header with no such cell.
 
 ## Several services
 
@@ -87,6 +104,7 @@ In the table of services, type a percentage under **Own target**, whether or not
 - **Days and months are UTC's.** A pasted time with an offset is converted.
 - **Under a header with both `region` and `probe`, the region is the location,** and its probes have one vote.
 - **Figures from results with skipped lines always say so.** The page and the copied report give how many lines of checks and of windows were left out of what's loaded, whatever is selected or being edited.
+- **Saved results are read afresh each time the page opens,** by today's rules. A line that has become unreadable is left out, and counted as skipped. If they can no longer be loaded, the page says so and shows the sample, and **Open your results** still has their text.
 - **Loading replaces the saved results.** There's no way to add to or copy out more than 100 KB of text, so keep your own files.
 
 ## The rules, and what's proved

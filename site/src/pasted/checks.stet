@@ -1,6 +1,7 @@
 // Reads the results of checks: a time, a location, a result and perhaps a service on each line.
 import csv { Separator }
 import ../rules/history { History, Location, Probe, Service }
+import ./headers { find_any, one_of, service_column }
 import ./layout { Layout }
 import ./names { Names, are_distinct, are_same }
 import ./rows { Flaw, Problem, Row, as_it_looks, quoted, word_in }
@@ -18,11 +19,18 @@ pub data Checks {
   has_header: Bool,
 }
 
+const time_names: [Str; 5] = ["timestamp", "datetime", "checked_at", "time", "date"]
+const place_names: [Str; 5] = ["location", "region", "probe", "site", "source"]
 const outcome_names: [Str; 5] = ["result", "success", "status", "status_code", "state"]
+
+pub const header_advice = headers.advice(
+  "The time's column is called {one_of(time_names)}. The location's is {one_of(place_names)}. A result's is {one_of(outcome_names)}."
+)
 
 // `all_outcomes` has each column that a header calls a result, and `outcome` is the best of them.
 // Without a header, the `unnamed` column may be a second result, or anything else.
 data Columns {
+  headings: List<Text> = [],
   time: Size = 0,
   location: Size = 1,
   outcome: Size = 2,
@@ -80,7 +88,7 @@ fn read_with(text: Str, separator: Separator) -> Checks {
   claim result.has_valid_names()
 
   lines = rows.filled_lines(text)
-  named = columns_named(rows.headings(lines, separator))
+  named = columns_named(headers.headings(lines, separator))
   has_header = named is not none
   columns = named else Columns {}
   var intake = Intake {}, problems = List<Problem>()
@@ -88,7 +96,7 @@ fn read_with(text: Str, separator: Separator) -> Checks {
     invariant intake.check_count() + problems.size == done and intake.fits(columns)
 
     intake.add(line.row(separator), columns) catch flaw {
-      problems.push(Problem { line: line.number, reason: flaw.reason })
+      problems.push(headers.problem_with(line, flaw, separator, columns.headings))
     }
   }
 
@@ -102,24 +110,13 @@ fn read_with(text: Str, separator: Separator) -> Checks {
 }
 
 fn columns_named(names: [Text]) -> Columns? {
-  time = try find_any(names, ["timestamp", "datetime", "checked_at", "time", "date"])
-  location = try find_any(names, ["location", "region", "probe", "site", "source"])
+  time = try find_any(names, time_names)
+  location = try find_any(names, place_names)
   outcome = try find_any(names, outcome_names)
   all_outcomes = outcome_names.filter_map(name => find_any(names, [name]))
   service = service_column(names)
   layout = Layout([time, location, service].filter_map(it => it) + all_outcomes, names.size)
-  Columns { time, location, outcome, all_outcomes, unnamed: none, service, layout }
-}
-
-pub fn service_column(names: [Text]) -> Size? { find_any(names, ["service", "monitor"]) }
-
-// An earlier choice is preferred, wherever its column is.
-fn find_any(names: [Text], choices: [Str]) -> Size? {
-  for choice in choices {
-    if names.find_where(name => name == choice) is some(position) { return position }
-  }
-
-  none
+  Columns { headings: names, time, location, outcome, all_outcomes, unnamed: none, service, layout }
 }
 
 fn probe_in(row: Row, columns: Columns) -> Probe {

@@ -1,10 +1,11 @@
 // Splits pasted text into lines, and those into cells.
 import csv { Separator }
 import unicode
-import ../timestamps
 
 // Error messages and notes have quotes in them, and logs and people don't escape those.
 const as_people_write = csv.Leniency { quotes: :allow_stray, trim_around_quotes: true }
+
+pub const separators: List<Separator> = [',', '\t', ';', '|']
 
 // The separator is chosen from at least this much of a paste.
 const opening_bytes = 4096
@@ -23,14 +24,15 @@ pub data Flaw { reason: Text }
 
 pub const misplaced_quote = Flaw { reason: "A quotation mark is out of place." }
 
-pub data Problem { line: Size, reason: Text }
+// An unreadable line. A stray header is the one kind that can't be skipped.
+pub data Problem { line: Size, reason: Text, is_stray_header: Bool = false }
 
 // The separator that leaves the fewest of the first lines unread. The shape of the text only breaks
 // a tie, since by that alone the commas in a note can outnumber the tabs around it.
 pub fn separator_of(text: Str, count_unread: fn(Str, Separator) -> Int) -> Separator {
   opening = opening_of(text)
   likeliest = csv.guess_separator(opening)
-  choices: List<Separator> = [likeliest, ',', '\t', ';', '|']
+  choices = [likeliest] + separators
   choices.min_by(separator => count_unread(opening, separator)) else likeliest
 }
 
@@ -69,14 +71,6 @@ pub fn filled_lines(text: Str) -> List<Line> {
   }
 
   filled
-}
-
-// The first line's cells as words, if it could be a header. A line with a time in it can't.
-pub fn headings(lines: [Line], separator: Separator) -> List<Text> {
-  first = lines.first() else return []
-  cells = first.cells(separator) catch _ { return [] }
-  if cells.any(cell => timestamps.parse(cell) is not none) { return [] }
-  cells.map(word_in)
 }
 
 // Fails unless every cell is whole.

@@ -2,7 +2,13 @@
 import ./checks { Checks }
 import ./windows { Windows }
 
-pub fn can_load(found: Checks, _planned: Windows) -> Bool { not found.services.is_empty() }
+pub fn has_stray_header(found: Checks, planned: Windows) -> Bool {
+  found.problems.any(it => it.is_stray_header) or planned.problems.any(it => it.is_stray_header)
+}
+
+pub fn can_load(found: Checks, planned: Windows) -> Bool {
+  not found.services.is_empty() and not has_stray_header(found, planned)
+}
 
 // How many lines of each field couldn't be read, and so aren't in the figures.
 pub data Skipped { checks: Size, windows: Size }

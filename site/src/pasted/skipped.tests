@@ -96,3 +96,10 @@ test "a line that has a time, or only speaks of a service, can still be skipped"
   planned = windows.read("1970-01-01,1970-01-02\n1970-01-02,1970-01-03\n{line}")
   expect found.problems.size == 1 and planned.problems.size == 1 and can_load(found, planned)
 }
+
+test "a header is noticed even if the paste's own separator splits it too" {
+  expect not can_load(
+    checks.read("1970-01-01,Oslo,up"),
+    windows.read("start|\tend|\tservice\n1970-01-01\t1970-01-02\tapi"),
+  )
+}

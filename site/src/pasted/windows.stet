@@ -2,14 +2,26 @@
 import csv { Separator }
 import ../rules/history { Maintenance }
 import ../rules/span { Span }
-import ./checks { service_column }
+import ./headers { one_of, service_column }
 import ./layout { Layout }
 import ./names { Names, is_missing }
 import ./rows { Flaw, Problem, quoted }
 
 pub data Windows { windows: List<Maintenance>, problems: List<Problem>, has_header: Bool }
 
-data Columns { end: Size = 1, service: Size? = none, layout: Layout = Layout([0, 1], 0) }
+const start_names: [Str; 3] = ["start", "from", "begin"]
+const end_names: [Str; 4] = ["end", "to", "until", "finish"]
+
+pub const header_advice = headers.advice(
+  "Its first column is called {one_of(start_names)}. The end's is {one_of(end_names)}."
+)
+
+data Columns {
+  headings: List<Text> = [],
+  end: Size = 1,
+  service: Size? = none,
+  layout: Layout = Layout([0, 1], 0),
+}
 
 // `services` is none if the checks don't name theirs, and then a window's is only a note.
 pub fn read(text: Str, services: Names? = none) -> Windows {
@@ -24,13 +36,13 @@ pub fn read(text: Str, services: Names? = none) -> Windows {
 
 fn read_with(text: Str, separator: Separator, services: Names?) -> Windows {
   lines = rows.filled_lines(text)
-  named = columns_named(rows.headings(lines, separator), services is not none)
+  named = columns_named(headers.headings(lines, separator), services is not none)
   has_header = named is not none
   columns = named else Columns {}
   var windows = List<Maintenance>(), problems = List<Problem>()
   for line in lines[Int(has_header)..] {
     windows.push(window_in(line.cells(separator), columns, services)) catch flaw {
-      problems.push(Problem { line: line.number, reason: flaw.reason })
+      problems.push(headers.problem_with(line, flaw, separator, columns.headings))
     }
   }
 
@@ -38,10 +50,11 @@ fn read_with(text: Str, separator: Separator, services: Names?) -> Windows {
 }
 
 fn columns_named(names: [Text], has_services: Bool) -> Columns? {
-  if names.first() is not some("start" | "from" | "begin") { return none }
-  end: Size = names.find_where(name => name is "end" | "to" | "until" | "finish") else 1
+  if not start_names.has(try names.first()) { return none }
+  end: Size = names.find_where(name => end_names.has(name)) else 1
   service = if has_services { service_column(names) } else { none }
-  Columns { end, service, layout: Layout([0, end, service].filter_map(it => it), names.size) }
+  layout = Layout([0, end, service].filter_map(it => it), names.size)
+  Columns { headings: names, end, service, layout }
 }
 
 fn window_in(cells: [Text], columns: Columns, services: Names?) -> Maintenance {

@@ -1,5 +1,6 @@
 import ../dates { during }
 import ../timestamps
+import ./checks
 import ./typing { Divider, Kind, Phrase, Style }
 
 test "a lone window's note may have more of another separator than the line has cells" {

@@ -114,7 +114,13 @@ task restore {
   }
 
   if @has_saved and not @can_load {
-    toasts.show("Your saved results couldn't be read.", kind: :error, duration: 0s)
+    advice = if @draft == Draft {} {
+      ""
+    } else {
+      " Their text has been kept, so open them to see why."
+    }
+
+    toasts.show("Your saved results couldn't be read.{advice}", kind: :error, duration: 0s)
   } else if @kept.value == :in_use {
     names = evidence.kept_choice
     show_draft()

@@ -1,5 +1,8 @@
 // Where the team gives the page its own results.
 import widgets/dialog
+import ../pasted/checks
+import ../pasted/skipped
+import ../pasted/windows
 import ../state/findings
 import ../state/loading
 import ../wording
@@ -22,6 +25,7 @@ const example_windows = "2026-03-09 14:15, 2026-03-09 14:24, Deploy"
 
 pub view PasteDialog(on.close) {
   unread = loading.read_checks.problems.size + loading.read_windows.problems.size
+  live has_stray_header = skipped.has_stray_header(loading.read_checks, loading.read_windows)
   live has_targets = not findings.own_targets.is_empty()
 
   fn fill_in_example() {
@@ -63,7 +67,11 @@ pub view PasteDialog(on.close) {
       }
       <button class="close" on.click={on.close()}>"Close"</button>
       <button class="primary" disabled={not loading.can_load} on.click={load()}>
-        if unread == 0 { "Load" } else { "Skip {unread.with_noun("line", "lines")} and load" }
+        if unread == 0 or @has_stray_header {
+          "Load"
+        } else {
+          "Skip {unread.with_noun("line", "lines")} and load"
+        }
       </button>
     </footer>
   </dialog.Dialog>
@@ -78,6 +86,7 @@ view ChecksField() {
     )}
     text={loading.draft.checks}
     problems={loading.read_checks.problems}
+    header_advice={checks.header_advice}
     on.edit={loading.set_checks(value)}
   />
 }
@@ -89,6 +98,7 @@ view WindowsField() {
     found={loading.read_windows.windows.size.with_noun("window", "windows")}
     text={loading.draft.windows}
     problems={loading.read_windows.problems}
+    header_advice={windows.header_advice}
     on.edit={loading.set_windows(value)}
   />
 }

@@ -8,7 +8,15 @@ import ../pasted/rows { Problem }
 const most_editable_bytes = 100_000
 const most_problems_listed = 4
 
-pub view Source(label: Str, hint: Str, found: Str, text: Str, problems: [Problem], on.edit: Text) {
+pub view Source(
+  label: Str,
+  hint: Str,
+  found: Str,
+  text: Str,
+  problems: [Problem],
+  header_advice: Str,
+  on.edit: Text,
+) {
   var refusal = ""
 
   action open(files: List<File>) {
@@ -47,7 +55,7 @@ pub view Source(label: Str, hint: Str, found: Str, text: Str, problems: [Problem
     <p class="note">{hint}</p>
     <Editor label={label} text={text} problems={problems} on.edit={on.edit(value)}/>
     if not @refusal.is_empty() { <p class="danger" role="alert">{@refusal}</p> }
-    <Problems problems={problems}/>
+    <Problems problems={problems} header_advice={header_advice}/>
   </uploads.DropZone>
 }
 
@@ -96,17 +104,30 @@ view Field(label: Str, text: Str, problems: [Problem], on.edit: Text) {
   />
 }
 
-view Problems(problems: [Problem]) {
+view Problems(problems: [Problem], header_advice: Str) {
   if problems.is_empty() { return }
 
-  listed = min(problems.size, most_problems_listed)
+  listed = first_of_each_kind(problems)
 
   <ul class="problems">
-    for problem in problems[..listed] key problem.line {
+    for problem in listed key problem.line {
       <li>"Line {problem.line}: {problem.reason}"</li>
     }
-    if problems.size > listed {
-      <li>"And {(problems.size - listed).with_commas()} more."</li>
+    if problems.size > listed.size {
+      <li>"And {(problems.size - listed.size).with_commas()} more."</li>
     }
+    if listed.any(it => it.is_stray_header) { <li class="note">{header_advice}</li> }
   </ul>
+}
+
+// Lines that can be skipped mustn't crowd out one that can't.
+fn first_of_each_kind(problems: [Problem]) -> List<Problem> {
+  var listed = List<Problem>(), counts = [0, 0]
+  for problem in problems {
+    edit count = counts[Int(problem.is_stray_header)]
+    count += 1
+    if count <= most_problems_listed { listed.push(problem) }
+  }
+
+  listed
 }
