@@ -184,3 +184,21 @@ test "saved results own up to a line that has become unreadable" {
   _ = reload_with_saved(tab, three_checks("time,location,ms,result", "120,up", "30,250,timeout"))
   expect shown(tab, "#skipped") == "1 line of checks couldn't be read and was left out."
 }
+
+test "a failure with no HTTP code is still an outage" {
+  set_time_limit(4m)
+  tab = open_tab("/")
+  header = "time,location,status_code,state"
+  for failing in [",down", "000,down", "ECONNRESET,down"] {
+    expect_the_outage(tab, three_checks(header, "200,up", failing))
+  }
+
+  for (passing, failing) in [("200", "000"), ("200,up", "000,timeout"), ("200,up", ",down")] {
+    expect_the_outage(tab, three_checks("", passing, failing))
+  }
+
+  expect enter(tab, three_checks(header, "200,up", ",up"))
+    == "Line 3: “” isn't a result like up, down or 503."
+  expect enter(tab, "2026-03-09 14:10,api,Oslo,down")
+    == "Line 1: “Oslo” isn't a result like up, down or 503."
+}

@@ -182,6 +182,10 @@ test "whichever two result columns there are, a failure in words stands" {
   }
 }
 
+test "nor does a failure count as up because two result columns have the same name" {
+  expect outline("time,location,status,Status\n1970-01-01,Oslo,200,down") == "Oslo 0x"
+}
+
 test "a check whose time of day has its own column isn't moved to midnight" {
   found = read("Date,Time (UTC),Location,Status\n2026-03-09,14:05,Oslo,down")
   expect locations_in(found).is_empty()
