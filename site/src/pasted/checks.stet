@@ -29,7 +29,7 @@ pub const header_advice = headers.advice(
 
 // `all_outcomes` has each column that a header calls a result, and `outcome` is the best of them.
 // Without a header, the `unnamed` column may be a second result, or anything else.
-data Columns {
+type Columns {
   headings: List<Text> = [],
   time: Size = 0,
   location: Size = 1,
@@ -39,6 +39,9 @@ data Columns {
   service: Size? = none,
   layout: Layout = Layout([0, 1, 2], 0),
 }
+  claim every column, heading in @headings {
+    if outcome_names.has(heading) { @all_outcomes.has(column) }
+  }
 
 // One service's checks, by location.
 type Roster { locations: Names = Names(), probes: List<List<Probe>> = [] }
@@ -119,7 +122,27 @@ fn columns_named(names: [Text]) -> Columns? {
   Columns { headings: names, time, location, outcome, all_outcomes, unnamed: none, service, layout }
 }
 
+// Whether a column that's headed as a result has a word for failure.
+spec fn Columns.name_a_failure(self, cells: [Text]) -> Bool {
+  any column, heading in @headings {
+    outcome_names.has(heading)
+      and column < cells.size
+      and word_in(cells[column]) is "down" | "fail" | "failed" | "failure" | "error" | "timeout" | "false"
+  }
+}
+
 fn probe_in(row: Row, columns: Columns) -> Probe {
+  claim if succeeds and columns.name_a_failure(row.whole_cells()) { result.has_failed }
+
+  // Nor do the other results make such a check unreadable.
+  claim if columns.name_a_failure(row.cells)
+    and not row.has_open_quote
+    and max(columns.time, columns.location) < row.cells.size
+    and columns.layout.check_width(row.cells) succeeds
+    and columns.layout.time_in(row.cells, columns.time) succeeds {
+    succeeds
+  }
+
   columns.layout.check_width(row.cells)
   cells = row.whole_cells()
   is_short = cells.size <= max(columns.time, max(columns.location, columns.outcome))

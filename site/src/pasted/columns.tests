@@ -196,3 +196,46 @@ test "a service's name may begin with a digit beside a date alone, unless it's o
   expect windows.read(text, services: services).problems.is_empty()
   expect windows.read(text).windows.is_empty()
 }
+
+type Heading = result | success | status | status_code | state
+
+// `alone` is whether it's a failure as a check's only result, or none if it's unreadable there.
+table Outcome | written: Str | alone: Bool? | is_failure_word: Bool {
+  up          | "up"         | false        | false
+  answered    | "200"        | false        | false
+  refused     | "503"        | true         | false
+  zero        | "0"          | true         | false
+  no_code     | "000"        | true         | false
+  down        | "DOWN"       | true         | true
+  timeout     | "timeout"    | true         | true
+  negative    | "false"      | true         | true
+  empty       | ""           | none         | false
+  other_zeros | "00"         | none         | false
+  reset       | "ECONNRESET" | none         | false
+}
+
+fn failures_in(text: Str) -> Bool? {
+  checks_in(checks.read(text)).first().map(it => it.2.has_failed)
+}
+
+test "a word for failure stands in any result column, and otherwise the preferred one decides" (
+  results: List<(Heading, Outcome)>,
+  divider: Divider,
+) {
+  preferred = results.min_by(it => Int(it.0)) else return
+  columns = [read_column("time", "1970-01-01 00:01"), read_column("site", "Oslo")]
+    + results.map(((heading, outcome)) => read_column(heading.name, outcome.written))
+  expected = if results.any(it => it.1.is_failure_word) { some(true) } else { preferred.1.alone }
+  text = text_of(columns, divider)
+  expect failures_in(text) == expected
+
+  // Some exports leave off a line's last cells if they're empty.
+  expect failures_in(text.trim_end_chars(ascii_set(",;| \t"))) == expected
+}
+
+test "without a header, the fourth cell's failure stands beside a result or an empty cell" {
+  (third, fourth) = (each(Outcome.all), each(Outcome.all))
+  stands = fourth is :down | :timeout and (third.alone is not none or third == :empty)
+  expect failures_in("1970-01-01 00:01,Oslo,{third.written},{fourth.written}")
+    == if stands { some(true) } else { third.alone }
+}
