@@ -20,7 +20,7 @@ It opens on a sample year. Look for the migration that overran in March, the fli
       2026-03-09 14:20, Oslo, down                  a check: time, location, result
       2026-03-09 14:15, 2026-03-09 14:24, Deploy    a window: start, end, optional note
 
-A time is ISO 8601, or Unix seconds or milliseconds (10 or 13 digits), from 1970 to 2099. A date alone means the midnight that starts it. A pass is `up`, `ok`, `pass`, `passed`, `success`, `true`, `1` or HTTP 200–399. A failure is `down`, `fail`, `failed`, `failure`, `error`, `timeout`, `false`, `0` or HTTP 400–599. With a header such as `status,region,timestamp`, the columns can be in any order. If it names several results, a word for failure in any of them stands, so `200` beside `down` is a failure. Without a header, a fourth cell that's just `down`, `fail`, `failed`, `failure`, `error` or `timeout`, in any case, makes the check a failure. Anything else after the third cell is ignored, including `false`, numbers and a cell whose quote is left open, so give such results a header.
+A time is ISO 8601, or Unix seconds or milliseconds (10 or 13 digits), from 1970 to 2099. A date alone means the midnight that starts it. A pass is `up`, `ok`, `pass`, `passed`, `success`, `true`, `1` or HTTP 200–399. A failure is `down`, `fail`, `failed`, `failure`, `error`, `timeout`, `false`, `0`, `000` or HTTP 400–599. With a header such as `status,region,timestamp`, the columns can be in any order. If it names several results, even by the same heading, a word for failure in any of them stands, whatever the others hold or leave off. So `down` beside `200`, `ECONNRESET` or nothing is a failure. Numbers aren't words, and without such a word the preferred column decides. Without a header, a fourth cell that's just `down`, `fail`, `failed`, `failure`, `error` or `timeout`, in any case, makes the check a failure, if the third is a result or is empty. Anything else after the third cell is ignored, including `false`, numbers and a cell whose quote is left open, so give such results a header.
 
 A date and its time of day go in one cell. In both fields, a line whose time, start or end is a date alone, with or without `UTC`, is unreadable if any cell begins like `14:05`, or if a note or an ignored cell begins with a digit. That rule has limits:
 

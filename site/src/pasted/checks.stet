@@ -116,7 +116,11 @@ fn columns_named(names: [Text]) -> Columns? {
   time = try find_any(names, time_names)
   location = try find_any(names, place_names)
   outcome = try find_any(names, outcome_names)
-  all_outcomes = outcome_names.filter_map(name => find_any(names, [name]))
+  var all_outcomes = List<Size>()
+  for column, name in names {
+    if outcome_names.has(name) { all_outcomes.push(column) }
+  }
+
   service = service_column(names)
   layout = Layout([time, location, service].filter_map(it => it) + all_outcomes, names.size)
   Columns { headings: names, time, location, outcome, all_outcomes, unnamed: none, service, layout }
@@ -127,7 +131,8 @@ spec fn Columns.name_a_failure(self, cells: [Text]) -> Bool {
   any column, heading in @headings {
     outcome_names.has(heading)
       and column < cells.size
-      and word_in(cells[column]) is "down" | "fail" | "failed" | "failure" | "error" | "timeout" | "false"
+      and word_in(cells[column]) is "down" | "fail" | "failed" | "failure" | "error" | "timeout"
+        | "false"
   }
 }
 
@@ -136,16 +141,22 @@ fn probe_in(row: Row, columns: Columns) -> Probe {
 
   // Nor do the other results make such a check unreadable.
   claim if columns.name_a_failure(row.cells)
-    and not row.has_open_quote
-    and max(columns.time, columns.location) < row.cells.size
-    and columns.layout.check_width(row.cells) succeeds
-    and columns.layout.time_in(row.cells, columns.time) succeeds {
+      and not row.has_open_quote
+      and max(columns.time, columns.location) < row.cells.size
+      and columns.layout.check_width(row.cells) succeeds
+      and columns.layout.time_in(row.cells, columns.time) succeeds {
     succeeds
   }
 
   columns.layout.check_width(row.cells)
   cells = row.whole_cells()
-  is_short = cells.size <= max(columns.time, max(columns.location, columns.outcome))
+
+  // A page can answer 200 and still fail its check, and a timeout has no code at all. A 404 beside
+  // "up" may be what was expected.
+  is_called_failed = columns.all_outcomes.any(it => it < cells.size and is_failure_word(cells[it]))
+  prove if columns.name_a_failure(cells) { is_called_failed }
+  is_short = cells.size <= max(columns.time, columns.location)
+    or (cells.size <= columns.outcome and not is_called_failed)
   if row.has_open_quote and (is_short or columns.all_outcomes.any(it => it >= cells.size)) {
     fail rows.misplaced_quote
   }
@@ -155,14 +166,17 @@ fn probe_in(row: Row, columns: Columns) -> Probe {
   }
 
   at = columns.layout.time_in(row.cells, columns.time)
-  outcome = cells[columns.outcome]
-  has_failed = is_failure(word_in(outcome))
-    else fail Flaw { reason: "{quoted(outcome)} isn't a result like up, down or 503." }
+  if is_called_failed { return Probe { at, has_failed: true } }
 
-  // A page can answer 200 and still fail its check. A 404 beside "up" may be what was expected.
-  is_called_failed = columns.all_outcomes.any(it => it < cells.size and is_failure_word(cells[it]))
-    or (columns.unnamed is some(it) and it < cells.size and is_plain_failure(cells[it]))
-  Probe { at, has_failed: has_failed or is_called_failed }
+  // Without a header, an unknown word may mean that the cells aren't what they're taken for.
+  outcome = word_in(cells[columns.outcome])
+  is_overruled = columns.unnamed is some(it) and it < cells.size and is_plain_failure(cells[it])
+  if is_overruled and outcome.is_empty() { return Probe { at, has_failed: true } }
+  has_failed = is_failure(outcome) else fail Flaw {
+    reason: "{quoted(cells[columns.outcome])} isn't a result like up, down or 503.",
+  }
+
+  Probe { at, has_failed: has_failed or is_overruled }
 }
 
 fn is_failure_word(cell: Str) -> Bool {
@@ -176,7 +190,7 @@ fn is_plain_failure(cell: Str) -> Bool { is_failure_word(cell) and word_in(cell)
 fn is_failure(word: Str) -> Bool? {
   match word {
     "up" | "ok" | "pass" | "passed" | "success" | "true" | "1" => false
-    "down" | "fail" | "failed" | "failure" | "error" | "timeout" | "false" | "0" => true
+    "down" | "fail" | "failed" | "failure" | "error" | "timeout" | "false" | "0" | "000" => true
     else => match try word.parse_digits(10) {
       200..=399 => false
       400..=599 => true
