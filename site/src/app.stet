@@ -21,6 +21,15 @@ claim before Storage.set_file(_, _) {
   dialog.confirm returned true or loading.has_seen_what_is_saved returned true
 }
 
+// A file that's too large could crash the tab, so none is read unless it's small enough or was
+// saved.
+claim before Files.read_text(opened) {
+  Storage.get_file called
+    or any Files.size(measured) returned size {
+      identical(measured, opened) and size <= 250_000_000
+    }
+}
+
 view Page() {
   <div class="app" on.keydown={commands.press(event)}>
     if loading.is_restoring {

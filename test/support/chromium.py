@@ -123,9 +123,9 @@ class Tab:
 
     def paste(self, field, text, times=1, replaces=False):
         self.run(f"navigator.clipboard.writeText({json.dumps(text)}.repeat({times}))")
-        self.run(f"{within(field, 'textarea')}.focus()")
-        move = "selectAll" if replaces else "moveToEndOfDocument"
-        self.call("Input.dispatchKeyEvent", type="keyDown", commands=[move, "paste"])
+        area, end = within(field, "textarea"), len(self.value(field))
+        self.run(f"{area}.focus(), {area}.setSelectionRange({0 if replaces else end}, {end})")
+        self.call("Input.dispatchKeyEvent", type="keyDown", commands=["paste"])
 
 
 def all_of(selector):
