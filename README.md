@@ -15,7 +15,7 @@ It opens on a sample year. Look for the migration that overran in March, the fli
 - **Select** a period by clicking or dragging the bars, from the list, or by typing its ends. The figures, the budget line and the incidents follow, and **Copy the report** gives them as text.
 - **Zoom** with the wheel, a pinch or a double click, or by clicking an incident. Drag the tape to pan. Point at a row to see why that second was judged as it was, or begin the selection there and open **Explain its first second**. `?` lists the keys.
 - **Set the rules:** how many locations must agree, how long a check counts for, how close flickers must be to join, and the target.
-- **Paste your results,** or open one file. Commas, tabs, semicolons and bars all work. They're saved when you load them.
+- **Paste your results,** or open one file. Commas, tabs, semicolons and bars all work. They're saved when you load them. The two fields together can have at most 250,000,000 bytes.
 
       2026-03-09 14:20, Oslo, down                  a check: time, location, result
       2026-03-09 14:15, 2026-03-09 14:24, Deploy    a window: start, end, optional note
@@ -105,6 +105,7 @@ In the table of services, type a percentage under **Own target**, whether or not
 - **Under a header with both `region` and `probe`, the region is the location,** and its probes have one vote.
 - **Figures from results with skipped lines always say so.** The page and the copied report give how many lines of checks and of windows were left out of what's loaded, whatever is selected or being edited.
 - **Saved results are read afresh each time the page opens,** by today's rules. A line that has become unreadable is left out, and counted as skipped. If they can no longer be loaded, the page says so and shows the sample, and **Open your results** still has their text.
+- **A file or a paste that would take the two fields past 250,000,000 bytes is refused,** before anything is read or replaced. It counts at its own size, line endings and all, in place of the text that it would replace. Typing isn't refused, and nor are results that are already saved.
 - **Loading replaces the saved results.** There's no way to add to or copy out more than 100 KB of text, so keep your own files.
 
 ## The rules, and what's proved

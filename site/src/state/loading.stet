@@ -16,6 +16,11 @@ import ./selection
 // A year of checks is too large for a slot, so the text is saved as a file.
 const file_key = "results"
 
+// For both fields together. Loading much more than this crashes the tab.
+pub const most_bytes = 250_000_000
+
+pub type Part = checks | windows
+
 pub data Draft { checks: Text = "", windows: Text = "" }
 
 Draft is Json
@@ -40,6 +45,12 @@ pub live read_checks = checks.read(@draft.checks)
 live service_names = @read_checks.service_names
 pub live read_windows = windows.read(@draft.windows, services: @service_names)
 pub live can_load = skipped.can_load(@read_checks, @read_windows)
+
+// Whether one part of the draft may have this many bytes, beside the other as it is now.
+pub fn has_room(part: Part, size: Int) -> Bool {
+  other_size = if part == :checks { @draft.windows.size } else { @draft.checks.size }
+  size <= most_bytes - other_size
+}
 
 pub fn set_checks(text: Str) { @draft.checks = as_in_a_field(text) }
 

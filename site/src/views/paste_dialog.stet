@@ -79,6 +79,7 @@ pub view PasteDialog(on.close) {
 
 view ChecksField() {
   <Source
+    part={:checks}
     label="Checks"
     hint="A time, a location and a result on each line, such as up, down or an HTTP status. For several services, add a header with a “service” column."
     found={wording.check_counts(
@@ -93,6 +94,7 @@ view ChecksField() {
 
 view WindowsField() {
   <Source
+    part={:windows}
     label="Maintenance windows"
     hint="A start, an end and an optional note on each line. Under a header, a “service” column says whose it is. Leave this empty if there were none."
     found={loading.read_windows.windows.size.with_noun("window", "windows")}

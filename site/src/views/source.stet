@@ -3,12 +3,16 @@ import uploads
 import extra/code_view
 import widgets/dialog
 import ../pasted/rows { Problem }
+import ../state/loading { Part }
 
 // A field with more text than this would be slow to type in, so the text is kept out of it.
 const most_editable_bytes = 100_000
 const most_problems_listed = 4
 
+const too_large = "That's too large. The checks and the windows together can have at most {loading.most_bytes.with_commas()} bytes."
+
 pub view Source(
+  part: Part,
   label: Str,
   hint: Str,
   found: Str,
@@ -19,6 +23,12 @@ pub view Source(
 ) {
   var refusal = ""
 
+  fn admits(size: Int) -> Bool {
+    fits = loading.has_room(part, size)
+    @refusal = if fits { "" } else { too_large }
+    fits
+  }
+
   action open(files: List<File>) {
     restart if running
 
@@ -27,15 +37,28 @@ pub view Source(
       return
     }
 
+    size = Files.size(file)
+    if not admits(size) { return }
+
     opened = await Files.read_text(file) else {
       @refusal = "That file isn't UTF-8 text."
       return
     }
 
-    @refusal = ""
     question = "Replace the {label.lower_ascii()} that are here?"
     if text.is_blank() or await dialog.confirm(question, accept: "Replace", is_destructive: true) {
-      await on.edit(opened)
+      // The other field may have been given a file meanwhile.
+      if admits(size) { await on.edit(opened) }
+    }
+  }
+
+  fn receive_paste(event: TextEvent) {
+    (start, end) = event.selection else (0, text.size)
+    if not admits(text.size - (end - start) + event.text.size) {
+      event.prevent_default()
+    } else if event.text.size > most_editable_bytes {
+      event.prevent_default()
+      on.edit("{text[..start]}{event.text}{text[end..]}")
     }
   }
 
@@ -53,13 +76,19 @@ pub view Source(
       </uploads.FileButton>
     </header>
     <p class="note">{hint}</p>
-    <Editor label={label} text={text} problems={problems} on.edit={on.edit(value)}/>
+    <Editor
+      label={label}
+      text={text}
+      problems={problems}
+      on.edit={on.edit(value)}
+      on.paste={receive_paste(value)}
+    />
     if not @refusal.is_empty() { <p class="danger" role="alert">{@refusal}</p> }
     <Problems problems={problems} header_advice={header_advice}/>
   </uploads.DropZone>
 }
 
-view Editor(label: Str, text: Str, problems: [Problem], on.edit: Text) {
+view Editor(label: Str, text: Str, problems: [Problem], on.edit: Text, on.paste: TextEvent) {
   if text.size > most_editable_bytes {
     <p class="alert">
       "That's too long to edit here, but all of it has been read."
@@ -68,11 +97,17 @@ view Editor(label: Str, text: Str, problems: [Problem], on.edit: Text) {
       </button>
     </p>
   } else {
-    <Field label={label} text={text} problems={problems} on.edit={on.edit(value)}/>
+    <Field
+      label={label}
+      text={text}
+      problems={problems}
+      on.edit={on.edit(value)}
+      on.paste={on.paste(value)}
+    />
   }
 }
 
-view Field(label: Str, text: Str, problems: [Problem], on.edit: Text) {
+view Field(label: Str, text: Str, problems: [Problem], on.edit: Text, on.paste: TextEvent) {
   // CodeField edits a var, so this one mirrors the draft.
   var typed: Text = text
 
@@ -80,13 +115,6 @@ view Field(label: Str, text: Str, problems: [Problem], on.edit: Text) {
     restart on text
 
     @typed = text
-  }
-
-  fn divert_if_long(event: TextEvent) {
-    if event.text.size <= most_editable_bytes { return }
-    event.prevent_default()
-    (start, end) = event.selection else (0, text.size)
-    on.edit("{text[..start]}{event.text}{text[end..]}")
   }
 
   lines = text.lines()
@@ -100,7 +128,7 @@ view Field(label: Str, text: Str, problems: [Problem], on.edit: Text) {
       end: lines[it.line - 1].size,
     })}
     on.input={on.edit(@typed)}
-    on.paste={divert_if_long(event)}
+    on.paste={on.paste(event)}
   />
 }
 
