@@ -108,12 +108,22 @@ pub fn as_it_looks(spelling: Str) -> Text {
 
 // A heading or a result as it looks, in lower case.
 pub fn word_in(cell: Str) -> Text {
-  // Nearly every cell is plain, and as_it_looks is slow.
-  if cell.bytes.all(byte => byte is ' '..='~') { return cell.lower_ascii() }
+  // Few cells need as_it_looks, which is slow.
+  if not has_odd_character(cell) { return cell.lower_ascii() }
 
   // An odd character outside a cell's quotes has kept them from being taken off.
   visible = as_it_looks(cell)
   (visible.strip_prefix(`"`)?.strip_suffix(`"`) else visible).trim().lower_ascii()
+}
+
+// Whether it has an invisible character, or a space that splitting a line doesn't trim.
+fn has_odd_character(cell: Str) -> Bool {
+  for mark in cell.chars {
+    if mark is ' '..='~' | '\t' { continue }
+    if mark.is_space() or unicode.is_default_ignorable(mark) { return true }
+  }
+
+  false
 }
 
 pub fn quoted(cell: Str) -> Text {
