@@ -1,6 +1,6 @@
-import test_tabs { css, open_tab }
-import ./measuring
-import ./opening { open_with }
+import test_tabs { BrowserTab, css, open_blank_tab, open_tab }
+import ./measuring { shown }
+import ./opening { crossed_services, open_with }
 
 with test_tabs
 
@@ -75,4 +75,42 @@ test "the warning advises a number only if the field would take it" {
   tab = open_with("2026-01-01, Oslo, up\n{next}, Oslo, up")
   expect tab.has_text(css(".rules .alert"), "fall silent")
   expect tab.has_text(css(".rules .alert"), "allow at least") == is_allowed
+}
+
+fn open_in(language: Str) -> BrowserTab {
+  tab = open_blank_tab()
+  tab.set_language(language)
+  tab.visit("/")
+  tab.click("Paste your results")
+  tab.type("Checks", crossed_services)
+  tab.click("Load")
+  tab
+}
+
+// Enters a target, and returns the message that refuses it, if there is one.
+fn refusal_of(tab: BrowserTab, field: Str, typed: Str) -> Text {
+  tab.type(field, typed)
+  tab.press("enter")
+  message = shown(tab, ".toast")
+  if not message.is_empty() { tab.click(css(".toast button")) }
+  message
+}
+
+test "the target takes a point or a comma in any language, and says what it refuses" {
+  set_time_limit(3m)
+  tab = open_in(each("de", "fr", "en"))
+  for (typed, badge) in [
+    ("99,999", "Misses 99.999%"),
+    ("99,95", "Misses 99.95%"),
+    ("99.999", "Misses 99.999%"),
+    ("99.950", "Misses 99.95%"),
+  ] {
+    refusal = refusal_of(tab, target, typed)
+    expect (typed, shown(tab, ".headline .badge"), refusal) == (typed, "{badge}", "")
+  }
+
+  for typed in ["99,9990", "100,001", ""] {
+    expect refusal_of(tab, target, typed).contains("from 0 to 100, with up to three decimals")
+    expect shown(tab, ".headline .badge") == "Misses 99.95%" and tab.value(target) == "99.95"
+  }
 }
