@@ -114,3 +114,19 @@ test "the target takes a point or a comma in any language, and says what it refu
     expect shown(tab, ".headline .badge") == "Misses 99.95%" and tab.value(target) == "99.95"
   }
 }
+
+test "the target takes just what an own target takes, however a language writes its numbers" {
+  set_time_limit(4m)
+  tab = open_in(each("de", "de-CH", "ar-EG", "en"))
+  own = "Own target for api, in percent"
+  for mark in [".", ",", "\u{66b}", " "] {
+    for typed in ["1{mark}000", " 99{mark}5 ", "{mark}125", "7{mark}", "+5{mark}0", "0{mark}1000"] {
+      is_taken = refusal_of(tab, own, typed).is_empty()
+      expect (typed, refusal_of(tab, target, typed).is_empty()) == (typed, is_taken)
+
+      // web follows the target under Rules.
+      badges = tab.texts(css(".services .badge")).map(it => "{it.cut_last(' ').1 else ""}")
+      expect (typed, badges[1]) == (typed, badges[0])
+    }
+  }
+}
