@@ -14,7 +14,7 @@ It opens on a sample year. Look for the migration that overran in March, the fli
 
 - **Select** a period by clicking or dragging the bars, from the list, or by typing its ends. The figures, the budget line and the incidents follow, and **Copy the report** gives them as text.
 - **Zoom** with the wheel, a pinch or a double click, or by clicking an incident. Drag the tape to pan. Point at a row to see why that second was judged as it was, or begin the selection there and open **Explain its first second**. `?` lists the keys.
-- **Set the rules:** how many locations must agree, how long a check counts for, how close flickers must be to join, and the target.
+- **Set the rules:** how many locations must agree, how long a check counts for, how close flickers must be to join, and the target. In every language, the target takes just what an own target does, except that it can't be empty.
 - **Paste your results,** or open one file. Commas, tabs, semicolons and bars all work. They're saved when you load them. The two fields together can have at most 250,000,000 bytes.
 
       2026-03-09 14:20, Oslo, down                  a check: time, location, result

@@ -51,8 +51,11 @@ pub fn Targets.for_report(self, services: [Text], shared: Share) -> Share {
   if services is [name] { @own(name) else shared } else { shared }
 }
 
+pub const advice = "Enter a percentage from 0 to 100, with up to three decimals."
+
 // Reads a percentage from 0 to 100 with up to three decimals. Some phones' keypads have a comma
-// and no point, so either will do.
+// and no point, so either will do. A field that's tied to a Decimal follows the browser's language
+// instead, and refuses 99.999 in some.
 pub fn read(typed: Str) -> Share? {
   number = typed.trim().replace(",", ".")
   (whole, after_point) = number.cut('.')

@@ -1,19 +1,23 @@
 // The fields for the team's policy. Every figure follows them at once.
+import widgets/toasts
 import ../policy { LifetimeMinutes, Policy }
 import ../rules/span { minute }
-import ../rules/tally { Share }
 import ../state/evidence
 import ../state/findings
+import ../targets
 import ../wording
-
-// A Percent's units are thousandths, which are those of a Share.
-type Percent = Decimal(3)
-type Target = Percent where 0 <= it <= 100, "Enter a percentage from 0 to 100."
 
 pub view RulesPanel() {
   settings = findings.settings
   location_count = evidence.most_locations
-  target: Target = Percent.units(settings.target)
+
+  fn enter_target(typed: Str) {
+    if targets.read(typed) is some(target) {
+      findings.adopt(Policy { ..findings.settings, target })
+    } else {
+      toasts.show("The target wasn't changed. {targets.advice}", kind: :error)
+    }
+  }
 
   <section class="panel rules" aria-label="Rules">
     <header>
@@ -63,8 +67,8 @@ pub view RulesPanel() {
       "Target availability, in percent"
       <input
         inputmode="decimal"
-        value={target}
-        on.change={findings.adopt(Policy { ..settings, target: Share(value.units) })}
+        value={wording.target_number(settings.target)}
+        on.change={enter_target(value)}
       />
     </label>
     if evidence.chosen_names is [name] and findings.own_targets.own(name) is some(own) {

@@ -76,16 +76,11 @@ view Chooser(name: Str) {
   </div>
 }
 
-// A field that's tied to a Decimal wouldn't say what's allowed, and refuses 99.999 in some
-// languages.
 view OwnTarget(name: Str) {
   fn enter(typed: Str) {
     own = targets.read(typed)
     if own is not none or typed.is_blank() { return findings.set_own_target(name, own) }
-    toasts.show(
-      "The target for {name} wasn't changed. Enter a percentage from 0 to 100, with up to three decimals.",
-      kind: :error,
-    )
+    toasts.show("The target for {name} wasn't changed. {targets.advice}", kind: :error)
   }
 
   <input
