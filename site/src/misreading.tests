@@ -122,7 +122,7 @@ test "a header that names services can't be skipped, in either field" {
   tab = open_tab("/")
   _ = enter(tab, crossed_services.replace("time", "Time (UTC)"))
   expect headers_in_the_way(tab) == ["Line 1"]
-  expect tab.has_text(css(".problems"), "timestamp, datetime, checked_at, time or date")
+  expect tab.has_text(css(".problems"), "“timestamp”, “datetime”, “checked_at”, “time” or “date”")
 
   _ = enter(tab, "March checks\n{crossed_services}")
   expect headers_in_the_way(tab) == ["Line 2"]
@@ -133,7 +133,7 @@ test "a header that names services can't be skipped, in either field" {
   windows = "start_time,end_time,service\n2026-03-09 14:00,2026-03-09 14:05,api"
   _ = enter(tab, crossed_services, windows: windows)
   expect headers_in_the_way(tab) == ["Line 1"]
-  expect tab.has_text(css(".problems"), "start, from or begin")
+  expect tab.has_text(css(".problems"), "“start”, “from” or “begin”")
 
   expect enter(tab, crossed_services, windows: windows.replace("_time", "")) == ""
   tab.click("Load")

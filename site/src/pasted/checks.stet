@@ -24,7 +24,7 @@ const place_names: [Str; 5] = ["location", "region", "probe", "site", "source"]
 const outcome_names: [Str; 5] = ["result", "success", "status", "status_code", "state"]
 
 pub const header_advice = headers.advice(
-  "The time's column is called {one_of(time_names)}. The location's is {one_of(place_names)}. A result's is {one_of(outcome_names)}."
+  "Call the time's column {one_of(time_names)}. For the location, use {one_of(place_names)}. For a result, use {one_of(outcome_names)}."
 )
 
 // `all_outcomes` has each column that a header calls a result, and `outcome` is the best of them.

@@ -70,10 +70,10 @@ fn pieces_of(line: Line, separator: Separator) -> List<Text> {
 
 // Says how to write a header, given what its own field's columns are called.
 pub fn advice(columns: Str) -> Text {
-  "A header comes first, with the same separator as the other lines. {columns} The service's is {one_of(service_headings)}."
+  "A header comes first, with the same separator as the other lines. {columns} For the service, use {one_of(service_headings)}."
 }
 
 pub fn one_of(choices: [Str]) -> Text {
-  last = choices.size - 1
-  "{choices[..last].join(", ")} or {choices[last]}"
+  (names, last) = (choices.map(rows.quoted), choices.size - 1)
+  "{names[..last].join(", ")} or {names[last]}"
 }

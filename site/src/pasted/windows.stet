@@ -13,7 +13,7 @@ const start_names: [Str; 3] = ["start", "from", "begin"]
 const end_names: [Str; 4] = ["end", "to", "until", "finish"]
 
 pub const header_advice = headers.advice(
-  "Its first column is called {one_of(start_names)}. The end's is {one_of(end_names)}."
+  "Call its first column {one_of(start_names)}. For the end, use {one_of(end_names)}."
 )
 
 data Columns {
