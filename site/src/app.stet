@@ -24,7 +24,7 @@ claim before Storage.set_file(_, _) {
 // A file that's too large could crash the tab, so none is read unless it's small enough or was
 // saved.
 claim before Files.read_text(opened) {
-  Storage.get_file called
+  (any Storage.get_file(_) returned answer { answer is :found(saved) and identical(saved, opened) })
     or any Files.size(measured) returned size {
       identical(measured, opened) and size <= 250_000_000
     }
