@@ -1,11 +1,12 @@
 # Uptime History Ruler
 
-A page that turns checks from several locations into outages, availability and a downtime budget. It zooms from monthly bars down to single probes. It has no server, and what you paste stays in your browser.
+A page that turns checks from several locations into outages, availability and a downtime budget. It zooms from monthly bars down to single probes, unless they're only a second or two apart. It has no server, and what you paste stays in your browser. "Known limits", below, has the bugs that remain.
 
 It's written in Stet, whose pages are experimental, and it has only been tried in Chromium.
 
-    stet run --watch    # serves the page, and needs Node 22.15 or later
-    stet test           # some of the page tests need Chromium
+    stet run --watch     # serves the page, and needs Node 22.15 or later
+    stet test            # some of the page tests need Chromium
+    stet test --scripts  # also runs test/, which needs Python 3. slow/ is run by hand
     stet prove
 
 ## Using it
@@ -20,14 +21,14 @@ It opens on a sample year. Look for the migration that overran in March, the fli
       2026-03-09 14:20, Oslo, down                  a check: time, location, result
       2026-03-09 14:15, 2026-03-09 14:24, Deploy    a window: start, end, optional note
 
-A time is ISO 8601, or Unix seconds or milliseconds (10 or 13 digits), from 1970 to 2099. A date alone means the midnight that starts it. A pass is `up`, `ok`, `pass`, `passed`, `success`, `true`, `1` or HTTP 200–399. A failure is `down`, `fail`, `failed`, `failure`, `error`, `timeout`, `false`, `0`, `000` or HTTP 400–599. With a header such as `status,region,timestamp`, the columns can be in any order. If it names several results, even by the same heading, a word for failure in any of them stands, whatever the others hold or leave off. So `down` beside `200`, `ECONNRESET` or nothing is a failure. Numbers aren't words, and without such a word the preferred column decides. Without a header, a fourth cell that's just `down`, `fail`, `failed`, `failure`, `error` or `timeout`, in any case, makes the check a failure, if the third is a result or is empty. Anything else after the third cell is ignored, including `false`, numbers and a cell whose quote is left open, so give such results a header.
+A time is ISO 8601, or Unix seconds or milliseconds (10 or 13 digits), from 1970 to 2099. A date alone means the midnight that starts it. A pass is `up`, `ok`, `pass`, `passed`, `success`, `true`, `1` or HTTP 200–399. A failure is `down`, `fail`, `failed`, `failure`, `error`, `timeout`, `false`, `0`, `000` or HTTP 400–599. With a header such as `status,region,timestamp`, the columns can be in any order. If it names several results, even by the same heading, a word for failure in any of them stands, whatever the others hold or leave off. So `down` beside `200`, `ECONNRESET` or nothing is a failure. Numbers aren't words, and without such a word the preferred column decides. Without a header, a fourth cell that's just `down`, `fail`, `failed`, `failure`, `error` or `timeout`, in any case, makes the check a failure, if the third is a result or is empty. Anything else after the third cell is ignored as a result, including `false`, numbers and a cell whose quote is left open, so give such results a header.
 
 A date and its time of day go in one cell. In both fields, a line whose time, start or end is a date alone, with or without `UTC`, is unreadable if any cell begins like `14:05`, or if a note or an ignored cell begins with a digit. That rule has limits:
 
 - It refuses harmless cells too, such as the note `2 disks` or a latency of `120`. Write the time in full, as `2026-03-09 00:00`, and they're read.
 - It misses a time of day that doesn't begin its cell with a digit, such as `noon`, `at 22.00` or `T2200`, and one with no colon in a column that's read, such as the location's. The date then means midnight, with no warning.
 
-Names that differ only in case, spacing or invisible characters are one location. In headings and results too, surrounding spaces of any kind and invisible characters count for nothing.
+Names that differ only in case, spacing or invisible characters are one location, apart from Turkish `İ` and `ı`. In headings and results too, surrounding spaces of any kind and invisible characters count for nothing.
 
 Each line stands alone, so that a stray quote swallows nothing. If a quote is left open, a check is still read when its time, its location and every result column come before that cell. The rest of such a message is usually unreadable, and has to be skipped. A window with a quote left open is unreadable.
 
@@ -74,7 +75,7 @@ Alone, api has 80.000% and web has 70.000%. Together they have 44.000%.
 - **Windows.** If their header has that column too, a window excuses only the service that it names, or every service if it names none. One that names a service with no checks is unreadable. If the checks have no such column, a window's is just part of its note.
 - **Each service is judged alone,** from its own checks and windows, so its figures are what they'd be if only those had been pasted. The rules are shared, but the quorum is lowered for a service with too few locations. The list of quorums goes up to the most locations that a chosen service has.
 - **Choosing.** A table lists every service in order of first appearance, with its own figures for the selected period. Tick one or more, or press **Only** to choose one alone. The rest of the page is about those chosen, except for the counts at its top. Choosing changes neither the period nor the zoom, and the whole history spans every service's checks.
-- **Loading chooses all, and a reload keeps the choice.** Each tab has its own, and a new tab starts with the latest. If the saved results lack a service that was chosen, all are chosen.
+- **Loading chooses all, and a reload keeps the choice.** Each tab has its own, and a new tab starts with the latest. If the saved results lack a service that was chosen, or now write it in another case, all are chosen.
 - **With several chosen, a second is down if any is down.** Otherwise it's unknown if any is unknown, and otherwise maintenance if any is in maintenance. So it's up only if all are up. An unknown second is unconfirmed if it is for any of them.
 - **Their outage is an unbroken stretch in which any of them has one.** An incident is charged for its outages' seconds that are down. The rest are "In maintenance", even those that are unknown in the totals because another service wasn't being checked. The ruler, the incident table and the explanation of a second have services in place of locations.
 - **Together they never look better than any one of them.** They have no more time up, no less time down and no higher availability, and never say "Meets" while one says "Misses" or "May miss", even of its own target.
@@ -106,7 +107,26 @@ In the table of services, type a percentage under **Own target**, whether or not
 - **Figures from results with skipped lines always say so.** The page and the copied report give how many lines of checks and of windows were left out of what's loaded, whatever is selected or being edited.
 - **Saved results are read afresh each time the page opens,** by today's rules. A line that has become unreadable is left out, and counted as skipped. If they can no longer be loaded, the page says so and shows the sample, and **Open your results** still has their text.
 - **A file or a paste that would take the two fields past 250,000,000 bytes is refused,** before anything is read or replaced. It counts at its own size, line endings and all, in place of the text that it would replace. Typing isn't refused, and nor are results that are already saved.
-- **Loading replaces the saved results.** There's no way to add to or copy out more than 100 KB of text, so keep your own files.
+- **Loading replaces the saved results.** There's no way to correct, add to or copy out more than 100 KB of text, so keep your own files.
+
+## Known limits
+
+These bugs remain. REVIEWS.md shows how to see each, by the number in brackets.
+
+- **Turkish names that differ only in case are two names,** as with `İzmir` and `izmir`. A location that's split like that can hide an outage, so spell it one way (7).
+- **A reload chooses all the services if a chosen one's name has changed case** in the saved results (8).
+- **After another tab replaces the saved results, a reload loses this tab's without asking,** though they may be the only copy (12).
+- **With forced colors, as in a high contrast theme, the ruler is blank.** The figures and the budget line still show (13).
+- **The card that explains a second spills over the ruler** if there are many locations: from 8 in a window of 1366 × 768, and fewer in a lower one (14).
+- **Checks that are two seconds apart or less never zoom to single probes** (15).
+
+The page also doesn't notice these, and gives no warning:
+
+- **A column whose heading isn't listed above is ignored.** So `service_name` merges the services, `outcome` loses its failures, and a window's `services` is only a note. So is a window's service with no header.
+- **Beside the preferred result, only a word for failure counts.** `200,unhealthy` under `status_code,state` is a pass, and so is `success,503` under `status,status_code`.
+- **The lines below a skipped header are read as those above it are,** even if it puts their columns in another order.
+
+Near the limit on size, reading the text can freeze the page for a minute, and so can each reload.
 
 ## The rules, and what's proved
 
@@ -114,7 +134,7 @@ In the table of services, type a percentage under **Own target**, whether or not
 
 These hold for every input, unless the code panics, as it would on a sum too large for 64 bits. The files in brackets have the claims, and are in site/src/rules/ unless a path is given.
 
-The proofs of the figures begin with checks and windows that have been read, and end with a report. Reading each line rightly, passing on your choices and showing the answers are only tested, and REVIEWS.md lists lines that are misread today.
+The proofs of the figures begin with checks and windows that have been read, and end with a report. Passing on your choices and showing the answers are only tested. So is reading each line rightly, apart from what's under "For what you paste".
 
 For one service:
 
@@ -148,6 +168,8 @@ For several services:
 For what you paste:
 
 - **The reader counts every line.** Each is read, called unreadable, taken as the one header, or blank. A blank line has only commas, semicolons, bars and white space (site/src/pasted/).
+- **Under a header, a check with a word for failure in any result column is never a pass.** Nor can its other results make it unreadable, unless a quote is left open. This is about one line's cells, once they're split. Splitting them, dropping their invisible characters, and the fourth cell with no header are only tested (site/src/pasted/checks.stet).
+- **No file of over 250,000,000 bytes is ever read,** apart from the saved results. Counting a paste, and the two fields together, is only tested (site/src/app.stet).
 - **No service is listed twice, nor any location within one.** There are at most 20 services and 50 locations, and an unreadable line adds neither. Here and for own targets, case is ignored by Unicode's default rules, so Turkish `İzmir` and `izmir` count as two names (site/src/pasted/checks.stet).
 - **Saved results are removed only after you confirm.** They're replaced without asking only if this tab has seen them, which is the usual case, or if they can't be fetched and the page has no note of saving any. That the right question is asked, and that the page remembers what it has seen and saved, are only tested (site/src/app.stet, site/src/state/loading.stet).
 - **The page's code makes no network request.** That doesn't cover style sheets or Stet's own runtime (site/src/app.stet).
@@ -155,18 +177,21 @@ For what you paste:
 ### Only tested
 
 - **What a line is read as:** its separator, time, service, location and result, and whether it's a header or unreadable. A reader that refused every line would keep the claims above, so generated checks and windows have to read back, with each separator.
+- **That a line isn't misread because of a separator in its message, a time of day in its own cell, or an invisible character.** Generated lines, with their columns in any order, have to be read as they were meant or be unreadable, within the limits given above.
+- **That skipping a header never merges the services in its `service` or `monitor` column, or lets one's window excuse another.** Generated exports are joined, with slips in their headers, and whatever can be loaded has to be the right service's.
+- **The limit on size.** test/size_limit.py opens and pastes just enough and a byte too much, in the built page. slow/largest_file.py loads and reloads a file of exactly that size.
 - **That the reader gets all the text,** whatever its line endings. A file replaces a field's text only if you agree, and several files at once are refused.
 - That spacing and invisible characters don't make a second location or service.
 - **That a service's figures are what its own lines alone would give.** Generated pastes of several have to give each the same checks and windows as if they'd been split by hand. That each is then judged with its own quorum is tested on the page.
 - **That a service with its own target has the figures of its lines alone with that target under Rules.** A page test compares the summary, the budget line, the incidents, the red bars and the copied report.
-- What's typed as an own target is read exactly or refused, and each of the 100,001 targets reads back as its field shows it. Own targets outlast a reload, **Reset** and other results, are shared by tabs, and are forgotten with the results.
+- What's typed as an own target is read exactly or refused, and each of the 100,001 targets reads back as its field shows it. The target under Rules takes the same entries, in several languages. Own targets outlast a reload, **Reset** and other results, are shared by tabs, and are forgotten with the results.
 - That the copied report warns of a service that falls short of its own target, while together they meet theirs.
 - That the copied report names only the chosen services, and that the choice outlasts a reload.
 - **That the page passes the right values to the rules,** such as the chosen services, how each stands against its target, the selected period, the target, and minutes as seconds.
 - **All that's written or drawn,** including the copied report, the calendar and the gestures.
-- The first few unreadable lines are explained, and they're skipped only by a button that says so. The page and the copied report then count them, after a reload too.
+- The first few unreadable lines are explained, and loading skips them only by a button that says so. Saved results skip any that have become unreadable since. The page and the copied report then count them, after a reload too.
 - The whole history is rounded out to whole minutes, or to whole days if it's over a week. Finding its first and last checks is proved.
-- The rules and the last results that were loaded outlast a reload. Loading the sample keeps them, and **Forget my results** removes the results. The browser asks before you leave text that isn't saved.
+- The rules and the last results that were loaded outlast a reload. Loading the sample keeps them, and **Forget my results** removes the results. The browser asks before you leave text that this tab hasn't saved, but not if another tab has replaced what it did save.
 - A tab notices that another has saved results, and asks before replacing them. It looks and then writes, so two tabs that save at the same instant can still miss each other.
 
 In case a claim is itself wrong, rules/model.tests compares whole reports with a slow model, on generated services, alone and together, with up to four locations each and varied rules.

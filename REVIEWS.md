@@ -1,5 +1,7 @@
 # Reviews
 
+These describe the page as it was when each was written. Bugs 1 to 6 and 9 to 11 have been fixed since, and README.md lists the others as known limits. The target under Rules now takes what an own target does, and the owner has settled the other questions as the page stands.
+
 ## 2027-01-08, of 0c188b2
 
 I drove the built page in Chromium, and saw everything below there. Rules are the defaults, the period is the whole history, and History S is TICKET.md's.
