@@ -169,7 +169,7 @@ For what you paste:
 
 - **The reader counts every line.** Each is read, called unreadable, taken as the one header, or blank. A blank line has only commas, semicolons, bars and white space (site/src/pasted/).
 - **Under a header, a check with a word for failure in any result column is never a pass.** Nor can its other results make it unreadable, unless a quote is left open. This is about one line's cells, once they're split. Splitting them, dropping their invisible characters, and the fourth cell with no header are only tested (site/src/pasted/checks.stet).
-- **No file of over 250,000,000 bytes is ever read,** apart from the saved results. Counting a paste, and the two fields together, is only tested (site/src/app.stet).
+- **No file of over 250,000,000 bytes is ever read as text,** apart from the saved results. Counting a paste, and the two fields together, is only tested (site/src/app.stet).
 - **No service is listed twice, nor any location within one.** There are at most 20 services and 50 locations, and an unreadable line adds neither. Here and for own targets, case is ignored by Unicode's default rules, so Turkish `İzmir` and `izmir` count as two names (site/src/pasted/checks.stet).
 - **Saved results are removed only after you confirm.** They're replaced without asking only if this tab has seen them, which is the usual case, or if they can't be fetched and the page has no note of saving any. That the right question is asked, and that the page remembers what it has seen and saved, are only tested (site/src/app.stet, site/src/state/loading.stet).
 - **The page's code makes no network request.** That doesn't cover style sheets or Stet's own runtime (site/src/app.stet).
