@@ -111,20 +111,21 @@ In the table of services, type a percentage under **Own target**, whether or not
 
 ## Known limits
 
-These bugs remain. REVIEWS.md shows how to see each, by the number in brackets.
+These bugs remain:
 
-- **Turkish names that differ only in case are two names,** as with `İzmir` and `izmir`. A location that's split like that can hide an outage, so spell it one way (7).
-- **A reload chooses all the services if a chosen one's name has changed case** in the saved results (8).
-- **After another tab replaces the saved results, a reload loses this tab's without asking,** though they may be the only copy (12).
-- **With forced colors, as in a high contrast theme, the ruler is blank.** The figures and the budget line still show (13).
-- **The card that explains a second spills over the ruler** if there are many locations: from 8 in a window of 1366 × 768, and fewer in a lower one (14).
-- **Checks that are two seconds apart or less never zoom to single probes** (15).
+- **Turkish names that differ only in case are two names,** as with `İzmir` and `izmir`, or `Diyarbakır` and `DIYARBAKIR`. A location that's split like that can hide an outage, so spell it one way.
+- **A reload chooses all the services if a chosen one's name has changed case.** That happens if you choose `api`, and another tab then saves results that call it `API`.
+- **After another tab replaces the saved results, a reload loses this tab's without asking,** though they may be the only copy.
+- **With forced colors, as in a high contrast theme, the ruler's bars and rows are blank.** The figures and the budget line still show.
+- **The card that explains a second spills over the ruler** if there are many locations. It does from 8 locations in a window of 1366 × 768, and from fewer in a lower one.
+- **Checks that are two seconds apart or less never zoom to single probes,** since the zoom stops at ten minutes.
 
 The page also doesn't notice these, and gives no warning:
 
 - **A column whose heading isn't listed above is ignored.** So `service_name` merges the services, `outcome` loses its failures, and a window's `services` is only a note. So is a window's service with no header.
 - **Beside the preferred result, only a word for failure counts.** `200,unhealthy` under `status_code,state` is a pass, and so is `success,503` under `status,status_code`.
 - **The lines below a skipped header are read as those above it are,** even if it puts their columns in another order.
+- **If exports are joined with no line break, the next check can become part of a message.** That happens when the first export's last line ends in one, and the check is then lost.
 
 Near the limit on size, reading the text can freeze the page for a minute, and so can each reload.
 
