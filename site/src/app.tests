@@ -1,5 +1,7 @@
 import test_tabs { css, open_tab, wait }
-import ./dates { at }
+import ./testing/dates { at }
+import ./testing/measuring { every_second, totals }
+import ./testing/steps { drop_file, gap_field, load_example, quorum_field }
 import ./timestamps
 
 with test_tabs
@@ -19,12 +21,10 @@ fn year_of_checks() -> Text {
 test "a whole year of a team's own checks can be loaded" {
   set_time_limit(3m)
   tab = open_tab("/")
-  tab.click("Paste your results")
-  tab.add_file("year.csv", "text/csv", year_of_checks().bytes)
-  tab.drop_files("Checks", ["year.csv"])
+  drop_file(tab, "Checks", year_of_checks())
   tab.click("Load")
   expect tab.texts(css("#source")) == ["Your results: 315,360 checks from 3 locations"]
-  expect tab.texts(css("#breakdown dd")) == ["363d 17h 35m", "1d 6h 25m", "0s", "0s", "365d"]
+  expect totals(tab) == "363d 17h 35m | 1d 6h 25m | 0s | 0s" and every_second(tab) == "365d"
   expect tab.texts(css(".incidents h2")) == ["365 incidents in 2025"]
 }
 
@@ -37,10 +37,10 @@ test "the page fits a phone" {
 test "two tabs that change different rules keep both changes" {
   set_time_limit(2m)
   (first, second) = (open_tab("/"), open_tab("/"))
-  first.type("Minutes between flickers to join", "0")
-  second.type("Locations that must agree", "3 of 4")
+  first.type(gap_field, "0")
+  second.type(quorum_field, "3 of 4")
   first.press("enter")
-  expect first.value("Locations that must agree") == second.value("Locations that must agree")
+  expect first.value(quorum_field) == second.value(quorum_field)
   for tab in [first, second] { expect tab.is_visible("17 incidents in 2026") }
 }
 
@@ -58,9 +58,6 @@ test "clicking and typing at random breaks nothing" {
   set_time_limit(5m)
   tab = open_tab("/")
   tab.set_frame_rate(5)
-  if each(false, true) {
-    for button in ["Paste your results", "Fill in an example", "Load"] { tab.click(button) }
-  }
-
+  if each(false, true) { load_example(tab) }
   tab.run_random_steps(40)
 }

@@ -1,4 +1,4 @@
-import ./dates { at, during }
+import ./testing/dates { at, during }
 
 expect Grain.month.cell_at(at("2028-02-29 23:59:59")) == during("2028-02-01", "2028-03-01")
 expect Grain.quarter.cell_at(at("2026-12-31")) == during("2026-10-01", "2027-01-01")

@@ -1,36 +1,17 @@
 // Lines that could be misread in a way that hides an outage, from the field to the figures.
-import json
 import test_tabs { BrowserTab, css, open_tab }
-import ./views/measuring { listed, shown, totals }
-import ./views/opening { crossed_services }
+import ./testing/examples { crossed_services, three_checks }
+import ./testing/measuring { figures, listed, problems, shown }
+import ./testing/steps { fill_in, reload_with_saved }
 
 with test_tabs
 
 // Up, down, maintenance and unknown, and then the availability.
 const the_outage = "11m | 10m | 0s | 0s | 52.380% | Misses 99.9%"
 
-fn figures(tab: BrowserTab) -> Text { "{totals(tab)} | {shown(tab, "#availability dd > *")}" }
-
-fn three_checks(header: Str, passing: Str, failing: Str) -> Text {
-  lines: List<Text> = [
-    header,
-    "2026-03-09 14:00,Oslo,{passing}",
-    "2026-03-09 14:10,Oslo,{failing}",
-    "2026-03-09 14:20,Oslo,{passing}",
-  ]
-  lines.filter(line => not line.is_empty()).join("\n")
-}
-
-// Fills in both fields, and returns what the page says of their lines.
-fn enter(tab: BrowserTab, checks: Str, windows: Str = "") -> Text {
-  if tab.count(css(".paste")) == 0 { tab.click(css(".masthead .primary")) }
-  tab.type("Checks", checks)
-  tab.type("Maintenance windows", windows)
-  shown(tab, ".problems li")
-}
-
 fn expect_the_outage(tab: BrowserTab, checks: Str) {
-  expect (checks, enter(tab, checks)) == (checks, "")
+  fill_in(tab, checks)
+  expect (checks, problems(tab)) == (checks, "")
   tab.click("Load")
   expect (checks, figures(tab)) == (checks, "{the_outage}")
 }
@@ -46,7 +27,8 @@ test "a comma in a message can't shift a check's result" {
     three_checks(header, "200,fine,up", `200,"wanted \"ok\", got \"err\"",down`),
     three_checks("time,location,latency_ms,result", "120,up", "30,250,timeout"),
   ] {
-    expect enter(tab, checks) == "Line 3: {too_many_cells}"
+    fill_in(tab, checks)
+    expect problems(tab) == "Line 3: {too_many_cells}"
   }
 
   expect_the_outage(tab, three_checks(header, "200,fine,up", `200,"wanted ok, got err",down`))
@@ -61,10 +43,12 @@ test "a comma in a note can't make one service's window excuse another" {
   tab = open_tab("/")
   span = "2026-03-09 14:00,2026-03-09 14:05"
   shifted = "start,end,note,ticket,service\n{span},Disks, cables,,api"
-  expect enter(tab, crossed_services, windows: shifted) == "Line 2: {too_many_cells}"
+  fill_in(tab, crossed_services, windows: shifted)
+  expect problems(tab) == "Line 2: {too_many_cells}"
 
   note_last = "start,end,service,note\n{span},api,Disks, cables"
-  expect enter(tab, crossed_services, windows: note_last) == ""
+  fill_in(tab, crossed_services, windows: note_last)
+  expect problems(tab) == ""
   tab.click("Load")
   expect listed(tab, 1) == "0.000% | Misses 99.9% | 5m | 5m over"
 }
@@ -81,12 +65,14 @@ test "a night's window doesn't excuse the morning because its times of day have 
     "2026-03-09,2026-03-10,2200,0200",
     "2026-03-09 UTC,2026-03-10 UTC,22:00,02:00",
   ] {
-    expect enter(tab, checks, windows: window) == "Line 1: {time_apart}"
+    fill_in(tab, checks, windows: window)
+    expect problems(tab) == "Line 1: {time_apart}"
     tab.click("Skip 1 line and load")
     expect figures(tab) == "11m | 10m | 0s | 23h 40m | 52.380% | Misses 99.9%"
   }
 
-  expect enter(tab, checks, windows: "2026-03-09,2026-03-10,Move") == ""
+  fill_in(tab, checks, windows: "2026-03-09,2026-03-10,Move")
+  expect problems(tab) == ""
   tab.click("Load")
   expect figures(tab) == "1m | 0s | 14h | 10h | 100% | Meets 99.9%"
 }
@@ -100,7 +86,8 @@ test "a character that can't be seen neither merges services nor turns a failure
   set_time_limit(3m)
   tab = open_tab("/")
   for heading in ["service\u{a0}", "\u{200b}service"] {
-    expect enter(tab, crossed_services.replace("service", heading)) == ""
+    fill_in(tab, crossed_services.replace("service", heading))
+    expect problems(tab) == ""
     tab.click("Load")
     expect_services_apart(tab)
   }
@@ -120,22 +107,23 @@ fn headers_in_the_way(tab: BrowserTab) -> List<Text> {
 test "a header that names services can't be skipped, in either field" {
   set_time_limit(3m)
   tab = open_tab("/")
-  _ = enter(tab, crossed_services.replace("time", "Time (UTC)"))
+  fill_in(tab, crossed_services.replace("time", "Time (UTC)"))
   expect headers_in_the_way(tab) == ["Line 1"]
   expect tab.has_text(css(".problems"), "“timestamp”, “datetime”, “checked_at”, “time” or “date”")
 
-  _ = enter(tab, "March checks\n{crossed_services}")
+  fill_in(tab, "March checks\n{crossed_services}")
   expect headers_in_the_way(tab) == ["Line 2"]
 
-  _ = enter(tab, "?\n".repeat(9) + crossed_services + "\n?")
+  fill_in(tab, "?\n".repeat(9) + crossed_services + "\n?")
   expect headers_in_the_way(tab) == ["Line 10"] and tab.is_visible("And 6 more.")
 
   windows = "start_time,end_time,service\n2026-03-09 14:00,2026-03-09 14:05,api"
-  _ = enter(tab, crossed_services, windows: windows)
+  fill_in(tab, crossed_services, windows: windows)
   expect headers_in_the_way(tab) == ["Line 1"]
   expect tab.has_text(css(".problems"), "“start”, “from” or “begin”")
 
-  expect enter(tab, crossed_services, windows: windows.replace("_time", "")) == ""
+  fill_in(tab, crossed_services, windows: windows.replace("_time", ""))
+  expect problems(tab) == ""
   tab.click("Load")
   expect listed(tab, 2) == "100% | Meets 99.9% | 0s | 0s left"
 }
@@ -143,22 +131,14 @@ test "a header that names services can't be skipped, in either field" {
 test "a repeated header can be skipped, and so can one that names no services" {
   set_time_limit(2m)
   tab = open_tab("/")
-  _ = enter(tab, "{crossed_services}\n{crossed_services}")
+  fill_in(tab, "{crossed_services}\n{crossed_services}")
   tab.click("Skip 1 line and load")
   expect shown(tab, "#source") == "Your results: 8 checks from 1 location, for 2 services"
   expect_services_apart(tab)
 
-  _ = enter(tab, three_checks("Time (UTC),Location,Result", "up", "down"))
+  fill_in(tab, three_checks("Time (UTC),Location,Result", "up", "down"))
   tab.click("Skip 1 line and load")
   expect figures(tab) == the_outage
-}
-
-fn reload_with_saved(tab: BrowserTab, checks: Str) -> Text {
-  saved = "\{\"checks\":{json.encode(checks)},\"windows\":\"\"}"
-  tab.store(:local, "kept", `"in_use"`)
-  tab.store_file("results", saved.bytes)
-  tab.reload()
-  saved
 }
 
 test "saved results that can no longer be loaded keep their text, and the page says so" {
@@ -172,7 +152,8 @@ test "saved results that can no longer be loaded keep their text, and the page s
 
   tab.click("Open your results")
   expect tab.value("Checks") == checks and headers_in_the_way(tab) == ["Line 2"]
-  expect enter(tab, crossed_services) == ""
+  fill_in(tab, crossed_services)
+  expect problems(tab) == ""
   tab.click("Load")
   tab.reload()
   expect_services_apart(tab)
@@ -197,8 +178,8 @@ test "a failure with no HTTP code is still an outage" {
     expect_the_outage(tab, three_checks("", passing, failing))
   }
 
-  expect enter(tab, three_checks(header, "200,up", ",up"))
-    == "Line 3: “” isn't a result like up, down or 503."
-  expect enter(tab, "2026-03-09 14:10,api,Oslo,down")
-    == "Line 1: “Oslo” isn't a result like up, down or 503."
+  fill_in(tab, three_checks(header, "200,up", ",up"))
+  expect problems(tab) == "Line 3: “” isn't a result like up, down or 503."
+  fill_in(tab, "2026-03-09 14:10,api,Oslo,down")
+  expect problems(tab) == "Line 1: “Oslo” isn't a result like up, down or 503."
 }

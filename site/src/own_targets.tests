@@ -1,23 +1,18 @@
 // Services with targets of their own, on the page.
 import test_tabs { BrowserTab, css, open_tab, wait }
-import ./views/measuring { copied_report, headlines, incidents, listed, select, shown, totals }
-import ./views/opening { api_and_web, lone_failures, open_hour, open_with }
+import ./testing/examples { api_and_web, lone_failures, unconfirmed_api }
+import ./testing/measuring { badges, copied_report, headlines, incidents, listed, shown, totals }
+import ./testing/steps {
+  enter, forget_results, gap_field, load, open_hour, open_with, own_target_field, select,
+  select_hour, target_field,
+}
 
 with test_tabs
 
-const shared_field = "Target availability, in percent"
-
-fn field_of(service: Str) -> Text { "Own target for {service}, in percent" }
-
-fn enter(tab: BrowserTab, field: Str, text: Str) {
-  tab.type(field, text)
-  tab.press("enter")
-}
-
 fn open_with_60_and_90() -> BrowserTab {
   tab = open_hour(api_and_web)
-  enter(tab, field_of("api"), "60")
-  enter(tab, field_of("web"), "90")
+  enter(tab, own_target_field("api"), "60")
+  enter(tab, own_target_field("web"), "90")
   tab
 }
 
@@ -44,7 +39,7 @@ test "a service that's chosen alone is reported against its own target" {
   expect headlines(tab) == "66.666% | Meets 60% | 4m left"
   expect shown(tab, "#budget .note") == "20m used of 24m allowed"
   expect copied_report(tab).lines().has("Availability: 66.666% (target 60%)")
-  expect tab.value(shared_field).to_float() == 99.9 and tab.is_disabled("Reset")
+  expect tab.value(target_field).to_float() == 99.9 and tab.is_disabled("Reset")
   expect shown(tab, ".rules #own-target")
     == "api has its own target of 60%, which is used in place of this one."
 
@@ -52,15 +47,15 @@ test "a service that's chosen alone is reported against its own target" {
   expect shown(tab, "#budget .note") == "10m used of 5m 30s allowed"
   expect shown(tab, "#outcome") == "It ran out on 9 Mar 2026, 14:30:30."
 
-  enter(tab, field_of("web"), "")
+  enter(tab, own_target_field("web"), "")
   expect shown(tab, ".headline .badge, #own-target") == "Misses 99.9%"
 }
 
 test "a service with no target of its own follows the one under Rules" {
   set_time_limit(2m)
   tab = open_hour(api_and_web)
-  enter(tab, field_of("api"), "60")
-  enter(tab, shared_field, "50")
+  enter(tab, own_target_field("api"), "60")
+  enter(tab, target_field, "50")
   expect listed(tab, 1) == "66.666% | Meets 60% | 20m | 4m left"
   expect listed(tab, 2) == "81.818% | Meets 50% | 10m | 17m 30s left"
   expect headlines(tab) == "54.545% | Meets 50% | 2m 30s left"
@@ -74,25 +69,25 @@ test "an own target is exact, is kept when an entry is refused, and goes when it
     ("66.667", "Misses 66.667%", "1s over"),
     ("0", "Meets 0%", "40m left"),
   ] {
-    enter(tab, field_of("api"), typed)
+    enter(tab, own_target_field("api"), typed)
     expect listed(tab, 1) == "66.666% | {standing} | 20m | {budget}"
   }
 
   for typed in ["100.001", "99.9999", "high"] {
-    enter(tab, field_of("api"), typed)
+    enter(tab, own_target_field("api"), typed)
     expect tab.count(css(".toast")) == 1 and tab.has_text(css(".toast"), "for api wasn't changed")
     expect listed(tab, 1) == "66.666% | Meets 0% | 20m | 40m left"
-    expect tab.value(field_of("api")) == "0"
+    expect tab.value(own_target_field("api")) == "0"
     tab.click(css(".toast button"))
   }
 
-  enter(tab, field_of("api"), "")
+  enter(tab, own_target_field("api"), "")
   expect listed(tab, 1) == "66.666% | Misses 99.9% | 20m | 19m 57s over"
   expect tab.count(css(".toast")) == 0
 }
 
 fn open_with_unconfirmed() -> BrowserTab {
-  tab = open_with(api_and_web.lines().filter(line => not line.ends_with("Lima,down")).join("\n"))
+  tab = open_with(unconfirmed_api)
   select(tab, "2026-03-09 14:00", "2026-03-09 14:20")
   tab
 }
@@ -102,22 +97,13 @@ test "unconfirmed time may miss an own target" {
   tab = open_with_unconfirmed()
   tab.click("Only api")
   expect totals(tab) == "10m | 0s | 0s | 10m" and tab.has_text(css(".unconfirmed"), "10m of the")
-  enter(tab, field_of("api"), "50")
+  enter(tab, own_target_field("api"), "50")
   expect shown(tab, ".headline .badge") == "Meets 50%"
-  enter(tab, field_of("api"), "50.001")
+  enter(tab, own_target_field("api"), "50.001")
   expect shown(tab, ".headline .badge") == "May miss 50.001%"
   expect copied_report(tab).lines().filter(line => line.starts_with("Warning"))
     == ["Warning: May miss 50.001%"]
 }
-
-fn load(tab: BrowserTab, checks: Str, opener: Str = "Open your results") {
-  tab.click(opener)
-  tab.type("Checks", checks)
-  tab.click("Load")
-  select(tab, "2026-03-09 14:00", "2026-03-09 15:00")
-}
-
-fn badges(tab: BrowserTab) -> Text { shown(tab, ".services :is(label, .badge)") }
 
 fn lines_of(service: Str) -> Text {
   api_and_web.lines().filter(line => line.contains(",{service},")).join("\n")
@@ -130,24 +116,30 @@ test "an own target stays with its name until the results are forgotten" {
   tab = open_with_60_and_90()
   tab.reload()
   expect badges(tab) == "api | Meets 60% | web | Misses 90%"
-  expect tab.value(field_of("api")) == "60" and tab.value(field_of("web")) == "90"
+  expect tab.value(own_target_field("api")) == "60" and tab.value(own_target_field("web")) == "90"
 
-  enter(tab, "Minutes between flickers to join", "9")
+  enter(tab, gap_field, "9")
   tab.click("Reset")
   expect badges(tab) == "api | Meets 60% | web | Misses 90%"
 
   load(tab, "{header}\n{lines_of("web")}")
+  select_hour(tab)
   expect badges(tab) == "web | Misses 90%" and shown(tab, ".headline .badge") == "Misses 90%"
   load(tab, "{header}\n{lines_of("web")}\n{lines_of("api").replace("api", "API")}")
+  select_hour(tab)
   expect badges(tab) == "web | Misses 90% | API | Meets 60%"
-  expect tab.value(field_of("API")) == "60" and tab.value(field_of("web")) == "90"
+  expect tab.value(own_target_field("API")) == "60" and tab.value(own_target_field("web")) == "90"
 
-  for button in ["Open your results", "Forget my results", "Cancel", "Close"] { tab.click(button) }
+  forget_results(tab, answer: "Cancel")
+  tab.click("Close")
   expect badges(tab) == "web | Misses 90% | API | Meets 60%"
 
-  for button in ["Open your results", "Forget my results", "Remove", "Close"] { tab.click(button) }
+  forget_results(tab)
+  tab.click("Close")
   expect tab.stored(:local, "targets") == `{"by_name_key":{}}`
-  load(tab, api_and_web, opener: "Paste your results")
+  expect tab.is_visible("Paste your results")
+  load(tab, api_and_web)
+  select_hour(tab)
   expect badges(tab) == "api | Misses 99.9% | web | Misses 99.9%"
 }
 
@@ -158,8 +150,10 @@ test "the sample and results that name no service follow Rules, and remove no ta
   tab.click("Load the sample year")
   expect shown(tab, ".headline .badge, #own-target") == "Meets 99.9%"
   load(tab, lone_failures)
+  select_hour(tab)
   expect shown(tab, ".headline .badge, #own-target") == "May miss 99.9%"
   load(tab, api_and_web.replace("api", "a\u{200B}pi"))
+  select_hour(tab)
   expect badges(tab) == "api | Meets 60% | web | Misses 90%"
 }
 
@@ -167,20 +161,20 @@ test "two tabs share their targets, which can be forgotten even with no results 
   set_time_limit(4m)
   first = open_with(api_and_web)
   second = open_tab("/")
-  first.type(field_of("api"), "60")
-  enter(second, field_of("web"), "90")
+  first.type(own_target_field("api"), "60")
+  enter(second, own_target_field("web"), "90")
   first.press("enter")
   for tab in [first, second] { expect badges(tab) == "api | Meets 60% | web | Misses 90%" }
 
-  for button in ["Open your results", "Forget my results", "Remove"] { first.click(button) }
+  forget_results(first)
   expect badges(second) == "api | Misses 99.9% | web | Misses 99.9%"
   expect not first.is_visible("Forget my results")
 
-  enter(second, field_of("web"), "70")
+  enter(second, own_target_field("web"), "70")
   first.click("Forget my results")
   expect first.is_visible("Every service's own target will be removed too.")
   first.click("Remove")
-  expect second.value(field_of("web")) == ""
+  expect second.value(own_target_field("web")) == ""
 }
 
 test "rules that were saved before there were own targets still open" {
@@ -195,12 +189,12 @@ test "rules that were saved before there were own targets still open" {
 test "together they don't say Meets while a chosen service misses its own target" {
   set_time_limit(3m)
   tab = open_hour("{api_and_web}\n2026-03-09 14:00,staging,Oslo,down")
-  enter(tab, shared_field, "50")
+  enter(tab, target_field, "50")
   tab.click("staging")
   expect headlines(tab) == "54.545% | Meets 50% | 2m 30s left"
 
-  enter(tab, field_of("web"), "90")
-  enter(tab, field_of("staging"), "95")
+  enter(tab, own_target_field("web"), "90")
+  enter(tab, own_target_field("staging"), "95")
   expect headlines(tab) == "54.545% | A service misses | 2m 30s left"
   expect shown(tab, ".headline .danger") == "A service misses"
   report = copied_report(tab)
@@ -214,11 +208,11 @@ test "nor while one may miss it, and saying so moves nothing" {
   set_time_limit(3m)
   tab = open_with_unconfirmed()
   tab.resize(each(1280, 360), 800)
-  enter(tab, shared_field, "50")
+  enter(tab, target_field, "50")
   expect shown(tab, ".headline .badge") == "Meets 50%"
   height = tab.bounding_box(css(".summary")).height.round()
 
-  enter(tab, field_of("api"), "50.001")
+  enter(tab, own_target_field("api"), "50.001")
   expect shown(tab, ".headline .warning") == "A service may miss"
   expect tab.bounding_box(css(".summary")).height.round() == height
 }
@@ -239,15 +233,16 @@ test "a service's figures are those of its lines alone, with its target under Ru
   set_time_limit(5m)
   (target, bars) = each(("60", "2 bars, 0 red"), ("70", "2 bars, 1 red"))
   tab = open_hour("{api_and_web}\n{late_check}")
-  enter(tab, field_of("api"), target)
-  enter(tab, field_of("web"), "5")
+  enter(tab, own_target_field("api"), target)
+  enter(tab, own_target_field("web"), "5")
   tab.click("Only api")
   with_own = all_figures(tab)
   expect with_own[2] == bars
 
-  enter(tab, field_of("api"), "")
+  enter(tab, own_target_field("api"), "")
   load(tab, "{header}\n{lines_of("api")}\n{late_check}")
-  enter(tab, shared_field, target)
+  select_hour(tab)
+  enter(tab, target_field, target)
   expect all_figures(tab) == with_own
 }
 
@@ -269,11 +264,11 @@ test "the field is in sight at any width, and takes a phone's decimal comma" {
   tab = open_hour(api_and_web)
   for width in [1280, 1060, 770, 360] {
     tab.resize(width, 800)
-    (panel, field) = (tab.bounding_box(css(".services")), tab.bounding_box(field_of("web")))
+    (panel, field) = (tab.bounding_box(css(".services")), tab.bounding_box(own_target_field("web")))
     expect (width, field.x + field.width < panel.x + panel.width) == (width, true)
   }
 
-  tab.type(field_of("web"), "81,818")
+  tab.type(own_target_field("web"), "81,818")
   tab.click("Only api")
   expect badges(tab) == "api | Misses 99.9% | web | Meets 81.818%"
   expect shown(tab, "#subject") == "Service: api"

@@ -1,6 +1,6 @@
-import ./dates { during }
 import ./rules/tally { Tally }
 import ./rules/timeline { judge }
+import ./testing/dates { during }
 
 test "the sample has an overrun, a blackout and a lone failure" {
   states = judge(year(), 2, 10 * minute).states

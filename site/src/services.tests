@@ -1,15 +1,17 @@
 // Several services on the page, alone and together.
-import test_tabs { BrowserTab, css, open_tab }
-import ./dates { at }
-import ./timestamps
-import ./views/measuring {
-  copied_report, drawn, headlines, incidents, listed, look_at, select, shown, totals,
+import test_tabs { css, open_tab }
+import ./testing/dates { at }
+import ./testing/examples { api_and_web, lone_failures, unconfirmed_api, window_for, with_staging }
+import ./testing/measuring {
+  copied_report, drawn, headlines, incidents, listed, problems, row_names, shown, totals,
 }
-import ./views/opening { api_and_web, lone_failures, open_hour, open_with }
+import ./testing/steps {
+  drop_file, enter, fill_in, forget_results, gap_field, load, look_at, open_hour, open_with,
+  quorum_field, select, select_hour,
+}
+import ./timestamps
 
 with test_tabs
-
-fn row_names(tab: BrowserTab) -> Text { shown(tab, ".names .lane-row[title]") }
 
 test "one service's pass doesn't cancel another's failure" {
   set_time_limit(2m)
@@ -54,16 +56,11 @@ test "outages of different services join into incidents as usual" {
   expect totals(tab) == "30m | 30m | 0s | 0s"
   expect incidents(tab) == "9 Mar 2026, 14:10 | 40m | 2 | 30m | – | api, web"
 
-  tab.type("Minutes between flickers to join", "9")
-  tab.press("enter")
+  enter(tab, gap_field, "9")
   expect totals(tab) == "30m | 30m | 0s | 0s"
   expect incidents(tab)
     == "9 Mar 2026, 14:10 | 25m | 1 | 25m | – | api, web | "
       + "9 Mar 2026, 14:45 | 5m | 1 | 5m | – | web"
-}
-
-fn window_for(service: Str, from: Str, to: Str) -> Text {
-  "start,end,service,note\n2026-03-09 {from},2026-03-09 {to},{service},Deploy"
 }
 
 test "a window excuses only the service that it names" {
@@ -89,7 +86,7 @@ test "a window that names no service excuses all, and one for an unchecked servi
 
   tab.click("Open your results")
   tab.type("Maintenance windows", window_for("apu", "14:05", "14:30"))
-  expect shown(tab, ".problems li") == "Line 2: There are no checks of “apu”."
+  expect problems(tab) == "Line 2: There are no checks of “apu”."
   expect tab.is_visible("Skip 1 line and load")
 
   tab.type("Checks", "{api_and_web}\n2026-03-09 14:00,apu,Oslo,up")
@@ -98,8 +95,7 @@ test "a window that names no service excuses all, and one for an unchecked servi
 
 test "one service's window doesn't hide another's unconfirmed failures" {
   set_time_limit(2m)
-  checks = api_and_web.lines().filter(line => not line.ends_with("Lima,down")).join("\n")
-  tab = open_with(checks, windows: window_for("web", "14:10", "14:20"))
+  tab = open_with(unconfirmed_api, windows: window_for("web", "14:10", "14:20"))
   select(tab, "2026-03-09 14:00", "2026-03-09 14:20")
   expect totals(tab) == "10m | 0s | 0s | 10m" and shown(tab, ".headline .badge") == "May miss 99.9%"
   expect shown(tab, ".unconfirmed")
@@ -119,12 +115,10 @@ test "with one service chosen, the page has just its locations, and the table st
   expect listed(tab, 1) == "66.666% | Misses 99.9% | 20m | 19m 57s over"
 
   // Changing another rule doesn't save web's lowered quorum for api.
-  tab.type("Minutes between flickers to join", "9")
+  tab.type(gap_field, "9")
   tab.click("Only api")
-  expect row_names(tab) == "Oslo | Lima" and tab.value("Locations that must agree") == "2"
+  expect row_names(tab) == "Oslo | Lima" and tab.value(quorum_field) == "2"
 }
-
-const with_staging = "{api_and_web}\n2026-03-09 14:50,staging,Oslo,up"
 
 test "the keyboard can choose any of the services, but not none" {
   set_time_limit(2m)
@@ -177,7 +171,7 @@ test "a long name fits a phone, and no period changes the table's height" {
     tab.resize(width, 800)
     select(tab, "2026-03-10", "2026-03-11")
     height = tab.bounding_box(css(".services")).height.round()
-    select(tab, "2026-03-09 14:00", "2026-03-09 15:00")
+    select_hour(tab)
     expect (width, tab.bounding_box(css(".services")).height.round()) == (width, height)
     expect not tab.overflows_horizontally(css("html"))
   }
@@ -195,10 +189,8 @@ test "a reload keeps the choice, loading chooses all, and forgetting leaves no n
   tab.reload()
   expect shown(tab, "#subject") == "Services together: api, web, staging"
 
-  for button in ["Only web", "Open your results", "Forget my results", "Remove"] {
-    tab.click(button)
-  }
-
+  tab.click("Only web")
+  forget_results(tab)
   expect tab.stored(:local, "choice") == `{"names":[]}`
   expect tab.stored(:session, "tab_choice") == `{"names":[]}`
 }
@@ -218,9 +210,7 @@ test "each tab keeps its own choice, and a new one starts with the latest" {
   }
 
   // The results that the first tab will open next have no staging.
-  second.click("Open your results")
-  second.type("Checks", api_and_web)
-  second.click("Load")
+  load(second, api_and_web)
   first.reload()
   expect shown(first, "#subject") == "Services together: api, web"
 }
@@ -265,11 +255,10 @@ test "a check with no service is counted as skipped, whatever is chosen" {
   set_time_limit(3m)
   notice = "1 line of checks couldn't be read and was left out."
   tab = open_tab("/")
-  tab.click("Paste your results")
-  tab.type("Checks", "{api_and_web.replace("service", "monitor")}\n2026-03-09 14:05,,Oslo,down")
-  expect shown(tab, ".problems li") == "Line 20: The service is missing."
+  fill_in(tab, "{api_and_web.replace("service", "monitor")}\n2026-03-09 14:05,,Oslo,down")
+  expect problems(tab) == "Line 20: The service is missing."
   tab.click("Skip 1 line and load")
-  select(tab, "2026-03-09 14:00", "2026-03-09 15:00")
+  select_hour(tab)
   expect totals(tab) == "30m | 25m | 0s | 5m"
   expect shown(tab, "#skipped") == notice and copied_report(tab).lines().has(notice)
 
@@ -297,9 +286,7 @@ fn year_of_five_services() -> Text {
 test "a whole year of five services can be loaded" {
   set_time_limit(8m)
   tab = open_tab("/")
-  tab.click("Paste your results")
-  tab.add_file("year.csv", "text/csv", year_of_five_services().bytes)
-  tab.drop_files("Checks", ["year.csv"])
+  drop_file(tab, "Checks", year_of_five_services())
   tab.click("Load")
   expect shown(tab, "#source") == "Your results: 1,576,800 checks from 3 locations, for 5 services"
   expect shown(tab, ".services tbody tr > :nth-child(2)")

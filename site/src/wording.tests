@@ -1,5 +1,5 @@
-import ./dates { during }
 import ./targets
+import ./testing/dates { during }
 
 expect [0, 59, 3600, 3601, 90_061].map(duration) == ["0s", "59s", "1h", "1h 1s", "1d 1h 1m 1s"]
 expect percent(99_005) == "99.005%" and percent(0) == "0.000%" and percent(100_000) == "100%"

@@ -1,4 +1,4 @@
-import ../dates { during }
+import ../testing/dates { during }
 import ../timestamps
 import ./checks
 import ./typing { Divider, Kind, Phrase, Style }

@@ -1,6 +1,6 @@
 import test_tabs { css }
-import ../views/measuring { select }
-import ../views/opening { open_with }
+import ../testing/measuring { availability, every_second, totals }
+import ../testing/steps { enter, load, open_with, select_hour, target_field }
 
 with test_tabs
 
@@ -21,7 +21,7 @@ test "an outage that outlasts both a window and the last check is charged until 
     "2026-03-09 14:00\tOslo\tup\n2026-03-09 14:20\tOslo\tdown",
     windows: "2026-03-09 14:15\t2026-03-09 14:24\tdb, cache, queue, web",
   )
-  select(tab, "2026-03-09 14:00", "2026-03-09 15:00")
+  select_hour(tab)
   expect tab.texts(css(".window")) == ["db, cache, queue, web"]
   expect tab.texts(css("#outcome")) == ["It ran out on 9 Mar 2026, 14:24."]
   tab.click("Copy the report")
@@ -48,15 +48,13 @@ test "an outage that outlasts both a window and the last check is charged until 
 test "a target that's met exactly isn't missed, and its budget isn't overspent" {
   set_time_limit(2m)
   tab = open_with("2026-03-09 14:00, Oslo, up\n2026-03-09 14:09, Oslo, down")
-  tab.type("Target availability, in percent", "90")
-  tab.press("enter")
-  expect tab.texts(css("#availability dd > *")) == ["90.000%", "Meets 90%"]
+  enter(tab, target_field, "90")
+  expect availability(tab) == "90.000% | Meets 90%"
   expect tab.texts(css("#budget strong:not(.over)")) == ["0s left"]
   expect tab.texts(css("#outcome:not(.danger)")) == ["100% of it was used."]
 
-  tab.type("Target availability, in percent", "90.001")
-  tab.press("enter")
-  expect tab.texts(css("#availability dd > *")) == ["90.000%", "Misses 90.001%"]
+  enter(tab, target_field, "90.001")
+  expect availability(tab) == "90.000% | Misses 90.001%"
   expect tab.texts(css("#budget strong.over")) == ["1s over"]
   expect tab.texts(css("#outcome.danger")) == ["It ran out on 9 Mar 2026, 14:09:59."]
 }
@@ -77,19 +75,16 @@ test "outages fifteen minutes apart are joined, and those a second further apart
 
 test "without a header, 200 and then down is an outage" {
   set_time_limit(2m)
-  tab = open_with("""
+  checks = """
     2026-03-09 14:00,Oslo,200,up
     2026-03-09 14:05,Oslo,200,down
     2026-03-09 14:10,Oslo,200,up
-    """)
-  expect tab.texts(css("#breakdown dd")) == ["6m", "5m", "0s", "0s", "11m"]
+    """
+  tab = open_with(checks)
+  expect totals(tab) == "6m | 5m | 0s | 0s" and every_second(tab) == "11m"
 
-  var fourth: Str = "down"
   for ignored in ["false", "0", "503"] {
-    tab.click("Open your results")
-    tab.type("Checks", tab.value("Checks").replace("200,{fourth}", "200,{ignored}"))
-    tab.click("Load")
-    expect tab.texts(css("#breakdown dd")) == ["11m", "0s", "0s", "0s", "11m"]
-    fourth = ignored
+    load(tab, checks.replace("200,down", "200,{ignored}"))
+    expect totals(tab) == "11m | 0s | 0s | 0s" and every_second(tab) == "11m"
   }
 }

@@ -1,23 +1,18 @@
 import test_tabs { BrowserTab, css, open_tab }
-import ../views/measuring { copied_report, select }
-import ../views/opening { lone_failures }
+import ../testing/examples { lone_failures }
+import ../testing/measuring { copied_report, every_second, shown, totals }
+import ../testing/steps { fill_in, forget_results, load, load_example, select }
 
 with test_tabs
 
 const own = "Your results: 10 checks from 2 locations"
-
-fn load_example(tab: BrowserTab) {
-  tab.click("Paste your results")
-  tab.click("Fill in an example")
-  tab.click("Load")
-}
 
 test "loaded results outlast a reload, with their windows" {
   tab = open_tab("/")
   load_example(tab)
   tab.reload()
   expect tab.is_visible(own)
-  expect tab.texts(css("#breakdown dd")) == ["35m", "6m", "9m", "10m", "1h"]
+  expect totals(tab) == "35m | 6m | 9m | 10m" and every_second(tab) == "1h"
 }
 
 test "loading the sample sets the team's results aside, and doesn't lose them" {
@@ -35,9 +30,7 @@ test "loading the sample sets the team's results aside, and doesn't lose them" {
 test "forgetting removes the results from the browser" {
   tab = open_tab("/")
   load_example(tab)
-  tab.click("Open your results")
-  tab.click("Forget my results")
-  tab.click("Remove")
+  forget_results(tab)
   expect tab.value("Checks") == "" and tab.stored_file("results") is none
 }
 
@@ -45,10 +38,8 @@ test "results that weren't loaded or removed leave the saved ones alone" {
   set_time_limit(2m)
   tab = open_tab("/")
   load_example(tab)
-  tab.click("Open your results")
-  tab.type("Checks", "2026-01-01 10:00, Perth, up")
-  tab.click("Forget my results")
-  tab.click("Cancel")
+  fill_in(tab, "2026-01-01 10:00, Perth, up")
+  forget_results(tab, answer: "Cancel")
   tab.reload()
   expect tab.is_visible(own)
 }
@@ -69,12 +60,6 @@ test "damaged results give way to the sample, and the page says so" {
   expect tab.has_text(css(".toast"), "couldn't be read")
 }
 
-fn load_typed(tab: BrowserTab, field: Str, text: Str) {
-  tab.click(css(".masthead .primary"))
-  tab.type(field, text)
-  tab.click("Load")
-}
-
 test "a tab asks before it replaces results that another tab has saved since it opened" {
   set_time_limit(4m)
   (had_results, answer, survivor) =
@@ -82,8 +67,8 @@ test "a tab asks before it replaces results that another tab has saved since it 
   first = open_tab("/")
   if had_results { load_example(first) }
   second = open_tab("/")
-  load_typed(first, "Checks", "2026-01-01 10:00, Perth, up")
-  load_typed(second, "Checks", "2026-01-01 10:00, Quito, up")
+  load(first, "2026-01-01 10:00, Perth, up")
+  load(second, "2026-01-01 10:00, Quito, up")
   expect first.stored_file("results")?.text().contains("Perth") == true
 
   second.click(answer)
@@ -96,7 +81,7 @@ test "a tab replaces its own results without asking, before and after a reload" 
   tab = open_tab("/")
   load_example(tab)
   for name in ["Perth", "Quito"] {
-    load_typed(tab, "Checks", "2026-01-01 10:00, {name}, up")
+    load(tab, "2026-01-01 10:00, {name}, up")
     tab.reload()
     expect tab.is_visible(name)
   }
@@ -126,25 +111,22 @@ test "it asks exactly when something isn't saved, however that came about" {
   ] {
     line = "2026-01-01 10:00, {step}, up"
     match step {
-      "load" => load_typed(tab, "Checks", line)
+      "load" => load(tab, line)
       "edit" => {
-        tab.click("Open your results")
-        tab.type("Checks", line)
+        fill_in(tab, line)
         tab.click("Close")
       }
       "fail to save" => {
         tab.set_storage_full(true)
-        load_typed(tab, "Checks", line)
+        load(tab, line)
         tab.set_storage_full(false)
       }
       "keep another tab's" => {
         tab.store_file("results", `{"checks":"2026-01-01,Lima,up"}`.bytes)
-        load_typed(tab, "Checks", line)
+        load(tab, line)
         tab.click("Keep them")
       }
-      "forget" => {
-        for button in ["Open your results", "Forget my results", "Remove"] { tab.click(button) }
-      }
+      "forget" => forget_results(tab)
       else => {}
     }
 
@@ -171,18 +153,16 @@ test "saved results can be opened and forgotten, whatever the slot says of them"
 
 // What the page and the copied report, which have to agree, say of lines that were skipped.
 fn said_of_skipped(tab: BrowserTab) -> Text {
-  shown = tab.texts(css("#skipped")).join("\n")
-  expect copied_report(tab).lines().filter(line => line.contains("left out")).join("\n") == shown
-  shown
+  notice = shown(tab, "#skipped")
+  expect copied_report(tab).lines().filter(line => line.contains("left out")).join("\n") == notice
+  notice
 }
 
 test "skipped lines are owned up to until results without any are loaded" {
   set_time_limit(3m)
   notice = "2 lines of checks and 1 line of windows couldn't be read and were left out."
   tab = open_tab("/")
-  tab.click("Paste your results")
-  tab.type("Checks", "{lone_failures}\nrubbish\n2026-03-09 14:50,Oslo,maybe")
-  tab.type("Maintenance windows", "tomorrow")
+  fill_in(tab, "{lone_failures}\nrubbish\n2026-03-09 14:50,Oslo,maybe", windows: "tomorrow")
   tab.click("Skip 3 lines and load")
   expect said_of_skipped(tab) == notice
 
@@ -192,9 +172,7 @@ test "skipped lines are owned up to until results without any are loaded" {
   select(tab, "2026-03-10", "2026-03-11")
   expect said_of_skipped(tab) == notice
 
-  tab.click("Open your results")
-  tab.type("Checks", lone_failures)
-  tab.type("Maintenance windows", "")
+  fill_in(tab, lone_failures, windows: "")
   tab.click("Close")
   expect said_of_skipped(tab) == notice
 
@@ -229,15 +207,16 @@ test "what's said to be skipped is true of the results on show, however they got
       "reload" => tab.reload()
       "sample" => tab.click("Load the sample year")
       "forget" => {
-        for button in ["Open your results", "Forget my results", "Remove", "Close"] {
-          tab.click(button)
-        }
+        forget_results(tab)
+        tab.click("Close")
       }
       else => {
         tab.set_storage_full(step == "fail to save")
-        tab.click(css(".masthead .primary"))
-        tab.type("Checks", "2026-01-01 10:00,Oslo,up\n" + "?\n".repeat(bad_checks))
-        tab.type("Maintenance windows", "?\n".repeat(bad_windows))
+        fill_in(
+          tab,
+          "2026-01-01 10:00,Oslo,up\n" + "?\n".repeat(bad_checks),
+          windows: "?\n".repeat(bad_windows),
+        )
         tab.click(css(if step == "edit" { ".paste .close" } else { ".paste .primary" }))
         tab.set_storage_full(false)
       }

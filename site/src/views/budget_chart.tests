@@ -1,5 +1,5 @@
 import test_tabs { css, open_tab }
-import ./measuring { select }
+import ../testing/steps { select }
 
 with test_tabs
 

@@ -1,5 +1,5 @@
 import test_tabs { css, open_tab }
-import ./opening { open_with }
+import ../testing/steps { enter, open_with, own_target_field }
 
 test "the example can be copied, and has the figures that README.md gives" with test_tabs {
   set_time_limit(2m)
@@ -16,10 +16,7 @@ test "the example can be copied, and has the figures that README.md gives" with 
     == ["80.000%", "70.000%", "44.000%"]
 
   expect help.is_visible("A service's own target")
-  for service in ["api", "web"] {
-    tab.type("Own target for {service}, in percent", "75")
-    tab.press("enter")
-  }
+  for service in ["api", "web"] { enter(tab, own_target_field(service), "75") }
 
   expect tab.texts(css(".services .badge")) == ["Meets 75%", "Misses 75%"]
 }

@@ -1,16 +1,14 @@
 import test_tabs { BrowserTab, css, open_tab }
-import ./measuring { select }
-import ./opening { open_with }
+import ../testing/measuring { incidents }
+import ../testing/steps { open_with, select }
 
 with test_tabs
-
-fn cells(tab: BrowserTab) -> Text { tab.texts(css(".incidents tbody :is(td, th)")).join(" | ") }
 
 test "an excused outage and a regional one are both listed" {
   tab = open_tab("/")
   tab.type("Period", "June 2026")
   expect tab.is_visible("2 incidents in June 2026")
-  expect cells(tab)
+  expect incidents(tab)
     == "7 Jun 2026, 00:31 | 3h 59m | 1 | – | 3h 59m | Everywhere | "
       + "17 Jun 2026, 11:06 | 23m | 1 | 23m | – | Frankfurt, Virginia"
 }
@@ -19,13 +17,13 @@ test "an excused outage and a regional one are both listed" {
 test "flickers are one row, and the gaps between them aren't charged" {
   tab = open_tab("/")
   tab.type("Period", "April 2026")
-  expect cells(tab) == "22 Apr 2026, 14:01 | 1h 27m | 6 | 40m | – | Everywhere"
+  expect incidents(tab) == "22 Apr 2026, 14:01 | 1h 27m | 6 | 40m | – | Everywhere"
 }
 
 test "an incident that the period cuts is charged for the part inside" {
   tab = open_tab("/")
   select(tab, "2026-03-15 02:50", "2026-03-15 03:30")
-  expect cells(tab) == "15 Mar 2026, 01:21 | 3h 4m | 1 | 30m | 10m | Everywhere"
+  expect incidents(tab) == "15 Mar 2026, 01:21 | 3h 4m | 1 | 30m | 10m | Everywhere"
   expect tab.has_text(css(".incidents .note"), "only for the part inside")
 }
 

@@ -1,5 +1,5 @@
 import test_tabs { BrowserTab, css, open_tab }
-import ./measuring { look_at }
+import ../testing/steps { look_at, select }
 
 with test_tabs
 
@@ -27,7 +27,7 @@ test "a second's card says why a lone failure wasn't an outage" {
 
 test "the keyboard can find out why a second was judged as it was" {
   tab = open_tab("/")
-  measuring.select(tab, "2026-02-19 12:05:30", "2026-02-20")
+  select(tab, "2026-02-19 12:05:30", "2026-02-20")
   tab.press_in("Explain its first second", "enter")
   expect tab.is_visible("1 failing, and an outage takes 2.")
   expect tab.texts(css("#explanation span:last-child"))
@@ -47,7 +47,7 @@ test "the keyboard is told all that the pointer is, in each of the four states" 
     look_at(tab, "{hour}:00", "{hour}:11:01")
     tab.hover(css(".rows .verdict"))
     pointed = tab.texts(css("#inspector :is(p > *, .note)"))
-    measuring.select(tab, "{hour}:05:30", "{hour}:12")
+    select(tab, "{hour}:05:30", "{hour}:12")
     expect pointed[1] == state and tab.texts(css("#explanation :is(p > *, .note)")) == pointed
   }
 }

@@ -2,8 +2,8 @@ import test_tabs { css, open_tab }
 import ../rules/ledger { Ledger }
 import ../rules/sketch { history_of }
 import ../rules/timeline { judge }
-import ./measuring { drawn, look_at }
-import ./opening { open_with }
+import ../testing/measuring { drawn }
+import ../testing/steps { look_at, open_with }
 
 with test_tabs
 

@@ -1,5 +1,6 @@
 import test_tabs { css, open_tab }
-import ./measuring { drawn, look_at }
+import ../testing/measuring { drawn }
+import ../testing/steps { look_at }
 
 test "the overview frames what's shown, and a click on it moves there" with test_tabs {
   tab = open_tab("/")

@@ -1,5 +1,6 @@
-import json
 import test_tabs { BrowserTab, css, open_tab }
+import ../testing/measuring { every_second, problems, totals }
+import ../testing/steps { drop_file, open_with, reload_with_saved }
 
 with test_tabs
 
@@ -22,7 +23,7 @@ test "the example replaces the sample, along with its selection and zoom" {
   expect tab.texts(css("#source")) == ["Your results: 10 checks from 2 locations"]
   expect tab.texts(css("#showing, #period"))
     == ["9 Mar 2026, 14:00–15:00", "9 Mar 2026, 14:00–15:00"]
-  expect tab.texts(css("#breakdown dd")) == ["35m", "6m", "9m", "10m", "1h"]
+  expect totals(tab) == "35m | 6m | 9m | 10m" and every_second(tab) == "1h"
   expect tab.texts(css("#availability strong")) == ["85.365%"]
 
   tab.click("Load the sample year")
@@ -34,7 +35,7 @@ test "bad lines are named, and the button says that they'll be skipped" {
   tab = open_dialog()
   expect tab.is_disabled("Load")
   tab.type("Checks", "2026-01-01 10:00, Oslo, maybe")
-  expect tab.texts(css(".problems li")) == ["Line 1: “maybe” isn't a result like up, down or 503."]
+  expect problems(tab) == "Line 1: “maybe” isn't a result like up, down or 503."
   expect tab.is_disabled("Skip 1 line and load")
 
   tab.type("Checks", "2026-01-01 10:00, Oslo, maybe\n2026-01-01 10:05, Oslo, up")
@@ -53,9 +54,7 @@ test "the bad lines that aren't explained are still counted" {
 
 test "a team with one location still has outages" {
   set_time_limit(2m)
-  tab = open_dialog()
-  tab.type("Checks", "2026-01-01 10:00, Oslo, down\n2026-01-01 10:04, Oslo, up")
-  tab.click("Load")
+  tab = open_with("2026-01-01 10:00, Oslo, down\n2026-01-01 10:04, Oslo, up")
   expect tab.texts(css("#longest strong")) == ["4m down"]
 }
 
@@ -91,11 +90,6 @@ test "a file that isn't text is refused" {
   expect tab.is_visible("That file isn't UTF-8 text.")
 }
 
-fn drop_file(tab: BrowserTab, field: Str, text: Str) {
-  tab.add_file("export.csv", "text/csv", text.bytes)
-  tab.drop_files("Open a file of {field.lower_ascii()}", ["export.csv"])
-}
-
 fn many_checks(ending: Str) -> Text {
   List.filled_by(6000, i => "{1_767_225_600 + i * 60},Oslo,up{ending}").join("")
 }
@@ -126,12 +120,7 @@ test "the lines that are read are the ones in the field, whatever their endings 
     drop_file(tab, "Checks", checks)
     drop_file(tab, "Maintenance windows", windows)
   } else {
-    tab.store(:local, "kept", `"in_use"`)
-    tab.store_file(
-      "results",
-      "\{\"checks\":{json.encode(checks)},\"windows\":{json.encode(windows)}}".bytes,
-    )
-    tab.reload()
+    _ = reload_with_saved(tab, checks, windows: windows)
     tab.click("Open your results")
   }
 
@@ -185,5 +174,5 @@ test "a failure whose quoted message runs over two lines is still an outage" {
   expect tab.texts(css(".found")) == ["3 checks from 1 location", "0 windows"]
   expect tab.texts(css(".problems li")).map(it => "{it.cut(':').0}") == ["Line 4"]
   tab.click("Skip 1 line and load")
-  expect tab.texts(css("#breakdown dd")) == ["6m", "5m", "0s", "0s", "11m"]
+  expect totals(tab) == "6m | 5m | 0s | 0s" and every_second(tab) == "11m"
 }

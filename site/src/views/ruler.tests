@@ -1,5 +1,6 @@
 import test_tabs { css, open_tab, wait }
-import ./measuring { drawn, look_at }
+import ../testing/measuring { drawn }
+import ../testing/steps { look_at }
 
 with test_tabs
 

@@ -1,19 +1,18 @@
 import test_tabs { BrowserTab, css, open_blank_tab, open_tab }
-import ./measuring { shown }
-import ./opening { crossed_services, open_with }
+import ../testing/examples { crossed_services }
+import ../testing/measuring { every_second, shown, totals }
+import ../testing/steps {
+  enter, gap_field, lifetime_field, load, look_at, open_with, own_target_field, quorum_field,
+  target_field,
+}
 
 with test_tabs
-
-const quorum = "Locations that must agree"
-const lifetime = "Minutes that a check counts for"
-const gap = "Minutes between flickers to join"
-const target = "Target availability, in percent"
 
 test "a stricter quorum dismisses an outage that only two locations saw" {
   tab = open_tab("/")
   tab.type("Period", "June 2026")
   expect tab.texts(css("#longest strong")) == ["23m down"]
-  tab.type(quorum, "3 of 4")
+  tab.type(quorum_field, "3 of 4")
   expect tab.texts(css("#longest strong")) == ["None"]
 }
 
@@ -21,8 +20,7 @@ test "parting the flickers makes more incidents, and the same downtime" {
   tab = open_tab("/")
   tab.type("Period", "April 2026")
   expect tab.texts(css("#availability strong, #longest strong")) == ["99.907%", "40m down"]
-  tab.type(gap, "0")
-  tab.press("enter")
+  enter(tab, gap_field, "0")
   expect tab.is_visible("6 incidents in April 2026")
   expect tab.texts(css("#availability strong, #longest strong")) == ["99.907%", "7m down"]
 }
@@ -31,17 +29,15 @@ test "parting the flickers makes more incidents, and the same downtime" {
 test "checks that go stale before the next leave unknown time, and the page says why" {
   set_time_limit(2m)
   tab = open_tab("/")
-  measuring.look_at(tab, "2026-01-01 00:00", "2026-01-01 01:00")
-  tab.type(lifetime, "1")
-  tab.press("enter")
-  expect tab.texts(css("#breakdown dd")) == ["48m", "0s", "0s", "12m", "1h"]
+  look_at(tab, "2026-01-01 00:00", "2026-01-01 01:00")
+  enter(tab, lifetime_field, "1")
+  expect totals(tab) == "48m | 0s | 0s | 12m" and every_second(tab) == "1h"
   expect tab.has_text(css(".rules .alert"), "allow at least 5 minutes")
 }
 
 test "a new target outlasts a reload, until it's reset" {
   tab = open_tab("/")
-  tab.type(target, "99.95")
-  tab.press("enter")
+  enter(tab, target_field, "99.95")
   tab.reload()
   expect tab.is_visible("Misses 99.95%")
   tab.click("Reset")
@@ -51,14 +47,13 @@ test "a new target outlasts a reload, until it's reset" {
 test "numbers that make no sense change nothing" {
   tab = open_tab("/")
   for (field, text) in [
-    (target, "101"),
-    (target, "lots"),
-    (lifetime, "0"),
-    (gap, "-1"),
-    (gap, ""),
+    (target_field, "101"),
+    (target_field, "lots"),
+    (lifetime_field, "0"),
+    (gap_field, "-1"),
+    (gap_field, ""),
   ] {
-    tab.type(field, text)
-    tab.press("enter")
+    enter(tab, field, text)
     expect tab.is_disabled("Reset")
   }
 }
@@ -81,16 +76,13 @@ fn open_in(language: Str) -> BrowserTab {
   tab = open_blank_tab()
   tab.set_language(language)
   tab.visit("/")
-  tab.click("Paste your results")
-  tab.type("Checks", crossed_services)
-  tab.click("Load")
+  load(tab, crossed_services)
   tab
 }
 
 // Enters a target, and returns the message that refuses it, if there is one.
 fn refusal_of(tab: BrowserTab, field: Str, typed: Str) -> Text {
-  tab.type(field, typed)
-  tab.press("enter")
+  enter(tab, field, typed)
   message = shown(tab, ".toast")
   if not message.is_empty() { tab.click(css(".toast button")) }
   message
@@ -105,24 +97,24 @@ test "the target takes a point or a comma in any language, and says what it refu
     ("99.999", "Misses 99.999%"),
     ("99.950", "Misses 99.95%"),
   ] {
-    refusal = refusal_of(tab, target, typed)
+    refusal = refusal_of(tab, target_field, typed)
     expect (typed, shown(tab, ".headline .badge"), refusal) == (typed, "{badge}", "")
   }
 
   for typed in ["99,9990", "100,001", ""] {
-    expect refusal_of(tab, target, typed).contains("from 0 to 100, with up to three decimals")
-    expect shown(tab, ".headline .badge") == "Misses 99.95%" and tab.value(target) == "99.95"
+    expect refusal_of(tab, target_field, typed).contains("from 0 to 100, with up to three decimals")
+    expect shown(tab, ".headline .badge") == "Misses 99.95%" and tab.value(target_field) == "99.95"
   }
 }
 
 test "the target takes just what an own target takes, however a language writes its numbers" {
   set_time_limit(4m)
   tab = open_in(each("de", "de-CH", "ar-EG", "en"))
-  own = "Own target for api, in percent"
+  own = own_target_field("api")
   for mark in [".", ",", "\u{66b}", " "] {
     for typed in ["1{mark}000", " 99{mark}5 ", "{mark}125", "7{mark}", "+5{mark}0", "0{mark}1000"] {
       is_taken = refusal_of(tab, own, typed).is_empty()
-      expect (typed, refusal_of(tab, target, typed).is_empty()) == (typed, is_taken)
+      expect (typed, refusal_of(tab, target_field, typed).is_empty()) == (typed, is_taken)
 
       // web follows the target under Rules.
       badges = tab.texts(css(".services .badge")).map(it => "{it.cut_last(' ').1 else ""}")

@@ -1,6 +1,4 @@
-// Opens the page on a team's own results.
-import test_tabs { BrowserTab, open_tab }
-import ./measuring { select }
+// The checks and windows that page tests paste.
 
 // One line misspells Oslo, so an outage takes two locations and only one is reporting.
 pub const lone_failures = """
@@ -44,17 +42,23 @@ pub const crossed_services = """
   2026-03-09 14:09:01,Oslo,up,web
   """
 
-pub fn open_with(checks: Str, windows: Str = "") -> BrowserTab {
-  tab = open_tab("/")
-  tab.click("Paste your results")
-  tab.type("Checks", checks)
-  tab.type("Maintenance windows", windows)
-  tab.click("Load")
-  tab
+// api's failures are seen from Oslo alone, so they're unconfirmed.
+pub const unconfirmed_api =
+  api_and_web.lines().filter(line => not line.ends_with("Lima,down")).join("\n")
+
+pub const with_staging = "{api_and_web}\n2026-03-09 14:50,staging,Oslo,up"
+
+pub fn window_for(service: Str, from: Str, to: Str) -> Text {
+  "start,end,service,note\n2026-03-09 {from},2026-03-09 {to},{service},Deploy"
 }
 
-pub fn open_hour(checks: Str, windows: Str = "") -> BrowserTab {
-  tab = open_with(checks, windows: windows)
-  select(tab, "2026-03-09 14:00", "2026-03-09 15:00")
-  tab
+// Oslo passes at 14:00, fails at 14:10 and passes at 14:20. The header may be empty.
+pub fn three_checks(header: Str, passing: Str, failing: Str) -> Text {
+  lines: List<Text> = [
+    header,
+    "2026-03-09 14:00,Oslo,{passing}",
+    "2026-03-09 14:10,Oslo,{failing}",
+    "2026-03-09 14:20,Oslo,{passing}",
+  ]
+  lines.filter(line => not line.is_empty()).join("\n")
 }

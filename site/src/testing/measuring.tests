@@ -1,18 +1,19 @@
-// Reads back a period's report, and where things are drawn on the ruler.
-import test_tabs { BrowserTab, css, wait }
-
-pub fn select(tab: BrowserTab, from: Str, to: Str) {
-  tab.type("From (UTC)", from)
-  tab.type("Until (UTC)", to)
-  tab.press("enter")
-}
+// Reads back what the page shows.
+import test_tabs { BrowserTab, css }
 
 pub fn shown(tab: BrowserTab, selector: Str) -> Text { tab.texts(css(selector)).join(" | ") }
+
+pub fn availability(tab: BrowserTab) -> Text { shown(tab, "#availability dd > *") }
 
 pub fn headlines(tab: BrowserTab) -> Text { shown(tab, "#availability dd > *, #budget strong") }
 
 // Up, down, maintenance and unknown.
 pub fn totals(tab: BrowserTab) -> Text { shown(tab, "#breakdown div:not(.total) dd") }
+
+// What the page says that the totals add up to.
+pub fn every_second(tab: BrowserTab) -> Text { shown(tab, "#breakdown .total dd") }
+
+pub fn figures(tab: BrowserTab) -> Text { "{totals(tab)} | {availability(tab)}" }
 
 pub fn incidents(tab: BrowserTab) -> Text { shown(tab, ".incidents tbody :is(td, th)") }
 
@@ -21,6 +22,15 @@ pub fn listed(tab: BrowserTab, number: Int) -> Text {
   shown(tab, ".services tbody tr:nth-child({number}) > :not(:first-child, :last-child)")
 }
 
+// Each service in the table, and its badge.
+pub fn badges(tab: BrowserTab) -> Text { shown(tab, ".services :is(label, .badge)") }
+
+// The names of the ruler's rows for locations or services.
+pub fn row_names(tab: BrowserTab) -> Text { shown(tab, ".names .lane-row[title]") }
+
+// What the dialog says of the lines that it can't read.
+pub fn problems(tab: BrowserTab) -> Text { shown(tab, ".problems li") }
+
 pub fn copied_report(tab: BrowserTab) -> Text {
   tab.set_clipboard("an earlier copy")
   tab.click("Copy the report")
@@ -28,14 +38,6 @@ pub fn copied_report(tab: BrowserTab) -> Text {
   // A test's clock stands still, so these would pile up over the button.
   tab.click(css(".toast[data-kind=success] button"))
   tab.copied() else panic("nothing was copied")
-}
-
-// Selects a period, and fills the ruler with it.
-pub fn look_at(tab: BrowserTab, from: Str, to: Str) {
-  tab.set_frame_rate(5)
-  select(tab, from, to)
-  tab.click("Zoom to selection")
-  wait(1s)
 }
 
 // Where an element starts and ends, if the ruler is `units` long.

@@ -1,6 +1,6 @@
 // Lets a test write its times as people do.
-import ./rules/span { Span }
-import ./timestamps
+import ../rules/span { Span }
+import ../timestamps
 
 pub fn at(text: Str) -> Int { timestamps.parse(text) else panic("not a time") }
 
