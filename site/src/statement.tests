@@ -1,8 +1,8 @@
 import ./rules/ledger { Ledger }
-import ./rules/sketch { history_of }
 import ./rules/span { Span }
 import ./rules/tally { Share }
 import ./rules/timeline { Timeline, judge, together }
+import ./testing/sketch { history_of }
 
 fn report_on(judged: Timeline, target: Share) -> Report {
   Report(Ledger(judged, 1), Span { from: 0, to: 4 }, target)

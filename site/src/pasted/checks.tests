@@ -1,21 +1,9 @@
+import ../testing/reading { check_count, locations_in, outline, services_in }
+import ../testing/typing {
+  Divider, Kind, Phrase, Style, Unseen, unseen_text, prose_of, text_of, unreadable_lines,
+}
 import ../timestamps
 import ../wording
-import ./typing { Divider, Kind, Phrase, Style }
-
-fn locations_in(found: Checks) -> List<Location> {
-  found.services.flat_map(service => service.history.locations)
-}
-
-fn outline(text: Str) -> Text {
-  found = read(text)
-  expect found.problems.is_empty()
-  locations_in(found)
-    .map(location => {
-      marks = location.probes.map(it => "{it.at}{if it.has_failed { "x" } else { "+" }}")
-      "{location.name} {marks.join(" ")}"
-    })
-    .join("; ")
-}
 
 test "cells may be parted by commas, tabs, semicolons or bars" {
   text = "1970-01-01 00:01,Oslo,up\r\n\r\n1970-01-01 00:02,New York,DOWN\r\n"
@@ -61,8 +49,6 @@ test "the fifty-first location is refused" {
   expect locations_in(found).size == 50 and found.problems.map(it => it.line) == [51]
 }
 
-fn check_count(found: Checks) -> Int { locations_in(found).sum(location => location.probes.size) }
-
 test "any text can be read" (text: Text) {
   found = read(text)
   expect check_count(found) + found.problems.size + Int(found.has_header)
@@ -70,9 +56,9 @@ test "any text can be read" (text: Text) {
 }
 
 test "the good lines are read and the others are named, in any mixture" (kinds: List<Kind>) {
-  found = read(typing.text_of(kinds, "2026-01-01,Oslo,up", "time,location,result"))
+  found = read(text_of(kinds, "2026-01-01,Oslo,up", "time,location,result"))
   expect check_count(found) == kinds.count(kind => kind == :good)
-  expect found.problems.map(it => Int(it.line)) == typing.unreadable_lines(kinds)
+  expect found.problems.map(it => Int(it.line)) == unreadable_lines(kinds)
 }
 
 test "a first line with a time in it isn't dropped as a header" {
@@ -101,12 +87,12 @@ table Place | spelling: Str {
   office    | "hq; floor 2; desk 4; left"
 }
 
-type Column = Int where 0 <= it <= 2
+type Position = Int where 0 <= it <= 2
 
 test "checks read back as they were written, with the columns in any order under a header" (
   made: List<(u16, Place, Bool)>,
   style: Style,
-  header: (Column, Bool)?,
+  header: (Position, Bool)?,
 ) {
   var lines = List<List<Text>>()
   for (at, place, has_failed) in made {
@@ -148,7 +134,7 @@ test "an empty cell beside a quoted one keeps its place between tabs" {
 }
 
 test "a message after a check changes nothing" (message: List<Phrase>, divider: Divider) {
-  cells: List<Text> = ["1970-01-01 00:01", "Oslo", "down", typing.prose_of(message)]
+  cells: List<Text> = ["1970-01-01 00:01", "Oslo", "down", prose_of(message)]
   expect outline(cells.join("{divider.mark}{divider.padding}")) == "Oslo 60x"
 }
 
@@ -219,19 +205,10 @@ test "a name that was copied from a web page is the same location" {
   expect outline(text) == "New York 60x 120x"
 }
 
-table Filler     | written: Str {
-  space          | " "
-  no_break_space | "\u{a0}"
-  thin_space     | "\u{2009}"
-  zero_width     | "\u{200b}"
-  direction_mark | "\u{200e}"
-  soft_hyphen    | "\u{ad}"
-}
-
 test "names that differ only in spacing or in what can't be seen are one location" (
-  fillers: List<Filler>,
+  unseen: List<Unseen>,
 ) {
-  extra = fillers.map(it => it.written).join("")
+  extra = unseen_text(unseen)
   names: List<Text> = ["{extra}New {extra}York{extra}", "new york", "Newark"]
   found = read(names.map(name => "1970-01-01,{name},up").join("\n"))
   expect locations_in(found).map(it => "{it.name} {it.probes.size}") == ["New York 2", "Newark 1"]
@@ -241,7 +218,7 @@ test "a line with a quote left open is read exactly when its check's columns all
   message: List<Phrase>,
   divider: Divider,
 ) {
-  open_cell = "\"{typing.prose_of(message).replace(`"`, `""`)}"
+  open_cell = "\"{prose_of(message).replace(`"`, `""`)}"
   between = "{divider.mark}{divider.padding}"
   (column_count, has_header) = each((3, false), (3, true), (4, true))
   for position in 0..=column_count {
@@ -320,14 +297,6 @@ test "a spreadsheet's empty rows are blank, even before the header" {
 
 test "empty rows don't decide the separator, however many there are" {
   expect outline(",,\n".repeat(2000) + "1970-01-01;Oslo;down") == "Oslo 0x"
-}
-
-// Each service, with how many checks it has from each location.
-fn services_in(found: Checks) -> List<Text> {
-  found.services.map(service => {
-    counts = service.history.locations.map(it => "{it.name} {it.probes.size}")
-    "{service.name}: {counts.join(", ")}"
-  })
 }
 
 test "a column called service, or else monitor, names each check's service" (style: Style) {

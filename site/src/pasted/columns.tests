@@ -1,36 +1,10 @@
 // Wherever a header puts its columns, a line is read as it was meant, or not at all.
 import ../rules/history { Probe }
 import ../rules/span { Span }
-import ./checks { Checks }
-import ./typing { Divider }
+import ../testing/reading { checks_in, services_called }
+import ../testing/typing { Column, Divider, headed_line, read_column, shuffled }
+import ./checks
 import ./windows
-
-data Column { heading: Text, cell: Text, is_read: Bool = true }
-
-fn read_column(heading: Str, cell: Str) -> Column { Column { heading, cell } }
-
-// Each drawn number picks the column that comes next.
-fn shuffled(take columns: List<Column>, picks: [u8]) -> List<Column> {
-  for i, pick in picks {
-    if i < columns.size { columns.swap(i, i + pick % (columns.size - i)) }
-  }
-
-  columns
-}
-
-// A header and one line, with nothing in quotes.
-fn text_of(columns: [Column], divider: Divider) -> Text {
-  between = "{divider.mark}{divider.padding}"
-  "{columns.map(it => it.heading).join(between)}\n{columns.map(it => it.cell).join(between)}"
-}
-
-fn checks_in(found: Checks) -> List<(Text, Text, Probe)> {
-  found.services.flat_map(service => {
-    service.history.locations.flat_map(location => {
-      location.probes.map(probe => (service.name, location.name, probe))
-    })
-  })
-}
 
 // Each of these could pass for a cell of some other column.
 table Part | wording: Str {
@@ -65,16 +39,12 @@ test "a separator in a message never changes what a check is read as" (
     ],
     picks,
   )
-  found = checks.read(text_of(columns, divider))
+  found = checks.read(headed_line(columns, divider))
   if rest.is_empty() or not columns[5].is_read {
     expect checks_in(found) == [("api", "Oslo", Probe { at: 60, has_failed: true })]
   } else {
     expect found.services.is_empty() and found.problems.map(it => it.line) == [2]
   }
-}
-
-fn api_and_web() -> Checks {
-  checks.read("time,service,site,state\n1970-01-01,api,Oslo,up\n1970-01-01,web,Oslo,up")
 }
 
 test "a separator in a note never changes what a window excuses" (
@@ -92,8 +62,8 @@ test "a separator in a note never changes what a window excuses" (
     ],
     picks,
   )
-  services = if has_services { api_and_web().service_names } else { none }
-  found = windows.read(text_of(columns, divider), services: services)
+  services = if has_services { services_called(["api", "web"]) } else { none }
+  found = windows.read(headed_line(columns, divider), services: services)
   read_come_first = columns == columns.sorted_by(it => not it.is_read)
   if rest.is_empty() or read_come_first {
     expect found.windows.map(it => (it.span, it.service == "api"))
@@ -153,7 +123,7 @@ test "a check is never moved to midnight, however its time of day is written, an
       picks,
     )
     for text in [
-      text_of(columns, divider),
+      headed_line(columns, divider),
       [time, "1st floor", "200", other].join(divider.mark),
       [time, "1st floor", "200", "up", other].join(divider.mark),
       "date,site,state\n{time},1st floor,200,{other}",
@@ -184,7 +154,7 @@ test "a window is never moved to midnight, however its time of day is written, a
       ],
       picks,
     )
-    for text in [text_of(columns, divider), [start, end, note].join(divider.mark)] {
+    for text in [headed_line(columns, divider), [start, end, note].join(divider.mark)] {
       expect windows.read(text).windows.size == Int(is_read)
     }
   }
@@ -192,7 +162,7 @@ test "a window is never moved to midnight, however its time of day is written, a
 
 test "a service's name may begin with a digit beside a date alone, unless it's only a note" {
   text = "start,end,service\n1970-01-01,1970-01-02,3d"
-  services = checks.read("time,service,site,state\n1970-01-01,3d,Oslo,up").service_names
+  services = services_called(["3d"])
   expect windows.read(text, services: services).problems.is_empty()
   expect windows.read(text).windows.is_empty()
 }
@@ -226,7 +196,7 @@ test "a word for failure stands in any result column, and otherwise the preferre
   columns = [read_column("time", "1970-01-01 00:01"), read_column("site", "Oslo")]
     + results.map(((heading, outcome)) => read_column(heading.name, outcome.written))
   expected = if results.any(it => it.1.is_failure_word) { some(true) } else { preferred.1.alone }
-  text = text_of(columns, divider)
+  text = headed_line(columns, divider)
   expect failures_in(text) == expected
 
   // Some exports leave off a line's last cells if they're empty.

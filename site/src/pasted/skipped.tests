@@ -1,4 +1,4 @@
-import ./typing { Divider }
+import ../testing/typing { Divider }
 
 // What can happen to a header. It's written with commas, and its first column is for a time.
 type Slip =

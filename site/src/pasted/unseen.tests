@@ -1,27 +1,14 @@
 // Spaces of any kind, and characters that can't be seen, change no heading and no result.
+import ../testing/typing { Unseen, unseen_text }
 import ./checks
 import ./windows
 
-table Unseen      | written: Str | has_width: Bool {
-  space           | " "          | true
-  vertical_tab    | "\u{b}"      | true
-  no_break_space  | "\u{a0}"     | true
-  thin_space      | "\u{2009}"   | true
-  wide_space      | "\u{3000}"   | true
-  zero_width      | "\u{200b}"   | false
-  direction_mark  | "\u{200e}"   | false
-  soft_hyphen     | "\u{ad}"     | false
-  byte_order_mark | "\u{feff}"   | false
-}
-
 data Disguise { before: List<Unseen>, inside: List<Unseen>, after: List<Unseen>, is_quoted: Bool }
-
-fn joined(marks: [Unseen]) -> Text { marks.map(it => it.written).join("") }
 
 fn Disguise.apply(self, word: Str) -> Text {
   quote = if @is_quoted { `"` } else { "" }
-  middle = "{word[..1]}{joined(@inside.filter(it => not it.has_width))}{word[1..]}"
-  "{joined(@before)}{quote}{middle}{quote}{joined(@after)}"
+  middle = "{word[..1]}{unseen_text(@inside.filter(it => not it.has_width))}{word[1..]}"
+  "{unseen_text(@before)}{quote}{middle}{quote}{unseen_text(@after)}"
 }
 
 // The text with each word that's in brackets written plainly, and then with one at a time

@@ -1,7 +1,7 @@
 import ../testing/dates { during }
+import ../testing/reading { services_called }
+import ../testing/typing { Divider, Kind, Phrase, Style, prose_of, text_of, unreadable_lines }
 import ../timestamps
-import ./checks
-import ./typing { Divider, Kind, Phrase, Style }
 
 test "a lone window's note may have more of another separator than the line has cells" {
   (separator, note) = each(("\t", "db, cache, queue, web"), (",", "db|cache|queue|web"))
@@ -55,9 +55,9 @@ test "any text can be read" (text: Text) {
 
 test "the good lines are read and the others are named, in any mixture" (kinds: List<Kind>) {
   header = each("Start,End", "from,to", "begin,finish")
-  found = read(typing.text_of(kinds, "2026-01-01,2026-01-02", header))
+  found = read(text_of(kinds, "2026-01-01,2026-01-02", header))
   expect found.windows.size == kinds.count(kind => kind == :good)
-  expect found.problems.map(it => Int(it.line)) == typing.unreadable_lines(kinds)
+  expect found.problems.map(it => Int(it.line)) == unreadable_lines(kinds)
 }
 
 test "a first line with a time in it isn't dropped as a header" {
@@ -70,7 +70,7 @@ test "a window is read even if its note has quotation marks in it" {
 }
 
 test "a note after a window never changes its span" (note: List<Phrase>, divider: Divider) {
-  cells: List<Text> = ["1970-01-01 00:01", "1970-01-01 00:02", typing.prose_of(note)]
+  cells: List<Text> = ["1970-01-01 00:01", "1970-01-01 00:02", prose_of(note)]
   found = read(cells.join("{divider.mark}{divider.padding}"))
   expect found.windows.map(it => it.span) == [Span { from: 60, to: 120 }]
 }
@@ -90,12 +90,6 @@ test "a window with a quote left open is unreadable, and so excuses nothing" {
   expect found.problems.map(it => it.reason) == ["A quotation mark is out of place."]
 }
 
-fn api_and_web() -> Names? {
-  checks.read(
-    "time,service,site,state\n1970-01-01,api,Oslo,up\n1970-01-01,web,Oslo,up"
-  ).service_names
-}
-
 test "a window names a service that has checks, or none" (style: Style) {
   text = style.write([
     ["start", "end", each("service", "Monitor"), "note"],
@@ -104,7 +98,7 @@ test "a window names a service that has checks, or none" (style: Style) {
     ["1970-01-01", "1970-01-02"],
     ["1970-01-01", "1970-01-02", "apu", "Deploy"],
   ])
-  found = read(text, services: api_and_web())
+  found = read(text, services: services_called(["api", "web"]))
   expect found.windows.map(it => "{it.service else "all"}: {it.note}")
     == ["api: Deploy", "all: Power", "all: "]
   expect found.problems == [Problem { line: 5, reason: "There are no checks of “apu”." }]
@@ -116,9 +110,12 @@ test "a window names a service that has checks, or none" (style: Style) {
 
 test "only a header's service column, or else its monitor column, names a window's service" {
   span = during("1970-01-01", "1970-01-02")
-  named = read("start,monitor,service,end\n1970-01-01,web,api,1970-01-02", services: api_and_web())
+  named = read(
+    "start,monitor,service,end\n1970-01-01,web,api,1970-01-02",
+    services: services_called(["api", "web"]),
+  )
   expect named.windows == [Maintenance { span, note: "web", service: "api" }]
 
-  bare = read("1970-01-01,1970-01-02,api", services: api_and_web())
+  bare = read("1970-01-01,1970-01-02,api", services: services_called(["api", "web"]))
   expect bare.windows == [Maintenance { span, note: "api" }]
 }

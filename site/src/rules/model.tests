@@ -1,9 +1,9 @@
 // A slow, plain reading of README.md's rules, a second at a time, to compare whole reports with.
 // It calls none of the rules' code, so that one slip can't change both.
 import random
+import ../testing/sketch { history_of, letters }
 import ./ledger { Charge, Ledger }
 import ./report { Report }
-import ./sketch { history_of, letters }
 import ./span { Span }
 import ./tally { Tally }
 import ./timeline { Timeline, judge, together }

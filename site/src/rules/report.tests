@@ -1,4 +1,4 @@
-import ./sketch { history_of, letters }
+import ../testing/sketch { history_of, letters }
 import ./timeline { judge, together }
 
 fn report_on(row: Str, period: Span, windows: [(Int, Int)] = []) -> Report {

@@ -1,4 +1,4 @@
-import ./sketch { states_of }
+import ../testing/sketch { states_of }
 
 test "a period's seconds are each counted once, and those outside the data are unknown" {
   states = states_of("UUUUDDMMM?UD")

@@ -1,5 +1,5 @@
+import ../testing/sketch { history_of, letters }
 import ./history { Probe }
-import ./sketch { history_of, letters }
 
 fn judged(history: History, quorum: Quorum = 2, lifetime: Size = 1) -> Text {
   letters(judge(history, quorum, lifetime).states, 10)

@@ -1,8 +1,8 @@
 import test_tabs { css, open_tab }
 import ../rules/ledger { Ledger }
-import ../rules/sketch { history_of }
 import ../rules/timeline { judge }
 import ../testing/measuring { drawn }
+import ../testing/sketch { history_of }
 import ../testing/steps { look_at, open_with }
 
 with test_tabs

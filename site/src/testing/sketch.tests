@@ -1,8 +1,8 @@
 // Lets a test draw a history, with a character for each second.
-import ./history { History, Location, Maintenance, Probe }
-import ./span { Span }
-import ./timeline { State }
-import ./track { Track }
+import ../rules/history { History, Location, Maintenance, Probe }
+import ../rules/span { Span }
+import ../rules/timeline { State }
+import ../rules/track { Track }
 
 // In a location's row, + is a check that passed and x is one that failed.
 pub fn history_of(rows: [Str], windows: [(Int, Int)] = []) -> History {

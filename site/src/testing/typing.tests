@@ -1,4 +1,5 @@
-// Lets a test write rows of cells in each of the ways that README.md allows.
+// Lets a test write lines in each of the ways that people and their programs do.
+
 pub table Divider | mark: Str | padding: Str {
   comma           | ","       | ""
   spaced_comma    | ","       | " "
@@ -84,3 +85,37 @@ pub table Phrase | wording: Str {
 }
 
 pub fn prose_of(phrases: [Phrase]) -> Text { phrases.map(it => it.wording).join(" ") }
+
+pub data Column { heading: Text, cell: Text, is_read: Bool = true }
+
+pub fn read_column(heading: Str, cell: Str) -> Column { Column { heading, cell } }
+
+// Each drawn number picks the column that comes next.
+pub fn shuffled(take columns: List<Column>, picks: [u8]) -> List<Column> {
+  for i, pick in picks {
+    if i < columns.size { columns.swap(i, i + pick % (columns.size - i)) }
+  }
+
+  columns
+}
+
+// A header and one line, with nothing in quotes.
+pub fn headed_line(columns: [Column], divider: Divider) -> Text {
+  between = "{divider.mark}{divider.padding}"
+  "{columns.map(it => it.heading).join(between)}\n{columns.map(it => it.cell).join(between)}"
+}
+
+// Spaces of any kind, and characters that can't be seen.
+pub table Unseen  | written: Str | has_width: Bool | is_white_space: Bool {
+  space           | " "          | true            | true
+  vertical_tab    | "\u{b}"      | true            | true
+  no_break_space  | "\u{a0}"     | true            | true
+  thin_space      | "\u{2009}"   | true            | true
+  wide_space      | "\u{3000}"   | true            | true
+  zero_width      | "\u{200b}"   | false           | true
+  direction_mark  | "\u{200e}"   | false           | false
+  soft_hyphen     | "\u{ad}"     | false           | false
+  byte_order_mark | "\u{feff}"   | false           | true
+}
+
+pub fn unseen_text(marks: [Unseen]) -> Text { marks.map(it => it.written).join("") }
