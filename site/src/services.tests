@@ -3,7 +3,8 @@ import test_tabs { css, open_tab }
 import ./testing/dates { at }
 import ./testing/examples { api_and_web, lone_failures, unconfirmed_api, window_for, with_staging }
 import ./testing/measuring {
-  copied_report, drawn, headlines, incidents, listed, problems, row_names, shown, totals,
+  copied_report, drawn, explanation, headlines, incidents, listed, problems, row_names, shown,
+  totals,
 }
 import ./testing/steps {
   drop_file, enter, fill_in, forget_results, gap_field, load, look_at, open_hour, open_with,
@@ -37,7 +38,7 @@ test "each service has a row on the ruler, and a line in the explanation of a se
   expect drawn(tab, ".service .is-unknown", 60.0) == (45.0, 50.0)
 
   tab.press_in("Explain its first second", "enter")
-  for (time, explanation) in [
+  for (time, said) in [
     ("14:00", "Up | Every chosen service is up. | api | Up | web | Up"),
     ("14:10", "Down | At least one service is down. | api | Down | web | Up"),
     (
@@ -46,7 +47,7 @@ test "each service has a row on the ruler, and a line in the explanation of a se
     ),
   ] {
     select(tab, "2026-03-09 {time}", "2026-03-09 15:00")
-    expect shown(tab, "#explanation :is(p > *, .note)") == "9 Mar 2026, {time} | {explanation}"
+    expect explanation(tab) == "9 Mar 2026, {time} | {said}"
   }
 }
 

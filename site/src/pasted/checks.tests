@@ -1,6 +1,9 @@
+import test_tabs
+import ../testing/measuring { figures, shown }
 import ../testing/reading { check_count, locations_in, outline, services_in }
+import ../testing/steps { open_with }
 import ../testing/typing {
-  Divider, Kind, Phrase, Style, Unseen, unseen_text, prose_of, text_of, unreadable_lines,
+  Divider, Kind, Phrase, Style, Unseen, prose_of, text_of, unreadable_lines, unseen_text,
 }
 import ../timestamps
 import ../wording
@@ -353,4 +356,24 @@ test "the limit on locations covers the whole paste, and a line that it refuses 
   found = read_pairs(List.filled_by(51, i => "App {i / 25},Site {i}") + ["App 0,SITE 49"])
   expect found.problems == [Problem { line: 52, reason: "There can be at most 50 locations." }]
   expect found.services.map(it => it.history.locations.size) == [26, 25]
+}
+
+test "one column is the location, even if another tells its probes apart" with test_tabs {
+  set_time_limit(2m)
+  tab = open_with("""
+    {each("datetime,region,probe,success", "checked_at,source,other,state")}
+    2026-03-09 14:00,EU,a,down
+    2026-03-09 14:00,EU,b,up
+    2026-03-09 14:09,EU,a,up
+    """)
+  expect shown(tab, "#source") == "Your results: 3 checks from 1 location"
+  expect figures(tab) == "1m | 9m | 0s | 0s | 10.000% | Misses 99.9%"
+}
+
+test "a message quotes up to 40 bytes of a cell" {
+  forty = "x".repeat(40)
+  for (cell, quotation) in [(forty, forty), ("{forty}x", "{forty}…")] {
+    expect read("2026-03-09 14:00,Oslo,{cell}").problems.map(it => it.reason)
+      == ["“{quotation}” isn't a result like up, down or 503."]
+  }
 }

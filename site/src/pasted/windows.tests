@@ -1,5 +1,9 @@
+import test_tabs
 import ../testing/dates { during }
+import ../testing/examples { uneven_services }
+import ../testing/measuring { shown, totals }
 import ../testing/reading { services_called }
+import ../testing/steps { open_with }
 import ../testing/typing { Divider, Kind, Phrase, Style, prose_of, text_of, unreadable_lines }
 import ../timestamps
 
@@ -118,4 +122,12 @@ test "only a header's service column, or else its monitor column, names a window
 
   bare = read("1970-01-01,1970-01-02,api", services: services_called(["api", "web"]))
   expect bare.windows == [Maintenance { span, note: "api" }]
+}
+
+test "if no heading names the end, it's the second column" with test_tabs {
+  set_time_limit(2m)
+  windows = "from,stop,note\n2026-03-09 14:25,2026-03-09 14:32,Power"
+  tab = open_with(uneven_services, windows: windows)
+  tab.click("Only web")
+  expect totals(tab) == "26m | 0s | 7m | 12m" and shown(tab, ".window") == "Power"
 }

@@ -1,4 +1,5 @@
 import test_tabs { css, open_tab }
+import ../testing/measuring { shown }
 
 with test_tabs
 
@@ -43,4 +44,22 @@ test "the help lists the keys" {
   expect tab.is_visible("Go to the next incident")
   tab.click("Close")
   expect not tab.is_visible("Go to the next incident")
+}
+
+test "keys step back, pan to earlier, zoom in and out, and open the help" {
+  set_time_limit(2m)
+  tab = open_tab("/")
+  tab.click(css(".bar:nth-child(3)"))
+  for key in ["[", "z", "left"] { tab.press(key) }
+  expect shown(tab, "#showing, #period") == "25 Jan 2026 – 21 Feb 2026 | February 2026"
+
+  for zoom_in in ["+", "="] {
+    for key in ["z", zoom_in] { tab.press(key) }
+    expect shown(tab, "#showing") == "10 Feb 2026, 08:00 – 19 Feb 2026, 16:00"
+  }
+
+  tab.press("-")
+  expect shown(tab, "#showing") == "February 2026" and tab.count(css(".help")) == 0
+  tab.press("?")
+  expect tab.is_visible(css(".help"))
 }

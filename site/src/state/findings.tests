@@ -1,5 +1,6 @@
 import test_tabs { css }
-import ../testing/measuring { availability, every_second, totals }
+import ../testing/examples { late_api_window, uneven_services }
+import ../testing/measuring { availability, every_second, figures, shown, totals }
 import ../testing/steps { enter, load, open_with, select_hour, target_field }
 
 with test_tabs
@@ -87,4 +88,16 @@ test "without a header, 200 and then down is an outage" {
     load(tab, checks.replace("200,down", "200,{ignored}"))
     expect totals(tab) == "11m | 0s | 0s | 0s" and every_second(tab) == "11m"
   }
+}
+
+test "a service that never fails has none of the other's downtime or maintenance" {
+  set_time_limit(2m)
+  tab = open_with(uneven_services, windows: late_api_window)
+  expect figures(tab) == "15m | 5m | 5m | 20m | 75.000% | Misses 99.9%"
+  expect shown(tab, ".window") == "api"
+
+  tab.click("Only web")
+  expect figures(tab) == "31m | 0s | 0s | 14m | 100% | Meets 99.9%"
+  expect shown(tab, "#outcome") == "None of it was used."
+  expect tab.is_visible("No outage was declared in this period.")
 }

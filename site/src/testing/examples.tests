@@ -62,3 +62,19 @@ pub fn three_checks(header: Str, passing: Str, failing: Str) -> Text {
   ]
   lines.filter(line => not line.is_empty()).join("\n")
 }
+
+// api's two locations fail and fall silent at different times, and web has one that never fails.
+pub const uneven_services = """
+  time,service,location,result
+  2026-03-09 14:00,api,Oslo,up
+  2026-03-09 14:05,api,Lima,up
+  2026-03-09 14:10,api,Oslo,down
+  2026-03-09 14:20,api,Oslo,down
+  2026-03-09 14:20,api,Lima,down
+  2026-03-09 14:30,api,Oslo,up
+  2026-03-09 14:00,web,Oslo,up
+  2026-03-09 14:10,web,Oslo,up
+  2026-03-09 14:20,web,Oslo,up
+  2026-03-09 14:44,web,Oslo,up
+  """
+pub const late_api_window = "start,end,service\n2026-03-09 14:25,2026-03-09 14:32,api"

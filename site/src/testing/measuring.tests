@@ -28,6 +28,9 @@ pub fn badges(tab: BrowserTab) -> Text { shown(tab, ".services :is(label, .badge
 // The names of the ruler's rows for locations or services.
 pub fn row_names(tab: BrowserTab) -> Text { shown(tab, ".names .lane-row[title]") }
 
+// What's under "Explain its first second".
+pub fn explanation(tab: BrowserTab) -> Text { shown(tab, "#explanation :is(p > *, .note)") }
+
 // What the dialog says of the lines that it can't read.
 pub fn problems(tab: BrowserTab) -> Text { shown(tab, ".problems li") }
 

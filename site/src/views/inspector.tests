@@ -1,5 +1,7 @@
 import test_tabs { BrowserTab, css, open_tab }
-import ../testing/steps { look_at, select }
+import ../testing/examples { late_api_window, uneven_services }
+import ../testing/measuring { explanation, figures }
+import ../testing/steps { enter, look_at, open_with, select }
 
 with test_tabs
 
@@ -50,4 +52,42 @@ test "the keyboard is told all that the pointer is, in each of the four states" 
     select(tab, "{hour}:05:30", "{hour}:12")
     expect pointed[1] == state and tab.texts(css("#explanation :is(p > *, .note)")) == pointed
   }
+}
+
+test "a second of one service is explained by its locations, its quorum and its windows" {
+  set_time_limit(3m)
+  tab = open_with(uneven_services, windows: late_api_window)
+  tab.click("Only api")
+  expect figures(tab) == "23m | 5m | 7m | 10m | 82.142% | Misses 99.9%"
+
+  tab.press_in("Explain its first second", "enter")
+  unconfirmed = "1 failing, and an outage takes 2. No check says that it's up."
+  excused = "It's an outage, but inside a planned window."
+  for (time, state, reason, oslo, lima) in [
+    ("14:00", "Up", "No location is failing.", "passed at 14:00", "no check yet"),
+    ("14:16", "Unknown", unconfirmed, "failed at 14:10", "no check for 11m"),
+    ("14:25", "Maintenance", excused, "failed at 14:20", "failed at 14:20"),
+    (
+      "14:30",
+      "Maintenance",
+      "It's inside a planned window.",
+      "passed at 14:30",
+      "no check for 10m",
+    ),
+    ("14:40", "Unknown", "No location has a recent check.", "no check for 10m", "no check for 20m"),
+  ] {
+    enter(tab, "From (UTC)", "2026-03-09 {time}")
+    expect explanation(tab)
+      == "9 Mar 2026, {time} | {state} | {reason} | Oslo | {oslo} | Lima | {lima}"
+  }
+}
+
+test "a second of several services says which of them is in a window" {
+  set_time_limit(2m)
+  tab = open_with(uneven_services, windows: late_api_window)
+  tab.press_in("Explain its first second", "enter")
+  enter(tab, "From (UTC)", "2026-03-09 14:25")
+  reason = "At least one service is in a planned window, and any others are up."
+  expect explanation(tab)
+    == "9 Mar 2026, 14:25 | Maintenance | {reason} | api | Maintenance | web | Up"
 }

@@ -1,6 +1,7 @@
 import test_tabs { BrowserTab, css, open_tab }
+import ../testing/examples { uneven_services }
 import ../testing/measuring { every_second, problems, totals }
-import ../testing/steps { drop_file, open_with, reload_with_saved }
+import ../testing/steps { drop_file, fill_in, open_with, reload_with_saved }
 
 with test_tabs
 
@@ -175,4 +176,15 @@ test "a failure whose quoted message runs over two lines is still an outage" {
   expect tab.texts(css(".problems li")).map(it => "{it.cut(':').0}") == ["Line 4"]
   tab.click("Skip 1 line and load")
   expect totals(tab) == "6m | 5m | 0s | 0s" and every_second(tab) == "11m"
+}
+
+test "four lines that can be skipped are listed, and four that can't" {
+  set_time_limit(2m)
+  tab = open_tab("/")
+  fill_in(tab, uneven_services + "\n?".repeat(6) + "\nservice".repeat(5))
+  expect tab.is_disabled("Load")
+  expect tab.texts(css(".problems li:not(.note)")).map(it => "{it.cut(':').0}")
+    == [12, 13, 14, 15, 18, 19, 20, 21].map(line => "Line {line}") + ["And 3 more."]
+  expect tab.count(css(".problems .note")) == 1
+  expect tab.has_text(css(".problems .note"), "A header comes first")
 }

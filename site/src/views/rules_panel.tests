@@ -1,5 +1,5 @@
 import test_tabs { BrowserTab, css, open_blank_tab, open_tab }
-import ../testing/examples { crossed_services }
+import ../testing/examples { crossed_services, late_api_window, uneven_services }
 import ../testing/measuring { every_second, shown, totals }
 import ../testing/steps {
   enter, gap_field, lifetime_field, load, look_at, open_with, own_target_field, quorum_field,
@@ -121,4 +121,13 @@ test "the target takes just what an own target takes, however a language writes 
       expect (typed, badges[1]) == (typed, badges[0])
     }
   }
+}
+
+test "the note about fewer locations is only for several services" {
+  set_time_limit(2m)
+  tab = open_with(uneven_services, windows: late_api_window)
+  expect shown(tab, ".rules .note")
+    == "For a service with fewer locations than that, all of its own must agree."
+  tab.click("Only web")
+  expect shown(tab, ".rules .note") == ""
 }
