@@ -4,7 +4,9 @@ import ../rules/history { History, Location, Probe, Service }
 import ./headers { find_any, one_of, service_column }
 import ./layout { Layout }
 import ./names { Names, are_distinct, are_same }
-import ./rows { Flaw, Problem, Row, as_it_looks, quoted, word_in }
+import ./problems { Flaw, Problem, quoted }
+import ./rows { Row }
+import ./unseen { as_it_looks, word_in }
 
 // More than this usually means that the wrong column is being read as the location.
 const most_locations = 50

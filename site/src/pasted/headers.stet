@@ -1,7 +1,9 @@
 // Finds the header of either field, and any other line that's meant as one.
 import csv { Separator }
 import ../timestamps
-import ./rows { Flaw, Line, Problem, word_in }
+import ./problems { Flaw, Problem, quoted }
+import ./rows { Line }
+import ./unseen { word_in }
 
 const service_headings: [Str; 2] = ["service", "monitor"]
 
@@ -74,6 +76,6 @@ pub fn advice(columns: Str) -> Text {
 }
 
 pub fn one_of(choices: [Str]) -> Text {
-  (names, last) = (choices.map(rows.quoted), choices.size - 1)
+  (names, last) = (choices.map(quoted), choices.size - 1)
   "{names[..last].join(", ")} or {names[last]}"
 }

@@ -2,7 +2,8 @@
 import unicode
 import ../rules/span { day }
 import ../timestamps
-import ./rows { Flaw, as_it_looks, quoted }
+import ./problems { Flaw, quoted }
+import ./unseen { as_it_looks }
 
 // `most_cells` is none if extra cells can do no harm.
 pub type Layout { read_columns: List<Size>, most_cells: Size? }

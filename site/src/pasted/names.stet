@@ -1,6 +1,7 @@
 // The names of locations or of services, each once, in order of first appearance.
 import unicode
-import ./rows { Flaw, as_it_looks }
+import ./problems { Flaw }
+import ./unseen { as_it_looks }
 
 // `positions` has each spelling that's been seen, since comparing names properly is slow.
 pub type Names { pub readonly listed: List<Text>, positions: Map<Text, Size> }

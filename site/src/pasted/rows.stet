@@ -1,6 +1,6 @@
 // Splits pasted text into lines, and those into cells.
 import csv { Separator }
-import unicode
+import ./problems { Flaw }
 
 // Error messages and notes have quotes in them, and logs and people don't escape those.
 const as_people_write = csv.Leniency { quotes: :allow_stray, trim_around_quotes: true }
@@ -19,13 +19,7 @@ pub data Row { cells: List<Text>, has_open_quote: Bool }
 
 pub fn Row.whole_cells(self) -> [Text] { @cells[..@cells.size - Int(@has_open_quote)] }
 
-// Why a row can't be used.
-pub data Flaw { reason: Text }
-
 pub const misplaced_quote = Flaw { reason: "A quotation mark is out of place." }
-
-// An unreadable line. A stray header is the one kind that can't be skipped.
-pub data Problem { line: Size, reason: Text, is_stray_header: Bool = false }
 
 // The separator that leaves the fewest of the first lines unread. The shape of the text only breaks
 // a tie, since by that alone the commas in a note can outnumber the tabs around it.
@@ -98,34 +92,4 @@ fn split(line: Str, separator: Separator) -> List<Text> {
   }
 
   rows.flat_map(row => row.map(cell => "{cell.trim()}"))
-}
-
-// Drops what can't be seen, and leaves one plain space between words.
-pub fn as_it_looks(spelling: Str) -> Text {
-  visible = unicode.split_where(spelling, unicode.is_default_ignorable).join("")
-  unicode.words(visible).join(" ")
-}
-
-// A heading or a result as it looks, in lower case.
-pub fn word_in(cell: Str) -> Text {
-  // Few cells need as_it_looks, which is slow.
-  if not has_odd_character(cell) { return cell.lower_ascii() }
-
-  // An odd character outside a cell's quotes has kept them from being taken off.
-  visible = as_it_looks(cell)
-  (visible.strip_prefix(`"`)?.strip_suffix(`"`) else visible).trim().lower_ascii()
-}
-
-// Whether it has an invisible character, or a space that splitting a line doesn't trim.
-fn has_odd_character(cell: Str) -> Bool {
-  for mark in cell.chars {
-    if mark is ' '..='~' | '\t' { continue }
-    if mark.is_space() or unicode.is_default_ignorable(mark) { return true }
-  }
-
-  false
-}
-
-pub fn quoted(cell: Str) -> Text {
-  if cell.size > 40 { "“{cell.first_bytes(40)}…”" } else { "“{cell}”" }
 }

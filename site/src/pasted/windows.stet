@@ -5,7 +5,8 @@ import ../rules/span { Span }
 import ./headers { one_of, service_column }
 import ./layout { Layout }
 import ./names { Names, is_missing }
-import ./rows { Flaw, Problem, quoted }
+import ./problems { Flaw, Problem, quoted }
+import ./rows
 
 pub data Windows { windows: List<Maintenance>, problems: List<Problem>, has_header: Bool }
 

@@ -2,7 +2,7 @@
 import uploads
 import extra/code_view
 import widgets/dialog
-import ../pasted/rows { Problem }
+import ../pasted/problems { Problem }
 import ../state/loading { Part }
 
 // A field with more text than this would be slow to type in, so the text is kept out of it.
