@@ -21,12 +21,12 @@ pub data Checks {
   has_header: Bool,
 }
 
-const time_names: [Str; 5] = ["timestamp", "datetime", "checked_at", "time", "date"]
-const place_names: [Str; 5] = ["location", "region", "probe", "site", "source"]
-const outcome_names: [Str; 5] = ["result", "success", "status", "status_code", "state"]
+const time_headings: [Str; 5] = ["timestamp", "datetime", "checked_at", "time", "date"]
+const location_headings: [Str; 5] = ["location", "region", "probe", "site", "source"]
+const result_headings: [Str; 5] = ["result", "success", "status", "status_code", "state"]
 
 pub const header_advice = headers.advice(
-  "Call the time's column {one_of(time_names)}. For the location, use {one_of(place_names)}. For a result, use {one_of(outcome_names)}."
+  "Call the time's column {one_of(time_headings)}. For the location, use {one_of(location_headings)}. For a result, use {one_of(result_headings)}."
 )
 
 // `all_outcomes` has each column that a header calls a result, and `outcome` is the best of them.
@@ -42,7 +42,7 @@ type Columns {
   layout: Layout = Layout([0, 1, 2], 0),
 }
   claim every column, heading in @headings {
-    if outcome_names.has(heading) { @all_outcomes.has(column) }
+    if result_headings.has(heading) { @all_outcomes.has(column) }
   }
 
 // One service's checks, by location.
@@ -93,9 +93,9 @@ fn read_with(text: Str, separator: Separator) -> Checks {
   claim result.has_valid_names()
 
   lines = rows.filled_lines(text)
-  named = columns_named(headers.headings(lines, separator))
-  has_header = named is not none
-  columns = named else Columns {}
+  headed = columns_under(headers.headings_in(lines, separator))
+  has_header = headed is not none
+  columns = headed else Columns {}
   var intake = Intake {}, problems = List<Problem>()
   for done, line in lines[Int(has_header)..] {
     invariant intake.check_count() + problems.size == done and intake.fits(columns)
@@ -114,24 +114,24 @@ fn read_with(text: Str, separator: Separator) -> Checks {
   }
 }
 
-fn columns_named(names: [Text]) -> Columns? {
-  time = try find_any(names, time_names)
-  location = try find_any(names, place_names)
-  outcome = try find_any(names, outcome_names)
+fn columns_under(headings: [Text]) -> Columns? {
+  time = try find_any(headings, time_headings)
+  location = try find_any(headings, location_headings)
+  outcome = try find_any(headings, result_headings)
   var all_outcomes = List<Size>()
-  for column, name in names {
-    if outcome_names.has(name) { all_outcomes.push(column) }
+  for column, heading in headings {
+    if result_headings.has(heading) { all_outcomes.push(column) }
   }
 
-  service = service_column(names)
-  layout = Layout([time, location, service].filter_map(it => it) + all_outcomes, names.size)
-  Columns { headings: names, time, location, outcome, all_outcomes, unnamed: none, service, layout }
+  service = service_column(headings)
+  layout = Layout([time, location, service].filter_map(it => it) + all_outcomes, headings.size)
+  Columns { headings, time, location, outcome, all_outcomes, unnamed: none, service, layout }
 }
 
 // Whether a column that's headed as a result has a word for failure.
 spec fn Columns.name_a_failure(self, cells: [Text]) -> Bool {
   any column, heading in @headings {
-    outcome_names.has(heading)
+    result_headings.has(heading)
       and column < cells.size
       and word_in(cells[column]) is "down" | "fail" | "failed" | "failure" | "error" | "timeout"
         | "false"

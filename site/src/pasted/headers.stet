@@ -8,7 +8,7 @@ import ./unseen { word_in }
 const service_headings: [Str; 2] = ["service", "monitor"]
 
 // The first line's cells as words, if it could be a header. A line with a time in it can't.
-pub fn headings(lines: [Line], separator: Separator) -> List<Text> {
+pub fn headings_in(lines: [Line], separator: Separator) -> List<Text> {
   first = lines.first() else return []
   cells = first.cells(separator) catch _ { return [] }
   if has_time(cells) { return [] }
@@ -17,12 +17,12 @@ pub fn headings(lines: [Line], separator: Separator) -> List<Text> {
 
 fn has_time(cells: [Text]) -> Bool { cells.any(cell => timestamps.parse(cell) is not none) }
 
-pub fn service_column(names: [Text]) -> Size? { find_any(names, service_headings) }
+pub fn service_column(headings: [Text]) -> Size? { find_any(headings, service_headings) }
 
 // An earlier choice is preferred, wherever its column is.
-pub fn find_any(names: [Text], choices: [Str]) -> Size? {
+pub fn find_any(headings: [Text], choices: [Str]) -> Size? {
   for choice in choices {
-    if names.find_where(name => name == choice) is some(position) { return position }
+    if headings.find_where(heading => heading == choice) is some(position) { return position }
   }
 
   none
@@ -59,8 +59,8 @@ fn is_stray_header(line: Line, separator: Separator, in_use: [Text]) -> Bool {
 }
 
 fn is_other_header(cells: [Text], in_use: [Text]) -> Bool {
-  names = cells.map(word_in)
-  service_column(names) is not none and names != in_use
+  headings = cells.map(word_in)
+  service_column(headings) is not none and headings != in_use
 }
 
 // The line's cells. If its quotes are out of place, they're ignored.
@@ -76,6 +76,6 @@ pub fn advice(columns: Str) -> Text {
 }
 
 pub fn one_of(choices: [Str]) -> Text {
-  (names, last) = (choices.map(quoted), choices.size - 1)
-  "{names[..last].join(", ")} or {names[last]}"
+  (listed, last) = (choices.map(quoted), choices.size - 1)
+  "{listed[..last].join(", ")} or {listed[last]}"
 }

@@ -10,11 +10,11 @@ import ./rows
 
 pub data Windows { windows: List<Maintenance>, problems: List<Problem>, has_header: Bool }
 
-const start_names: [Str; 3] = ["start", "from", "begin"]
-const end_names: [Str; 4] = ["end", "to", "until", "finish"]
+const start_headings: [Str; 3] = ["start", "from", "begin"]
+const end_headings: [Str; 4] = ["end", "to", "until", "finish"]
 
 pub const header_advice = headers.advice(
-  "Call its first column {one_of(start_names)}. For the end, use {one_of(end_names)}."
+  "Call its first column {one_of(start_headings)}. For the end, use {one_of(end_headings)}."
 )
 
 data Columns {
@@ -37,9 +37,9 @@ pub fn read(text: Str, services: Names? = none) -> Windows {
 
 fn read_with(text: Str, separator: Separator, services: Names?) -> Windows {
   lines = rows.filled_lines(text)
-  named = columns_named(headers.headings(lines, separator), services is not none)
-  has_header = named is not none
-  columns = named else Columns {}
+  headed = columns_under(headers.headings_in(lines, separator), services is not none)
+  has_header = headed is not none
+  columns = headed else Columns {}
   var windows = List<Maintenance>(), problems = List<Problem>()
   for line in lines[Int(has_header)..] {
     windows.push(window_in(line.cells(separator), columns, services)) catch flaw {
@@ -50,12 +50,12 @@ fn read_with(text: Str, separator: Separator, services: Names?) -> Windows {
   Windows { windows, problems, has_header }
 }
 
-fn columns_named(names: [Text], has_services: Bool) -> Columns? {
-  if not start_names.has(try names.first()) { return none }
-  end: Size = names.find_where(name => end_names.has(name)) else 1
-  service = if has_services { service_column(names) } else { none }
-  layout = Layout([0, end, service].filter_map(it => it), names.size)
-  Columns { headings: names, end, service, layout }
+fn columns_under(headings: [Text], has_services: Bool) -> Columns? {
+  if not start_headings.has(try headings.first()) { return none }
+  end: Size = headings.find_where(heading => end_headings.has(heading)) else 1
+  service = if has_services { service_column(headings) } else { none }
+  layout = Layout([0, end, service].filter_map(it => it), headings.size)
+  Columns { headings, end, service, layout }
 }
 
 fn window_in(cells: [Text], columns: Columns, services: Names?) -> Maintenance {
