@@ -4,7 +4,8 @@ import ../rules/history { History, Location, Probe, Service }
 import ./headers { find_any, one_of, service_column }
 import ./layout { Layout }
 import ./names { Names, are_distinct, are_same }
-import ./problems { Flaw, Problem, quoted }
+import ./problems { Flaw, Problem }
+import ./results { ResultColumns, result_headings }
 import ./rows { Row }
 import ./unseen { as_it_looks, word_in }
 
@@ -23,26 +24,24 @@ pub data Checks {
 
 const time_headings: [Str; 5] = ["timestamp", "datetime", "checked_at", "time", "date"]
 const location_headings: [Str; 5] = ["location", "region", "probe", "site", "source"]
-const result_headings: [Str; 5] = ["result", "success", "status", "status_code", "state"]
 
 pub const header_advice = headers.advice(
   "Call the time's column {one_of(time_headings)}. For the location, use {one_of(location_headings)}. For a result, use {one_of(result_headings)}."
 )
 
-// `all_outcomes` has each column that a header calls a result, and `outcome` is the best of them.
-// Without a header, the `unnamed` column may be a second result, or anything else.
+// The defaults are for checks with no header.
 type Columns {
   headings: List<Text> = [],
   time: Size = 0,
   location: Size = 1,
-  outcome: Size = 2,
-  all_outcomes: List<Size> = [],
-  unnamed: Size? = 3,
+  results: ResultColumns = :unheaded,
   service: Size? = none,
   layout: Layout = Layout([0, 1, 2], 0),
 }
   claim every column, heading in @headings {
-    if result_headings.has(heading) { @all_outcomes.has(column) }
+    if result_headings.has(heading) {
+      @results is :headed(preferred, others) and (column == preferred or others.has(column))
+    }
   }
 
 // One service's checks, by location.
@@ -117,16 +116,14 @@ fn read_with(text: Str, separator: Separator) -> Checks {
 fn columns_under(headings: [Text]) -> Columns? {
   time = try find_any(headings, time_headings)
   location = try find_any(headings, location_headings)
-  outcome = try find_any(headings, result_headings)
-  var all_outcomes = List<Size>()
-  for column, heading in headings {
-    if result_headings.has(heading) { all_outcomes.push(column) }
-  }
-
+  result_columns = try ResultColumns.under(headings)
   service = service_column(headings)
-  layout = Layout([time, location, service].filter_map(it => it) + all_outcomes, headings.size)
-  Columns { headings, time, location, outcome, all_outcomes, unnamed: none, service, layout }
+  layout =
+    Layout([time, location, service].filter_map(it => it) + result_columns.all(), headings.size)
+  Columns { headings, time, location, results: result_columns, service, layout }
 }
+
+fn Columns.of_probe(self) -> List<Size> { [@time, @location] + @results.all() }
 
 // Whether a column that's headed as a result has a word for failure.
 spec fn Columns.name_a_failure(self, cells: [Text]) -> Bool {
@@ -136,6 +133,10 @@ spec fn Columns.name_a_failure(self, cells: [Text]) -> Bool {
       and word_in(cells[column]) is "down" | "fail" | "failed" | "failure" | "error" | "timeout"
         | "false"
   }
+}
+
+const too_few_cells = Flaw {
+  reason: "Give a time, a location and a result, with commas or tabs between them.",
 }
 
 fn probe_in(row: Row, columns: Columns) -> Probe {
@@ -150,55 +151,18 @@ fn probe_in(row: Row, columns: Columns) -> Probe {
     succeeds
   }
 
+  // The cells mean nothing unless they're in their columns, whole and all there.
   columns.layout.check_width(row.cells)
   cells = row.whole_cells()
-
-  // A page can answer 200 and still fail its check, and a timeout has no code at all. A 404 beside
-  // "up" may be what was expected.
-  is_called_failed = columns.all_outcomes.any(it => it < cells.size and is_failure_word(cells[it]))
-  prove if columns.name_a_failure(cells) { is_called_failed }
-  is_short = cells.size <= max(columns.time, columns.location)
-    or (cells.size <= columns.outcome and not is_called_failed)
-  if row.has_open_quote and (is_short or columns.all_outcomes.any(it => it >= cells.size)) {
+  if row.has_open_quote and columns.of_probe().any(column => column >= cells.size) {
     fail rows.misplaced_quote
   }
 
-  if is_short {
-    fail Flaw { reason: "Give a time, a location and a result, with commas or tabs between them." }
-  }
+  if max(columns.time, columns.location) >= cells.size { fail too_few_cells }
+  deciding_cell = columns.results.deciding_cell(cells) else fail too_few_cells
 
   at = columns.layout.time_in(row.cells, columns.time)
-  if is_called_failed { return Probe { at, has_failed: true } }
-
-  // Without a header, an unknown word may mean that the cells aren't what they're taken for.
-  outcome = word_in(cells[columns.outcome])
-  is_overruled = columns.unnamed is some(it) and it < cells.size and is_plain_failure(cells[it])
-  if is_overruled and outcome.is_empty() { return Probe { at, has_failed: true } }
-  has_failed = is_failure(outcome) else fail Flaw {
-    reason: "{quoted(cells[columns.outcome])} isn't a result like up, down or 503.",
-  }
-
-  Probe { at, has_failed: has_failed or is_overruled }
-}
-
-fn is_failure_word(cell: Str) -> Bool {
-  word = word_in(cell)
-  is_failure(word) == true and word.parse_digits(10) is none
-}
-
-// In a column with no name, "false" could answer any question.
-fn is_plain_failure(cell: Str) -> Bool { is_failure_word(cell) and word_in(cell) != "false" }
-
-fn is_failure(word: Str) -> Bool? {
-  match word {
-    "up" | "ok" | "pass" | "passed" | "success" | "true" | "1" => false
-    "down" | "fail" | "failed" | "failure" | "error" | "timeout" | "false" | "0" | "000" => true
-    else => match try word.parse_digits(10) {
-      200..=399 => false
-      400..=599 => true
-      else => none
-    }
-  }
+  Probe { at, has_failed: results.is_failure(deciding_cell) }
 }
 
 // Returns none if the paste has no column for it.
