@@ -1,17 +1,14 @@
-// Reads the results of checks: a time, a location, a result and perhaps a service on each line.
+// Reads checks: a time, a location, a result and perhaps a service on each line.
 import csv { Separator }
-import ../rules/history { History, Location, Probe, Service }
+import ../rules/history { Probe, Service }
 import ./headers { find_any, one_of, service_column }
+import ./intake { Check, Intake }
 import ./layout { Layout }
-import ./names { Names, are_distinct, are_same }
+import ./names { Names, are_among, are_distinct }
 import ./problems { Flaw, Problem }
 import ./results { ResultColumns, result_headings }
 import ./rows { Row }
-import ./unseen { as_it_looks, word_in }
-
-// More than this usually means that the wrong column is being read as the location.
-const most_locations = 50
-const most_services = 20
+import ./unseen { word_in }
 
 // `service_names` is none unless a column has them. `location_names` is for the whole paste.
 pub data Checks {
@@ -43,22 +40,6 @@ type Columns {
       @results is :headed(preferred, others) and (column == preferred or others.has(column))
     }
   }
-
-// One service's checks, by location.
-type Roster { locations: Names = Names(), probes: List<List<Probe>> = [] }
-  claim @locations.listed.size == @probes.size
-
-// All the checks so far, with a roster for each service.
-type Intake { services: Names = Names(), locations: Names = Names(), rosters: List<Roster> = [] }
-  claim @services.listed.size == @rosters.size <= 20
-  claim @locations.listed.size <= 50
-  claim every roster in @rosters { are_among(roster.locations.listed, @locations.listed) }
-
-spec fn are_among(some_names: [Text], all_names: [Text]) -> Bool {
-  every name in some_names {
-    any known in all_names { are_same(name, known) }
-  }
-}
 
 // Nothing is listed twice, and the limits hold for the whole paste.
 spec fn Checks.has_valid_names(self) -> Bool {
@@ -95,19 +76,19 @@ fn read_with(text: Str, separator: Separator) -> Checks {
   headed = columns_under(headers.headings_in(lines, separator))
   has_header = headed is not none
   columns = headed else Columns {}
-  var intake = Intake {}, problems = List<Problem>()
+  var gathered = Intake(columns.service is not none), problems = List<Problem>()
   for done, line in lines[Int(has_header)..] {
-    invariant intake.check_count() + problems.size == done and intake.fits(columns)
+    invariant gathered.check_count() + problems.size == done
 
-    intake.add(line.row(separator), columns) catch flaw {
+    gathered.add(check_in(line.row(separator), columns)) catch flaw {
       problems.push(headers.problem_with(line, flaw, separator, columns.headings))
     }
   }
 
   Checks {
-    services: intake.all_services(),
-    service_names: if columns.service is none { none } else { intake.services },
-    location_names: intake.locations.listed,
+    services: gathered.all_services(),
+    service_names: gathered.services,
+    location_names: gathered.locations.listed,
     problems,
     has_header,
   }
@@ -133,6 +114,11 @@ spec fn Columns.name_a_failure(self, cells: [Text]) -> Bool {
       and word_in(cells[column]) is "down" | "fail" | "failed" | "failure" | "error" | "timeout"
         | "false"
   }
+}
+
+fn check_in(row: Row, columns: Columns) -> Check {
+  probe = probe_in(row, columns)
+  Check { service: service_in(row, columns), location: row.cells[columns.location], probe }
 }
 
 const too_few_cells = Flaw {
@@ -165,76 +151,9 @@ fn probe_in(row: Row, columns: Columns) -> Probe {
   Probe { at, has_failed: results.is_failure(deciding_cell) }
 }
 
-// Returns none if the paste has no column for it.
-fn service_in(row: Row, columns: Columns) -> Str? {
-  column = try columns.service
-  if column < row.whole_cells().size { return row.cells[column][..] }
+fn service_in(row: Row, columns: Columns) -> Str {
+  column = columns.service else return ""
+  if column < row.whole_cells().size { return row.cells[column] }
   if row.has_open_quote { fail rows.misplaced_quote }
   ""
-}
-
-spec fn Intake.check_count(self) -> Int {
-  @rosters.sum(roster => roster.probes.sum(own => own.size))
-}
-
-// Without a column of services, all the checks go to one that has no name.
-spec fn Intake.fits(self, columns: Columns) -> Bool {
-  columns.service is not none or @rosters.size == 0 or @services.has("")
-}
-
-fn Intake.add(edit self, row: Row, columns: Columns) {
-  proved require @fits(columns)
-  claim @fits(columns)
-
-  // An unreadable line adds no service or location, which could change a quorum or fill a limit.
-  claim if fails { identical(self, old self) } else { @check_count() == old @check_count() + 1 }
-
-  probe = probe_in(row, columns)
-  service = service_in(row, columns)
-  location = row.cells[columns.location]
-  if service is some(name) { @services.check(name, "service", most_services) }
-  @locations.check(location, "location", most_locations)
-
-  _ = @locations.enroll(location)
-  position = @services.enroll(service else "")
-  if position == @rosters.size { @rosters.push(Roster {}) }
-  @rosters[position].add(location, probe)
-}
-
-fn Intake.all_services(self) -> List<Service> {
-  claim result.map(service => service.name) == @services.listed
-  claim every i, service in result {
-    service.history.locations.map(location => location.name) == @rosters[i].locations.listed
-  }
-
-  claim result.sum(service => service.history.locations.sum(location => location.probes.size))
-    == @check_count()
-
-  var services = List<Service>()
-  for i, roster in @rosters {
-    services.push(Service { name: @services.listed[i], history: roster.history() })
-  }
-
-  services
-}
-
-fn Roster.add(edit self, location: Str, probe: Probe) {
-  claim @probes.sum(own => own.size) == (old @probes).sum(own => own.size) + 1
-  claim every name in @locations.listed {
-    (old @locations).listed.has(name) or name == as_it_looks(location)
-  }
-
-  // "Oslo" and "oslo" are one location, or it could make a quorum with itself.
-  position = @locations.enroll(location)
-  if position == @probes.size { @probes.push([]) }
-  @probes[position].push(probe)
-}
-
-fn Roster.history(self) -> History {
-  claim result.locations.map(location => location.name) == @locations.listed
-  claim result.locations.sum(location => location.probes.size) == @probes.sum(own => own.size)
-
-  History {
-    locations: List.filled_by(@probes.size, i => Location(@locations.listed[i], @probes[i])),
-  }
 }

@@ -21,6 +21,12 @@ pub spec fn are_distinct(names: [Text]) -> Bool {
   }
 }
 
+pub spec fn are_among(some_names: [Text], all_names: [Text]) -> Bool {
+  every name in some_names {
+    any known in all_names { are_same(name, known) }
+  }
+}
+
 pub fn Names.new() -> Names { Names { listed: [], positions: Map() } }
 
 pub spec fn Names.has(self, spelling: Str) -> Bool {
