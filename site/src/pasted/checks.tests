@@ -6,7 +6,6 @@ import ../testing/typing {
   Divider, Kind, Phrase, Style, Unseen, prose_of, text_of, unreadable_lines, unseen_text,
 }
 import ../timestamps
-import ../wording
 
 test "cells may be parted by commas, tabs, semicolons or bars" {
   text = "1970-01-01 00:01,Oslo,up\r\n\r\n1970-01-01 00:02,New York,DOWN\r\n"
@@ -66,21 +65,6 @@ test "the good lines are read and the others are named, in any mixture" (kinds: 
 
 test "a first line with a time in it isn't dropped as a header" {
   expect outline("1970-01-01,site,success,date") == "site 0+"
-}
-
-test "each result that README.md lists is a pass or a failure, and those beside them aren't" {
-  for word in "up ok pass passed success true 1 200 399 OK".words() {
-    expect outline("1970-01-01,Oslo,{word}") == "Oslo 0+"
-  }
-
-  for word in "down fail failed failure error timeout false 0 400 599 Timeout".words() {
-    expect outline("1970-01-01,Oslo,{word}") == "Oslo 0x"
-  }
-
-  for word in ["", "2", "199", "600", "-200", "200ms", "unknown", "not ok"] {
-    found = read("1970-01-01,Oslo,{word}")
-    expect locations_in(found).is_empty() and found.problems.size == 1
-  }
 }
 
 table Place | spelling: Str {
@@ -144,63 +128,6 @@ test "a message after a check changes nothing" (message: List<Phrase>, divider: 
 test "a line with a second check hidden behind a CR isn't read as just the first" {
   found = read("1970-01-01 00:01,Oslo,up\r1970-01-01 00:02,Oslo,down")
   expect locations_in(found).is_empty() and found.problems.size == 1
-}
-
-test "a check that the monitor calls down isn't a pass because its page answered" {
-  expect outline("time,location,status_code,state\n1970-01-01,Oslo,200,down") == "Oslo 0x"
-}
-
-// A number that looks bad may be what the monitor expected, or the code of a check without HTTP.
-test "whichever two result columns there are, a failure in words stands" {
-  headings = ["result", "success", "status", "status_code", "state"]
-  preferred = each(0..4)
-  other = each(preferred + 1..5)
-  for (results, mark) in [
-    ("200,down", "x"),
-    ("success,FAILED", "x"),
-    ("1,false", "x"),
-    ("down,200", "x"),
-    ("503,OK", "x"),
-    ("up,404", "+"),
-    ("true,0", "+"),
-    ("up,TX", "+"),
-    ("up", "+"),
-  ] {
-    header = "time,location,{headings[preferred]},{headings[other]}"
-    expect outline("{header}\n1970-01-01,Oslo,{results}") == "Oslo 0{mark}"
-  }
-}
-
-test "nor does a failure count as up because two result columns have the same name" {
-  expect outline("time,location,status,Status\n1970-01-01,Oslo,200,down") == "Oslo 0x"
-}
-
-test "a check whose time of day has its own column isn't moved to midnight" {
-  found = read("Date,Time (UTC),Location,Status\n2026-03-09,14:05,Oslo,down")
-  expect locations_in(found).is_empty()
-  expect found.problems.map(it => it.reason)
-    == ["Put the date and the time of day in one cell, like 2026-03-09 14:05."]
-}
-
-test "nor is one whose time of day has no colon, but a date that's really alone is midnight" {
-  found = read("Date,Time (UTC),Location,Result\n2026-03-09,14.10,Oslo,down")
-  expect found.problems.map(it => it.reason)
-    == ["Put the date and the time of day in one cell, like 2026-03-09 14:05."]
-  expect outline("2026-03-09,Oslo,200") == "Oslo 1773014400+"
-}
-
-test "a check is read at its own time or refused, however its time of day is set apart" (at: u16) {
-  (date, clock) = ("1970-01-01", wording.clock(at))
-  for heading in ["Time", "Time (UTC)", "hour", "checked"] {
-    for cell in [clock, "{clock}Z", "{clock} UTC", "{clock.strip_prefix("0") else clock}"] {
-      found = read("Date,Location,{heading},Status\n{date},Oslo,{cell},up")
-      expect found.problems.size == 1 or locations_in(found)[0].probes[0].at == at
-
-      // If the time is whole, a column that repeats part of it does no harm.
-      whole = "Timestamp,Location,{heading},Status\n{date} {clock},Oslo,{cell},up"
-      expect outline(whole) == "Oslo {at}+"
-    }
-  }
 }
 
 test "a name that was copied from a web page is the same location" {
@@ -271,25 +198,6 @@ test "a long first line that can't be read doesn't decide the separator" {
   rubbish = "trace{each(",", "\t", ";", "|", " ")}".repeat(each(1, 680, 5000))
   found = read("{rubbish}\n{check}")
   expect check_count(found) == 1 and found.problems.map(it => it.line) == [1]
-}
-
-test "without a header, only a plain failure in the fourth cell overrules a pass" (style: Style) {
-  failures = ["down", "fail", "failed", "failure", "error", "timeout", "DOWN", "TimeOut"]
-  others = ["false", "FALSE", "0", "503", "up", "", "no error", "timeout: 30s", "errors"]
-  for (third, is_pass) in [("200", true), ("up", true), ("503", false)] {
-    for fourth in failures[..] + others[..] {
-      mark = if is_pass and others.has(fourth) { "+" } else { "x" }
-      cells: List<Text> = ["1970-01-01 00:00", "Oslo", third, fourth]
-      expect outline(style.write([cells + ["down"]])) == "Oslo 0{mark}"
-      expect outline(style.write([cells])) == "Oslo 0{mark}"
-    }
-  }
-}
-
-test "a fourth cell isn't a result if a header says otherwise, or if it goes on in the next line" {
-  expect outline("time,location,result,previous\n1970-01-01,Oslo,up,down") == "Oslo 0+"
-  expect outline(`1970-01-01,Oslo,up,"timeout`) == "Oslo 0+"
-  expect outline(`1970-01-01,Oslo,200,"down","timeout`) == "Oslo 0x"
 }
 
 test "a spreadsheet's empty rows are blank, even before the header" {

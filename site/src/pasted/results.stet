@@ -10,8 +10,8 @@ pub const result_headings: [Str; 5] = ["result", "success", "status", "status_co
 // Without a header, the result is the third cell, and the fourth may be another or anything else.
 pub type ResultColumns = headed(preferred: Size, others: List<Size>) | unheaded
 
-const third = 2
-const fourth = 3
+const third_column = 2
+const fourth_column = 3
 
 type Meaning = pass | failure_word | failure_number | empty | unknown
 
@@ -44,7 +44,7 @@ pub fn ResultColumns.under(headings: [Text]) -> ResultColumns? {
 pub fn ResultColumns.all(self) -> List<Size> {
   match self {
     :headed(preferred, others) => [preferred] + others
-    :unheaded => [third]
+    :unheaded => [third_column]
   }
 }
 
@@ -52,7 +52,7 @@ pub fn ResultColumns.all(self) -> List<Size> {
 pub fn ResultColumns.deciding_cell(self, cells: [Text]) -> Str? {
   column = match self {
     :headed(preferred, others) => others.first_where(it => overrules(cells, it)) else preferred
-    :unheaded => if fourth_overrules(cells) { fourth } else { third }
+    :unheaded => if fourth_overrules(cells) { fourth_column } else { third_column }
   }
 
   if column < cells.size { cells[column][..] } else { none }
@@ -67,10 +67,10 @@ fn overrules(cells: [Text], column: Size) -> Bool {
 // With no heading, "false" could answer any question. And an unknown word in the third cell may
 // mean that the cells aren't what they're taken for.
 fn fourth_overrules(cells: [Text]) -> Bool {
-  word = word_in(cells.get(fourth) else return false)
+  word = word_in(cells.get(fourth_column) else return false)
   meaning_of(word) == :failure_word
     and word != "false"
-    and meaning_of(word_in(cells[third])) != :unknown
+    and meaning_of(word_in(cells[third_column])) != :unknown
 }
 
 pub fn is_failure(cell: Str) -> Bool {

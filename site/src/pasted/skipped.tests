@@ -1,3 +1,7 @@
+import test_tabs { css, open_tab }
+import ../testing/examples { crossed_services, expect_services_apart, the_outage, three_checks }
+import ../testing/measuring { figures, headers_in_the_way, listed, problems, shown }
+import ../testing/steps { fill_in }
 import ../testing/typing { Divider }
 
 // What can happen to a header. It's written with commas, and its first column is for a time.
@@ -102,4 +106,41 @@ test "a header is noticed even if the paste's own separator splits it too" {
     checks.read("1970-01-01,Oslo,up"),
     windows.read("start|\tend|\tservice\n1970-01-01\t1970-01-02\tapi"),
   )
+}
+
+test "a header that names services can't be skipped, in either field" with test_tabs {
+  set_time_limit(3m)
+  tab = open_tab("/")
+  fill_in(tab, crossed_services.replace("time", "Time (UTC)"))
+  expect headers_in_the_way(tab) == ["Line 1"]
+  expect tab.has_text(css(".problems"), "“timestamp”, “datetime”, “checked_at”, “time” or “date”")
+
+  fill_in(tab, "March checks\n{crossed_services}")
+  expect headers_in_the_way(tab) == ["Line 2"]
+
+  fill_in(tab, "?\n".repeat(9) + crossed_services + "\n?")
+  expect headers_in_the_way(tab) == ["Line 10"] and tab.is_visible("And 6 more.")
+
+  windows = "start_time,end_time,service\n2026-03-09 14:00,2026-03-09 14:05,api"
+  fill_in(tab, crossed_services, windows: windows)
+  expect headers_in_the_way(tab) == ["Line 1"]
+  expect tab.has_text(css(".problems"), "“start”, “from” or “begin”")
+
+  fill_in(tab, crossed_services, windows: windows.replace("_time", ""))
+  expect problems(tab) == ""
+  tab.click("Load")
+  expect listed(tab, 2) == "100% | Meets 99.9% | 0s | 0s left"
+}
+
+test "a repeated header can be skipped, and so can one that names no services" with test_tabs {
+  set_time_limit(2m)
+  tab = open_tab("/")
+  fill_in(tab, "{crossed_services}\n{crossed_services}")
+  tab.click("Skip 1 line and load")
+  expect shown(tab, "#source") == "Your results: 8 checks from 1 location, for 2 services"
+  expect_services_apart(tab)
+
+  fill_in(tab, three_checks("Time (UTC),Location,Result", "up", "down"))
+  tab.click("Skip 1 line and load")
+  expect figures(tab) == the_outage
 }

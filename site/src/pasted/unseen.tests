@@ -1,4 +1,10 @@
 // Spaces of any kind, and characters that can't be seen, change no heading and no result.
+import test_tabs { open_tab }
+import ../testing/examples {
+  crossed_services, expect_services_apart, expect_the_outage, three_checks,
+}
+import ../testing/measuring { problems }
+import ../testing/steps { fill_in }
 import ../testing/typing { Unseen, unseen_text }
 import ./checks
 import ./windows
@@ -53,4 +59,18 @@ test "windows are read as they look" (disguise: Disguise) {
   for text in disguised {
     expect (text, windows.read(text, services: services)) == (text, expected)
   }
+}
+
+test "a character that can't be seen neither merges services nor turns a failure into a pass"
+    with test_tabs {
+  set_time_limit(3m)
+  tab = open_tab("/")
+  for heading in ["service\u{a0}", "\u{200b}service"] {
+    fill_in(tab, crossed_services.replace("service", heading))
+    expect problems(tab) == ""
+    tab.click("Load")
+    expect_services_apart(tab)
+  }
+
+  expect_the_outage(tab, three_checks("", "200,up", "200,down\u{a0}"))
 }

@@ -79,11 +79,6 @@ test "a note after a window never changes its span" (note: List<Phrase>, divider
   expect found.windows.map(it => it.span) == [Span { from: 60, to: 120 }]
 }
 
-test "a window whose times of day have their own columns doesn't excuse a whole day" {
-  found = read("2026-03-09,2026-03-10,22:00,02:00")
-  expect found.windows.is_empty() and found.problems.size == 1
-}
-
 test "a window ends at the column that its header calls the end" {
   found = read("start,actual end,end\n2026-03-09 01:00,2026-03-09 05:00,2026-03-09 03:00")
   expect found.windows.map(it => it.span) == [during("2026-03-09 01:00", "2026-03-09 03:00")]

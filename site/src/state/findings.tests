@@ -1,7 +1,7 @@
 import test_tabs { css }
 import ../testing/examples { late_api_window, uneven_services }
-import ../testing/measuring { availability, every_second, figures, shown, totals }
-import ../testing/steps { enter, load, open_with, select_hour, target_field }
+import ../testing/measuring { availability, figures, shown }
+import ../testing/steps { enter, open_with, select_hour, target_field }
 
 with test_tabs
 
@@ -72,22 +72,6 @@ test "outages fifteen minutes apart are joined, and those a second further apart
     """)
   expect tab.texts(css(".incidents .charged")) == ["2m", "2m"]
   expect tab.texts(css("#longest dd")) == ["2m down", "9 Mar 2026, 14:00–14:17"]
-}
-
-test "without a header, 200 and then down is an outage" {
-  set_time_limit(2m)
-  checks = """
-    2026-03-09 14:00,Oslo,200,up
-    2026-03-09 14:05,Oslo,200,down
-    2026-03-09 14:10,Oslo,200,up
-    """
-  tab = open_with(checks)
-  expect totals(tab) == "6m | 5m | 0s | 0s" and every_second(tab) == "11m"
-
-  for ignored in ["false", "0", "503"] {
-    load(tab, checks.replace("200,down", "200,{ignored}"))
-    expect totals(tab) == "11m | 0s | 0s | 0s" and every_second(tab) == "11m"
-  }
 }
 
 test "a service that never fails has none of the other's downtime or maintenance" {

@@ -1,7 +1,9 @@
 import test_tabs { BrowserTab, css, open_tab }
-import ../testing/examples { lone_failures }
-import ../testing/measuring { copied_report, every_second, shown, totals }
-import ../testing/steps { fill_in, forget_results, load, load_example, select }
+import ../testing/examples { crossed_services, expect_services_apart, lone_failures, three_checks }
+import ../testing/measuring {
+  copied_report, every_second, headers_in_the_way, problems, shown, totals,
+}
+import ../testing/steps { fill_in, forget_results, load, load_example, reload_with_saved, select }
 
 with test_tabs
 
@@ -224,4 +226,29 @@ test "what's said to be skipped is true of the results on show, however they got
 
     expect (step, said_of_skipped(tab)) == (step, "{notice}")
   }
+}
+
+test "saved results that can no longer be loaded keep their text, and the page says so" {
+  set_time_limit(3m)
+  checks = "March checks\n{crossed_services}"
+  tab = open_tab("/")
+  saved = reload_with_saved(tab, checks)
+  expect tab.has_text(css("#source"), "A sample year")
+  expect tab.has_text(css(".toast"), "Their text has been kept")
+  expect tab.stored_file("results")?.text() == saved
+
+  tab.click("Open your results")
+  expect tab.value("Checks") == checks and headers_in_the_way(tab) == ["Line 2"]
+  fill_in(tab, crossed_services)
+  expect problems(tab) == ""
+  tab.click("Load")
+  tab.reload()
+  expect_services_apart(tab)
+}
+
+test "saved results own up to a line that has become unreadable" {
+  set_time_limit(2m)
+  tab = open_tab("/")
+  _ = reload_with_saved(tab, three_checks("time,location,ms,result", "120,up", "30,250,timeout"))
+  expect shown(tab, "#skipped") == "1 line of checks couldn't be read and was left out."
 }

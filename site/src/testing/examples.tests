@@ -1,4 +1,7 @@
 // The checks and windows that page tests paste.
+import test_tabs { BrowserTab }
+import ./measuring { figures, problems, shown }
+import ./steps { fill_in }
 
 // One line misspells Oslo, so an outage takes two locations and only one is reporting.
 pub const lone_failures = """
@@ -78,3 +81,19 @@ pub const uneven_services = """
   2026-03-09 14:44,web,Oslo,up
   """
 pub const late_api_window = "start,end,service\n2026-03-09 14:25,2026-03-09 14:32,api"
+
+// The figures for `three_checks`, if each is read as it was meant.
+pub const the_outage = "11m | 10m | 0s | 0s | 52.380% | Misses 99.9%"
+
+pub fn expect_the_outage(tab: BrowserTab, checks: Str) {
+  fill_in(tab, checks)
+  expect (checks, problems(tab)) == (checks, "")
+  tab.click("Load")
+  expect (checks, figures(tab)) == (checks, "{the_outage}")
+}
+
+// For a page that has loaded `crossed_services`.
+pub fn expect_services_apart(tab: BrowserTab) {
+  expect shown(tab, ".services label") == "api | web"
+  expect figures(tab) == "0s | 10m | 0s | 0s | 0.000% | Misses 99.9%"
+}

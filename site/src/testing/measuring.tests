@@ -49,3 +49,12 @@ pub fn drawn(tab: BrowserTab, selector: Str, units: F64) -> (F64, F64) {
   left = (box.x - ruler.x) / ruler.width
   ((left * units).round(), ((left + box.width / ruler.width) * units).round())
 }
+
+// The numbers of the lines that the page says can't be skipped, while it won't load.
+pub fn headers_in_the_way(tab: BrowserTab) -> List<Text> {
+  expect tab.is_disabled(css(".paste .primary")) and shown(tab, ".paste .primary") == "Load"
+  expect tab.has_text(css(".paste"), "A header comes first")
+  tab.texts(css(".problems li"))
+    .filter(it => it.contains("looks like a header"))
+    .map(it => "{it.cut(':').0}")
+}

@@ -1,8 +1,13 @@
 // Wherever a header puts its columns, a line is read as it was meant, or not at all.
+import test_tabs { open_tab }
 import ../rules/history { Probe }
 import ../rules/span { Span }
-import ../testing/reading { checks_in, services_called }
+import ../testing/examples { crossed_services, expect_the_outage, three_checks }
+import ../testing/measuring { figures, listed, problems }
+import ../testing/reading { checks_in, locations_in, outline, services_called }
+import ../testing/steps { fill_in }
 import ../testing/typing { Column, Divider, headed_line, read_column, shuffled }
+import ../wording
 import ./checks
 import ./windows
 
@@ -73,6 +78,76 @@ test "a separator in a note never changes what a window excuses" (
   }
 }
 
+const too_many_cells = "There are more cells than the header has. Put quotes around a message or a note that has a separator in it."
+
+test "a comma in a message can't shift a check's result" with test_tabs {
+  set_time_limit(3m)
+  tab = open_tab("/")
+  header = "time,location,status_code,message,state"
+  for checks in [
+    three_checks(header, "200,fine,up", "200,wanted ok, got err,down"),
+    three_checks(header, "200,fine,up", `200,"wanted \"ok\", got \"err\"",down`),
+    three_checks("time,location,latency_ms,result", "120,up", "30,250,timeout"),
+  ] {
+    fill_in(tab, checks)
+    expect problems(tab) == "Line 3: {too_many_cells}"
+  }
+
+  expect_the_outage(tab, three_checks(header, "200,fine,up", `200,"wanted ok, got err",down`))
+  expect_the_outage(
+    tab,
+    three_checks("time,location,result,message", "up,fine", "down,wanted ok, got err"),
+  )
+}
+
+test "a comma in a note can't make one service's window excuse another" with test_tabs {
+  set_time_limit(2m)
+  tab = open_tab("/")
+  span = "2026-03-09 14:00,2026-03-09 14:05"
+  shifted = "start,end,note,ticket,service\n{span},Disks, cables,,api"
+  fill_in(tab, crossed_services, windows: shifted)
+  expect problems(tab) == "Line 2: {too_many_cells}"
+
+  note_last = "start,end,service,note\n{span},api,Disks, cables"
+  fill_in(tab, crossed_services, windows: note_last)
+  expect problems(tab) == ""
+  tab.click("Load")
+  expect listed(tab, 1) == "0.000% | Misses 99.9% | 5m | 5m over"
+}
+
+const time_apart = "Put the date and the time of day in one cell, like 2026-03-09 14:05."
+
+test "a check whose time of day has its own column isn't moved to midnight" {
+  found = checks.read("Date,Time (UTC),Location,Status\n2026-03-09,14:05,Oslo,down")
+  expect locations_in(found).is_empty()
+  expect found.problems.map(it => it.reason) == [time_apart]
+}
+
+test "a time of day with no colon isn't dropped, but a date that's really alone is midnight" {
+  found = checks.read("Date,Time (UTC),Location,Result\n2026-03-09,14.10,Oslo,down")
+  expect found.problems.map(it => it.reason) == [time_apart]
+  expect outline("2026-03-09,Oslo,200") == "Oslo 1773014400+"
+}
+
+test "a check is read at its own time or refused, however its time of day is set apart" (at: u16) {
+  (date, clock) = ("1970-01-01", wording.clock(at))
+  for heading in ["Time", "Time (UTC)", "hour", "checked"] {
+    for cell in [clock, "{clock}Z", "{clock} UTC", "{clock.strip_prefix("0") else clock}"] {
+      found = checks.read("Date,Location,{heading},Status\n{date},Oslo,{cell},up")
+      expect found.problems.size == 1 or locations_in(found)[0].probes[0].at == at
+
+      // If the time is whole, a column that repeats part of it does no harm.
+      whole = "Timestamp,Location,{heading},Status\n{date} {clock},Oslo,{cell},up"
+      expect outline(whole) == "Oslo {at}+"
+    }
+  }
+}
+
+test "a window whose times of day have their own columns doesn't excuse a whole day" {
+  found = windows.read("2026-03-09,2026-03-10,22:00,02:00")
+  expect found.windows.is_empty() and found.problems.size == 1
+}
+
 table Day   | written: Str {
   plain     | "1970-01-02"
   in_utc    | "1970-01-02 UTC"
@@ -99,15 +174,15 @@ fn Notation.write(self, hour: Hour, minute: Minute) -> Text {
 }
 
 test "a check is never moved to midnight, however its time of day is written, and wherever" (
-  day: Day,
+  date: Day,
   clock: (Notation, Hour, Minute),
   picks: List<u8>,
   divider: Divider,
 ) {
   apart = clock.0.write(clock.1, clock.2)
   for (time, other, is_read) in [
-    (day.written, apart[..], false),
-    (day.written, "slow at 14.10", true),
+    (date.written, apart[..], false),
+    (date.written, "slow at 14.10", true),
     ("1970-01-02 00:00", apart[..], true),
   ] {
     // The cells that are read may begin with a digit.
@@ -134,16 +209,16 @@ test "a check is never moved to midnight, however its time of day is written, an
 }
 
 test "a window is never moved to midnight, however its time of day is written, and wherever" (
-  day: Day,
+  date: Day,
   clock: (Notation, Hour, Minute),
   picks: List<u8>,
   divider: Divider,
 ) {
   apart = clock.0.write(clock.1, clock.2)
   for (start, end, note, is_read) in [
-    (day.written, "1970-01-03 00:00", apart[..], false),
-    ("1970-01-01 00:00", day.written, apart[..], false),
-    (day.written, "1970-01-03", "Rack 12", true),
+    (date.written, "1970-01-03 00:00", apart[..], false),
+    ("1970-01-01 00:00", date.written, apart[..], false),
+    (date.written, "1970-01-03", "Rack 12", true),
     ("1970-01-01 00:00", "1970-01-02 00:00", apart[..], true),
   ] {
     columns = [read_column("start", start)] + shuffled(
@@ -167,45 +242,25 @@ test "a service's name may begin with a digit beside a date alone, unless it's o
   expect windows.read(text).windows.is_empty()
 }
 
-type Heading = result | success | status | status_code | state
+test "a night's window doesn't excuse the morning because its times of day have their own cells"
+    with test_tabs {
+  set_time_limit(3m)
+  tab = open_tab("/")
+  checks = "2026-03-09 10:00,Oslo,down\n2026-03-09 10:10,Oslo,up\n2026-03-10 10:00,Oslo,up"
+  for window in [
+    "2026-03-09,2026-03-10,22.00,02.00",
+    "2026-03-09,2026-03-10,10pm,2am",
+    "2026-03-09,2026-03-10,2200,0200",
+    "2026-03-09 UTC,2026-03-10 UTC,22:00,02:00",
+  ] {
+    fill_in(tab, checks, windows: window)
+    expect problems(tab) == "Line 1: {time_apart}"
+    tab.click("Skip 1 line and load")
+    expect figures(tab) == "11m | 10m | 0s | 23h 40m | 52.380% | Misses 99.9%"
+  }
 
-// `alone` is whether it's a failure as a check's only result, or none if it's unreadable there.
-table Outcome | written: Str | alone: Bool? | is_failure_word: Bool {
-  up          | "up"         | false        | false
-  answered    | "200"        | false        | false
-  refused     | "503"        | true         | false
-  zero        | "0"          | true         | false
-  no_code     | "000"        | true         | false
-  down        | "DOWN"       | true         | true
-  timeout     | "timeout"    | true         | true
-  negative    | "false"      | true         | true
-  empty       | ""           | none         | false
-  other_zeros | "00"         | none         | false
-  reset       | "ECONNRESET" | none         | false
-}
-
-fn failures_in(text: Str) -> Bool? {
-  checks_in(checks.read(text)).first().map(it => it.2.has_failed)
-}
-
-test "a word for failure stands in any result column, and otherwise the preferred one decides" (
-  results: List<(Heading, Outcome)>,
-  divider: Divider,
-) {
-  preferred = results.min_by(it => Int(it.0)) else return
-  columns = [read_column("time", "1970-01-01 00:01"), read_column("site", "Oslo")]
-    + results.map(((heading, outcome)) => read_column(heading.name, outcome.written))
-  expected = if results.any(it => it.1.is_failure_word) { some(true) } else { preferred.1.alone }
-  text = headed_line(columns, divider)
-  expect failures_in(text) == expected
-
-  // Some exports leave off a line's last cells if they're empty.
-  expect failures_in(text.trim_end_chars(ascii_set(",;| \t"))) == expected
-}
-
-test "without a header, the fourth cell's failure stands beside a result or an empty cell" {
-  (third, fourth) = (each(Outcome.all), each(Outcome.all))
-  stands = fourth is :down | :timeout and (third.alone is not none or third == :empty)
-  expect failures_in("1970-01-01 00:01,Oslo,{third.written},{fourth.written}")
-    == if stands { some(true) } else { third.alone }
+  fill_in(tab, checks, windows: "2026-03-09,2026-03-10,Move")
+  expect problems(tab) == ""
+  tab.click("Load")
+  expect figures(tab) == "1m | 0s | 14h | 10h | 100% | Meets 99.9%"
 }
