@@ -1,7 +1,8 @@
-// A service in a paste of several is read just as if the team had split the paste by hand.
 import ../rules/history { History, Maintenance }
+import ../testing/reading { locations_in, services_in }
 import ../timestamps
-import ./checks
+import ./checks { Checks }
+import ./problems { Problem }
 import ./windows
 
 table App  | spelling: Str | owner: Str {
@@ -19,6 +20,7 @@ table Site   | spelling: Str {
   missing    | ""
 }
 
+// A service in a paste of several is read just as if the team had split the paste by hand.
 test "each service has the history that its own lines would give" (
   made: List<(u8, App, Site, Bool)>,
   planned: List<(u8, App)>,
@@ -51,4 +53,28 @@ fn under(header: Str, lines: [(App, Text)]) -> Text {
 
 fn without_names(own: History) -> History {
   History { ..own, windows: own.windows.map(window => Maintenance { ..window, service: none }) }
+}
+
+test "the fifty-first location is refused" {
+  found = checks.read(List.filled_by(51, i => "2026-01-01,Site {i},up").join("\n"))
+  expect locations_in(found).size == 50 and found.problems.map(it => it.line) == [51]
+}
+
+fn read_pairs(pairs: [Text]) -> Checks {
+  checks.read(
+    "service,location,time,result\n" + pairs.map(pair => "{pair},2026-01-01,up").join("\n")
+  )
+}
+
+test "the twenty-first service is refused, and its location isn't counted" {
+  found = read_pairs(List.filled_by(21, i => "App {i},Site {i}") + ["APP 19,Site 0"])
+  expect found.problems == [Problem { line: 22, reason: "There can be at most 20 services." }]
+  expect found.services.size == 20 and found.location_names.size == 20
+  expect services_in(found)[19] == "App 19: Site 19 1, Site 0 1"
+}
+
+test "the limit on locations covers the whole paste, and a line that it refuses adds no service" {
+  found = read_pairs(List.filled_by(51, i => "App {i / 25},Site {i}") + ["App 0,SITE 49"])
+  expect found.problems == [Problem { line: 52, reason: "There can be at most 50 locations." }]
+  expect found.services.map(it => it.history.locations.size) == [26, 25]
 }
