@@ -65,7 +65,7 @@ pub fn show_all() { show(@bounds) }
 pub fn zoom(scale: F64) {
   position = @goal.percent_at(selection.period.middle()) / 100.0
   is_in_sight =
-    selection.chosen is not none and selection.period.joined(@goal.span()) == @goal.span()
+    selection.narrowed_to is not none and selection.period.joined(@goal.span()) == @goal.span()
   glide_to(@goal.zoomed(scale, if is_in_sight { position } else { 0.5 }, @bounds))
 }
 

@@ -33,13 +33,13 @@ pub fn press(event: KeyEvent) {
 
   // Most people reach for +, which shares a key with = on many keyboards.
   if event.key == "+" and not (event.ctrl or event.meta) { return run(:zoom_in) }
-  if @listener.press(event, all) is some(chosen) { run(chosen) }
+  if @listener.press(event, all) is some(command) { run(command) }
 }
 
 pub fn close_help() { @shows_help = false }
 
-pub fn run(chosen: Action) {
-  match chosen {
+pub fn run(command: Action) {
+  match command {
     :zoom_in => camera.zoom(3.0)
     :zoom_out => camera.zoom(1.0 / 3.0)
     :show_all => camera.show_all()
@@ -47,11 +47,11 @@ pub fn run(chosen: Action) {
     :later => camera.pan(0.25)
     :next_incident => go_to_incident(1)
     :previous_incident => go_to_incident(-1)
-    :select_shown => selection.choose(camera.goal.span())
+    :select_shown => selection.select(camera.goal.span())
     :show_selection => camera.show(selection.period)
     :previous_period => selection.step(-1)
     :next_period => selection.step(1)
-    :clear => if pointer.is_held { pointer.cancel() } else { selection.choose(none) }
+    :clear => if pointer.is_held { pointer.cancel() } else { selection.select(none) }
     :help => @shows_help = true
   }
 }

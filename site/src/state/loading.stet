@@ -182,6 +182,6 @@ fn show_draft() {
 
 fn show(take loaded: Results?) {
   evidence.use(loaded)
-  selection.choose(none)
+  selection.select(none)
   camera.reset()
 }

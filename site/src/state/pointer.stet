@@ -36,7 +36,7 @@ pub fn press(event: PointerEvent) {
   // A second finger turns the drag into a pinch.
   undo_sweep()
   if @row == :bars and @pointers.count() == 1 {
-    @sweep = Sweep { anchor: second_under(event), before: selection.chosen }
+    @sweep = Sweep { anchor: second_under(event), before: selection.narrowed_to }
   }
 }
 
@@ -45,7 +45,7 @@ pub fn move(event: PointerEvent) {
   motion = @pointers.move(event) else return
   if @sweep is some(sweep) {
     snap = camera.shown.snap()
-    selection.choose(snap.cell_at(sweep.anchor).joined(snap.cell_at(second_under(event))))
+    selection.select(snap.cell_at(sweep.anchor).joined(snap.cell_at(second_under(event))))
   } else {
     camera.follow(motion, event.width)
   }
@@ -61,7 +61,7 @@ pub fn lift(event: PointerEvent) {
   }
 
   bar = camera.shown.scale().bar.cell_at(second_under(event))
-  selection.choose(bar)
+  selection.select(bar)
   if is_double { camera.show(bar) }
 }
 
@@ -84,7 +84,7 @@ fn note_position(event: PointerEvent) {
 }
 
 fn undo_sweep() {
-  if @sweep.take() is some(undone) { selection.choose(undone.before) }
+  if @sweep.take() is some(undone) { selection.select(undone.before) }
 }
 
 fn second_under(event: PointerEvent) -> Int { camera.shown.second_at(event.x / event.width) }

@@ -5,9 +5,9 @@ import ../rules/span { Span }
 import ./findings
 
 // While this is none, the whole history is selected.
-pub var chosen: Span? = none
+pub var narrowed_to: Span? = none
 
-pub live period = @chosen else findings.extent
+pub live period = @narrowed_to else findings.extent
 
 pub live current = Report(findings.ledger, @period, findings.target)
 
@@ -16,8 +16,8 @@ pub live by_service = List.filled_by(findings.ledgers.size, i => {
   Report(findings.ledgers[i], @period, findings.targets_alone[i])
 })
 
-pub fn choose(span: Span?) {
-  @chosen = if span == findings.extent { none } else { span }
+pub fn select(span: Span?) {
+  @narrowed_to = if span == findings.extent { none } else { span }
 }
 
 // The period before or after this one, unless that's wholly outside the history.
@@ -27,5 +27,5 @@ pub fn neighbor(direction: Int) -> Span? {
 }
 
 pub fn step(direction: Int) {
-  if neighbor(direction) is some(next) { choose(next) }
+  if neighbor(direction) is some(next) { select(next) }
 }

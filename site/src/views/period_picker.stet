@@ -40,7 +40,7 @@ view Presets() {
   live presets = [Grain.year, Grain.quarter, Grain.month]
     .flat_map(grain => grain.cells(findings.extent))
     .filter(span => span != findings.extent)
-  live shown = match selection.chosen {
+  live shown = match selection.narrowed_to {
     none => "all"
     some(span) if @presets.has(span) => wording.period(span)
     else => "custom"
@@ -49,7 +49,7 @@ view Presets() {
   <select
     aria-label="Period"
     value={@shown}
-    on.change={selection.choose(@presets.first_where(span => wording.period(span) == value))}
+    on.change={selection.select(@presets.first_where(span => wording.period(span) == value))}
   >
     <option value="all">"Whole history"</option>
     if @shown == "custom" { <option value="custom" disabled>"Custom period"</option> }
@@ -87,7 +87,7 @@ view ExactTimes() {
 
     span = Span.between(start, end)
     @problem = if span is none { "The end has to be after the start." } else { "" }
-    if span is not none { selection.choose(span) }
+    if span is not none { selection.select(span) }
   }
 
   <label>

@@ -114,7 +114,9 @@ view Rows(shown: Viewport) {
         </div>
       }
     }
-    if selection.chosen is some(period) { <Stretch class="selected" span={period} shown={shown}/> }
+    if selection.narrowed_to is some(period) {
+      <Stretch class="selected" span={period} shown={shown}/>
+    }
     <Hairline/>
   </div>
 }
