@@ -4,12 +4,15 @@ import ./policy { Policy }
 import ./rules/ledger { Charge }
 import ./rules/report { Report }
 import ./rules/timeline { State }
+import ./service_report { ServiceReport }
 import ./wording { duration, percent }
 
-// One of the services that the report covers, with its figures alone.
-pub data Covered { name: Text, location_count: Size, alone: Report }
-
-pub fn write(report: Report, services: [Covered], settings: Policy, left_out: Skipped) -> Text {
+pub fn write(
+  report: Report,
+  services: [ServiceReport],
+  settings: Policy,
+  left_out: Skipped,
+) -> Text {
   seconds = report.tally
   breakdown = State.all.map(state => "{state.label}: {duration(seconds.of(state))}")
   incidents = report.charges.map(charge => "\n- {describe(charge)}")
@@ -29,11 +32,11 @@ pub fn write(report: Report, services: [Covered], settings: Policy, left_out: Sk
 
     Incidents: {incidents.size}{incidents.join("")}
 
-    {scope(services, settings)} {method(settings)}
+    {scope(services)} {method(settings)}
     """
 }
 
-fn doubts_about(report: Report, services: [Covered]) -> List<Text> {
+fn doubts_about(report: Report, services: [ServiceReport]) -> List<Text> {
   var doubts = List<Text>()
   if wording.unconfirmed(report) is some(sentence) { doubts.push(sentence) }
   if report.standing() == :may_miss {
@@ -46,14 +49,14 @@ fn doubts_about(report: Report, services: [Covered]) -> List<Text> {
   doubts
 }
 
-fn shortfall(service: Covered) -> Text? {
-  verb = match try service.alone.standing() {
+fn shortfall(service: ServiceReport) -> Text? {
+  verb = match try service.report.standing() {
     :meets => return none
     :may_miss => "may miss"
     :misses => "misses"
   }
 
-  "Warning: {service.name} {verb} its own target of {wording.target(service.alone.target)}"
+  "Warning: {service.name} {verb} its own target of {wording.target(service.report.target)}"
 }
 
 fn describe(charge: Charge) -> Text {
@@ -61,19 +64,19 @@ fn describe(charge: Charge) -> Text {
   if charge.excused == 0 { text } else { "{text} and {duration(charge.excused)} in maintenance" }
 }
 
-fn scope(services: [Covered], settings: Policy) -> Text {
-  if services is [service] { return quorum(service, settings) }
+fn scope(services: [ServiceReport]) -> Text {
+  if services is [service] { return quorum(service) }
 
   """
     Each service alone:
-    {services.map(service => "- {own_figures(service)}. {quorum(service, settings)}").join("\n")}
+    {services.map(service => "- {own_figures(service)}. {quorum(service)}").join("\n")}
 
     Together they're down if any is down, and up only if all are up.
     """
 }
 
-fn own_figures(service: Covered) -> Text {
-  report = service.alone
+fn own_figures(service: ServiceReport) -> Text {
+  report = service.report
   headline = match (report.tally.availability(), report.standing()) {
     (some(share), some(standing)) => "{percent(share)}, {wording.standing(standing, report.target)}"
     else => "not measured"
@@ -82,9 +85,9 @@ fn own_figures(service: Covered) -> Text {
   "{service.name}: {headline}, {duration(report.tally.down)} down"
 }
 
-fn quorum(service: Covered, settings: Policy) -> Text {
+fn quorum(service: ServiceReport) -> Text {
   count = service.location_count
-  "An outage takes {settings.quorum_among(count)} of {count.with_noun("location", "locations")}."
+  "An outage takes {service.quorum} of {count.with_noun("location", "locations")}."
 }
 
 // The figures depend on these choices, so a reader needs them too.

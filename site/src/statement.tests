@@ -13,8 +13,8 @@ fn warnings(shared: Share, for_api: Share, for_web: Share) -> List<Text> {
   api = judge(history_of(["+++x", "+++ "]), 2, 1)
   web = judge(history_of(["x+++"]), 1, 1)
   services = [
-    Covered { name: "api", location_count: 2, alone: report_on(api, for_api) },
-    Covered { name: "web", location_count: 1, alone: report_on(web, for_web) },
+    ServiceReport { name: "api", location_count: 2, quorum: 2, report: report_on(api, for_api) },
+    ServiceReport { name: "web", location_count: 1, quorum: 1, report: report_on(web, for_web) },
   ]
   combined = report_on(together([api, web]), shared)
   text = write(combined, services, Policy { target: shared }, Skipped { checks: 0, windows: 0 })

@@ -32,21 +32,11 @@ pub live services: List<Service> =
 pub live location_count = @own?.location_count else @services[0].history.locations.size
 pub live skipped = @own?.skipped else Skipped { checks: 0, windows: 0 }
 
-// The positions of the services that are reported on.
-pub live chosen = choice.positions(@services.map(service => service.name), @wanted)
-pub live chosen_names = @chosen.map(position => @services[position].name)
+// The services that are reported on, in their own order.
+pub live chosen_names = choice.positions(@services.map(service => service.name), @wanted)
+  .map(position => @services[position].name)
 
-// This is none if several are chosen.
-pub live lone: Int? = if @chosen.size == 1 { @chosen[0] } else { none }
-
-// The most that any chosen service has.
-pub live most_locations =
-  @chosen.map(it => @services[it].history.locations.size).max() else panic("no service is chosen")
-
-// The chosen services' windows. Those that are for every service come just once.
-pub live windows = @chosen.flat_map(position => {
-  @services[position].history.windows.filter(it => it.service is not none or position == @chosen[0])
-})
+pub fn is_chosen(name: Str) -> Bool { @chosen_names.has(name) }
 
 // None stands for the sample.
 pub fn use(take loaded: Results?) {

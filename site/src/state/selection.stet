@@ -2,6 +2,8 @@
 import ../calendar
 import ../rules/report { Report }
 import ../rules/span { Span }
+import ../service_report { ServiceReport }
+import ./evidence
 import ./findings
 
 // While this is none, the whole history is selected.
@@ -12,9 +14,14 @@ pub live period = @narrowed_to else findings.extent
 pub live current = Report(findings.ledger, @period, findings.target)
 
 // A report on each service alone, whether or not it's chosen.
-pub live by_service = List.filled_by(findings.ledgers.size, i => {
-  Report(findings.ledgers[i], @period, findings.targets_alone[i])
+pub live by_service = findings.with_ledgers.map(((service, ledger)) => ServiceReport {
+  name: service.name,
+  location_count: service.history.locations.size,
+  quorum: service.quorum,
+  report: Report(ledger, @period, findings.target_for([service.name])),
 })
+
+pub live by_chosen_service = @by_service.filter(service => evidence.is_chosen(service.name))
 
 pub fn select(span: Span?) {
   @narrowed_to = if span == findings.extent { none } else { span }

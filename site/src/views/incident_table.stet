@@ -1,14 +1,11 @@
 // The incidents in the selected period.
 import fields
 import extra/data_table
-import ../rules/history { History }
 import ../rules/incidents { Incident }
 import ../rules/ledger { Charge }
 import ../rules/span { Span }
-import ../rules/timeline { Timeline }
 import ../state/camera
-import ../state/evidence
-import ../state/findings
+import ../state/findings { JudgedService }
 import ../state/selection
 import ../wording { duration }
 
@@ -21,20 +18,21 @@ fn Row.span(self) -> Span {
   Span { from, to: from + @lasted }
 }
 
-fn locations_failing(incident: Incident, history: History, judged: Timeline) -> Text {
+fn locations_failing(incident: Incident, service: JudgedService) -> Text {
+  locations = service.history.locations
   var names = List<Text>()
-  for i, readings in judged.readings {
+  for i, readings in service.timeline.readings {
     saw_it = incident.outages.any(outage => not readings.spans_of(:failing, outage).is_empty())
-    if saw_it { names.push(history.locations[i].name) }
+    if saw_it { names.push(locations[i].name) }
   }
 
-  if names.size == history.locations.size { "Everywhere" } else { names.join(", ") }
+  if names.size == locations.size { "Everywhere" } else { names.join(", ") }
 }
 
 fn services_failing(incident: Incident) -> Text {
-  evidence.chosen
-    .filter(it => not findings.timelines[it].observed.spans_of(:down, incident.span).is_empty())
-    .map(it => evidence.services[it].name)
+  findings.chosen
+    .filter(service => not service.timeline.observed.spans_of(:down, incident.span).is_empty())
+    .map(service => service.name)
     .join(", ")
 }
 
@@ -46,8 +44,8 @@ fn row_for(charge: Charge) -> Row {
     down: charge.down,
     excused: charge.excused,
     outages: charge.incident.outages.size,
-    failing: match evidence.lone {
-      some(it) => locations_failing(charge.incident, evidence.services[it].history, findings.judged)
+    failing: match findings.lone {
+      some(service) => locations_failing(charge.incident, service)
       none => services_failing(charge.incident)
     },
   }
@@ -63,7 +61,7 @@ pub view IncidentTable() {
     data_table.column("excused", "In maintenance"),
     data_table.column(
       "failing",
-      if evidence.lone is none { "Services" } else { "Seen from" },
+      if findings.lone is none { "Services" } else { "Seen from" },
       cell_class: "wrap",
     ),
   ]

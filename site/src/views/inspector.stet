@@ -5,8 +5,7 @@ import ../rules/span { Span }
 import ../rules/tally
 import ../rules/timeline { State }
 import ../state/camera
-import ../state/evidence
-import ../state/findings
+import ../state/findings { JudgedService }
 import ../state/pointer
 import ../wording { duration }
 
@@ -47,8 +46,8 @@ pub view SecondCard(second: Int) {
   state = findings.judged.states.at(second)
 
   <p><strong>{wording.moment(second)}</strong><strong>{state.label}</strong></p>
-  if evidence.lone is some(position) {
-    <ByLocation position={position} second={second} state={state}/>
+  if findings.lone is some(service) {
+    <ByLocation service={service} second={second} state={state}/>
   } else {
     <ByService second={second} state={state}/>
   }
@@ -63,21 +62,21 @@ table reason_together(state: State) -> Str {
 
 view ByService(second: Int, state: State) {
   <div class="note">{reason_together(state)}</div>
-  for position in evidence.chosen {
-    own = findings.timelines[position].states.at(second)
+  for service in findings.chosen key service.name {
+    own = service.timeline.states.at(second)
     <p>
-      <span><i class="swatch is-{own.name}"></i>{evidence.services[position].name}</span>
+      <span><i class="swatch is-{own.name}"></i>{service.name}</span>
       <span>{own.label}</span>
     </p>
   }
 }
 
-view ByLocation(position: Int, second: Int, state: State) {
-  readings = findings.judged.readings.map(it => it.at(second))
+view ByLocation(service: JudgedService, second: Int, state: State) {
+  readings = service.timeline.readings.map(it => it.at(second))
   failing = readings.count(it => it == :failing)
 
-  <div class="note">{reason(state, failing, findings.quorums[position])}</div>
-  for i, location in evidence.services[position].history.locations key i {
+  <div class="note">{reason(state, failing, service.quorum)}</div>
+  for i, location in service.history.locations key i {
     <p>
       <span><i class="swatch is-{readings[i].name}"></i>{location.name}</span>
       <span>{testimony(location, readings[i], second)}</span>

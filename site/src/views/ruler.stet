@@ -17,8 +17,8 @@ import ./stretch { Stretch }
 import ./tape { Tape }
 
 pub view Ruler() {
-  live row_names = match evidence.lone {
-    some(position) => evidence.services[position].history.locations.map(it => it.name)
+  live row_names = match findings.lone {
+    some(service) => service.history.locations.map(it => it.name)
     none => evidence.chosen_names
   }
 
@@ -99,18 +99,18 @@ view Rows(shown: Viewport) {
       <IncidentLane all={findings.ledger.incidents} states={findings.judged.states} shown={shown}/>
     </div>
     <div class="lane-row last-finding" on.pointerenter={pointer.enter(:other)}>
-      <WindowLane windows={evidence.windows} shown={shown}/>
+      <WindowLane windows={findings.windows} shown={shown}/>
     </div>
-    if evidence.lone is some(position) {
-      for i, location in evidence.services[position].history.locations key i {
+    if findings.lone is some(service) {
+      for i, location in service.history.locations key i {
         <div class="lane-row" on.pointerenter={pointer.enter(:other)}>
-          <LocationLane location={location} readings={findings.judged.readings[i]} shown={shown}/>
+          <LocationLane location={location} readings={service.timeline.readings[i]} shown={shown}/>
         </div>
       }
     } else {
-      for position in evidence.chosen {
+      for service in findings.chosen key service.name {
         <div class="lane-row service" on.pointerenter={pointer.enter(:other)}>
-          <VerdictLane states={findings.timelines[position].states} shown={shown}/>
+          <VerdictLane states={service.timeline.states} shown={shown}/>
         </div>
       }
     }

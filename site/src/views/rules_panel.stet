@@ -9,7 +9,7 @@ import ../wording
 
 pub view RulesPanel() {
   settings = findings.settings
-  location_count = evidence.most_locations
+  location_count = findings.most_locations
 
   fn enter_target(typed: Str) {
     if targets.read(typed) is some(target) {
@@ -41,7 +41,7 @@ pub view RulesPanel() {
         }
       </select>
     </label>
-    if evidence.lone is none {
+    if findings.lone is none {
       <p class="note">"For a service with fewer locations than that, all of its own must agree."</p>
     }
     <label>
@@ -71,7 +71,7 @@ pub view RulesPanel() {
         on.change={enter_target(value)}
       />
     </label>
-    if evidence.chosen_names is [name] and findings.own_targets.own(name) is some(own) {
+    if findings.lone?.name is some(name) and findings.own_targets.own(name) is some(own) {
       <p id="own-target" class="note">
         "{name} has its own target of {wording.target(own)}, which is used in place of this one."
       </p>
@@ -80,11 +80,12 @@ pub view RulesPanel() {
 }
 
 view StaleWarning() {
+  // These are slow to find, so choosing other services mustn't look for them again.
   live intervals = evidence.services.map(service => {
-    service.history.locations.filter_map(it => it.usual_interval()).max()
+    (service.name, service.history.locations.filter_map(it => it.usual_interval()).max())
   })
 
-  live interval = evidence.chosen.filter_map(position => @intervals[position]).max()
+  live interval = @intervals.filter(it => evidence.is_chosen(it.0)).filter_map(it => it.1).max()
 
   if @interval is some(seconds) and seconds > findings.lifetime {
     <p class="alert warning">

@@ -9,16 +9,12 @@ import ../targets
 import ../wording
 import ./summary { Badge }
 
-data Row { name: Text, position: Int }
+data Row { name: Text }
 
 Row is fields.Fields
 
 pub view ServiceTable() {
-  live rows = List.filled_by(evidence.services.size, i => Row {
-    name: evidence.services[i].name,
-    position: i,
-  })
-
+  live rows = evidence.services.map(service => Row { name: service.name })
   live columns = [
     data_table.column("name", "Service", sortable: false, cell_class: "wrap"),
     data_table.column("availability", "Availability", numeric: true, has_data: false),
@@ -41,7 +37,7 @@ pub view ServiceTable() {
         match field {
           "name" => <Chooser name={row.name}/>
           "own_target" => <OwnTarget name={row.name}/>
-          else => <Figure position={row.position} field={field}/>
+          else => <Figure name={row.name} field={field}/>
         }
       }
     </data_table.Table>
@@ -58,7 +54,7 @@ view Chooser(name: Str) {
     evidence.choose(names)
   }
 
-  is_chosen = evidence.chosen_names.has(name)
+  is_chosen = evidence.is_chosen(name)
 
   <div class="chooser">
     <button class="small" aria-label="Only {name}" on.click={evidence.choose([name])}>
@@ -68,7 +64,7 @@ view Chooser(name: Str) {
       <input
         type="checkbox"
         checked={is_chosen}
-        disabled={is_chosen and evidence.lone is not none}
+        disabled={is_chosen and findings.lone is not none}
         on.change={tick(checked)}
       />
       {name}
@@ -93,8 +89,8 @@ view OwnTarget(name: Str) {
   />
 }
 
-view Figure(position: Int, field: Str) {
-  report = selection.by_service.get(position) else return
+view Figure(name: Str, field: Str) {
+  report = selection.by_service.first_where(service => service.name == name)?.report else return
   left = report.budget_left()
 
   match field {

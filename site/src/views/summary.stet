@@ -37,13 +37,9 @@ pub view Summary() {
 action copy_report() {
   skip if running
 
-  services = evidence.chosen.map(position => statement.Covered {
-    name: evidence.services[position].name,
-    location_count: evidence.services[position].history.locations.size,
-    alone: selection.by_service[position],
-  })
-
-  text = statement.write(selection.current, services, findings.settings, evidence.skipped)
+  text = statement.write(
+    selection.current, selection.by_chosen_service, findings.settings, evidence.skipped,
+  )
   if await Clipboard.write(text) {
     toasts.show("The report has been copied.", kind: :success)
   } else {
@@ -67,7 +63,7 @@ pub view Badge(report: Report, alone: [Standing]) {
 }
 
 view Availability(report: Report) {
-  live alone = evidence.chosen.filter_map(position => selection.by_service[position].standing())
+  live alone = selection.by_chosen_service.filter_map(it => it.report.standing())
 
   <div id="availability">
     <dt>"Availability"</dt>
