@@ -1,7 +1,7 @@
 // Which of the services are reported on.
 
 // The positions of the wanted services. If none is wanted, or one isn't there, that's all of them.
-pub fn positions(names: [Text], wanted: [Text]) -> List<Int> {
+pub fn positions(names: [Text?], wanted: [Text?]) -> List<Int> {
   spec is_possible = wanted.size > 0 and every name in wanted { names.has(name) }
   claim every position: Int {
     result.has(position)

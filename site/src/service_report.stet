@@ -3,4 +3,4 @@ import ./rules/report { Report }
 import ./rules/timeline { Quorum }
 
 // The report is against the service's own target, if it has one.
-pub data ServiceReport { name: Text, location_count: Size, quorum: Quorum, report: Report }
+pub data ServiceReport { name: Text?, location_count: Size, quorum: Quorum, report: Report }

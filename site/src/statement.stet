@@ -56,7 +56,7 @@ fn shortfall(service: ServiceReport) -> Text? {
     :misses => "misses"
   }
 
-  "Warning: {service.name} {verb} its own target of {wording.target(service.report.target)}"
+  "Warning: {wording.among_several(service.name)} {verb} its own target of {wording.target(service.report.target)}"
 }
 
 fn describe(charge: Charge) -> Text {
@@ -82,7 +82,7 @@ fn own_figures(service: ServiceReport) -> Text {
     else => "not measured"
   }
 
-  "{service.name}: {headline}, {duration(report.tally.down)} down"
+  "{wording.among_several(service.name)}: {headline}, {duration(report.tally.down)} down"
 }
 
 fn quorum(service: ServiceReport) -> Text {

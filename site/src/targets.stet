@@ -23,32 +23,27 @@ pub fn Targets.is_empty(self) -> Bool {
   @by_name_key.is_empty()
 }
 
-// The sample's name is empty, as is that of results that name no service.
-pub fn Targets.own(self, name: Str) -> Share? {
-  claim if name.is_empty() { result is none }
-
-  if name.is_empty() { none } else { @by_name_key.get(unicode.name_key(name)) }
-}
+pub fn Targets.own(self, name: Str) -> Share? { @by_name_key.get(unicode.name_key(name)) }
 
 // None removes the service's own target.
 pub fn Targets.set(edit self, name: Str, target: Share?) {
   claim every other: Text {
-    other.is_empty() or @own(other) == if are_same(other, name) { target } else { old @own(other) }
+    @own(other) == if are_same(other, name) { target } else { old @own(other) }
   }
 
   key = unicode.name_key(name)
   if target is some(share) { @by_name_key[key] = share } else { _ = @by_name_key.swap_remove(key) }
 }
 
-// The target that a report on these services is measured against.
-pub fn Targets.for_report(self, services: [Text], shared: Share) -> Share {
-  claim if services.size == 1 and @own(services[0]) is some(own) {
+// The target that a report on these services is measured against. One with no name has no other.
+pub fn Targets.for_report(self, services: [Text?], shared: Share) -> Share {
+  claim if services.size == 1 and services[0] is some(name) and @own(name) is some(own) {
     result == own
   } else {
     result == shared
   }
 
-  if services is [name] { @own(name) else shared } else { shared }
+  if services is [some(name)] { @own(name) else shared } else { shared }
 }
 
 pub const advice = "Enter a percentage from 0 to 100, with up to three decimals."
@@ -81,6 +76,7 @@ test "a target belongs to a name in any case, until it's removed" {
   expect targets.for_report(["API"], 99_900) == 60_000
   expect targets.for_report(["CAFE\u{301}"], 99_900) == 0
   expect targets.for_report(["cafe"], 99_900) == 99_900
+  expect targets.for_report([none], 99_900) == 99_900
   expect targets.for_report(["api", "Café"], 99_900) == 99_900
 
   for name in ["Api", "café", "web"] { targets.set(name, none) }

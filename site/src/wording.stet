@@ -62,14 +62,18 @@ pub fn unconfirmed(found: Report) -> Text? {
 pub fn check_counts(services: [Service], location_count: Size) -> Text {
   checks = services.sum(service => service.history.probe_count()).with_noun("check", "checks")
   text = "{checks} from {location_count.with_noun("location", "locations")}"
-  named = services.count(service => not service.name.is_empty())
+  named = services.count(service => service.name is not none)
   if named == 0 { text } else { "{text}, for {named.with_noun("service", "services")}" }
 }
 
+// For a service that's listed with others, which the reader has then named.
+pub fn among_several(name: Text?) -> Text { name else panic("one of several services has no name") }
+
 // Says which services some figures are for. Returns none if the checks name no service.
-pub fn subject(names: [Text]) -> Text? {
+pub fn subject(services: [Text?]) -> Text? {
+  names = services.filter_map(name => name)
   match names {
-    [""] => none
+    [] => none
     [name] => "Service: {name}"
     else => "Services together: {names.join(", ")}"
   }

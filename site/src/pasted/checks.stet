@@ -2,7 +2,7 @@
 import csv { Separator }
 import ../rules/history { Probe, Service }
 import ./headers { find_any, one_of, service_column }
-import ./intake { Check, Intake }
+import ./intake { Check, Intake, are_named_apart }
 import ./layout { Layout }
 import ./names { Names, are_among, are_distinct }
 import ./problems { Flaw, Problem }
@@ -44,7 +44,7 @@ type Columns {
 // Nothing is listed twice, and the limits hold for the whole paste.
 spec fn Checks.has_valid_names(self) -> Bool {
   @services.size <= 20
-    and are_distinct(@services.map(service => service.name))
+    and are_named_apart(@services)
     and @location_names.size <= 50
     and are_distinct(@location_names)
     and every service in @services {

@@ -89,7 +89,7 @@ test "a column called service, or else monitor, names each check's service" (sty
     ("Service", "note", "web: Oslo 1, Lima 1; api: lima 1"),
     ("MONITOR", "note", "web: Oslo 1, Lima 1; api: lima 1"),
     ("monitor", "service", "shop: Oslo 1, lima 2"),
-    ("name", "note", ": Oslo 1, lima 2"),
+    ("name", "note", "no name: Oslo 1, lima 2"),
   ] {
     found = read(style.write([
       [first, "time", "location", "result", last],

@@ -1,6 +1,6 @@
 // Gathers the checks that have been read, by service and then by location.
 import ../rules/history { History, Location, Probe, Service }
-import ./names { Names, are_among }
+import ./names { Names, are_among, are_same }
 import ./unseen { as_it_looks }
 
 // More than this usually means that the wrong column is being read as the location.
@@ -51,9 +51,20 @@ pub fn Intake.add(edit self, check: Check) {
   @rosters[position].add(check.location, check.probe)
 }
 
+// If there are several, each has a name, and no two are the same.
+pub spec fn are_named_apart(services: [Service]) -> Bool {
+  every later in 0..services.size {
+    every earlier in 0..later {
+      services[earlier].name is some(one)
+        and services[later].name is some(other)
+        and not are_same(one, other)
+    }
+  }
+}
+
 pub fn Intake.all_services(self) -> List<Service> {
-  claim result.size == @rosters.size
-  claim every i, service in result { service.name == @name_of(i) }
+  claim result.size == @rosters.size and are_named_apart(result)
+  claim every i, service in result { service.name == @services?.listed[i] }
   claim every i, service in result {
     service.history.locations.map(location => location.name) == @rosters[i].locations.listed
   }
@@ -63,14 +74,10 @@ pub fn Intake.all_services(self) -> List<Service> {
 
   var services = List<Service>()
   for i, roster in @rosters {
-    services.push(Service { name: @name_of(i), history: roster.history() })
+    services.push(Service { name: @services?.listed[i], history: roster.history() })
   }
 
   services
-}
-
-fn Intake.name_of(self, position: Size) -> Text {
-  if @services is some(named) { named.listed[position] } else { "" }
 }
 
 fn Roster.add(edit self, location: Str, probe: Probe) {

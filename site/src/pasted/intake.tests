@@ -42,7 +42,7 @@ test "each service has the history that its own lines would give" (
     by_hand = checks.read(own_checks).services
       .map(it => History { ..it.history, windows: windows.read(own_windows).windows })
     expect by_hand == found.services
-      .filter(it => it.name.lower_ascii() == owner)
+      .filter(it => it.name?.lower_ascii() == owner)
       .map(it => without_names(it.with_windows(all.windows).history))
   }
 }

@@ -24,8 +24,8 @@ pub data Maintenance { span: Span, note: Text = "", service: Text? = none }
 
 pub data History { locations: List<Location>, windows: List<Maintenance> = [] }
 
-// If the checks don't say which service they're for, there's one, and its name is empty.
-pub data Service { name: Text, history: History }
+// If the checks don't say which service they're for, there's one, and it has no name.
+pub data Service { name: Text?, history: History }
 
 // What one location has to say about one second.
 pub type Reading = passing | failing | silent
@@ -168,7 +168,7 @@ pub fn Service.with_windows(self, all: [Maintenance]) -> Service {
       == (all.has(window) and (window.service is none or window.service == @name))
   }
 
-  windows = all.filter(window => (window.service else @name) == @name)
+  windows = all.filter(window => window.service is none or window.service == @name)
   Service { ..self, history: History { ..@history, windows } }
 }
 

@@ -27,16 +27,18 @@ pub live kept_choice = (@kept_in_tab.found else @latest.value).names
 pub live is_sample = @own is none
 
 pub live services: List<Service> =
-  @own?.services else [Service { name: "", history: sample.year() }]
+  @own?.services else [Service { name: none, history: sample.year() }]
 
 pub live location_count = @own?.location_count else @services[0].history.locations.size
 pub live skipped = @own?.skipped else Skipped { checks: 0, windows: 0 }
 
 // The services that are reported on, in their own order.
-pub live chosen_names = choice.positions(@services.map(service => service.name), @wanted)
-  .map(position => @services[position].name)
+pub live chosen_names = choice.positions(
+  @services.map(service => service.name),
+  @wanted.map(name => some(name)),
+).map(position => @services[position].name)
 
-pub fn is_chosen(name: Str) -> Bool { @chosen_names.has(name) }
+pub fn is_chosen(name: Text?) -> Bool { @chosen_names.has(name) }
 
 // None stands for the sample.
 pub fn use(take loaded: Results?) {

@@ -12,7 +12,7 @@ import ./evidence
 
 // One service, and what the rules make of it alone. Its large parts are shared and not copied.
 pub data JudgedService {
-  name: Text,
+  name: Text?,
   history: read History,
   quorum: Quorum,
   timeline: Frozen<Timeline>,
@@ -31,7 +31,7 @@ live saved_targets = storage.slot("targets", Targets())
 pub live own_targets = @saved_targets.value
 
 // What a report on these services is measured against.
-pub fn target_for(names: [Text]) -> Share { @own_targets.for_report(names, @shared_target) }
+pub fn target_for(names: [Text?]) -> Share { @own_targets.for_report(names, @shared_target) }
 
 pub live target = target_for(evidence.chosen_names)
 

@@ -24,7 +24,7 @@ pub fn outline(text: Str) -> Text {
 }
 
 // The service and the location of each check.
-pub fn checks_in(found: Checks) -> List<(Text, Text, Probe)> {
+pub fn checks_in(found: Checks) -> List<(Text?, Text, Probe)> {
   found.services.flat_map(service => {
     service.history.locations.flat_map(location => {
       location.probes.map(probe => (service.name, location.name, probe))
@@ -36,7 +36,7 @@ pub fn checks_in(found: Checks) -> List<(Text, Text, Probe)> {
 pub fn services_in(found: Checks) -> List<Text> {
   found.services.map(service => {
     counts = service.history.locations.map(it => "{it.name} {it.probes.size}")
-    "{service.name}: {counts.join(", ")}"
+    "{service.name else "no name"}: {counts.join(", ")}"
   })
 }
 

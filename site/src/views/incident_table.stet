@@ -32,7 +32,7 @@ fn locations_failing(incident: Incident, service: JudgedService) -> Text {
 fn services_failing(incident: Incident) -> Text {
   findings.chosen
     .filter(service => not service.timeline.observed.spans_of(:down, incident.span).is_empty())
-    .map(service => service.name)
+    .map(service => wording.among_several(service.name))
     .join(", ")
 }
 

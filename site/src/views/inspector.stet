@@ -65,7 +65,7 @@ view ByService(second: Int, state: State) {
   for service in findings.chosen key service.name {
     own = service.timeline.states.at(second)
     <p>
-      <span><i class="swatch is-{own.name}"></i>{service.name}</span>
+      <span><i class="swatch is-{own.name}"></i>{wording.among_several(service.name)}</span>
       <span>{own.label}</span>
     </p>
   }

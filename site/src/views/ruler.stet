@@ -19,7 +19,7 @@ import ./tape { Tape }
 pub view Ruler() {
   live row_names = match findings.lone {
     some(service) => service.history.locations.map(it => it.name)
-    none => evidence.chosen_names
+    none => evidence.chosen_names.map(wording.among_several)
   }
 
   <section id="ruler" class="panel" aria-label="Ruler">

@@ -14,7 +14,7 @@ data Row { name: Text }
 Row is fields.Fields
 
 pub view ServiceTable() {
-  live rows = evidence.services.map(service => Row { name: service.name })
+  live rows = evidence.services.filter_map(service => service.name).map(name => Row { name })
   live columns = [
     data_table.column("name", "Service", sortable: false, cell_class: "wrap"),
     data_table.column("availability", "Availability", numeric: true, has_data: false),
@@ -25,7 +25,7 @@ pub view ServiceTable() {
   ]
   live table = data_table.table(@rows, row => row.name, @columns)
 
-  if @rows.all(row => row.name.is_empty()) { return }
+  if @rows.is_empty() { return }
 
   <section class="panel services" aria-label="Services">
     <header>
@@ -49,7 +49,7 @@ pub view ServiceTable() {
 
 view Chooser(name: Str) {
   fn tick(is_ticked: Bool) {
-    var names = evidence.chosen_names.filter(other => other != name)
+    var names = evidence.chosen_names.filter_map(it => it).filter(other => other != name)
     if is_ticked { names.push(name) }
     evidence.choose(names)
   }
