@@ -13,6 +13,8 @@ pub fn can_load(found: Checks, planned: Windows) -> Bool {
 // How many lines of each field couldn't be read, and so aren't in the figures.
 pub data Skipped { checks: Size, windows: Size }
 
+pub fn Skipped.total(self) -> Int { @checks + @windows }
+
 // Returns none if nothing was skipped.
 pub fn Skipped.notice(self) -> Text? {
   parts = [(@checks, "checks"), (@windows, "windows")]
@@ -20,6 +22,6 @@ pub fn Skipped.notice(self) -> Text? {
     .map(((count, field)) => "{count.with_noun("line", "lines")} of {field}")
   if parts.is_empty() { return none }
 
-  verb = if @checks + @windows == 1 { "was" } else { "were" }
+  verb = if @total() == 1 { "was" } else { "were" }
   "{parts.join(" and ")} couldn't be read and {verb} left out."
 }

@@ -5,25 +5,14 @@ import router
 import storage
 import widgets/dialog
 import widgets/toasts
-import ../pasted/checks
-import ../pasted/skipped { Skipped }
-import ../pasted/windows
 import ./camera
+import ./draft { Draft }
 import ./evidence { Results }
 import ./findings
 import ./selection
 
 // A year of checks is too large for a slot, so the text is saved as a file.
 const file_key = "results"
-
-// For both fields together. Loading much more than this crashes the tab.
-pub const most_bytes = 250_000_000
-
-pub type Part = checks | windows
-
-pub data Draft { checks: Text = "", windows: Text = "" }
-
-Draft is Json
 
 // Whether there are saved results, and if so whether the page should open with them.
 type Kept = nothing | set_aside | in_use
@@ -35,34 +24,13 @@ live kept = storage.slot("kept", Kept.nothing)
 pub live has_saved = @kept.value != :nothing
 pub var is_restoring = true
 
-// It's kept here and not in the dialog, so that closing that by accident loses nothing.
-pub var draft = Draft {}
-
 // The results as this tab last read or wrote them. Another tab may have saved others since.
 var last_saved = Draft {}
 
-pub live read_checks = checks.read(@draft.checks)
-live service_names = @read_checks.service_names
-pub live read_windows = windows.read(@draft.windows, services: @service_names)
-pub live can_load = skipped.can_load(@read_checks, @read_windows)
-
-// Whether one part of the draft may have this many bytes, beside the other as it is now.
-pub fn has_room(part: Part, size: Int) -> Bool {
-  other_size = if part == :checks { @draft.windows.size } else { @draft.checks.size }
-  size <= most_bytes - other_size
-}
-
-pub fn set_checks(text: Str) { @draft.checks = as_in_a_field(text) }
-
-pub fn set_windows(text: Str) { @draft.windows = as_in_a_field(text) }
-
-// A field ends every line with LF, and its caret and line numbers have to hold for the draft too.
-fn as_in_a_field(text: Str) -> Text { text.replace("\r\n", "\n").replace("\r", "\n") }
-
 pub fn load_draft() {
-  if not @can_load { return }
+  if not draft.can_load { return }
   show_draft()
-  save(@draft)
+  save(draft.current)
 }
 
 pub fn load_sample() {
@@ -106,30 +74,28 @@ pub action forget() {
 
   @kept.set(:nothing)
   findings.forget_own_targets()
-  (@draft, @last_saved) = (Draft {}, Draft {})
+  draft.replace_with(Draft {})
+  @last_saved = Draft {}
   show(none)
 }
 
 task guard_unsaved {
-  run while @draft != @last_saved
+  run while draft.current != @last_saved
 
   await router.ask_before_leaving("Leave without saving your results?")
 }
 
 task restore {
   if await read_saved() is some(saved) {
-    (@draft, @last_saved) = (saved, saved)
+    draft.replace_with(saved)
+    @last_saved = saved
 
     // A browser that's killed can keep the file and lose the slot.
     if not @has_saved { @kept.set(:in_use) }
   }
 
-  if @has_saved and not @can_load {
-    advice = if @draft == Draft {} {
-      ""
-    } else {
-      " Their text has been kept, so open them to see why."
-    }
+  if @has_saved and not draft.can_load {
+    advice = if draft.is_empty { "" } else { " Their text has been kept, so open them to see why." }
 
     toasts.show("Your saved results couldn't be read.{advice}", kind: :error, duration: 0s)
   } else if @kept.value == :in_use {
@@ -167,16 +133,13 @@ pub fn has_seen_what_is_saved() -> Bool {
   }
 }
 
-fn draft_in(file: File) -> Draft? {
-  found = try json.try_decode<Draft>(try await Files.read_text(file))
-  Draft { checks: as_in_a_field(found.checks), windows: as_in_a_field(found.windows) }
-}
+fn draft_in(file: File) -> Draft? { draft.decode(try await Files.read_text(file)) }
 
 fn show_draft() {
   show(Results {
-    services: @read_checks.services.map(it => it.with_windows(@read_windows.windows)),
-    location_count: @read_checks.location_names.size,
-    skipped: Skipped { checks: @read_checks.problems.size, windows: @read_windows.problems.size },
+    services: draft.read_checks.services.map(it => it.with_windows(draft.read_windows.windows)),
+    location_count: draft.read_checks.location_names.size,
+    skipped: draft.unreadable,
   })
 }
 

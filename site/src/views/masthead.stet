@@ -1,5 +1,6 @@
 import icons { Icon }
 import ../state/commands
+import ../state/draft
 import ../state/evidence
 import ../state/loading
 import ../wording
@@ -23,7 +24,7 @@ pub view Masthead() {
     }
     <button class="primary" on.click={@is_pasting = true}>
       <Icon name={icons.clipboard_paste}/>
-      if loading.draft.checks.is_empty() { "Paste your results" } else { "Open your results" }
+      if draft.current.checks.is_empty() { "Paste your results" } else { "Open your results" }
     </button>
   </header>
   if evidence.skipped.notice() is some(notice) {
