@@ -3,6 +3,7 @@ import widgets/toasts
 import widgets/tooltips
 import ./state/commands
 import ./state/loading
+import ./state/saving
 import ./views/budget_chart { BudgetChart }
 import ./views/help { Help }
 import ./views/incident_table { IncidentTable }
@@ -18,7 +19,7 @@ claim before Storage.set_file(_, file) { file is not none or dialog.confirm retu
 
 // Nor is anything written over unasked, unless this tab has seen it.
 claim before Storage.set_file(_, _) {
-  dialog.confirm returned true or loading.has_seen_what_is_saved returned true
+  dialog.confirm returned true or saving.has_seen_what_is_saved returned true
 }
 
 // A file that's too large could crash the tab, so none is read unless it's small enough or was

@@ -3,6 +3,7 @@ import widgets/dialog
 import ../state/draft
 import ../state/findings
 import ../state/loading
+import ../state/saving
 import ./source { Source }
 
 const example_checks = """
@@ -58,7 +59,7 @@ pub view PasteDialog(on.close) {
       if draft.is_empty {
         <button class="ghost" on.click={fill_in_example()}>"Fill in an example"</button>
       }
-      if loading.has_saved or @has_targets {
+      if saving.has_saved or @has_targets {
         <button class="ghost" on.click={forget()}>"Forget my results"</button>
       }
       <button class="close" on.click={on.close()}>"Close"</button>
