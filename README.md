@@ -162,7 +162,7 @@ For several services:
 
 - **Together they're judged as "Several services" says.** So a second is up only if each has a recent check that passed, and their outage lasts while any of them has one (timeline.stet).
 - **Together they never look better than any one of them.** For the same period, they have no more time up, no less time down and no higher availability (proofs/together.stet).
-- **Together they never get "Meets" while one misses or may miss its target.** If they'd otherwise meet theirs, they get "A service misses" if one does, or else "A service may miss" (verdict.stet, proofs/together.stet).
+- **Together they never get "Meets" while one misses or may miss its target.** If they'd otherwise meet theirs, they get "A service misses" if one does, or else "A service may miss" (conclusion.stet, proofs/together.stet).
 - **A report on one service uses its own target, if it has one.** Every other report uses the target under Rules. Setting or removing an own target changes no other service's (site/src/targets.stet).
 - **At least one service is always chosen.** The choice is exactly yours, unless one of its services is missing, and then it's all of them. A name whose case has changed counts as missing (site/src/choice.stet).
 

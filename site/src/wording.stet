@@ -1,11 +1,11 @@
 // How times, lengths and shares are put to the reader.
 import time
 import ./calendar { Grain, date_of }
+import ./rules/conclusion { Conclusion }
 import ./rules/history { Service }
 import ./rules/report { Report, Standing }
 import ./rules/span { Span, day, hour, minute }
 import ./rules/tally { Share }
-import ./rules/verdict { Verdict }
 
 const weekdays: [Str; 7] = ["Mon", "Tue", "Wed", "Thu", "Fri", "Sat", "Sun"]
 
@@ -44,7 +44,7 @@ pub fn standing(found: Standing, goal: Share) -> Text {
   }
 }
 
-pub fn badge(found: Verdict, goal: Share) -> Text {
+pub fn badge(found: Conclusion, goal: Share) -> Text {
   match found {
     :overall(overall) => standing(overall, goal)
     :service_misses => "A service misses"

@@ -7,7 +7,7 @@ import ./track { Track }
 
 part proofs/ledger
 
-// The verdict on each second, with the incidents that belong to it and to no other verdict.
+// The state of each second, with the incidents that were found in the same timeline.
 pub type Ledger {
   pub readonly states: Track<State>,
   pub readonly unconfirmed: Track<Bool>,

@@ -58,7 +58,7 @@ fn Votes.plus(self, reading: Reading) -> Votes {
 }
 
 // Too few failures for an outage don't make a second up. That takes a check that passed.
-fn Votes.verdict(self, quorum: Quorum) -> State {
+fn Votes.state(self, quorum: Quorum) -> State {
   if @failing >= quorum { :down } else if @passing > 0 { :up } else { :unknown }
 }
 
@@ -117,7 +117,7 @@ pub fn judge(history: History, quorum: Quorum, lifetime: Size) -> Timeline {
     readings.push(own)
   }
 
-  observed = track.combine(votes, track.constant(quorum), (all, needed) => all.verdict(needed))
+  observed = track.combine(votes, track.constant(quorum), (all, needed) => all.state(needed))
   planned = track.covered_by(history.windows.map(window => window.span))
   states = track.combine(observed, planned, (state, is_planned) => {
     if is_planned { State.maintenance } else { state }

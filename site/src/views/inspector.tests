@@ -20,7 +20,7 @@ test "a bar's card has its own figures, and goes when the pointer leaves" {
 test "a second's card says why a lone failure wasn't an outage" {
   tab = open_tab("/")
   look_at(tab, "2026-02-19 12:00", "2026-02-19 12:11")
-  tab.hover(css(".rows .verdict"))
+  tab.hover(css(".rows .states"))
   expect card(tab, "strong:last-child") == "Up"
   expect card(tab, ".note") == "1 failing, and an outage takes 2."
   expect card(tab, "span:last-child")
@@ -47,7 +47,7 @@ test "the keyboard is told all that the pointer is, in each of the four states" 
     ("2026-05-09 12", "Unknown"),
   ] {
     look_at(tab, "{hour}:00", "{hour}:11:01")
-    tab.hover(css(".rows .verdict"))
+    tab.hover(css(".rows .states"))
     pointed = tab.texts(css("#inspector :is(p > *, .note)"))
     select(tab, "{hour}:05:30", "{hour}:12")
     expect pointed[1] == state and tab.texts(css("#explanation :is(p > *, .note)")) == pointed

@@ -1,5 +1,5 @@
 .lane { position: absolute; inset: 3px 0; border-radius: 3px }
-.verdict { background: var(--up) }
+.states { background: var(--up) }
 .location { background: var(--up-faint) }
 
 .mark { min-width: 2px; background: var(--paint) }

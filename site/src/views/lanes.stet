@@ -1,4 +1,4 @@
-// The rows under the bars, which are drawn to scale: the verdict, and the evidence for it.
+// The rows under the bars, which are drawn to scale: each second's state, and the evidence for it.
 import ../rules/history { Location, Maintenance, Reading }
 import ../rules/incidents { Incident, join_flickers }
 import ../rules/span { Span }
@@ -27,8 +27,8 @@ pub view StateMarks(states: Track<State>, painted: List<State>, shown: Viewport)
   }
 }
 
-pub view VerdictLane(states: Track<State>, shown: Viewport) {
-  <div class="lane verdict">
+pub view StateLane(states: Track<State>, shown: Viewport) {
+  <div class="lane states">
     <StateMarks states={states} painted={back_to_front} shown={shown}/>
   </div>
 }

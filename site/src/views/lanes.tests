@@ -12,18 +12,18 @@ test "an overrun is drawn as one incident, and is down only after its window" {
   look_at(tab, "2026-03-15 00:00", "2026-03-15 05:00")
   expect drawn(tab, ".window", 300.0) == (60.0, 180.0)
   expect drawn(tab, ".incident", 300.0) == (81.0, 265.0)
-  expect drawn(tab, ".verdict .is-maintenance", 300.0) == (60.0, 180.0)
-  expect drawn(tab, ".verdict .is-down", 300.0) == (180.0, 265.0)
+  expect drawn(tab, ".states .is-maintenance", 300.0) == (60.0, 180.0)
+  expect drawn(tab, ".states .is-down", 300.0) == (180.0, 265.0)
   expect tab.texts(css(".window")) == ["Database migration"]
 }
 
-test "a location's silence is shaded in its own row, and everyone's in the verdict" {
+test "a location's silence is shaded in its own row, and everyone's in the row of states" {
   tab = open_tab("/")
   look_at(tab, "2026-05-08", "2026-05-12")
-  expect drawn(tab, ".verdict .is-unknown", 96.0) == (18.0, 81.0)
+  expect drawn(tab, ".states .is-unknown", 96.0) == (18.0, 81.0)
   look_at(tab, "2026-07-01", "2026-08-01")
   expect drawn(tab, ".location .is-silent", 31.0) == (9.0, 21.0)
-  expect tab.count(css(".verdict .mark")) == 0
+  expect tab.count(css(".states .mark")) == 0
 }
 
 test "single probes appear once there's room for them" {
@@ -38,12 +38,12 @@ test "single probes appear once there's room for them" {
   expect tab.count(css(".probe.failed")) == 60 and tab.count(css(".incident")) == 0
 }
 
-test "flickers are one incident, and still separate in the verdict" {
+test "flickers are one incident, and still separate in the row of states" {
   set_time_limit(2m)
   tab = open_tab("/")
   look_at(tab, "2026-04-22 13:00", "2026-04-22 16:00")
   expect tab.texts(css(".incident")) == ["6 outages joined"]
-  expect tab.count(css(".verdict .is-down")) == 6
+  expect tab.count(css(".states .is-down")) == 6
 }
 
 test "each probe is drawn at its own time, in its own location's row" {

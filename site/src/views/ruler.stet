@@ -10,7 +10,7 @@ import ../viewport { Viewport }
 import ../wording
 import ./bars { Bars }
 import ./inspector { Inspector }
-import ./lanes { IncidentLane, LocationLane, VerdictLane, WindowLane }
+import ./lanes { IncidentLane, LocationLane, StateLane, WindowLane }
 import ./legend { Legend }
 import ./overview { Overview }
 import ./stretch { Stretch }
@@ -93,7 +93,7 @@ view Rows(shown: Viewport) {
       <Bars states={findings.judged.states} target={findings.target} shown={shown}/>
     </div>
     <div class="lane-row" on.pointerenter={pointer.enter(:other)}>
-      <VerdictLane states={findings.judged.states} shown={shown}/>
+      <StateLane states={findings.judged.states} shown={shown}/>
     </div>
     <div class="lane-row" on.pointerenter={pointer.enter(:incidents)}>
       <IncidentLane all={findings.ledger.incidents} states={findings.judged.states} shown={shown}/>
@@ -110,7 +110,7 @@ view Rows(shown: Viewport) {
     } else {
       for service in findings.chosen key service.name {
         <div class="lane-row service" on.pointerenter={pointer.enter(:other)}>
-          <VerdictLane states={service.timeline.states} shown={shown}/>
+          <StateLane states={service.timeline.states} shown={shown}/>
         </div>
       }
     }

@@ -1,9 +1,9 @@
 // The selected period's figures.
 import widgets/toasts
+import ../rules/conclusion { Conclusion }
 import ../rules/report { Report, Standing }
 import ../rules/tally { Tally }
 import ../rules/timeline { State }
-import ../rules/verdict { Verdict }
 import ../state/evidence
 import ../state/findings
 import ../state/selection
@@ -47,7 +47,7 @@ action copy_report() {
   }
 }
 
-fn tone(found: Verdict) -> Literal {
+fn tone(found: Conclusion) -> Literal {
   match found {
     :overall(:meets) => "success"
     :overall(:may_miss) | :service_may_miss => "warning"
@@ -57,7 +57,7 @@ fn tone(found: Verdict) -> Literal {
 
 pub view Badge(report: Report, alone: [Standing]) {
   standing = report.standing() else return
-  found = verdict.decide(standing, alone)
+  found = conclusion.decide(standing, alone)
 
   <span class="badge {tone(found)}">{wording.badge(found, report.target)}</span>
 }

@@ -49,7 +49,7 @@ proof fn figures_follow_totals(combined: Report, alone: Report) {
   }
 }
 
-// Only a stricter own target can be missed while they meet theirs. `verdict.decide` covers that.
+// Only a stricter own target can be missed while they meet theirs. `conclusion.decide` covers that.
 pub proof fn together_never_looks_better(
   parts: [Timeline],
   own: Timeline,

@@ -2,10 +2,10 @@
 import ./report { Standing }
 
 // In the last two, they'd meet their target together, but one of them falls short of its own.
-pub type Verdict = overall(Standing) | service_misses | service_may_miss
+pub type Conclusion = overall(Standing) | service_misses | service_may_miss
 
 // `alone` is how each chosen service that was measured stands against its own target.
-pub fn decide(combined: Standing, alone: [Standing]) -> Verdict {
+pub fn decide(combined: Standing, alone: [Standing]) -> Conclusion {
   spec all_meet = every own in alone { own == :meets }
   claim (result == :overall(combined)) == (combined != :meets or all_meet)
   claim (result == :service_misses) == (combined == :meets and alone.has(:misses))
