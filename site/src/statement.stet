@@ -1,8 +1,9 @@
 // A period's report as plain text, to paste into a ticket or an email.
 import ./pasted/skipped { Skipped }
 import ./policy { Policy }
+import ./rules/conclusion
 import ./rules/ledger { Charge }
-import ./rules/report { Report }
+import ./rules/report { Report, Standing }
 import ./rules/timeline { State }
 import ./service_report { ServiceReport }
 import ./wording { duration, percent }
@@ -39,24 +40,24 @@ pub fn write(
 fn doubts_about(report: Report, services: [ServiceReport]) -> List<Text> {
   var doubts = List<Text>()
   if wording.unconfirmed(report) is some(sentence) { doubts.push(sentence) }
-  if report.standing() == :may_miss {
-    doubts.push("Warning: {wording.standing(:may_miss, report.target)}")
+  combined = report.standing() else return doubts
+  if combined == :may_miss {
+    doubts.push("Warning: {wording.standing(combined, report.target)}")
   }
 
-  // With no warning, a reader would take it that every promise was kept.
-  if report.standing() == :meets { doubts += services.filter_map(shortfall) }
-
-  doubts
+  doubts + services.filter_map(service => warning_about(service, combined))
 }
 
-fn shortfall(service: ServiceReport) -> Text? {
-  verb = match try service.report.standing() {
-    :meets => return none
-    :may_miss => "may miss"
-    :misses => "misses"
+// Where the badge can only say that a service falls short, this says which.
+fn warning_about(service: ServiceReport, combined: Standing) -> Text? {
+  verb = match conclusion.decide(combined, [try service.report.standing()]) {
+    :overall(_) => return none
+    :service_may_miss => "may miss"
+    :service_misses => "misses"
   }
 
-  "Warning: {wording.among_several(service.name)} {verb} its own target of {wording.target(service.report.target)}"
+  name = wording.among_several(service.name)
+  "Warning: {name} {verb} its own target of {wording.target(service.report.target)}"
 }
 
 fn describe(charge: Charge) -> Text {

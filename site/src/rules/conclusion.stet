@@ -20,6 +20,13 @@ pub fn decide(combined: Standing, alone: [Standing]) -> Conclusion {
   if alone.has(:may_miss) { :service_may_miss } else { :overall(:meets) }
 }
 
+// The badge decides for all the services at once, and the copied report for each in turn. So the
+// report has a warning about some service exactly when the badge speaks of one.
+pub proof fn each_in_turn_agrees(combined: Standing, alone: [Standing]) {
+  claim (decide(combined, alone) == :overall(combined))
+    == every own in alone { decide(combined, [own]) == :overall(combined) }
+}
+
 expect decide(:meets, [:meets, :meets]) == :overall(:meets)
 expect decide(:meets, [:meets, :may_miss]) == :service_may_miss
 expect decide(:meets, [:may_miss, :misses]) == :service_misses

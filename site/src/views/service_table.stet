@@ -7,7 +7,7 @@ import ../state/findings
 import ../state/selection
 import ../targets
 import ../wording
-import ./summary { Badge }
+import ./badge { Badge }
 
 data Row { name: Text }
 
@@ -95,8 +95,12 @@ view Figure(name: Str, field: Str) {
 
   match field {
     "availability" => "{report.tally.availability().map(wording.percent) else "–"}"
-    "standing" if report.standing() is none => <span class="badge">"Not measured"</span>
-    "standing" => <Badge report={report} alone={[]}/>
+    // A row is about one service, so there's no other that could fall short.
+    "standing" if report.standing() is some(own) => <Badge
+      found={:overall(own)}
+      target={report.target}
+    />
+    "standing" => <span class="badge">"Not measured"</span>
     "down" => "{wording.duration(report.tally.down)}"
     else => <span class.danger={left < 0}>{wording.balance(left)}</span>
   }

@@ -1,7 +1,7 @@
 // The selected period's figures.
 import widgets/toasts
-import ../rules/conclusion { Conclusion }
-import ../rules/report { Report, Standing }
+import ../rules/conclusion
+import ../rules/report { Report }
 import ../rules/tally { Tally }
 import ../rules/timeline { State }
 import ../state/evidence
@@ -9,6 +9,7 @@ import ../state/findings
 import ../state/selection
 import ../statement
 import ../wording { duration, percent }
+import ./badge { Badge }
 import ./incident_table { IncidentLink }
 import ./inspector { SecondCard }
 import ./period_picker { PeriodFields, PeriodHeading }
@@ -47,21 +48,6 @@ action copy_report() {
   }
 }
 
-fn tone(found: Conclusion) -> Literal {
-  match found {
-    :overall(:meets) => "success"
-    :overall(:may_miss) | :service_may_miss => "warning"
-    :overall(:misses) | :service_misses => "danger"
-  }
-}
-
-pub view Badge(report: Report, alone: [Standing]) {
-  standing = report.standing() else return
-  found = conclusion.decide(standing, alone)
-
-  <span class="badge {tone(found)}">{wording.badge(found, report.target)}</span>
-}
-
 view Availability(report: Report) {
   live alone = selection.by_chosen_service.filter_map(it => it.report.standing())
 
@@ -70,7 +56,9 @@ view Availability(report: Report) {
     if report.tally.availability() is some(share) {
       <dd class="headline">
         <strong>{percent(share)}</strong>
-        <Badge report={report} alone={@alone}/>
+        if report.standing() is some(combined) {
+          <Badge found={conclusion.decide(combined, @alone)} target={report.target}/>
+        }
       </dd>
       if report.tally.unknown > 0 and report.tally.worst_case() is some(worst) {
         <dd class="note">"{percent(worst)} if all the unknown time was down"</dd>
