@@ -1,7 +1,8 @@
-import test_tabs { css, open_tab, wait }
+import test_tabs { css, open_tab }
 import ./testing/dates { at }
-import ./testing/measuring { every_second, totals }
-import ./testing/steps { drop_file, gap_field, load_example, quorum_field }
+import ./testing/examples { window_for, with_staging }
+import ./testing/measuring { every_second, incidents, shown, totals }
+import ./testing/steps { drop_file, load_example, open_with }
 import ./timestamps
 
 with test_tabs
@@ -28,30 +29,37 @@ test "a whole year of a team's own checks can be loaded" {
   expect tab.texts(css(".incidents h2")) == ["365 incidents in 2025"]
 }
 
+// The first service fails all through 1 June, and the second all through 2 June.
+fn year_of_five_services() -> Text {
+  var text = "time,service,location,result\n"
+  for step in 0..365 * 288 {
+    time = timestamps.write(at("2026-01-01") + step * 300)
+    for number in 1..=5 {
+      outcome = if number <= 2 and time.starts_with("2026-06-0{number}") { "down" } else { "up" }
+      for name in ["Oslo", "Lima", "Perth"] { text.add("{time},s{number},{name},{outcome}\n") }
+    }
+  }
+
+  text
+}
+
+test "a whole year of five services can be loaded" {
+  set_time_limit(8m)
+  tab = open_tab("/")
+  drop_file(tab, "Checks", year_of_five_services())
+  tab.click("Load")
+  expect shown(tab, "#source") == "Your results: 1,576,800 checks from 3 locations, for 5 services"
+  expect shown(tab, ".services tbody tr > :nth-child(2)")
+    == "99.726% | 99.726% | 100% | 100% | 100%"
+  expect shown(tab, "#period, .headline strong") == "2026 | 99.452%"
+  expect totals(tab) == "363d | 2d | 0s | 0s"
+  expect incidents(tab) == "1 Jun 2026, 00:00 | 2d | 1 | 2d | – | s1, s2"
+}
+
 test "the page fits a phone" {
   tab = open_tab("/")
   tab.resize(360, 740)
   expect not tab.overflows_horizontally(css("html"))
-}
-
-test "two tabs that change different rules keep both changes" {
-  set_time_limit(2m)
-  (first, second) = (open_tab("/"), open_tab("/"))
-  first.type(gap_field, "0")
-  second.type(quorum_field, "3 of 4")
-  first.press("enter")
-  expect first.value(quorum_field) == second.value(quorum_field)
-  for tab in [first, second] { expect tab.is_visible("17 incidents in 2026") }
-}
-
-test "the wheel takes over from a glide that's under way" {
-  tab = open_tab("/")
-  tab.click("Zoom in")
-  wait(100ms)
-  tab.scroll_by(css(".rows"), 0.0, -100.0)
-  stopped_at = tab.attribute(css(".lens"), "style")
-  wait(1s)
-  expect tab.attribute(css(".lens"), "style") == stopped_at
 }
 
 test "clicking and typing at random breaks nothing" {
@@ -59,5 +67,12 @@ test "clicking and typing at random breaks nothing" {
   tab = open_tab("/")
   tab.set_frame_rate(5)
   if each(false, true) { load_example(tab) }
+  tab.run_random_steps(40)
+}
+
+test "clicking and typing at random breaks nothing, with several services" {
+  set_time_limit(5m)
+  tab = open_with(with_staging, windows: window_for("api", "14:05", "14:30"))
+  tab.set_frame_rate(5)
   tab.run_random_steps(40)
 }

@@ -1,7 +1,11 @@
 import test_tabs { css, open_tab }
-import ../testing/examples { crossed_services, expect_services_apart, the_outage, three_checks }
-import ../testing/measuring { figures, headers_in_the_way, listed, problems, shown }
-import ../testing/steps { fill_in }
+import ../testing/examples {
+  api_and_web, crossed_services, expect_services_apart, the_outage, three_checks,
+}
+import ../testing/measuring {
+  copied_report, figures, headers_in_the_way, listed, problems, shown, totals,
+}
+import ../testing/steps { fill_in, select_hour }
 import ../testing/typing { Divider }
 
 // What can happen to a header. It's written with commas, and its first column is for a time.
@@ -143,4 +147,22 @@ test "a repeated header can be skipped, and so can one that names no services" w
   fill_in(tab, three_checks("Time (UTC),Location,Result", "up", "down"))
   tab.click("Skip 1 line and load")
   expect figures(tab) == the_outage
+}
+
+test "a check with no service is counted as skipped, whatever is chosen" with test_tabs {
+  set_time_limit(3m)
+  notice = "1 line of checks couldn't be read and was left out."
+  tab = open_tab("/")
+  fill_in(tab, "{api_and_web.replace("service", "monitor")}\n2026-03-09 14:05,,Oslo,down")
+  expect problems(tab) == "Line 20: The service is missing."
+  tab.click("Skip 1 line and load")
+  select_hour(tab)
+  expect totals(tab) == "30m | 25m | 0s | 5m"
+  expect shown(tab, "#skipped") == notice and copied_report(tab).lines().has(notice)
+
+  tab.click("Only api")
+  report = copied_report(tab)
+  expect shown(tab, "#skipped") == notice and report.contains("(UTC)\nService: api\n{notice}\n")
+  expect report.contains("\nAn outage takes 2 of 2 locations. A check")
+    and not report.contains("web")
 }

@@ -89,3 +89,13 @@ test "a touch that's canceled, or becomes a pinch, puts the selection back" {
 
   expect tab.texts(css("#period")) == ["May 2026"]
 }
+
+test "the wheel takes over from a glide that's under way" {
+  tab = open_tab("/")
+  tab.click("Zoom in")
+  wait(100ms)
+  tab.scroll_by(css(".rows"), 0.0, -100.0)
+  stopped_at = tab.attribute(css(".lens"), "style")
+  wait(1s)
+  expect tab.attribute(css(".lens"), "style") == stopped_at
+}

@@ -1,7 +1,7 @@
 // The checks and windows that page tests paste.
 import test_tabs { BrowserTab }
 import ./measuring { figures, problems, shown }
-import ./steps { fill_in }
+import ./steps { fill_in, open_with, select }
 
 // One line misspells Oslo, so an outage takes two locations and only one is reporting.
 pub const lone_failures = """
@@ -96,4 +96,11 @@ pub fn expect_the_outage(tab: BrowserTab, checks: Str) {
 pub fn expect_services_apart(tab: BrowserTab) {
   expect shown(tab, ".services label") == "api | web"
   expect figures(tab) == "0s | 10m | 0s | 0s | 0.000% | Misses 99.9%"
+}
+
+// The first twenty minutes of `unconfirmed_api`.
+pub fn open_unconfirmed(windows: Str? = none) -> BrowserTab {
+  tab = open_with(unconfirmed_api, windows: windows)
+  select(tab, "2026-03-09 14:00", "2026-03-09 14:20")
+  tab
 }

@@ -1,6 +1,7 @@
 import test_tabs { css, open_tab, wait }
-import ../testing/measuring { drawn }
-import ../testing/steps { look_at }
+import ../testing/examples { api_and_web }
+import ../testing/measuring { drawn, explanation, row_names }
+import ../testing/steps { look_at, open_with, select }
 
 with test_tabs
 
@@ -51,4 +52,27 @@ test "the tape is labeled at round times, in their places" {
   expect tab.texts(css(".tape .tick span")).join(" ")
     == "10:00 10:05 10:10 10:15 10:20 10:25 10:30 10:35"
   expect drawn(tab, ".tape :nth-child(2 of .labeled)", 40.0).0 == 7.0
+}
+
+test "each service has a row on the ruler, and a line in the explanation of a second" {
+  set_time_limit(2m)
+  tab = open_with(api_and_web)
+  look_at(tab, "2026-03-09 14:00", "2026-03-09 15:00")
+  expect row_names(tab) == "api | web" and tab.count(css(".location")) == 0
+  expect drawn(tab, ":nth-child(1 of .service) .is-down", 60.0) == (10.0, 30.0)
+  expect drawn(tab, ":nth-child(2 of .service) .is-down", 60.0) == (25.0, 35.0)
+  expect drawn(tab, ".service .is-unknown", 60.0) == (45.0, 50.0)
+
+  tab.press_in("Explain its first second", "enter")
+  for (time, said) in [
+    ("14:00", "Up | Every chosen service is up. | api | Up | web | Up"),
+    ("14:10", "Down | At least one service is down. | api | Down | web | Up"),
+    (
+      "14:45",
+      "Unknown | No service is down, but at least one is unknown. | api | Up | web | Unknown",
+    ),
+  ] {
+    select(tab, "2026-03-09 {time}", "2026-03-09 15:00")
+    expect explanation(tab) == "9 Mar 2026, {time} | {said}"
+  }
 }

@@ -1,5 +1,5 @@
 import test_tabs { BrowserTab, css, open_blank_tab, open_tab }
-import ../testing/examples { crossed_services, late_api_window, uneven_services }
+import ../testing/examples { crossed_services, late_api_window, uneven_services, with_staging }
 import ../testing/measuring { every_second, shown, totals }
 import ../testing/steps {
   enter, gap_field, lifetime_field, load, look_at, open_with, own_target_field, quorum_field,
@@ -130,4 +130,22 @@ test "the note about fewer locations is only for several services" {
     == "For a service with fewer locations than that, all of its own must agree."
   tab.click("Only web")
   expect shown(tab, ".rules .note") == ""
+}
+
+test "the warning about rare checks is only for the chosen services" {
+  set_time_limit(2m)
+  tab = open_with("{with_staging}\n2026-03-09 14:00,staging,Oslo,up")
+  expect tab.has_text(css(".rules .alert"), "allow at least 50 minutes")
+  tab.click("staging")
+  expect tab.count(css(".rules .alert")) == 0
+}
+
+test "two tabs that change different rules keep both changes" {
+  set_time_limit(2m)
+  (first, second) = (open_tab("/"), open_tab("/"))
+  first.type(gap_field, "0")
+  second.type(quorum_field, "3 of 4")
+  first.press("enter")
+  expect first.value(quorum_field) == second.value(quorum_field)
+  for tab in [first, second] { expect tab.is_visible("17 incidents in 2026") }
 }

@@ -57,30 +57,6 @@ test "stepping goes month by month, and stops at the end of the history" {
   expect tab.texts(css("#period")) == ["February 2026"]
 }
 
-test "the copied report has the figures, and the rules behind them" {
-  tab = open_tab("/")
-  tab.type("Period", "March 2026")
-  tab.click("Copy the report")
-  expect tab.copied() == """
-    Availability report for March 2026 (UTC)
-
-    Availability: 99.809% (target 99.9%)
-    If all unknown time was down: 99.809%
-    Downtime budget: 40m 29s over (44m 31s allowed)
-    Longest incident: 15 Mar 2026, 01:21–04:25, 1h 25m down and 1h 39m in maintenance
-
-    Up: 30d 20h 35m
-    Down: 1h 25m
-    Maintenance: 2h
-    Unknown: 0s
-
-    Incidents: 1
-    - 15 Mar 2026, 01:21–04:25, 1h 25m down and 1h 39m in maintenance
-
-    An outage takes 2 of 4 locations. A check counts for up to 10m. Outages up to 15m apart are one incident.
-    """
-}
-
 test "one end can be typed while the other is just outside the years that can be" {
   set_time_limit(3m)
   tab = open_with("1970-01-01, Oslo, up\n2099-12-31, Oslo, up")

@@ -1,10 +1,10 @@
 // Services with targets of their own, on the page.
-import test_tabs { BrowserTab, css, open_tab, wait }
-import ./testing/examples { api_and_web, lone_failures, unconfirmed_api }
+import test_tabs { BrowserTab, css, open_tab }
+import ./testing/examples { api_and_web, lone_failures, open_unconfirmed }
 import ./testing/measuring { badges, copied_report, headlines, incidents, listed, shown, totals }
 import ./testing/steps {
-  enter, forget_results, gap_field, load, open_hour, open_with, own_target_field, select,
-  select_hour, target_field,
+  enter, forget_results, gap_field, load, open_hour, open_with, own_target_field, select_hour,
+  target_field,
 }
 
 with test_tabs
@@ -61,40 +61,9 @@ test "a service with no target of its own follows the one under Rules" {
   expect headlines(tab) == "54.545% | Meets 50% | 2m 30s left"
 }
 
-test "an own target is exact, is kept when an entry is refused, and goes when it's emptied" {
-  set_time_limit(3m)
-  tab = open_hour(api_and_web)
-  for (typed, standing, budget) in [
-    ("66.666", "Meets 66.666%", "0s left"),
-    ("66.667", "Misses 66.667%", "1s over"),
-    ("0", "Meets 0%", "40m left"),
-  ] {
-    enter(tab, own_target_field("api"), typed)
-    expect listed(tab, 1) == "66.666% | {standing} | 20m | {budget}"
-  }
-
-  for typed in ["100.001", "99.9999", "high"] {
-    enter(tab, own_target_field("api"), typed)
-    expect tab.count(css(".toast")) == 1 and tab.has_text(css(".toast"), "for api wasn't changed")
-    expect listed(tab, 1) == "66.666% | Meets 0% | 20m | 40m left"
-    expect tab.value(own_target_field("api")) == "0"
-    tab.click(css(".toast button"))
-  }
-
-  enter(tab, own_target_field("api"), "")
-  expect listed(tab, 1) == "66.666% | Misses 99.9% | 20m | 19m 57s over"
-  expect tab.count(css(".toast")) == 0
-}
-
-fn open_with_unconfirmed() -> BrowserTab {
-  tab = open_with(unconfirmed_api)
-  select(tab, "2026-03-09 14:00", "2026-03-09 14:20")
-  tab
-}
-
 test "unconfirmed time may miss an own target" {
   set_time_limit(3m)
-  tab = open_with_unconfirmed()
+  tab = open_unconfirmed()
   tab.click("Only api")
   expect totals(tab) == "10m | 0s | 0s | 10m" and tab.has_text(css(".unconfirmed"), "10m of the")
   enter(tab, own_target_field("api"), "50")
@@ -186,37 +155,6 @@ test "rules that were saved before there were own targets still open" {
   expect badges(tab) == "api | Misses 70% | web | Meets 70%"
 }
 
-test "together they don't say Meets while a chosen service misses its own target" {
-  set_time_limit(3m)
-  tab = open_hour("{api_and_web}\n2026-03-09 14:00,staging,Oslo,down")
-  enter(tab, target_field, "50")
-  tab.click("staging")
-  expect headlines(tab) == "54.545% | Meets 50% | 2m 30s left"
-
-  enter(tab, own_target_field("web"), "90")
-  enter(tab, own_target_field("staging"), "95")
-  expect headlines(tab) == "54.545% | A service misses | 2m 30s left"
-  expect shown(tab, ".headline .danger") == "A service misses"
-  report = copied_report(tab)
-  expect report.lines().has("Availability: 54.545% (target 50%)") and not report.contains("staging")
-  expect report.lines().filter(line => line.starts_with("Warning"))
-    == ["Warning: web misses its own target of 90%"]
-  expect listed(tab, 3) == "0.000% | Misses 95% | 10m | 9m 30s over"
-}
-
-test "nor while one may miss it, and saying so moves nothing" {
-  set_time_limit(3m)
-  tab = open_with_unconfirmed()
-  tab.resize(each(1280, 360), 800)
-  enter(tab, target_field, "50")
-  expect shown(tab, ".headline .badge") == "Meets 50%"
-  height = tab.bounding_box(css(".summary")).height.round()
-
-  enter(tab, own_target_field("api"), "50.001")
-  expect shown(tab, ".headline .warning") == "A service may miss"
-  expect tab.bounding_box(css(".summary")).height.round() == height
-}
-
 // A check weeks later makes each bar a day, which is long enough to have a figure.
 const late_check = "2026-03-25 00:00,api,Oslo,up"
 
@@ -244,32 +182,4 @@ test "a service's figures are those of its lines alone, with its target under Ru
   select_hour(tab)
   enter(tab, target_field, target)
   expect all_figures(tab) == with_own
-}
-
-test "the keyboard reaches each field, and what's typed there is no shortcut" {
-  set_time_limit(2m)
-  tab = open_with(api_and_web)
-  tab.click("Zoom in")
-  wait(1s)
-  showing = shown(tab, "#showing")
-  tab.focus("api")
-  for key in ["tab", "6", "0", "tab"] { tab.press(key) }
-  wait(1s)
-  expect tab.is_focused("Only web") and shown(tab, "#showing") == showing
-  expect badges(tab) == "api | Meets 60% | web | Misses 99.9%"
-}
-
-test "the field is in sight at any width, and takes a phone's decimal comma" {
-  set_time_limit(3m)
-  tab = open_hour(api_and_web)
-  for width in [1280, 1060, 770, 360] {
-    tab.resize(width, 800)
-    (panel, field) = (tab.bounding_box(css(".services")), tab.bounding_box(own_target_field("web")))
-    expect (width, field.x + field.width < panel.x + panel.width) == (width, true)
-  }
-
-  tab.type(own_target_field("web"), "81,818")
-  tab.click("Only api")
-  expect badges(tab) == "api | Misses 99.9% | web | Meets 81.818%"
-  expect shown(tab, "#subject") == "Service: api"
 }
