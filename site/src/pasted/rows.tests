@@ -1,4 +1,7 @@
+import test_tabs { css, open_tab }
+import ../testing/measuring { every_second, totals }
 import ../testing/reading { check_count, locations_in, outline }
+import ../testing/steps { fill_in }
 import ../testing/typing { Divider, Phrase, Unseen, prose_of }
 import ./checks
 
@@ -125,4 +128,20 @@ test "a quote that's left open hides neither a time of day nor a second check" {
     each("1970-01-01,Oslo,down,\"14:05", "1970-01-01,Oslo,up,\"ok\r1970-01-02,Oslo,down")
   )
   expect locations_in(found).is_empty() and found.problems.size == 1
+}
+
+test "a failure whose quoted message runs over two lines is still an outage" with test_tabs {
+  set_time_limit(2m)
+  tab = open_tab("/")
+  fill_in(tab, """
+    time,location,result,message
+    2026-03-09 14:00,Oslo,up,
+    2026-03-09 14:05,Oslo,down,"timeout
+    after 30s"
+    2026-03-09 14:10,Oslo,up,
+    """)
+  expect tab.texts(css(".found")) == ["3 checks from 1 location", "0 windows"]
+  expect tab.texts(css(".problems li")).map(it => "{it.cut(':').0}") == ["Line 4"]
+  tab.click("Skip 1 line and load")
+  expect totals(tab) == "6m | 5m | 0s | 0s" and every_second(tab) == "11m"
 }

@@ -1,11 +1,11 @@
-import test_tabs { css, open_tab }
+import test_tabs { BrowserTab, css, open_tab }
 import ../testing/examples {
-  api_and_web, crossed_services, expect_services_apart, the_outage, three_checks,
+  api_and_web, crossed_services, expect_services_apart, lone_failures, the_outage, three_checks,
 }
 import ../testing/measuring {
   copied_report, figures, headers_in_the_way, listed, problems, shown, totals,
 }
-import ../testing/steps { fill_in, select_hour }
+import ../testing/steps { fill_in, forget_results, reload_with_saved, select, select_hour }
 import ../testing/typing { Divider }
 
 // What can happen to a header. It's written with commas, and its first column is for a time.
@@ -165,4 +165,87 @@ test "a check with no service is counted as skipped, whatever is chosen" with te
   expect shown(tab, "#skipped") == notice and report.contains("(UTC)\nService: api\n{notice}\n")
   expect report.contains("\nAn outage takes 2 of 2 locations. A check")
     and not report.contains("web")
+}
+
+// What the page and the copied report, which have to agree, say of lines that were skipped.
+fn said_of_skipped(tab: BrowserTab) -> Text {
+  notice = shown(tab, "#skipped")
+  expect copied_report(tab).lines().filter(line => line.contains("left out")).join("\n") == notice
+  notice
+}
+
+test "skipped lines are owned up to until results without any are loaded" with test_tabs {
+  set_time_limit(3m)
+  notice = "2 lines of checks and 1 line of windows couldn't be read and were left out."
+  tab = open_tab("/")
+  fill_in(tab, "{lone_failures}\nrubbish\n2026-03-09 14:50,Oslo,maybe", windows: "tomorrow")
+  tab.click("Skip 3 lines and load")
+  expect said_of_skipped(tab) == notice
+
+  tab.reload()
+  expect said_of_skipped(tab) == notice
+
+  select(tab, "2026-03-10", "2026-03-11")
+  expect said_of_skipped(tab) == notice
+
+  fill_in(tab, lone_failures, windows: "")
+  tab.click("Close")
+  expect said_of_skipped(tab) == notice
+
+  tab.click("Open your results")
+  tab.click("Load")
+  expect said_of_skipped(tab) == ""
+}
+
+// Each step has how many bad lines of checks and of windows it types, and what's said after it.
+test "what's said to be skipped is true of the results on show, however they got there"
+    with test_tabs {
+  set_time_limit(5m)
+  one_check = "1 line of checks couldn't be read and was left out."
+  one_window = "1 line of windows couldn't be read and was left out."
+  many_windows = "7 lines of windows couldn't be read and were left out."
+  both = "1 line of checks and 1 line of windows couldn't be read and were left out."
+  tab = open_tab("/")
+  for (step, bad_checks, bad_windows, notice) in [
+    ("edit", 3, 3, ""),
+    ("load", 1, 0, one_check),
+    ("edit", 5, 2, one_check),
+    ("fail to save", 0, 7, many_windows),
+    ("reload", 0, 0, one_check),
+    ("sample", 0, 0, ""),
+    ("reload", 0, 0, ""),
+    ("load", 0, 1, one_window),
+    ("load", 0, 0, ""),
+    ("edit", 2, 2, ""),
+    ("load", 1, 1, both),
+    ("forget", 0, 0, ""),
+  ] {
+    match step {
+      "reload" => tab.reload()
+      "sample" => tab.click("Load the sample year")
+      "forget" => {
+        forget_results(tab)
+        tab.click("Close")
+      }
+      else => {
+        tab.set_storage_full(step == "fail to save")
+        fill_in(
+          tab,
+          "2026-01-01 10:00,Oslo,up\n" + "?\n".repeat(bad_checks),
+          windows: "?\n".repeat(bad_windows),
+        )
+        tab.click(css(if step == "edit" { ".paste .close" } else { ".paste .primary" }))
+        tab.set_storage_full(false)
+      }
+    }
+
+    expect (step, said_of_skipped(tab)) == (step, "{notice}")
+  }
+}
+
+test "saved results own up to a line that has become unreadable" with test_tabs {
+  set_time_limit(2m)
+  tab = open_tab("/")
+  _ = reload_with_saved(tab, three_checks("time,location,ms,result", "120,up", "30,250,timeout"))
+  expect shown(tab, "#skipped") == "1 line of checks couldn't be read and was left out."
 }

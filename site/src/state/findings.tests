@@ -155,3 +155,9 @@ test "one service's window doesn't hide another's unconfirmed failures" {
     == "10m of the unknown time had only failing checks: 50.000% if that was down"
   expect shown(tab, ".services .badge") == "May miss 99.9% | Meets 99.9%"
 }
+
+test "a team with one location still has outages" {
+  set_time_limit(2m)
+  tab = open_with("2026-01-01 10:00, Oslo, down\n2026-01-01 10:04, Oslo, up")
+  expect tab.texts(css("#longest strong")) == ["4m down"]
+}

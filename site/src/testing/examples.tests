@@ -104,3 +104,6 @@ pub fn open_unconfirmed(windows: Str? = none) -> BrowserTab {
   select(tab, "2026-03-09 14:00", "2026-03-09 14:20")
   tab
 }
+
+// What the top of the page says after `load_example`.
+pub const example_counts = "Your results: 10 checks from 2 locations"

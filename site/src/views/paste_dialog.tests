@@ -1,7 +1,7 @@
 import test_tabs { BrowserTab, css, open_tab }
 import ../testing/examples { uneven_services }
 import ../testing/measuring { every_second, problems, totals }
-import ../testing/steps { drop_file, fill_in, open_with, reload_with_saved }
+import ../testing/steps { drop_file, fill_in, reload_with_saved }
 
 with test_tabs
 
@@ -53,12 +53,6 @@ test "the bad lines that aren't explained are still counted" {
   expect tab.is_visible("Skip 7 lines and load")
 }
 
-test "a team with one location still has outages" {
-  set_time_limit(2m)
-  tab = open_with("2026-01-01 10:00, Oslo, down\n2026-01-01 10:04, Oslo, up")
-  expect tab.texts(css("#longest strong")) == ["4m down"]
-}
-
 test "closing the dialog keeps what was typed, and loads nothing" {
   set_time_limit(2m)
   tab = open_dialog()
@@ -69,9 +63,14 @@ test "closing the dialog keeps what was typed, and loads nothing" {
   expect tab.value("Checks") == "2026-01-01 10:00, Oslo, up"
 }
 
+// These are too long to edit in a field.
+fn many_checks() -> Text {
+  List.filled_by(6000, i => "{1_767_225_600 + i * 60},Oslo,up").join("\n")
+}
+
 test "a long paste or file is read in full, without going into the field" {
   tab = open_dialog()
-  text = List.filled_by(6000, i => "{1_767_225_600 + i * 60},Oslo,up").join("\n")
+  text = many_checks()
   if each(false, true) {
     tab.paste("Checks", text)
   } else {
@@ -91,16 +90,12 @@ test "a file that isn't text is refused" {
   expect tab.is_visible("That file isn't UTF-8 text.")
 }
 
-fn many_checks(ending: Str) -> Text {
-  List.filled_by(6000, i => "{1_767_225_600 + i * 60},Oslo,up{ending}").join("")
-}
-
 test "a long paste after a Windows file goes at the caret, and not into its last check" {
   set_time_limit(2m)
   tab = open_dialog()
   drop_file(tab, "Checks", "2026-03-09 14:00,Oslo,down\r\n".repeat(3))
   tab.press_in("Checks", "ctrl+end")
-  tab.paste("Checks", many_checks("\n"))
+  tab.paste("Checks", "{many_checks()}\n")
   expect tab.texts(css(".found, .problems li")) == ["6,003 checks from 1 location", "0 windows"]
 }
 
@@ -157,25 +152,6 @@ test "a file replaces what's in a field only if the person agrees" {
     tab.click("Replace")
     expect tab.texts(css(".found")).any(it => it.starts_with("{count.with_commas()} "))
   }
-}
-
-test "a failure whose quoted message runs over two lines is still an outage" {
-  set_time_limit(2m)
-  tab = open_dialog()
-  tab.type(
-    "Checks",
-    """
-      time,location,result,message
-      2026-03-09 14:00,Oslo,up,
-      2026-03-09 14:05,Oslo,down,"timeout
-      after 30s"
-      2026-03-09 14:10,Oslo,up,
-      """,
-  )
-  expect tab.texts(css(".found")) == ["3 checks from 1 location", "0 windows"]
-  expect tab.texts(css(".problems li")).map(it => "{it.cut(':').0}") == ["Line 4"]
-  tab.click("Skip 1 line and load")
-  expect totals(tab) == "6m | 5m | 0s | 0s" and every_second(tab) == "11m"
 }
 
 test "four lines that can be skipped are listed, and four that can't" {
