@@ -1,11 +1,22 @@
 import test_tabs { css, open_tab }
 import ./testing/dates { at }
 import ./testing/examples { window_for, with_staging }
-import ./testing/measuring { every_second, incidents, shown, totals }
+import ./testing/measuring { copied_report, every_second, incidents, shown, totals }
 import ./testing/steps { drop_file, load_example, open_with }
 import ./timestamps
 
 with test_tabs
+
+const readme: Str = embed "../../README.md"
+
+test "README.md's first example gives the report that it shows" {
+  set_time_limit(2m)
+  [_, checks, _, windows, _, report, ..] =
+    readme.split_text("```\n").list() else panic("README.md has no example")
+  tab = open_with(checks, windows: windows)
+  expect shown(tab, ".headline strong") == "85.365%"
+  expect copied_report(tab) == report.trim()
+}
 
 // Three locations check every five minutes, and all of them fail at noon each day.
 fn year_of_checks() -> Text {
