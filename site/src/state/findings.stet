@@ -40,13 +40,14 @@ live quorums =
   Map.of(evidence.services, it => (it.name, @settings.quorum_among(it.history.locations.size)))
 
 // Each service is judged alone, whether or not it's chosen.
-live services = evidence.services.map(service => {
+pub live services = evidence.services.map(service => {
   quorum = @quorums[service.name]
   timeline = Frozen.of(judge(service.history, quorum, @lifetime))
   JudgedService { name: service.name, history: service.history, quorum, timeline }
 })
 
-pub live with_ledgers = @services.map(service => (service, Ledger(service.timeline, @gap)))
+// Each service's, by its name. They're kept apart so that joining flickers anew judges nothing.
+pub live ledgers = Map.of(@services, service => (service.name, Ledger(service.timeline, @gap)))
 
 pub live chosen = @services.filter(service => evidence.is_chosen(service.name))
 

@@ -14,14 +14,17 @@ pub live period = @narrowed_to else findings.extent
 pub live current = Report(findings.ledger, @period, findings.target)
 
 // A report on each service alone, whether or not it's chosen.
-pub live by_service = findings.with_ledgers.map(((service, ledger)) => ServiceReport {
+pub live by_service = findings.services.map(service => ServiceReport {
   name: service.name,
   location_count: service.history.locations.size,
   quorum: service.quorum,
-  report: Report(ledger, @period, findings.target_for([service.name])),
+  report: Report(findings.ledgers[service.name], @period, findings.target_for([service.name])),
 })
 
-pub live by_chosen_service = @by_service.filter(service => evidence.is_chosen(service.name))
+// How each chosen service that was measured stands against its own target.
+pub live own_standings = @by_service.filter_map(service => {
+  if evidence.is_chosen(service.name) { service.report.standing() } else { none }
+})
 
 pub fn select(span: Span?) {
   @narrowed_to = if span == findings.extent { none } else { span }

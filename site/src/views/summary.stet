@@ -38,9 +38,8 @@ pub view Summary() {
 action copy_report() {
   skip if running
 
-  text = statement.write(
-    selection.current, selection.by_chosen_service, findings.settings, evidence.skipped,
-  )
+  services = selection.by_service.filter(service => evidence.is_chosen(service.name))
+  text = statement.write(selection.current, services, findings.settings, evidence.skipped)
   if await Clipboard.write(text) {
     toasts.show("The report has been copied.", kind: :success)
   } else {
@@ -49,15 +48,16 @@ action copy_report() {
 }
 
 view Availability(report: Report) {
-  live alone = selection.by_chosen_service.filter_map(it => it.report.standing())
-
   <div id="availability">
     <dt>"Availability"</dt>
     if report.tally.availability() is some(share) {
       <dd class="headline">
         <strong>{percent(share)}</strong>
         if report.standing() is some(combined) {
-          <Badge found={conclusion.decide(combined, @alone)} target={report.target}/>
+          <Badge
+            found={conclusion.decide(combined, selection.own_standings)}
+            target={report.target}
+          />
         }
       </dd>
       if report.tally.unknown > 0 and report.tally.worst_case() is some(worst) {
