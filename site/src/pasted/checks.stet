@@ -104,6 +104,7 @@ fn columns_under(headings: [Text]) -> Columns? {
   Columns { headings, time, location, results: result_columns, service, layout }
 }
 
+// The columns that an open quote has to come after. The service has its own turn, in `service_in`.
 fn Columns.of_probe(self) -> List<Size> { [@time, @location] + @results.all() }
 
 // Whether a column that's headed as a result has a word for failure.

@@ -1,4 +1,4 @@
-// The checks and windows that page tests paste.
+// The checks and windows that page tests paste, and what some of them should give.
 import test_tabs { BrowserTab }
 import ./measuring { figures, problems, shown }
 import ./steps { fill_in, open_with, select }
